@@ -1,0 +1,10 @@
+// The names and secrets that players and the relay exchange.
+import codec
+
+const name_bytes = ascii_set_where(c => c is 'a'..='z' | 'A'..='Z' | '0'..='9' | '_')
+
+// A player's name, which is unique in a match.
+pub type Name = Text where 1 <= it.size <= 32 and it.bytes.all(byte => name_bytes.has(byte))
+
+// Returns a match's code or a seat's token, which nobody can guess.
+pub fn new_secret() -> Text { codec.hex(Random.bytes(16)) }
