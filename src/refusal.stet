@@ -1,3 +1,7 @@
 // Why the relay turns a request down. The player is sent the case's name.
 pub type Refusal =
-  | full  // The relay or the match has no room.
+  | full     // The relay or the match has no room.
+  | gap      // An input's number skips one that the relay doesn't have.
+  | backlog  // Too many inputs are waiting for the host's next snapshot.
+  // A snapshot is older than the saved one, or has inputs that its host wasn't sent.
+  | out_of_range
