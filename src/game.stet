@@ -1,0 +1,223 @@
+// Who hosts a match, who is next in line, and what the host has been sent.
+//
+// The right to host belongs to a connection and not to a player, and no connection's id is used
+// twice. So a host who reconnects comes back as an ordinary player. Each choice of a host begins a
+// new *term*, which the host has to name in all that it does.
+import ./journal { Input, Journal, Snapshot }
+import ./names { AddOn }
+import ./refusal { Refusal }
+
+pub type ConnectionId = Size
+
+pub type Host {
+  pub readonly connection: ConnectionId,
+  pub readonly is_ready: Bool = false,  // whether it has restored the match
+
+  // These are positions in the journal.
+  pub readonly restored_from: Size,  // the last input in the snapshot that it started from
+  pub readonly replay_end: Int,      // the last input when it was chosen
+  pub readonly last_sent: Size,
+
+  // Every input that `next_input` has given this host, in order.
+  pub readonly received: ProofOnly<List<Input>> = proof_only([]),
+}
+
+pub type Game {
+  pub readonly journal: Journal,
+  pub readonly add_ons: Map<ConnectionId, Set<AddOn>> = Map(),  // for each open connection
+  pub readonly term: Size = 0,
+  pub readonly host: Host? = none,
+  pub readonly successor: ConnectionId? = none,
+  next_connection: ConnectionId = 0,
+}
+  // **Add-ons.** The host and the successor are connected, and have all that the snapshot needs.
+  claim if @host is some(host) { is_equipped(@add_ons, host.connection, @journal.snapshot) }
+  claim if @successor is some(successor) { is_equipped(@add_ons, successor, @journal.snapshot) }
+
+  // **Exactly once.** The host has been sent the inputs that follow the snapshot that it started
+  // from, in order, with none skipped and none repeated.
+  claim if @host is some(host) {
+    host.restored_from <= @journal.snapshot.through <= host.last_sent <= @journal.history.size
+      and host.received == @journal.history[host.restored_from..host.last_sent]
+  }
+
+  // It's only ready once it has been sent the whole replay, and until then the snapshot stays put.
+  claim if @host is some(host) {
+    if host.is_ready {
+      host.last_sent >= host.replay_end
+    } else {
+      host.restored_from == @journal.snapshot.through
+    }
+  }
+
+  claim every connection, _ in @add_ons { connection < @next_connection }
+
+  // **Only by being chosen.** Nothing but `choose` makes a connection the host or begins a term.
+  claim every method except [choose] {
+    @term == old @term and if @host is some(host) { old @is_host(host.connection) }
+  }
+
+spec fn is_equipped(
+  add_ons: Map<ConnectionId, Set<AddOn>>,
+  connection: ConnectionId,
+  snapshot: Snapshot,
+) -> Bool {
+  add_ons.get(connection) is some(owned) and every needed in snapshot.needs { owned.has(needed) }
+}
+
+// A new match has no host until `choose` gives it one, so its first host starts like any other.
+pub fn Game.new(take needs: Set<AddOn>) -> Game { Game { journal: Journal.new(needs) } }
+
+pub fn Game.is_host(self, connection: ConnectionId) -> Bool {
+  claim result == (@host is some(host) and host.connection == connection)
+
+  @host?.connection == connection
+}
+
+pub fn Game.can_host(self, connection: ConnectionId) -> Bool {
+  claim result == is_equipped(@add_ons, connection, @journal.snapshot)
+
+  @has_all(connection, @journal.snapshot.needs)
+}
+
+// ## Players
+
+pub fn Game.connect(edit self, take add_ons: Set<AddOn>) -> ConnectionId {
+  claim not @is_host(result) and not (old @add_ons).has(result)
+  claim @add_ons.get(result) == old add_ons
+
+  connection = @next_connection
+  @next_connection += 1
+  @add_ons[connection] = add_ons
+  connection
+}
+
+pub fn Game.disconnect(edit self, connection: ConnectionId) {
+  claim not @is_host(connection) and not @can_host(connection)
+
+  if @is_host(connection) { @host = none }
+  if @successor == connection { @successor = none }
+  @add_ons.swap_remove(connection)
+}
+
+// A host who no longer has what the snapshot needs stops being the host.
+pub fn Game.set_add_ons(edit self, connection: ConnectionId, take add_ons: Set<AddOn>) {
+  claim if (old @add_ons).has(connection) { @add_ons.get(connection) == old add_ons }
+
+  if not @add_ons.has(connection) { return }
+  if not add_ons.has_all(@journal.snapshot.needs) {
+    if @is_host(connection) { @host = none }
+    if @successor == connection { @successor = none }
+  }
+
+  @add_ons[connection] = add_ons
+}
+
+pub fn Game.accept_input(edit self, take input: Input) fails Refusal { @journal.append(input) }
+
+// ## Choosing
+
+// Fills the host's place if it's empty, and then the successor's. `ranking` has the best first.
+pub fn Game.choose(edit self, ranking: [ConnectionId]) {
+  // A host is never replaced just because someone ranks higher.
+  claim if old @host is not none { identical(@host, old @host) and @term == old @term }
+
+  // Otherwise the best who can host begins a new term, with every input since the snapshot to come.
+  claim if old @host is none {
+    @host?.connection == ranking.first_where(connection => @can_host(connection))
+  }
+
+  claim if old @host is none and @host is some(host) {
+    @term == old @term + 1
+      and not host.is_ready
+      and host.received.is_empty()
+      and host.replay_end == @journal.history.size
+  }
+
+  claim @successor == ranking.first_where(other => @can_host(other) and not @is_host(other))
+
+  if @host is none and ranking.first_where(connection => @can_host(connection)) is some(best) {
+    through = @journal.snapshot.through
+    replay_end = @journal.last_position()
+    @host = Host { connection: best, restored_from: through, replay_end, last_sent: through }
+    @term += 1
+  }
+
+  @successor = ranking.first_where(other => @can_host(other) and not @is_host(other))
+}
+
+// ## Hosting
+
+// Returns the next input for the host and its position, or none if the host has them all.
+pub fn Game.next_input(edit self) -> (Int, Input)? {
+  claim (result is none) == (old @host is none or old @host?.last_sent == @journal.history.size)
+  claim if old @host is some(before) and @host is some(after) {
+    if result is some((position, input)) {
+      after.received == before.received + [input] and position == after.last_sent
+    } else {
+      identical(after, before)
+    }
+  }
+
+  edit host = @host else return none
+  input = try @journal.inputs.get(host.last_sent - @journal.snapshot.through)
+  host.last_sent += 1
+  host.received = proof_only(host.received + [input])
+  (host.last_sent, input)
+}
+
+// Records that the host has restored the match.
+pub fn Game.mark_ready(edit self, connection: ConnectionId, term: Int) fails Refusal {
+  claim succeeds
+    == (term == @term
+      and old @host is some(host)
+      and host.connection == connection
+      and host.last_sent >= host.replay_end)
+  claim if succeeds { @is_acting_host(connection, term) } else { identical(self, old self) }
+
+  edit host = @host else fail Refusal.not_host
+  if host.connection != connection or term != @term { fail Refusal.not_host }
+  if host.last_sent < host.replay_end { fail Refusal.not_ready }
+  host.is_ready = true
+}
+
+pub spec fn Game.is_acting_host(self, connection: ConnectionId, term: Int) -> Bool {
+  term == @term and @host is some(host) and host.connection == connection and host.is_ready
+}
+
+// Fails unless the connection may act as the host of this term.
+pub fn Game.check_host(self, connection: ConnectionId, term: Int) fails Refusal {
+  claim succeeds == @is_acting_host(connection, term)
+
+  if not @is_host(connection) or term != @term { fail Refusal.not_host }
+  if @host?.is_ready != true { fail Refusal.not_ready }
+}
+
+// Replaces the snapshot. A successor who lacks one of its add-ons loses that place.
+pub fn Game.save(edit self, connection: ConnectionId, term: Int, take snapshot: Snapshot)
+    fails Refusal {
+  claim succeeds
+    == (old @is_acting_host(connection, term)
+      and is_equipped(@add_ons, connection, old snapshot)
+      and old @host is some(host)
+      and old @journal.snapshot.through <= old snapshot.through <= host.last_sent)
+  claim if succeeds {
+    identical(@journal.snapshot, old snapshot)
+  } else {
+    identical(self, old self)
+  }
+
+  @check_host(connection, term)
+  if not (@host is some(host) and @journal.snapshot.through <= snapshot.through <= host.last_sent) {
+    fail Refusal.out_of_range
+  }
+
+  if not @has_all(connection, snapshot.needs) { fail Refusal.add_ons }
+
+  if @successor is some(successor) and not @has_all(successor, snapshot.needs) { @successor = none }
+  @journal.save(snapshot)
+}
+
+fn Game.has_all(self, connection: ConnectionId, needs: Set<AddOn>) -> Bool {
+  @add_ons.get(connection) is some(owned) and owned.has_all(needs)
+}
