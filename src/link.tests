@@ -1,0 +1,30 @@
+const start = MonotonicTime.distant_past()
+
+fn measured(round_trips_ms: [Int]) -> Link {
+  var link = Link.new()
+  for ms in round_trips_ms {
+    expect link.start_ping(7, start)
+    link.record_pong(7, start + ms * 1ms)
+  }
+
+  link
+}
+
+test "jitter counts against a link, but one slow ping doesn't" {
+  expect measured([]).delay(start) == 500ms
+  expect measured([40, 40, 900, 40, 40]).delay(start) == 40ms
+  expect measured([10, 70, 40, 10, 70]).delay(start) == 100ms
+}
+
+test "old round trips are forgotten" {
+  expect measured(List.filled(20, 300) + List.filled(7, 20)).delay(start) == 20ms
+}
+
+test "a link that stops answering gets worse, and a guessed answer doesn't help" {
+  var link = measured([40])
+  expect link.start_ping(8, start)
+  link.record_pong(9, start)
+  expect not link.start_ping(10, start + 1s)
+  expect link.delay(start + 1s) == 40ms
+  expect link.delay(start + 3s) == 3s
+}
