@@ -17,7 +17,7 @@ pub data Input { player: Name, number: Int, body: List<u8> }
 pub data Snapshot { through: Size, needs: Set<AddOn>, world: List<u8> }
 
 // How many of one player's inputs were ever accepted, and what those since the snapshot cost.
-data Sender { accepted: Size = 0, backlog: Size = 0 }
+data Sender { accepted: Int = 0, backlog: Size = 0 }
 
 pub type Journal {
   pub readonly snapshot: Snapshot,
@@ -67,7 +67,7 @@ pub fn Journal.last_position(self) -> Int {
 }
 
 // The number of a player's latest input, or 0 if there has never been one.
-pub fn Journal.last_number(self, player: Name) -> Size { sender(@senders, player).accepted }
+pub fn Journal.last_number(self, player: Name) -> Int { sender(@senders, player).accepted }
 
 // Adds an input, unless it's a repeat of one that was already accepted.
 pub fn Journal.append(edit self, take input: Input) fails Refusal {
@@ -85,7 +85,7 @@ pub fn Journal.append(edit self, take input: Input) fails Refusal {
     fail Refusal.backlog
   }
 
-  @senders[input.player] = Sender { accepted: so_far.accepted + 1, backlog }
+  @senders[input.player] = Sender { accepted: input.number, backlog }
   @backlog += cost(input)
   @history = proof_only(@history + [input])
   @inputs.push(input)

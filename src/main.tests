@@ -1,5 +1,6 @@
 // These tests run the real main on a simulated network and clock.
-import server/scenarios { write_bytes }
+import tasks
+import server/scenarios { checkpoint, close, send_sigterm, write_bytes }
 
 with scenarios
 
@@ -12,27 +13,84 @@ fn send(connection: Str, text: Str) -> Text {
   write_bytes(connection, text, 100ms).bytes().utf8_lossy()
 }
 
-test "each match gets a code of its own" {
+fn receive(connection: Str) -> Text { send(connection, "") }
+
+data Welcome { code: Text, token: Text, rest: Text }
+
+// Sends a first line. `rest` is all that follows the token.
+fn greet(connection: Str, line: Str) -> Welcome {
+  reply = send(connection, "{line}\n")
+  ["WELCOME", code, token, ..] = reply.words().list() else panic("not welcome: {reply}")
+  Welcome { code, token, rest: reply.trim_prefix("WELCOME {code} {token} ") }
+}
+
+test "each match has its own code, and each seat its own token" {
   with_server(() => {
-    first = send("ann", "CREATE ann\n")
-    expect first.starts_with("WELCOME ") and first.size == "WELCOME \n".size + 32
-    expect send("bob", "CREATE bob\n") != first
+    first = greet("a", "CREATE ann")
+    second = greet("b", "CREATE ann")
+    expect Set.of([first.code, first.token, second.code, second.token]).size == 4
+    expect first.code.size == 32 and first.token.size == 32
   })
 }
 
-test "a bad first line closes the connection" {
+test "a bad line closes the connection" {
   with_server(() => {
-    reply = write_bytes("ann", each("HELLO\n", "CREATE\n", "CREATE a*n\n", "\n"), 1s)
+    bad = each("HELLO\n", "CREATE\n", "CREATE a*n\n", "\n", "x".repeat(70_000))
+    _ = greet("member", "CREATE ann")
+    reply = write_bytes(each("stranger", "member"), bad, 1s)
     expect reply.bytes() == "BYE malformed\n" and reply.is_closed()
   })
 }
 
-test "one address can't take all the matches" {
+test "one address can't take all the matches, and a match ends when everyone has left" {
   with_server(() => {
-    for i in 0..100 {
-      expect send("host-{i}", "CREATE ann\n").starts_with("WELCOME ")
-    }
-
+    codes = tasks.map_index(100, i => greet("host-{i}", "CREATE ann").code)
     expect send("late", "CREATE ann\n") == "BYE full\n"
+
+    expect send("host-0", "LEAVE\n") == "BYE left\n"
+    expect send("guest", "JOIN {codes[0]} bob\n") == "BYE unknown\n"
+    _ = greet("later", "CREATE ann")
+  })
+}
+
+test "players see each other come and go, and only the token gets a seat back" {
+  with_server(() => {
+    code = greet("ann", "CREATE ann").code
+    bob = greet("bob", "JOIN {code} bob")
+    expect bob.rest.starts_with("0\nPLAYER ann here\nPLAYER bob here\n")
+    expect receive("ann").starts_with("PLAYER bob here\n")
+
+    close("bob")
+    expect receive("ann").starts_with("PLAYER bob away\n")
+    expect send("thief-1", "JOIN {code} bob\n") == "BYE name_taken\n"
+    expect send("thief-2", "RESUME {code} bob {code}\n") == "BYE unknown\n"
+    expect send("thief-3", "RESUME {code} ann {bob.token}\n") == "BYE unknown\n"
+
+    _ = greet("bob-2", "RESUME {code} bob {bob.token}")
+    _ = greet("bob-3", "RESUME {code} bob {bob.token}")
+    expect receive("bob-2") == "BYE replaced\n"
+
+    _ = receive("ann")
+    expect send("bob-3", "LEAVE\n") == "BYE left\n"
+    expect receive("ann").starts_with("PLAYER bob gone\n")
+    expect send("bob-4", "RESUME {code} bob {bob.token}\n") == "BYE unknown\n"
+  })
+}
+
+test "of players who ask for one name at once, only one gets it" {
+  with_server(() => {
+    code = greet("ann", "CREATE ann").code
+    replies = simulate(only: [], () => tasks.map_index(3, i => send("b{i}", "JOIN {code} bob\n")))
+    expect replies.count(reply => reply == "BYE name_taken\n") == 2
+  })
+}
+
+test "a shutdown says goodbye, and doesn't wait for the players" {
+  with_server(() => {
+    _ = greet("ann", "CREATE ann")
+    since = checkpoint()
+    send_sigterm()
+    expect since.exit_codes() == [0] and checkpoint().at - since.at < 1000
+    expect receive("ann") == "BYE shutdown\n"
   })
 }

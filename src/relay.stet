@@ -2,27 +2,83 @@
 //
 // They're edited in place, and not on a draft, since a match changes with every input. A panic
 // here would end the process, so main.stet has the guards proved.
-import ./names { Name }
+import tasks
+import server/config
+import ./game { ConnectionId }
+import ./messages { Dismissal }
+import ./names
+import ./protocol { Greeting, Request }
 import ./refusal { Refusal }
+import ./room { Arrival, Output, Room }
 
 const max_matches = 10_000
 const max_matches_per_source = 100
 
-pub shared port Relay = Matches { create }
+pub shared port Relay = Matches { enter, handle, dismiss, has_output, take_output, hang_up }
 
 // `source` stands for the address that created the match.
-data Match { source: u64, creator: Name }
+data Match { source: u64, room: Room }
 
 pub type Matches { by_code: Map<Text, Match> = Map() }
 
+// A connection's place in a match. However its task ends, even in a panic, the match is told.
+pub unique type Session { code: Text, connection: ConnectionId }
+  cleanup Relay.hang_up(code, connection)
+
 pub fn new() -> Matches { Matches {} }
 
-// Starts a match, and returns the code that lets others join it.
-pub fn Matches.create(edit self, source: u64, creator: Name) -> Text fails Refusal {
+// Seats a new connection. `bell` is rung whenever it has output.
+pub fn Matches.enter(edit self, take greeting: Greeting, source: u64, bell: tasks.Notify) -> Session
+    fails Refusal {
+  Greeting { entry, name, add_ons } = take greeting
+  if entry is not :resume(_, _) and not config.has_memory_for_growth() { fail Refusal.full }
+  code = match entry {
+    :create => @create(source, add_ons)
+    :join(given) | :resume(given, _) => given
+  }
+
+  edit found = @by_code.get(code) else fail Refusal.unknown
+  arrival = Arrival { name, add_ons, bell }
+  connection = match entry {
+    :create | :join(_) => found.room.join(arrival, names.new_secret())
+    :resume(_, token) => found.room.resume(arrival, token, Clock.monotonic())
+  }
+
+  Session { code, connection }
+}
+
+// Starts a match, and returns the code that lets players in.
+fn Matches.create(edit self, source: u64, add_ons: Set<names.AddOn>) -> Text fails Refusal {
   from_source = @by_code.count((_, other) => other.source == source)
   if @by_code.size >= max_matches or from_source >= max_matches_per_source { fail Refusal.full }
 
   code = names.new_secret()
-  @by_code[code] = Match { source, creator }
+  @by_code[code] = Match { source, room: Room.new(code, add_ons) }
   code
+}
+
+pub fn Matches.handle(edit self, session: Session, take request: Request) {
+  edit found = @by_code.get(session.code) else return
+  found.room.handle(session.connection, request, Clock.monotonic())
+}
+
+pub fn Matches.dismiss(edit self, session: Session, reason: Dismissal) {
+  edit found = @by_code.get(session.code) else return
+  found.room.dismiss(session.connection, reason, Clock.monotonic())
+}
+
+pub fn Matches.has_output(self, session: Session) -> Bool {
+  found = @by_code.get(session.code) else return true
+  found.room.has_output(session.connection)
+}
+
+pub fn Matches.take_output(edit self, session: Session) -> Output {
+  edit found = @by_code.get(session.code) else return Output { bytes: [], is_last: true }
+  found.room.take_output(session.connection, Clock.monotonic())
+}
+
+pub fn Matches.hang_up(edit self, code: Str, connection: ConnectionId) {
+  edit found = @by_code.get(code) else return
+  found.room.hang_up(connection, Clock.monotonic())
+  if found.room.is_over() { @by_code.swap_remove(code) }
 }

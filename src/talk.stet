@@ -2,11 +2,13 @@
 import net
 import tasks
 import server/listener
+import ./messages { Message }
 import ./protocol
-import ./relay { Relay }
+import ./relay { Relay, Session }
 
 pub const options: listener.Options = listener.Options {
   shutdown_timeout: 4s,
+  request_read_timeout: 60s,
   limits: tasks.Limits { cpu: :per_slice(10s), memory: 32 << 20 },
   files_per_connection: 0,
   memory_per_connection: 256 << 10,
@@ -14,13 +16,39 @@ pub const options: listener.Options = listener.Options {
 
 pub fn handle_connection(edit connection: listener.Connection) {
   connection.mark_idle()
-  line = connection.read_line(protocol.max_line_size)
-  :create(name) = protocol.parse_greeting(line) else return connection.send("BYE malformed\n")
-  code = Relay.create(connection.source(), name) catch refusal {
-    return connection.send("BYE {refusal.name}\n")
+  greeting = protocol.parse_greeting(connection.read_line(protocol.max_line_size))
+    else return connection.send(Message.dismissed(:malformed).encode())
+
+  bell = tasks.Notify.new()
+  session = Relay.enter(greeting, connection.source(), bell) catch refusal {
+    return connection.send(Message.turned_away(refusal).encode())
   }
 
-  connection.send("WELCOME {code}\n")
+  loop {
+    if listener.is_draining() { fail listener.EndReason.draining }
+    output = Relay.take_output(session)
+    connection.send(output.bytes)
+    if output.is_last { return }
+
+    // Output keeps flowing while only part of a frame has arrived.
+    connection.mark_idle()
+    event = connection.wait_for_more_input_or(bell, forever, () => Relay.has_output(session))
+    if event is :input { handle_frames(edit connection, session) }
+  }
+}
+
+// Handles each whole frame that has arrived, and leaves the rest buffered.
+fn handle_frames(edit connection: listener.Connection, session: Session) {
+  loop {
+    match take protocol.parse_frame(connection.buffered()) {
+      :whole(request, size) => {
+        connection.skip(size)
+        Relay.handle(session, request)
+      }
+      :partial => return
+      :malformed => return Relay.dismiss(session, :malformed)
+    }
+  }
 }
 
 // The listener calls this whenever a connection ends, unless handle_connection returned normally.

@@ -1,0 +1,141 @@
+// One match as its players see it: their seats, their connections, and what each is told.
+import sha256
+import tasks
+import ./game { ConnectionId, Game }
+import ./messages { Dismissal, Message }
+import ./names { AddOn, Name }
+import ./outbox { Outbox }
+import ./protocol { Request }
+import ./refusal { Refusal }
+
+const max_seats = 64
+
+// A player's place in the match, which outlasts their connection.
+data Seat { token: Text, whereabouts: Whereabouts, drops: Size }
+type Whereabouts = connected(ConnectionId) | away(since: MonotonicTime)
+
+// A connection that's in the match.
+data Peer { name: Name, outbox: Outbox }
+
+pub type Room {
+  code: Text,
+  game: Game,
+  seats: Map<Name, Seat> = Map(),
+  peers: Map<ConnectionId, Peer> = Map(),
+
+  // The last bytes for each dismissed connection, until its task collects them.
+  farewells: Map<ConnectionId, List<u8>> = Map(),
+}
+
+// Someone who wants a seat. `bell` wakes their connection's task.
+pub data Arrival { name: Name, add_ons: Set<AddOn>, bell: tasks.Notify }
+
+// If `is_last` is set, the connection ends after these bytes.
+pub data Output { bytes: List<u8>, is_last: Bool }
+
+pub fn Room.new(code: Str, add_ons: Set<AddOn>) -> Room { Room { code, game: Game.new(add_ons) } }
+
+pub fn Room.is_over(self) -> Bool { @seats.is_empty() and @farewells.is_empty() }
+
+// ## Coming and going
+
+pub fn Room.join(edit self, arrival: Arrival, token: Str) -> ConnectionId fails Refusal {
+  // A seat that someone holds is never given away, even while they're not connected.
+  claim if succeeds { not (old @seats).has(arrival.name) }
+
+  if @seats.has(arrival.name) { fail Refusal.name_taken }
+  if @seats.size >= max_seats { fail Refusal.full }
+  @seat(arrival, token, drops: 0)
+}
+
+// The seat's old connection may still look alive, and is dismissed if so.
+pub fn Room.resume(edit self, arrival: Arrival, token: Str, now: MonotonicTime) -> ConnectionId
+    fails Refusal {
+  claim succeeds == ((old @seats).get(arrival.name) is some(held) and held.token == token)
+  claim if fails { identical(self, old self) }
+
+  seat = @seats.get(arrival.name) else fail Refusal.unknown
+  if not sha256.constant_time_eq(seat.token, token) { fail Refusal.unknown }
+  if seat.whereabouts is :connected(stale) { @dismiss(stale, :replaced, now) }
+  @seat(arrival, token, drops: @seats.get(arrival.name)?.drops else 0)
+}
+
+fn Room.seat(edit self, arrival: Arrival, token: Str, drops: Size) -> ConnectionId {
+  Arrival { name, add_ons, bell } = arrival
+  @tell_everyone(:player(name, :here))
+  connection = @game.connect(add_ons)
+  @seats[name] = Seat { token, whereabouts: :connected(connection), drops }
+
+  var outbox = Outbox.new(bell)
+  outbox.add(Message.welcome(@code, token, @game.journal.last_number(name)).encode())
+  for other, seat in @seats {
+    presence: messages.Presence = if seat.whereabouts is :away(_) { :away } else { :here }
+    outbox.add(Message.player(other, presence).encode())
+  }
+
+  @peers[connection] = Peer { name, outbox }
+  connection
+}
+
+// Takes a connection out of the match at once, and has its task close it. The seat is kept unless
+// the player asked to leave.
+pub fn Room.dismiss(edit self, connection: ConnectionId, reason: Dismissal, now: MonotonicTime) {
+  var peer = @peers.swap_remove(connection) else return
+  @farewells[connection] = peer.outbox.take_bytes() + Message.dismissed(reason).encode()
+  peer.outbox.wake()
+  @vacate(connection, peer.name, keeps_seat: reason is not :left, now: now)
+}
+
+// Called when a connection has closed, for whatever reason.
+pub fn Room.hang_up(edit self, connection: ConnectionId, now: MonotonicTime) {
+  @farewells.swap_remove(connection)
+  peer = @peers.swap_remove(connection) else return
+  @vacate(connection, peer.name, keeps_seat: true, now: now)
+}
+
+fn Room.vacate(
+  edit self,
+  connection: ConnectionId,
+  name: Name,
+  keeps_seat: Bool,
+  now: MonotonicTime,
+) {
+  @game.disconnect(connection)
+  if not keeps_seat {
+    @seats.swap_remove(name)
+  } else if edit @seats.get(name) is some(seat) {
+    seat.whereabouts = :away(now)
+    seat.drops += 1
+  }
+
+  @tell_everyone(:player(name, if keeps_seat { :away } else { :gone }))
+}
+
+// ## Requests
+
+// What a connection sends after it was dismissed is ignored.
+pub fn Room.handle(edit self, connection: ConnectionId, take request: Request, now: MonotonicTime) {
+  match request {
+    :leave => @dismiss(connection, :left, now)
+  }
+}
+
+// ## Output
+
+fn Room.tell_everyone(edit self, message: Message) {
+  frame = message.encode()
+  for _, edit peer in @peers { peer.outbox.add(frame) }
+}
+
+pub fn Room.has_output(self, connection: ConnectionId) -> Bool {
+  peer = @peers.get(connection) else return true
+  not peer.outbox.is_empty()
+}
+
+pub fn Room.take_output(edit self, connection: ConnectionId, now: MonotonicTime) -> Output {
+  if @peers.get(connection)?.outbox.has_overflowed == true { @dismiss(connection, :slow, now) }
+  edit peer = @peers.get(connection)
+    else return Output { bytes: @farewells.swap_remove(connection) else [], is_last: true }
+
+  Output { bytes: peer.outbox.take_bytes(), is_last: false }
+}
