@@ -1,6 +1,6 @@
 // These tests run the real main on a simulated network and clock.
 import tasks
-import server/scenarios { checkpoint, close, send_sigterm, write_bytes }
+import server/scenarios { checkpoint, close, send_sigterm, wait, write_bytes }
 
 with scenarios
 
@@ -8,12 +8,37 @@ fn with_server(scenario: fn()) {
   scenarios.run(main, settings: ["--listen", "127.0.0.1:8090"], scenario)
 }
 
-// Sends text on the named connection, which stays open, and returns what arrives soon after.
+// Sends text on the named connection, which stays open, and returns what arrives soon after. Pings
+// are answered and left out.
 fn send(connection: Str, text: Str) -> Text {
-  write_bytes(connection, text, 100ms).bytes().utf8_lossy()
+  var heard = "", unsent: Text = text
+  loop {
+    reply = write_bytes(connection, replace(edit unsent, ""), 20ms)
+    for line in reply.bytes().utf8_lossy().lines() {
+      if line.strip_prefix("PING ") is some(id) {
+        unsent.add("PONG {id}\n")
+      } else {
+        heard.add("{line}\n")
+      }
+    }
+
+    if unsent.is_empty() or reply.is_closed() { return heard }
+  }
 }
 
 fn receive(connection: Str) -> Text { send(connection, "") }
+
+// Keeps a connection alive for about that long, and returns what it was sent.
+fn listen(connection: Str, time: Duration) -> Text {
+  start = checkpoint().at
+  var heard = ""
+  while checkpoint().at - start < time.ms() {
+    heard.add(receive(connection))
+    wait(200ms)
+  }
+
+  heard
+}
 
 data Welcome { code: Text, token: Text, rest: Text }
 
@@ -74,6 +99,28 @@ test "players see each other come and go, and only the token gets a seat back" {
     expect send("bob-3", "LEAVE\n") == "BYE left\n"
     expect receive("ann").starts_with("PLAYER bob gone\n")
     expect send("bob-4", "RESUME {code} bob {bob.token}\n") == "BYE unknown\n"
+  })
+}
+
+test "a silent player is dropped after five seconds, and one who answers pings stays" {
+  with_server(() => {
+    code = greet("ann", "CREATE ann").code
+    _ = greet("bob", "JOIN {code} bob")
+    expect not listen("ann", 4.5s).contains("away")
+    expect listen("ann", 2s).starts_with("PLAYER bob away\n")
+    expect receive("bob") == "BYE silent\n"
+  })
+}
+
+test "a match that everyone has dropped out of is kept for five minutes" {
+  with_server(() => {
+    ann = greet("ann", "CREATE ann")
+    close("ann")
+    wait(295s)
+    _ = greet("back", "RESUME {ann.code} ann {ann.token}")
+    close("back")
+    wait(305s)
+    expect send("late", "JOIN {ann.code} bob\n") == "BYE unknown\n"
   })
 }
 

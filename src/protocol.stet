@@ -8,7 +8,7 @@ const max_add_ons = 1024
 pub data Greeting { entry: Entry, name: Name, add_ons: Set<AddOn> }
 pub type Entry = create | join(code: Text) | resume(code: Text, token: Text)
 
-pub type Request = leave
+pub type Request = pong(id: Int) | leave
 
 // What the start of a connection's input holds.
 pub type Frame = whole(request: Request, size: Size) | partial | malformed
@@ -38,10 +38,13 @@ pub fn parse_frame(input: [u8]) -> Frame {
 
 fn parse_line(words: [Str]) -> Request? {
   match words {
+    ["PONG", id] => :pong(try parse_number(id))
     ["LEAVE"] => :leave
     else => none
   }
 }
+
+fn parse_number(word: Str) -> Size? { Size.of(try word.parse_digits(10)) }
 
 fn parse_add_ons(words: [Str]) -> Set<AddOn>? {
   if words.size > max_add_ons { return none }

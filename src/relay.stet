@@ -14,7 +14,16 @@ import ./room { Arrival, Output, Room }
 const max_matches = 10_000
 const max_matches_per_source = 100
 
-pub shared port Relay = Matches { enter, handle, dismiss, has_output, take_output, hang_up }
+pub shared port Relay = Matches {
+  enter,
+  handle,
+  dismiss,
+  has_output,
+  take_output,
+  hang_up,
+  codes,
+  beat,
+}
 
 // `source` stands for the address that created the match.
 data Match { source: u64, room: Room }
@@ -57,7 +66,7 @@ fn Matches.create(edit self, source: u64, add_ons: Set<names.AddOn>) -> Text fai
   code
 }
 
-pub fn Matches.handle(edit self, session: Session, take request: Request) {
+pub fn Matches.handle(edit self, session: Session, request: Request) {
   edit found = @by_code.get(session.code) else return
   found.room.handle(session.connection, request, Clock.monotonic())
 }
@@ -81,4 +90,22 @@ pub fn Matches.hang_up(edit self, code: Str, connection: ConnectionId) {
   edit found = @by_code.get(code) else return
   found.room.hang_up(connection, Clock.monotonic())
   if found.room.is_over() { @by_code.swap_remove(code) }
+}
+
+pub fn Matches.codes(self) -> List<Text> { @by_code.keys() }
+
+pub fn Matches.beat(edit self, code: Str, max_silent_beats: Int) {
+  edit found = @by_code.get(code) else return
+  found.room.beat(max_silent_beats, Clock.monotonic())
+  if found.room.is_over() { @by_code.swap_remove(code) }
+}
+
+// Gives every match a beat each second, until it's canceled.
+pub fn run_heartbeat(silence_seconds: Int) {
+  while tasks.sleep(1s) is :woke {
+    for code in Relay.codes() {
+      Relay.beat(code, silence_seconds)
+      if not tasks.yield_now() { return }
+    }
+  }
 }

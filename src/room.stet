@@ -1,7 +1,10 @@
 // One match as its players see it: their seats, their connections, and what each is told.
+part heartbeat
+
 import sha256
 import tasks
 import ./game { ConnectionId, Game }
+import ./link { Link }
 import ./messages { Dismissal, Message }
 import ./names { AddOn, Name }
 import ./outbox { Outbox }
@@ -15,7 +18,7 @@ data Seat { token: Text, whereabouts: Whereabouts, drops: Size }
 type Whereabouts = connected(ConnectionId) | away(since: MonotonicTime)
 
 // A connection that's in the match.
-data Peer { name: Name, outbox: Outbox }
+data Peer { name: Name, outbox: Outbox, link: Link = Link.new(), silent_beats: Size = 0 }
 
 pub type Room {
   code: Text,
@@ -114,8 +117,11 @@ fn Room.vacate(
 // ## Requests
 
 // What a connection sends after it was dismissed is ignored.
-pub fn Room.handle(edit self, connection: ConnectionId, take request: Request, now: MonotonicTime) {
+pub fn Room.handle(edit self, connection: ConnectionId, request: Request, now: MonotonicTime) {
+  edit peer = @peers.get(connection) else return
+  peer.silent_beats = 0
   match request {
+    :pong(id) => peer.link.record_pong(id, now)
     :leave => @dismiss(connection, :left, now)
   }
 }

@@ -1,0 +1,29 @@
+// What a match does by itself, once a second.
+part of room
+
+const seat_kept_for = 5m
+const max_ping_id = 1_000_000_000
+
+// Silence is counted in beats and not by the clock, so that if the relay itself is held up, it
+// doesn't blame the players.
+pub fn Room.beat(edit self, max_silent_beats: Int, now: MonotonicTime) {
+  var silent = List<ConnectionId>()
+  for connection, edit peer in @peers {
+    peer.silent_beats += 1
+    if peer.silent_beats > max_silent_beats { silent.push(connection) }
+
+    id = 1 + Random.below(max_ping_id)
+    if peer.link.start_ping(id, now) { peer.outbox.add(Message.ping(id).encode()) }
+  }
+
+  for connection in silent { @dismiss(connection, :silent, now) }
+
+  for name in @seats.filter((_, seat) => seat.has_lapsed(now)).keys() {
+    @seats.swap_remove(name)
+    @tell_everyone(:player(name, :gone))
+  }
+}
+
+fn Seat.has_lapsed(self, now: MonotonicTime) -> Bool {
+  @whereabouts is :away(since) and now - since >= seat_kept_for
+}
