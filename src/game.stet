@@ -50,6 +50,7 @@ pub type Game {
     }
   }
 
+  claim if @host is some(host) { host.restored_from <= host.replay_end }
   claim every connection, _ in @add_ons { connection < @next_connection }
 
   // **Only by being chosen.** Nothing but `choose` makes a connection the host or begins a term.

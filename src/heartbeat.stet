@@ -13,15 +13,19 @@ pub fn Room.beat(edit self, max_silent_beats: Int, now: MonotonicTime) {
     if peer.silent_beats > max_silent_beats { silent.push(connection) }
 
     id = 1 + Random.below(max_ping_id)
-    if peer.link.start_ping(id, now) { peer.outbox.add(Message.ping(id).encode()) }
+    if peer.link.start_ping(id, now) { peer.tell(:ping(id)) }
   }
 
-  for connection in silent { @dismiss(connection, :silent, now) }
+  // They all go before a host is chosen, so that the match isn't handed to one of them.
+  for connection in silent { @remove(connection, :silent, now) }
+  if @stalled_host(now) is some(host) { @remove(host, :stalled, now) }
 
   for name in @seats.filter((_, seat) => seat.has_lapsed(now)).keys() {
     @seats.swap_remove(name)
     @tell_everyone(:player(name, :gone))
   }
+
+  @settle(now)
 }
 
 fn Seat.has_lapsed(self, now: MonotonicTime) -> Bool {

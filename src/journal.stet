@@ -66,6 +66,9 @@ pub fn Journal.last_position(self) -> Int {
   @snapshot.through + @inputs.size
 }
 
+// Roughly how many bytes a restore takes.
+pub fn Journal.size(self) -> Int { @snapshot.world.size + @backlog }
+
 // The number of a player's latest input, or 0 if there has never been one.
 pub fn Journal.last_number(self, player: Name) -> Int { sender(@senders, player).accepted }
 

@@ -132,6 +132,34 @@ test "of players who ask for one name at once, only one gets it" {
   })
 }
 
+test "the match moves to a player with its add-ons when the host's connection closes" {
+  with_server(() => {
+    ann = greet("ann", "CREATE ann trains")
+    expect ann.rest.ends_with("MOVING 1 ann\nRESTORE 1 0\n")
+    expect send("ann", "READY 1\n") == "HOST 1 ann\n"
+    _ = greet("bob", "JOIN {ann.code} bob boats")
+    expect greet("cat", "JOIN {ann.code} cat trains").rest.ends_with("HOST 1 ann\nSUCCESSOR cat\n")
+
+    _ = receive("bob")
+    close("ann")
+    expect receive("cat") == "PLAYER ann away\nMOVING 2 cat\nSUCCESSOR -\nRESTORE 2 0\n"
+    expect send("cat", "READY 2\n") == "HOST 2 cat\n"
+    expect receive("bob") == "PLAYER ann away\nMOVING 2 cat\nSUCCESSOR -\nHOST 2 cat\n"
+
+    close("cat")
+    expect receive("bob") == "PLAYER cat away\nWAITING trains\n"
+  })
+}
+
+test "a host who doesn't restore the match in thirty seconds is dropped" {
+  with_server(() => {
+    _ = greet("ann", "CREATE ann")
+    expect listen("ann", 29s) == ""
+    wait(2s)
+    expect receive("ann") == "BYE stalled\n"
+  })
+}
+
 test "a shutdown says goodbye, and doesn't wait for the players" {
   with_server(() => {
     _ = greet("ann", "CREATE ann")

@@ -1,4 +1,5 @@
 // Writes what the relay sends to players.
+import ./names { AddOn }
 import ./refusal { Refusal }
 
 pub type Presence = here | away | gone
@@ -9,12 +10,19 @@ pub type Dismissal =
   | replaced   // The player resumed on another connection.
   | silent     // Nothing has come from the player for too long.
   | slow       // The player isn't reading fast enough.
+  | stalled    // The player was chosen to host, and didn't restore the match in time.
   | malformed  // The player sent something that isn't a request.
 
 pub type Message =
   | welcome(code: Str, token: Str, last_number: Int)
   | player(name: Str, presence: Presence)
   | ping(id: Int)
+  | waiting(needs: read Set<AddOn>)
+  | moving(term: Int, host: Str)
+  | hosted(term: Int, host: Str)
+  | successor(name: Str?)
+  | restore(term: Int, input_count: Int)
+  | refused(command: Str, refusal: Refusal)
   | turned_away(Refusal)
   | dismissed(Dismissal)
 
@@ -23,9 +31,17 @@ pub fn Message.encode(self) -> List<u8> {
     :welcome(code, token, last_number) => line("WELCOME {code} {token} {last_number}")
     :player(name, presence) => line("PLAYER {name} {presence.name}")
     :ping(id) => line("PING {id}")
+    :waiting(needs) => line("WAITING{listed(needs)}")
+    :moving(term, host) => line("MOVING {term} {host}")
+    :hosted(term, host) => line("HOST {term} {host}")
+    :successor(name) => line("SUCCESSOR {name else "-"}")
+    :restore(term, input_count) => line("RESTORE {term} {input_count}")
+    :refused(command, refusal) => line("ERR {command} {refusal.name}")
     :turned_away(refusal) => line("BYE {refusal.name}")
     :dismissed(reason) => line("BYE {reason.name}")
   }
 }
 
 fn line(words: Str) -> List<u8> { concat([words, "\n"]) }
+
+fn listed(add_ons: Set<AddOn>) -> Text { add_ons.map(add_on => " {add_on}").join("") }

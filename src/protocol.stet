@@ -8,7 +8,16 @@ const max_add_ons = 1024
 pub data Greeting { entry: Entry, name: Name, add_ons: Set<AddOn> }
 pub type Entry = create | join(code: Text) | resume(code: Text, token: Text)
 
-pub type Request = pong(id: Int) | leave
+pub type Request = pong(id: Int) | leave | ready(term: Int)
+
+// The request's first word.
+pub fn Request.command(self) -> Literal {
+  match self {
+    :pong(_) => "PONG"
+    :leave => "LEAVE"
+    :ready(_) => "READY"
+  }
+}
 
 // What the start of a connection's input holds.
 pub type Frame = whole(request: Request, size: Size) | partial | malformed
@@ -40,6 +49,7 @@ fn parse_line(words: [Str]) -> Request? {
   match words {
     ["PONG", id] => :pong(try parse_number(id))
     ["LEAVE"] => :leave
+    ["READY", term] => :ready(try parse_number(term))
     else => none
   }
 }

@@ -49,7 +49,7 @@ pub fn Matches.enter(edit self, take greeting: Greeting, source: u64, bell: task
   edit found = @by_code.get(code) else fail Refusal.unknown
   arrival = Arrival { name, add_ons, bell }
   connection = match entry {
-    :create | :join(_) => found.room.join(arrival, names.new_secret())
+    :create | :join(_) => found.room.join(arrival, names.new_secret(), Clock.monotonic())
     :resume(_, token) => found.room.resume(arrival, token, Clock.monotonic())
   }
 

@@ -1,14 +1,15 @@
 // One match as its players see it: their seats, their connections, and what each is told.
-part heartbeat
+part heartbeat, hosting, succession
 
 import sha256
 import tasks
-import ./game { ConnectionId, Game }
+import ./game { ConnectionId, Game, Host }
 import ./link { Link }
 import ./messages { Dismissal, Message }
 import ./names { AddOn, Name }
 import ./outbox { Outbox }
 import ./protocol { Request }
+import ./ranking { Candidate }
 import ./refusal { Refusal }
 
 const max_seats = 64
@@ -18,13 +19,23 @@ data Seat { token: Text, whereabouts: Whereabouts, drops: Size }
 type Whereabouts = connected(ConnectionId) | away(since: MonotonicTime)
 
 // A connection that's in the match.
-data Peer { name: Name, outbox: Outbox, link: Link = Link.new(), silent_beats: Size = 0 }
+data Peer {
+  name: Name,
+  connected_at: MonotonicTime,
+  drops: Size,
+  outbox: Outbox,
+  link: Link = Link.new(),
+  silent_beats: Size = 0,
+  told: Told = Told {},
+  restore_term: Int = 0,  // the term that it was told to restore, or 0
+}
 
 pub type Room {
   code: Text,
   game: Game,
   seats: Map<Name, Seat> = Map(),
   peers: Map<ConnectionId, Peer> = Map(),
+  restore_deadline: MonotonicTime = MonotonicTime.distant_future(),
 
   // The last bytes for each dismissed connection, until its task collects them.
   farewells: Map<ConnectionId, List<u8>> = Map(),
@@ -42,13 +53,14 @@ pub fn Room.is_over(self) -> Bool { @seats.is_empty() and @farewells.is_empty() 
 
 // ## Coming and going
 
-pub fn Room.join(edit self, arrival: Arrival, token: Str) -> ConnectionId fails Refusal {
+pub fn Room.join(edit self, arrival: Arrival, token: Str, now: MonotonicTime) -> ConnectionId
+    fails Refusal {
   // A seat that someone holds is never given away, even while they're not connected.
   claim if succeeds { not (old @seats).has(arrival.name) }
 
   if @seats.has(arrival.name) { fail Refusal.name_taken }
   if @seats.size >= max_seats { fail Refusal.full }
-  @seat(arrival, token, drops: 0)
+  @seat(arrival, token, drops: 0, now: now)
 }
 
 // The seat's old connection may still look alive, and is dismissed if so.
@@ -59,59 +71,60 @@ pub fn Room.resume(edit self, arrival: Arrival, token: Str, now: MonotonicTime) 
 
   seat = @seats.get(arrival.name) else fail Refusal.unknown
   if not sha256.constant_time_eq(seat.token, token) { fail Refusal.unknown }
-  if seat.whereabouts is :connected(stale) { @dismiss(stale, :replaced, now) }
-  @seat(arrival, token, drops: @seats.get(arrival.name)?.drops else 0)
+  if seat.whereabouts is :connected(stale) { @remove(stale, :replaced, now) }
+  @seat(arrival, token, drops: @seats.get(arrival.name)?.drops else 0, now: now)
 }
 
-fn Room.seat(edit self, arrival: Arrival, token: Str, drops: Size) -> ConnectionId {
+fn Room.seat(
+  edit self,
+  arrival: Arrival,
+  token: Str,
+  drops: Size,
+  now: MonotonicTime,
+) -> ConnectionId {
   Arrival { name, add_ons, bell } = arrival
   @tell_everyone(:player(name, :here))
   connection = @game.connect(add_ons)
   @seats[name] = Seat { token, whereabouts: :connected(connection), drops }
 
-  var outbox = Outbox.new(bell)
-  outbox.add(Message.welcome(@code, token, @game.journal.last_number(name)).encode())
+  var peer = Peer { name, connected_at: now, drops, outbox: Outbox.new(bell) }
+  peer.tell(:welcome(@code, token, @game.journal.last_number(name)))
   for other, seat in @seats {
-    presence: messages.Presence = if seat.whereabouts is :away(_) { :away } else { :here }
-    outbox.add(Message.player(other, presence).encode())
+    peer.tell(:player(other, if seat.whereabouts is :away(_) { :away } else { :here }))
   }
 
-  @peers[connection] = Peer { name, outbox }
+  @peers[connection] = peer
+  @settle(now)
   connection
 }
 
-// Takes a connection out of the match at once, and has its task close it. The seat is kept unless
-// the player asked to leave.
+// Takes a connection out of the match at once, and has its task close it.
 pub fn Room.dismiss(edit self, connection: ConnectionId, reason: Dismissal, now: MonotonicTime) {
-  var peer = @peers.swap_remove(connection) else return
-  @farewells[connection] = peer.outbox.take_bytes() + Message.dismissed(reason).encode()
-  peer.outbox.wake()
-  @vacate(connection, peer.name, keeps_seat: reason is not :left, now: now)
+  @remove(connection, reason, now)
+  @settle(now)
 }
 
 // Called when a connection has closed, for whatever reason.
 pub fn Room.hang_up(edit self, connection: ConnectionId, now: MonotonicTime) {
-  @farewells.swap_remove(connection)
-  peer = @peers.swap_remove(connection) else return
-  @vacate(connection, peer.name, keeps_seat: true, now: now)
+  @dismiss(connection, :silent, now)
+  @farewells.swap_remove(connection)  // Nobody is left to read it.
 }
 
-fn Room.vacate(
-  edit self,
-  connection: ConnectionId,
-  name: Name,
-  keeps_seat: Bool,
-  now: MonotonicTime,
-) {
+// The seat is kept unless the player asked to leave. The caller has to settle the match afterward.
+fn Room.remove(edit self, connection: ConnectionId, reason: Dismissal, now: MonotonicTime) {
+  var peer = @peers.swap_remove(connection) else return
   @game.disconnect(connection)
-  if not keeps_seat {
-    @seats.swap_remove(name)
-  } else if edit @seats.get(name) is some(seat) {
+  @farewells[connection] = peer.outbox.take_bytes() + Message.dismissed(reason).encode()
+  peer.outbox.wake()
+
+  if reason is :left {
+    @seats.swap_remove(peer.name)
+    @tell_everyone(:player(peer.name, :gone))
+  } else if edit @seats.get(peer.name) is some(seat) {
     seat.whereabouts = :away(now)
     seat.drops += 1
+    @tell_everyone(:player(peer.name, :away))
   }
-
-  @tell_everyone(:player(name, if keeps_seat { :away } else { :gone }))
 }
 
 // ## Requests
@@ -120,13 +133,29 @@ fn Room.vacate(
 pub fn Room.handle(edit self, connection: ConnectionId, request: Request, now: MonotonicTime) {
   edit peer = @peers.get(connection) else return
   peer.silent_beats = 0
+  command = request.command()
+  @carry_out(connection, request, now) catch refusal {
+    @tell(connection, :refused(command, refusal))
+  }
+}
+
+fn Room.carry_out(edit self, connection: ConnectionId, request: Request, now: MonotonicTime)
+    fails Refusal {
+  edit peer = @peers.get(connection) else return
   match request {
     :pong(id) => peer.link.record_pong(id, now)
     :leave => @dismiss(connection, :left, now)
+    :ready(term) => @mark_ready(connection, term, now)
   }
 }
 
 // ## Output
+
+fn Peer.tell(edit self, message: Message) { @outbox.add(message.encode()) }
+
+fn Room.tell(edit self, connection: ConnectionId, message: Message) {
+  if edit @peers.get(connection) is some(peer) { peer.tell(message) }
+}
 
 fn Room.tell_everyone(edit self, message: Message) {
   frame = message.encode()

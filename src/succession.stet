@@ -1,0 +1,68 @@
+// Keeps a host and a successor in place, and tells the players who they are.
+part of room
+
+// A new host gets this long to restore the match, and more for a large one.
+const restore_time = 30s
+const restore_bytes_per_second = 128 << 10
+
+type Status = waiting | moving(term: Int, host: Name) | hosted(term: Int, host: Name)
+
+// What a connection has been told about the match. It's sent whatever differs from the truth.
+data Told { status: Status? = none, successor: Name? = none }
+
+// Call this after anything that could change who should host or come next.
+fn Room.settle(edit self, now: MonotonicTime) {
+  had_host = @game.host is not none
+  @game.choose(@ranked(now))
+  if not had_host {
+    transfer_time = Duration.from_seconds(@game.journal.size() / restore_bytes_per_second)
+    @restore_deadline = now + restore_time + transfer_time
+  }
+
+  @announce()
+  @feed_host()
+}
+
+// All the connections, with the best host first.
+fn Room.ranked(self, now: MonotonicTime) -> List<ConnectionId> {
+  candidates = @peers.map((connection, peer) => Candidate {
+    connection,
+    missing_add_ons: 0,
+    delay: peer.link.delay(now),
+    connected_for: now - peer.connected_at,
+    drops: peer.drops,
+    is_successor: @game.successor == connection,
+  })
+
+  ranking.rank(candidates).map(candidate => candidate.connection)
+}
+
+fn Room.name_of(self, connection: ConnectionId?) -> Name? { @peers.get(try connection)?.name }
+
+fn Room.status(self) -> Status {
+  name = @name_of(@game.host?.connection) else return :waiting
+  if @game.host?.is_ready == true { :hosted(@game.term, name) } else { :moving(@game.term, name) }
+}
+
+fn Room.announce(edit self) {
+  status = @status()
+  successor = @name_of(@game.successor)
+  for _, edit peer in @peers {
+    if peer.told.status != status {
+      peer.tell(match status {
+        :waiting => :waiting(@game.journal.snapshot.needs)
+        :moving(term, host) => :moving(term, host)
+        :hosted(term, host) => :hosted(term, host)
+      })
+    }
+
+    if peer.told.successor != successor { peer.tell(:successor(successor)) }
+    peer.told = Told { status, successor }
+  }
+}
+
+// The new host, if it has run out of time to restore the match.
+fn Room.stalled_host(self, now: MonotonicTime) -> ConnectionId? {
+  host = try @game.host
+  if not host.is_ready and now >= @restore_deadline { host.connection } else { none }
+}
