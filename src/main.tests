@@ -151,6 +151,54 @@ test "the match moves to a player with its add-ons when the host's connection cl
   })
 }
 
+test "inputs from players who send at once all reach the host, each player's in order" {
+  with_server(() => {
+    code = greet("ann", "CREATE ann").code
+    _ = send("ann", "READY 1\n")
+    for i in 0..3 { _ = greet("p{i}", "JOIN {code} p{i}") }
+    for name in ["ann", "p0", "p1", "p2"] { _ = receive(name) }
+
+    acks = simulate(only: [], () => tasks.map_index(3, i => {
+      send("p{i}", "INPUT 1 1\na\n") + send("p{i}", "INPUT 2 1\nb\n")
+    }))
+
+    expect acks.all(ack => ack == "ACK 1\nACK 2\n")
+
+    inputs = receive("ann")
+      .lines()
+      .filter(line => line.starts_with("INPUT "))
+      .map(line => line.words().list())
+    expect inputs.map(words => words[1]) == ["1", "2", "3", "4", "5", "6"]
+    for i in 0..3 {
+      expect inputs.filter(words => words[2] == "p{i}").map(words => words[3]) == ["1", "2"]
+    }
+  })
+}
+
+test "a frame may arrive in pieces, and the host's traffic goes on meanwhile" {
+  with_server(() => {
+    code = greet("ann", "CREATE ann").code
+    _ = send("ann", "READY 1\n")
+    _ = greet("bob", "JOIN {code} bob")
+    expect send("bob", "INPUT 1 4\nju") == ""
+    _ = send("ann", "SEND 1 * 2\nhi\n")
+    expect send("bob", "mp\n") == "STATE 1 2\nhi\nACK 1\n"
+    expect receive("ann") == "INPUT 1 bob 1 4\njump\n"
+  })
+}
+
+test "a player who stops reading is dropped, and holds up nobody" {
+  with_server(() => {
+    code = greet("ann", "CREATE ann").code
+    _ = send("ann", "READY 1\n")
+    _ = greet("bob", "JOIN {code} bob")
+    _ = receive("ann")
+    burst = "SEND 1 bob 60000\n{"x".repeat(60_000)}\n".repeat(90)
+    expect send("ann", "{burst}INPUT 1 0\n\n") == "ACK 1\nINPUT 1 ann 1 0\n\n"
+    expect receive("bob").ends_with("x\nBYE slow\n")
+  })
+}
+
 test "a host who doesn't restore the match in thirty seconds is dropped" {
   with_server(() => {
     _ = greet("ann", "CREATE ann")

@@ -1,4 +1,5 @@
 // Writes what the relay sends to players.
+import ./journal { Input }
 import ./names { AddOn }
 import ./refusal { Refusal }
 
@@ -22,6 +23,9 @@ pub type Message =
   | hosted(term: Int, host: Str)
   | successor(name: Str?)
   | restore(term: Int, input_count: Int)
+  | accepted(last_number: Int)
+  | input(position: Int, input: read Input)
+  | state(term: Int, body: [u8])
   | refused(command: Str, refusal: Refusal)
   | turned_away(Refusal)
   | dismissed(Dismissal)
@@ -36,6 +40,10 @@ pub fn Message.encode(self) -> List<u8> {
     :hosted(term, host) => line("HOST {term} {host}")
     :successor(name) => line("SUCCESSOR {name else "-"}")
     :restore(term, input_count) => line("RESTORE {term} {input_count}")
+    :accepted(last_number) => line("ACK {last_number}")
+    :input(position, input) =>
+      with_body("INPUT {position} {input.player} {input.number}", input.body)
+    :state(term, body) => with_body("STATE {term}", body)
     :refused(command, refusal) => line("ERR {command} {refusal.name}")
     :turned_away(refusal) => line("BYE {refusal.name}")
     :dismissed(reason) => line("BYE {reason.name}")
@@ -43,5 +51,7 @@ pub fn Message.encode(self) -> List<u8> {
 }
 
 fn line(words: Str) -> List<u8> { concat([words, "\n"]) }
+
+fn with_body(words: Str, body: [u8]) -> List<u8> { concat(["{words} {body.size}\n", body, "\n"]) }
 
 fn listed(add_ons: Set<AddOn>) -> Text { add_ons.map(add_on => " {add_on}").join("") }

@@ -1,13 +1,23 @@
 // What one connection has yet to be sent. Nobody waits for it, so a slow player holds up no other.
+//
+// A snapshot or a replay can be far larger than a link carries in a second. Sent all at once, it
+// would hold up the pings and the game traffic behind it. So it's *paced*: each stretch of it is
+// followed by a ping with the id 0, and only a few of those may be unanswered.
 import tasks
+import ./messages { Message }
 
 const max_outbox_size = 4 << 20
+pub const stretch_size = 32 << 10
+const max_unanswered_stretches = 8
+pub const pacing_ping_id = 0
 
 // `bell` wakes the connection's task.
 pub type Outbox {
   bell: tasks.Notify,
   bytes: List<u8> = [],
   pub readonly has_overflowed: Bool = false,
+  stretch_so_far: Size = 0,
+  unanswered_stretches: Size = 0,
 }
 
 pub fn Outbox.new(bell: tasks.Notify) -> Outbox { Outbox { bell } }
@@ -24,3 +34,24 @@ pub fn Outbox.add(edit self, frame: [u8]) {
 }
 
 pub fn Outbox.take_bytes(edit self) -> List<u8> { replace(edit @bytes, []) }
+
+// ## Pacing
+
+pub fn Outbox.wants_paced(self) -> Bool { @unanswered_stretches < max_unanswered_stretches }
+
+pub fn Outbox.add_paced(edit self, message: Message) {
+  frame = message.encode()
+  @add(frame)
+  if @stretch_so_far + frame.size < stretch_size {
+    @stretch_so_far += frame.size
+  } else {
+    @add(Message.ping(pacing_ping_id).encode())
+    @stretch_so_far = 0
+    @unanswered_stretches += 1
+  }
+}
+
+// An answer that nothing asked for is ignored.
+pub fn Outbox.record_answer(edit self) {
+  if @unanswered_stretches > 0 { @unanswered_stretches -= 1 }
+}

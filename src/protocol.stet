@@ -1,21 +1,41 @@
-// Reads what players send. A frame is a line of words.
+// Reads what players send. A frame is a line of words. If it has a body, the last word is the
+// body's size, and the line is followed by that many bytes and a newline.
 import ./names { AddOn, Name }
 
 pub const max_line_size = 64 << 10
+const max_body_size = 64 << 10
 const max_add_ons = 1024
 
 // A connection's first line.
 pub data Greeting { entry: Entry, name: Name, add_ons: Set<AddOn> }
 pub type Entry = create | join(code: Text) | resume(code: Text, token: Text)
 
-pub type Request = pong(id: Int) | leave | ready(term: Int)
+pub type Request =
+  | pong(id: Int)
+  | leave
+  | input(number: Int, body: List<u8>)
+  | ready(term: Int)
+  | as_host(term: Int, action: HostAction)
+
+// What only the host may do. With no receiver, `send` is for all the other players.
+pub type HostAction = send(receiver: Name?, body: List<u8>)
 
 // The request's first word.
 pub fn Request.command(self) -> Literal {
   match self {
     :pong(_) => "PONG"
     :leave => "LEAVE"
+    :input(_, _) => "INPUT"
     :ready(_) => "READY"
+    :as_host(_, :send(_, _)) => "SEND"
+  }
+}
+
+// Whether it hands the relay data to hold.
+pub fn Request.adds_data(self) -> Bool {
+  match self {
+    :input(_, _) | :as_host(_, :send(_, _)) => true
+    :pong(_) | :leave | :ready(_) => false
   }
 }
 
@@ -42,7 +62,16 @@ pub fn parse_frame(input: [u8]) -> Frame {
   }
 
   words = (input[..line_size].utf8() else return :malformed).words().list()
-  :whole(parse_line(words) else return :malformed, line_size + 1)
+  start = line_size + 1
+  if words is not ["INPUT" | "SEND", ..] {
+    return :whole(parse_line(words) else return :malformed, start)
+  }
+
+  body_size = parse_number(words[words.size - 1]) else return :malformed
+  if body_size > max_body_size { return :malformed }
+  end = start + body_size
+  if (input.get(end) else return :partial) != '\n' { return :malformed }
+  :whole(parse_with_body(words, input[start..end]) else return :malformed, end + 1)
 }
 
 fn parse_line(words: [Str]) -> Request? {
@@ -50,6 +79,15 @@ fn parse_line(words: [Str]) -> Request? {
     ["PONG", id] => :pong(try parse_number(id))
     ["LEAVE"] => :leave
     ["READY", term] => :ready(try parse_number(term))
+    else => none
+  }
+}
+
+fn parse_with_body(words: [Str], body: [u8]) -> Request? {
+  match words {
+    ["INPUT", number, _] => :input(try parse_number(number), body)
+    ["SEND", term, "*", _] => :as_host(try parse_number(term), :send(none, body))
+    ["SEND", term, name, _] => :as_host(try parse_number(term), :send(try Name.of(name), body))
     else => none
   }
 }

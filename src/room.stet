@@ -4,11 +4,12 @@ part heartbeat, hosting, succession
 import sha256
 import tasks
 import ./game { ConnectionId, Game, Host }
+import ./journal { Input }
 import ./link { Link }
 import ./messages { Dismissal, Message }
 import ./names { AddOn, Name }
 import ./outbox { Outbox }
-import ./protocol { Request }
+import ./protocol { HostAction, Request }
 import ./ranking { Candidate }
 import ./refusal { Refusal }
 
@@ -129,23 +130,36 @@ fn Room.remove(edit self, connection: ConnectionId, reason: Dismissal, now: Mono
 
 // ## Requests
 
-// What a connection sends after it was dismissed is ignored.
-pub fn Room.handle(edit self, connection: ConnectionId, request: Request, now: MonotonicTime) {
-  edit peer = @peers.get(connection) else return
-  peer.silent_beats = 0
+// `has_memory` says whether the relay can hold more data.
+pub fn Room.handle(
+  edit self,
+  connection: ConnectionId,
+  take request: Request,
+  has_memory: Bool,
+  now: MonotonicTime,
+) {
+  if edit @peers.get(connection) is some(peer) { peer.silent_beats = 0 }
   command = request.command()
+  if request.adds_data() and not has_memory { return @tell(connection, :refused(command, :full)) }
   @carry_out(connection, request, now) catch refusal {
     @tell(connection, :refused(command, refusal))
   }
 }
 
-fn Room.carry_out(edit self, connection: ConnectionId, request: Request, now: MonotonicTime)
+// What a connection sends after it was dismissed is ignored.
+fn Room.carry_out(edit self, connection: ConnectionId, take request: Request, now: MonotonicTime)
     fails Refusal {
   edit peer = @peers.get(connection) else return
-  match request {
+  match take request {
+    :pong(id) if id == outbox.pacing_ping_id => {
+      peer.outbox.record_answer()
+      @feed_host()
+    }
     :pong(id) => peer.link.record_pong(id, now)
     :leave => @dismiss(connection, :left, now)
+    :input(number, body) => @accept_input(connection, Input { player: peer.name, number, body })
     :ready(term) => @mark_ready(connection, term, now)
+    :as_host(term, action) => @act_as_host(connection, term, action)
   }
 }
 
