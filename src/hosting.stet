@@ -1,11 +1,19 @@
 // What passes between the relay and the host.
 part of room
 
-// Sends the host whatever it's due next, as far as pacing allows.
-fn Room.feed_host(edit self) {
+// ## To the host and the successor
+
+// Sends them whatever they're due next, as far as pacing allows. The successor is sent each
+// snapshot as it's saved, so that a takeover only has to wait for the inputs.
+fn Room.feed(edit self) {
+  if @game.successor is some(successor) and edit @peers.get(successor) is some(peer) {
+    _ = peer.send_snapshot(@game.journal)
+  }
+
   Host { connection, restored_from, replay_end, .. } = @game.host else return
   edit peer = @peers.get(connection) else return
   if peer.restore_term != @game.term {
+    if not peer.send_snapshot(@game.journal) { return }
     peer.tell(:restore(@game.term, replay_end - restored_from))
     peer.restore_term = @game.term
   }
@@ -15,33 +23,59 @@ fn Room.feed_host(edit self) {
   }
 }
 
+// Returns whether all of it has now been sent.
+fn Peer.send_snapshot(edit self, journal: Journal) -> Bool {
+  while @outbox.wants_paced() { @outbox.add_paced(@download.next(journal) else return true) }
+  false
+}
+
 // An input is accepted even while there's no host, and waits in the journal for the next.
 fn Room.accept_input(edit self, connection: ConnectionId, take input: Input) fails Refusal {
+  check_memory(input.body.size)
   player = input.player
   @game.accept_input(input)
   @tell(connection, :accepted(@game.journal.last_number(player)))
-  @feed_host()
+  @feed()
 }
+
+// ## From the host
 
 fn Room.mark_ready(edit self, connection: ConnectionId, term: Int, now: MonotonicTime)
     fails Refusal {
+  is_downloading = @game.is_host(connection) and @peers.get(connection)?.restore_term != @game.term
+  if is_downloading and term == @game.term { fail Refusal.not_ready }
   @game.mark_ready(connection, term)
   @settle(now)
 }
 
-fn Room.act_as_host(edit self, connection: ConnectionId, term: Int, take action: HostAction)
-    fails Refusal {
+fn Room.act_as_host(
+  edit self,
+  connection: ConnectionId,
+  term: Int,
+  take action: HostAction,
+  now: MonotonicTime,
+) fails Refusal {
+  // **Only the host.** Nobody else reaches the players or the snapshot, or changes anything.
+  claim if not old @game.is_acting_host(connection, term) { fails and identical(self, old self) }
+
   @game.check_host(connection, term)
   match take action {
     :send(receiver, body) => @send_state(receiver, body)
+    :snapshot(through, size, needs) =>
+      @upload(connection, Upload.new(through, size, needs), [], now)
+    :part(body) => {
+      edit peer = @peers.get(connection) else fail Refusal.not_host
+      @upload(connection, peer.upload.take() else fail Refusal.stray, body, now)
+    }
   }
 }
 
 fn Room.send_state(edit self, receiver: Name?, body: [u8]) fails Refusal {
+  check_memory(body.size * max_seats)
   message = Message.state(@game.term, body)
   if receiver is some(name) {
-    :connected(connection) =
-      (@seats.get(name) else fail Refusal.unknown).whereabouts else fail Refusal.unknown
+    seat = @seats.get(name) else fail Refusal.unknown
+    :connected(connection) = seat.whereabouts else fail Refusal.unknown
     return @tell(connection, message)
   }
 
@@ -49,4 +83,31 @@ fn Room.send_state(edit self, receiver: Name?, body: [u8]) fails Refusal {
   for connection, edit peer in @peers {
     if not @game.is_host(connection) { peer.outbox.add(frame) }
   }
+}
+
+// Adds a part to an upload, and saves the snapshot if that completes it. A refusal drops the
+// upload.
+fn Room.upload(
+  edit self,
+  connection: ConnectionId,
+  take upload: Upload,
+  part: [u8],
+  now: MonotonicTime,
+) fails Refusal {
+  edit peer = @peers.get(connection) else fail Refusal.not_host
+  peer.upload = none
+  check_memory(2 * upload.size)  // Its buffer may double.
+  match take upload.add(part) {
+    :overrun => fail Refusal.stray
+    :unfinished(rest) => peer.upload = rest
+    :whole(snapshot) => {
+      @game.save(connection, @game.term, snapshot)
+      @tell(connection, :saved(@game.journal.snapshot.through))
+      @settle(now)
+    }
+  }
+}
+
+fn check_memory(bytes: Int) fails Refusal {
+  if not config.has_memory_for_growth(bytes) { fail Refusal.full }
 }

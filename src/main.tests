@@ -135,10 +135,11 @@ test "of players who ask for one name at once, only one gets it" {
 test "the match moves to a player with its add-ons when the host's connection closes" {
   with_server(() => {
     ann = greet("ann", "CREATE ann trains")
-    expect ann.rest.ends_with("MOVING 1 ann\nRESTORE 1 0\n")
+    expect ann.rest.ends_with("MOVING 1 ann\nSNAPSHOT 0 0 trains\nRESTORE 1 0\n")
     expect send("ann", "READY 1\n") == "HOST 1 ann\n"
     _ = greet("bob", "JOIN {ann.code} bob boats")
-    expect greet("cat", "JOIN {ann.code} cat trains").rest.ends_with("HOST 1 ann\nSUCCESSOR cat\n")
+    cat = greet("cat", "JOIN {ann.code} cat trains")
+    expect cat.rest.ends_with("HOST 1 ann\nSUCCESSOR cat\nSNAPSHOT 0 0 trains\n")
 
     _ = receive("bob")
     close("ann")

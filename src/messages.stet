@@ -1,5 +1,5 @@
 // Writes what the relay sends to players.
-import ./journal { Input }
+import ./journal { Input, Snapshot }
 import ./names { AddOn }
 import ./refusal { Refusal }
 
@@ -22,6 +22,9 @@ pub type Message =
   | moving(term: Int, host: Str)
   | hosted(term: Int, host: Str)
   | successor(name: Str?)
+  | snapshot(read Snapshot)
+  | part(body: [u8])
+  | saved(through: Int)
   | restore(term: Int, input_count: Int)
   | accepted(last_number: Int)
   | input(position: Int, input: read Input)
@@ -39,6 +42,9 @@ pub fn Message.encode(self) -> List<u8> {
     :moving(term, host) => line("MOVING {term} {host}")
     :hosted(term, host) => line("HOST {term} {host}")
     :successor(name) => line("SUCCESSOR {name else "-"}")
+    :snapshot(saved) => line("SNAPSHOT {saved.through} {saved.world.size}{listed(saved.needs)}")
+    :part(body) => with_body("PART", body)
+    :saved(through) => line("SAVED {through}")
     :restore(term, input_count) => line("RESTORE {term} {input_count}")
     :accepted(last_number) => line("ACK {last_number}")
     :input(position, input) =>

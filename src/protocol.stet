@@ -1,6 +1,7 @@
 // Reads what players send. A frame is a line of words. If it has a body, the last word is the
 // body's size, and the line is followed by that many bytes and a newline.
 import ./names { AddOn, Name }
+import ./transfer { SnapshotSize }
 
 pub const max_line_size = 64 << 10
 const max_body_size = 64 << 10
@@ -18,7 +19,10 @@ pub type Request =
   | as_host(term: Int, action: HostAction)
 
 // What only the host may do. With no receiver, `send` is for all the other players.
-pub type HostAction = send(receiver: Name?, body: List<u8>)
+pub type HostAction =
+  | send(receiver: Name?, body: List<u8>)
+  | snapshot(through: Size, size: SnapshotSize, needs: Set<AddOn>)
+  | part(body: List<u8>)
 
 // The request's first word.
 pub fn Request.command(self) -> Literal {
@@ -28,14 +32,8 @@ pub fn Request.command(self) -> Literal {
     :input(_, _) => "INPUT"
     :ready(_) => "READY"
     :as_host(_, :send(_, _)) => "SEND"
-  }
-}
-
-// Whether it hands the relay data to hold.
-pub fn Request.adds_data(self) -> Bool {
-  match self {
-    :input(_, _) | :as_host(_, :send(_, _)) => true
-    :pong(_) | :leave | :ready(_) => false
+    :as_host(_, :snapshot(_, _, _)) => "SNAPSHOT"
+    :as_host(_, :part(_)) => "PART"
   }
 }
 
@@ -63,7 +61,7 @@ pub fn parse_frame(input: [u8]) -> Frame {
 
   words = (input[..line_size].utf8() else return :malformed).words().list()
   start = line_size + 1
-  if words is not ["INPUT" | "SEND", ..] {
+  if words is not ["INPUT" | "SEND" | "PART", ..] {
     return :whole(parse_line(words) else return :malformed, start)
   }
 
@@ -79,6 +77,11 @@ fn parse_line(words: [Str]) -> Request? {
     ["PONG", id] => :pong(try parse_number(id))
     ["LEAVE"] => :leave
     ["READY", term] => :ready(try parse_number(term))
+    ["SNAPSHOT", term, through, size, ..] => {
+      needs = try parse_add_ons(words[4..])
+      bytes = try SnapshotSize.of(try parse_number(size))
+      :as_host(try parse_number(term), :snapshot(try parse_number(through), bytes, needs))
+    }
     else => none
   }
 }
@@ -88,6 +91,7 @@ fn parse_with_body(words: [Str], body: [u8]) -> Request? {
     ["INPUT", number, _] => :input(try parse_number(number), body)
     ["SEND", term, "*", _] => :as_host(try parse_number(term), :send(none, body))
     ["SEND", term, name, _] => :as_host(try parse_number(term), :send(try Name.of(name), body))
+    ["PART", term, _] => :as_host(try parse_number(term), :part(body))
     else => none
   }
 }

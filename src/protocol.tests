@@ -12,6 +12,7 @@ test "a bad frame is refused" {
     "INPUT 1 1\nab\n",
     "INPUT 99999999999999999999 0\n\n",
     "SEND 1 a*n 0\n\n",
+    "SNAPSHOT 1 0 67108865\n",
     "READY\n",
     "LEAVE now\n",
     "CREATE ann\n",

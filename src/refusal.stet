@@ -9,4 +9,5 @@ pub type Refusal =
   | gap         // An input's number skips one that the relay doesn't have.
   | backlog     // Too many inputs are waiting for the host's next snapshot.
   // A snapshot is older than the saved one, or has inputs that its host wasn't sent.
+  | stray       // A part isn't within the size of a snapshot that was begun.
   | out_of_range

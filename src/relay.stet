@@ -68,7 +68,7 @@ fn Matches.create(edit self, source: u64, add_ons: Set<names.AddOn>) -> Text fai
 
 pub fn Matches.handle(edit self, session: Session, take request: Request) {
   edit found = @by_code.get(session.code) else return
-  found.room.handle(session.connection, request, config.has_memory_for_growth(), Clock.monotonic())
+  found.room.handle(session.connection, request, Clock.monotonic())
 }
 
 pub fn Matches.dismiss(edit self, session: Session, reason: Dismissal) {

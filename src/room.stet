@@ -3,8 +3,9 @@ part heartbeat, hosting, succession
 
 import sha256
 import tasks
+import server/config
 import ./game { ConnectionId, Game, Host }
-import ./journal { Input }
+import ./journal { Input, Journal }
 import ./link { Link }
 import ./messages { Dismissal, Message }
 import ./names { AddOn, Name }
@@ -12,6 +13,7 @@ import ./outbox { Outbox }
 import ./protocol { HostAction, Request }
 import ./ranking { Candidate }
 import ./refusal { Refusal }
+import ./transfer { Download, Upload }
 
 const max_seats = 64
 
@@ -28,6 +30,8 @@ data Peer {
   link: Link = Link.new(),
   silent_beats: Size = 0,
   told: Told = Told {},
+  upload: Upload? = none,
+  download: Download = Download.new(),
   restore_term: Int = 0,  // the term that it was told to restore, or 0
 }
 
@@ -130,17 +134,9 @@ fn Room.remove(edit self, connection: ConnectionId, reason: Dismissal, now: Mono
 
 // ## Requests
 
-// `has_memory` says whether the relay can hold more data.
-pub fn Room.handle(
-  edit self,
-  connection: ConnectionId,
-  take request: Request,
-  has_memory: Bool,
-  now: MonotonicTime,
-) {
+pub fn Room.handle(edit self, connection: ConnectionId, take request: Request, now: MonotonicTime) {
   if edit @peers.get(connection) is some(peer) { peer.silent_beats = 0 }
   command = request.command()
-  if request.adds_data() and not has_memory { return @tell(connection, :refused(command, :full)) }
   @carry_out(connection, request, now) catch refusal {
     @tell(connection, :refused(command, refusal))
   }
@@ -153,13 +149,13 @@ fn Room.carry_out(edit self, connection: ConnectionId, take request: Request, no
   match take request {
     :pong(id) if id == outbox.pacing_ping_id => {
       peer.outbox.record_answer()
-      @feed_host()
+      @feed()
     }
     :pong(id) => peer.link.record_pong(id, now)
     :leave => @dismiss(connection, :left, now)
     :input(number, body) => @accept_input(connection, Input { player: peer.name, number, body })
     :ready(term) => @mark_ready(connection, term, now)
-    :as_host(term, action) => @act_as_host(connection, term, action)
+    :as_host(term, action) => @act_as_host(connection, term, action, now)
   }
 }
 

@@ -20,7 +20,7 @@ fn Room.settle(edit self, now: MonotonicTime) {
   }
 
   @announce()
-  @feed_host()
+  @feed()
 }
 
 // All the connections, with the best host first.

@@ -1,0 +1,139 @@
+// These tests drive one match by the frames that its players would send, on a clock of their own.
+
+// A match, and the latest connection of each of its players.
+type Play {
+  room: Room,
+  now: MonotonicTime = MonotonicTime.distant_past(),
+  connections: Map<Text, ConnectionId> = Map(),
+}
+
+fn arrival(name: Name, add_ons: Str) -> Arrival {
+  owned = Set.of(add_ons.words().filter_map(word => AddOn.of(word)))
+  Arrival { name, add_ons: owned, bell: tasks.Notify.new() }
+}
+
+fn Play.join(edit self, name: Name, add_ons: Str) fails Refusal {
+  @connections[name] = @room.join(arrival(name, add_ons), "{name}-token", @now)
+}
+
+fn Play.resume(edit self, name: Name, add_ons: Str) fails Refusal {
+  @connections[name] = @room.resume(arrival(name, add_ons), "{name}-token", @now)
+}
+
+fn Play.hang_up(edit self, name: Str) { @room.hang_up(@connections[name], @now) }
+
+fn Room.handle_frames(edit self, connection: ConnectionId, frames: [u8], now: MonotonicTime) {
+  var rest = frames
+  while not rest.is_empty() {
+    :whole(request, size) = protocol.parse_frame(rest) else panic("a bad frame")
+    @handle(connection, request, now)
+    rest = rest[size..]
+  }
+}
+
+// Returns all that the player has been sent since it last looked.
+fn Play.send(edit self, name: Str, frames: Str) -> Text {
+  @room.handle_frames(@connections[name], frames, @now)
+  @room.take_output(@connections[name], @now).bytes.utf8_lossy()
+}
+
+fn Play.receive(edit self, name: Str) -> Text { @send(name, "") }
+
+fn Play.discard_output(edit self) {
+  for name in @connections.keys() { _ = @receive(name) }
+}
+
+// Ann hosts a match with trains. Bob is the successor, and Cat has boats as well.
+fn running_match() -> Play fails Refusal {
+  var play = Play { room: Room.new("code", arrival("ann", "trains").add_ons) }
+  play.join("ann", "trains boats")
+  play.join("bob", "trains")
+  play.join("cat", "trains boats")
+  _ = play.send("ann", "READY 1\n")
+  play.discard_output()
+  play
+}
+
+// ## Snapshots
+
+test "the successor is sent each snapshot, so a takeover only needs the inputs since" {
+  var play = running_match()
+  _ = play.send("cat", "INPUT 1 1\na\nINPUT 2 1\nb\n")
+  _ = play.receive("ann")
+  expect play.send("ann", "SNAPSHOT 1 1 5 trains\nPART 1 3\nwor\nPART 1 2\nld\n") == "SAVED 1\n"
+  expect play.receive("bob") == "SNAPSHOT 1 5 trains\nPART 5\nworld\n"
+  expect play.receive("cat") == ""
+
+  play.hang_up("ann")
+  expect play.receive("bob")
+    == "PLAYER ann away\nMOVING 2 bob\nSUCCESSOR cat\nRESTORE 2 1\nINPUT 2 cat 2 1\nb\n"
+}
+
+test "a snapshot with an add-on that the successor lacks goes to a new successor" {
+  var play = running_match()
+  _ = play.send("ann", "SNAPSHOT 1 0 0 boats\n")
+  expect play.receive("bob") == "SUCCESSOR cat\n"
+  expect play.receive("cat") == "SUCCESSOR cat\nSNAPSHOT 0 0 boats\n"
+}
+
+test "a host that's lost partway through a snapshot leaves the last whole one" {
+  var play = running_match()
+  _ = play.send("cat", "INPUT 1 1\na\n")
+  _ = play.send("ann", "SNAPSHOT 1 1 5 boats\nPART 1 3\nwor\n")
+  play.hang_up("ann")
+  expect play.receive("bob").ends_with("RESTORE 2 1\nINPUT 1 cat 1 1\na\n")
+}
+
+test "a part that doesn't fit ends its snapshot, and so does the start of another" {
+  var play = running_match()
+  expect play.send("ann", "SNAPSHOT 1 0 2\nPART 1 3\nabc\nPART 1 2\nab\n")
+    == "ERR PART stray\nERR PART stray\n"
+  expect play.send("ann", "SNAPSHOT 1 0 2\nPART 1 1\na\nSNAPSHOT 1 0 0\nPART 1 1\nb\n")
+    == "SAVED 0\nERR PART stray\n"
+}
+
+test "a large snapshot is paced, and its receiver isn't ready until it has all been sent" {
+  var play = running_match()
+  _ = play.send("ann", "SNAPSHOT 1 0 300000\n" + "PART 1 60000\n{"x".repeat(60_000)}\n".repeat(5))
+  first = play.receive("bob")
+  expect first.count("x") == 8 * 32_768 and first.count("PING 0\n") == 8
+
+  play.hang_up("ann")
+  expect play.send("bob", "READY 2\n").ends_with("SUCCESSOR cat\nERR READY not_ready\n")
+  rest = play.send("bob", "PONG 0\n".repeat(8))
+  expect rest.count("x") == 300_000 - 8 * 32_768 and rest.ends_with("x\nRESTORE 2 0\n")
+}
+
+// ## The right to host
+
+test "nobody but the host of the current term can act as host" {
+  var play = running_match()
+  play.resume("ann", "trains")
+  _ = play.send("bob", "READY 2\n")
+  play.discard_output()
+
+  (name, term) = each(("ann", 1), ("ann", 2), ("bob", 1), ("cat", 2))
+  frames = "READY {term}\nSEND {term} * 0\n\nSNAPSHOT {term} 0 0\nPART {term} 0\n\n"
+  expect play.send(name, frames)
+    == "ERR READY not_host\nERR SEND not_host\nERR SNAPSHOT not_host\nERR PART not_host\n"
+  for other in ["ann", "bob", "cat"] { expect play.receive(other) == "" }
+}
+
+test "a former host who is chosen again has to restore the match like anyone else" {
+  var play = running_match()
+  _ = play.send("ann", "INPUT 1 1\na\nSNAPSHOT 1 0 0 boats\n")
+  _ = play.send("cat", "LEAVE\n")
+  play.resume("ann", "boats")
+  expect play.receive("ann")
+    .ends_with("MOVING 2 ann\nSNAPSHOT 0 0 boats\nRESTORE 2 1\nINPUT 1 ann 1 1\na\n")
+  expect play.send("ann", "SEND 1 * 0\n\nSEND 2 * 0\n\n")
+    == "ERR SEND not_host\nERR SEND not_ready\n"
+}
+
+test "the host's state goes to one player, or to all the others" {
+  var play = running_match()
+  expect play.send("ann", "SEND 1 * 1\na\nSEND 1 cat 1\nb\nSEND 1 dan 0\n\n")
+    == "ERR SEND unknown\n"
+  expect play.receive("bob") == "STATE 1 1\na\n"
+  expect play.receive("cat") == "STATE 1 1\na\nSTATE 1 1\nb\n"
+}
