@@ -219,6 +219,10 @@ pub fn Game.save(edit self, connection: ConnectionId, term: Int, take snapshot: 
   @journal.save(snapshot)
 }
 
-fn Game.has_all(self, connection: ConnectionId, needs: Set<AddOn>) -> Bool {
+pub fn Game.has_all(self, connection: ConnectionId, needs: Set<AddOn>) -> Bool {
   @add_ons.get(connection) is some(owned) and owned.has_all(needs)
+}
+
+pub fn Game.has(self, connection: ConnectionId, add_on: AddOn) -> Bool {
+  @add_ons.get(connection) is some(owned) and owned.has(add_on)
 }

@@ -44,7 +44,13 @@ fn Room.mark_ready(edit self, connection: ConnectionId, term: Int, now: Monotoni
     fails Refusal {
   is_downloading = @game.is_host(connection) and @peers.get(connection)?.restore_term != @game.term
   if is_downloading and term == @game.term { fail Refusal.not_ready }
+  was_ready = @game.host?.is_ready == true
   @game.mark_ready(connection, term)
+  if was_ready { return }
+
+  // The world is now the snapshot's, with those of the newer add-ons that this host has.
+  kept = @in_play.filter(add_on => @game.has(connection, add_on))
+  @set_in_play(kept.union(@game.journal.snapshot.needs))
   @settle(now)
 }
 
@@ -61,6 +67,11 @@ fn Room.act_as_host(
   @game.check_host(connection, term)
   match take action {
     :send(receiver, body) => @send_state(receiver, body)
+    :using(add_ons) => {
+      if not @game.has_all(connection, add_ons) { fail Refusal.add_ons }
+      @set_in_play(add_ons)
+      @settle(now)
+    }
     :snapshot(through, size, needs) =>
       @upload(connection, Upload.new(through, size, needs), [], now)
     :part(body) => {

@@ -82,7 +82,7 @@ test "players see each other come and go, and only the token gets a seat back" {
   with_server(() => {
     code = greet("ann", "CREATE ann").code
     bob = greet("bob", "JOIN {code} bob")
-    expect bob.rest.starts_with("0\nPLAYER ann here\nPLAYER bob here\n")
+    expect bob.rest.starts_with("0\nUSING\nPLAYER ann here\nPLAYER bob here\n")
     expect receive("ann").starts_with("PLAYER bob here\n")
 
     close("bob")

@@ -1,6 +1,6 @@
 // Writes what the relay sends to players.
 import ./journal { Input, Snapshot }
-import ./names { AddOn }
+import ./names { AddOn, Name }
 import ./refusal { Refusal }
 
 pub type Presence = here | away | gone
@@ -12,6 +12,7 @@ pub type Dismissal =
   | silent     // Nothing has come from the player for too long.
   | slow       // The player isn't reading fast enough.
   | stalled    // The player was chosen to host, and didn't restore the match in time.
+  | add_ons    // The host no longer has an add-on that the snapshot needs.
   | malformed  // The player sent something that isn't a request.
 
 pub type Message =
@@ -22,6 +23,8 @@ pub type Message =
   | moving(term: Int, host: Str)
   | hosted(term: Int, host: Str)
   | successor(name: Str?)
+  | using(in_play: read Set<AddOn>)
+  | ranks(names: [Name])
   | snapshot(read Snapshot)
   | part(body: [u8])
   | saved(through: Int)
@@ -42,6 +45,8 @@ pub fn Message.encode(self) -> List<u8> {
     :moving(term, host) => line("MOVING {term} {host}")
     :hosted(term, host) => line("HOST {term} {host}")
     :successor(name) => line("SUCCESSOR {name else "-"}")
+    :using(in_play) => line("USING{listed(in_play)}")
+    :ranks(players) => line("RANKS{players.map(name => " {name}").join("")}")
     :snapshot(saved) => line("SNAPSHOT {saved.through} {saved.world.size}{listed(saved.needs)}")
     :part(body) => with_body("PART", body)
     :saved(through) => line("SAVED {through}")

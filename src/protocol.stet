@@ -14,6 +14,8 @@ pub type Entry = create | join(code: Text) | resume(code: Text, token: Text)
 pub type Request =
   | pong(id: Int)
   | leave
+  | have(Set<AddOn>)
+  | ranks
   | input(number: Int, body: List<u8>)
   | ready(term: Int)
   | as_host(term: Int, action: HostAction)
@@ -21,6 +23,7 @@ pub type Request =
 // What only the host may do. With no receiver, `send` is for all the other players.
 pub type HostAction =
   | send(receiver: Name?, body: List<u8>)
+  | using(Set<AddOn>)
   | snapshot(through: Size, size: SnapshotSize, needs: Set<AddOn>)
   | part(body: List<u8>)
 
@@ -29,9 +32,12 @@ pub fn Request.command(self) -> Literal {
   match self {
     :pong(_) => "PONG"
     :leave => "LEAVE"
+    :have(_) => "HAVE"
+    :ranks => "RANKS"
     :input(_, _) => "INPUT"
     :ready(_) => "READY"
     :as_host(_, :send(_, _)) => "SEND"
+    :as_host(_, :using(_)) => "USING"
     :as_host(_, :snapshot(_, _, _)) => "SNAPSHOT"
     :as_host(_, :part(_)) => "PART"
   }
@@ -76,7 +82,10 @@ fn parse_line(words: [Str]) -> Request? {
   match words {
     ["PONG", id] => :pong(try parse_number(id))
     ["LEAVE"] => :leave
+    ["HAVE", ..] => :have(try parse_add_ons(words[1..]))
+    ["RANKS"] => :ranks
     ["READY", term] => :ready(try parse_number(term))
+    ["USING", term, ..] => :as_host(try parse_number(term), :using(try parse_add_ons(words[2..])))
     ["SNAPSHOT", term, through, size, ..] => {
       needs = try parse_add_ons(words[4..])
       bytes = try SnapshotSize.of(try parse_number(size))

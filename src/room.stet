@@ -38,6 +38,7 @@ data Peer {
 pub type Room {
   code: Text,
   game: Game,
+  in_play: Set<AddOn>,  // These may be newer than the snapshot's.
   seats: Map<Name, Seat> = Map(),
   peers: Map<ConnectionId, Peer> = Map(),
   restore_deadline: MonotonicTime = MonotonicTime.distant_future(),
@@ -52,7 +53,9 @@ pub data Arrival { name: Name, add_ons: Set<AddOn>, bell: tasks.Notify }
 // If `is_last` is set, the connection ends after these bytes.
 pub data Output { bytes: List<u8>, is_last: Bool }
 
-pub fn Room.new(code: Str, add_ons: Set<AddOn>) -> Room { Room { code, game: Game.new(add_ons) } }
+pub fn Room.new(code: Str, add_ons: Set<AddOn>) -> Room {
+  Room { code, game: Game.new(add_ons), in_play: add_ons }
+}
 
 pub fn Room.is_over(self) -> Bool { @seats.is_empty() and @farewells.is_empty() }
 
@@ -94,6 +97,7 @@ fn Room.seat(
 
   var peer = Peer { name, connected_at: now, drops, outbox: Outbox.new(bell) }
   peer.tell(:welcome(@code, token, @game.journal.last_number(name)))
+  peer.tell(:using(@in_play))
   for other, seat in @seats {
     peer.tell(:player(other, if seat.whereabouts is :away(_) { :away } else { :here }))
   }
@@ -153,6 +157,8 @@ fn Room.carry_out(edit self, connection: ConnectionId, take request: Request, no
     }
     :pong(id) => peer.link.record_pong(id, now)
     :leave => @dismiss(connection, :left, now)
+    :have(add_ons) => @set_add_ons(connection, add_ons, now)
+    :ranks => @tell(connection, :ranks(@possible_successors(now)))
     :input(number, body) => @accept_input(connection, Input { player: peer.name, number, body })
     :ready(term) => @mark_ready(connection, term, now)
     :as_host(term, action) => @act_as_host(connection, term, action, now)

@@ -104,6 +104,69 @@ test "a large snapshot is paced, and its receiver isn't ready until it has all b
   expect rest.count("x") == 300_000 - 8 * 32_768 and rest.ends_with("x\nRESTORE 2 0\n")
 }
 
+// ## Ranking
+
+// Passes a second, in which each of these players answers its ping after that long, in order.
+fn Play.ping(edit self, round_trips: [(Str, Duration)]) {
+  start = @now
+  @room.beat(5, start)
+  for (name, round_trip) in round_trips {
+    ping =
+      @receive(name).lines().first_where(line => line.starts_with("PING ")) else panic("no ping")
+    @room.handle_frames(@connections[name], "{ping.replace("PING", "PONG")}\n", start + round_trip)
+  }
+
+  @now = start + 1s
+}
+
+test "the successor's place goes to a link that's clearly better" {
+  var play = running_match()
+  play.ping([("ann", 1ms), ("cat", 60ms), ("bob", 80ms)])
+  expect play.send("ann", "RANKS\n") == "RANKS bob cat\n"
+  for _ in 0..9 { play.ping([("ann", 1ms), ("cat", 20ms), ("bob", 80ms)]) }
+  expect play.send("ann", "RANKS\n") == "RANKS cat bob\n"
+  expect play.room.game.successor == play.connections["cat"]
+}
+
+test "a player who has dropped out ranks below one who has stayed" {
+  var play = running_match()
+  play.resume("bob", "trains")
+  for _ in 0..3 { play.ping([("ann", 1ms), ("bob", 20ms), ("cat", 70ms)]) }
+  expect play.send("ann", "RANKS\n") == "RANKS cat bob\n"
+}
+
+test "the match doesn't move to a successor who went quiet just after the host" {
+  var play = running_match()
+  play.ping([("ann", 1ms), ("bob", 10ms), ("cat", 200ms)])
+  play.ping([("bob", 10ms), ("cat", 200ms)])
+  for _ in 0..5 { play.ping([("cat", 200ms)]) }
+  expect play.room.status() == :moving(2, "cat")
+}
+
+test "an add-on that comes into play changes the successor before any snapshot needs it" {
+  var play = running_match()
+  expect play.send("ann", "USING 1 planes\n") == "ERR USING add_ons\n"
+  expect play.send("ann", "USING 1 trains boats\nRANKS\n")
+    == "USING trains boats\nSUCCESSOR cat\nRANKS cat bob\n"
+}
+
+test "as a last resort the match goes on without an add-on that its snapshot doesn't need" {
+  var play = running_match()
+  _ = play.send("cat", "LEAVE\n")
+  _ = play.send("ann", "USING 1 boats\nLEAVE\n")
+  _ = play.receive("bob")
+  expect play.send("bob", "READY 2\n").starts_with("USING trains\nHOST 2 bob\n")
+}
+
+test "a match that nobody can host waits, with its inputs, for someone to install its add-ons" {
+  var play = running_match()
+  _ = play.send("cat", "LEAVE\n")
+  expect play.send("ann", "SNAPSHOT 1 0 0 boats\nHAVE trains\n").ends_with("BYE add_ons\n")
+  expect play.send("bob", "INPUT 1 1\na\nRANKS\n").ends_with("WAITING boats\nACK 1\nRANKS\n")
+  expect play.send("bob", "HAVE boats\n")
+    == "MOVING 2 bob\nSNAPSHOT 0 0 boats\nRESTORE 2 1\nINPUT 1 bob 1 1\na\n"
+}
+
 // ## The right to host
 
 test "nobody but the host of the current term can act as host" {
@@ -113,9 +176,9 @@ test "nobody but the host of the current term can act as host" {
   play.discard_output()
 
   (name, term) = each(("ann", 1), ("ann", 2), ("bob", 1), ("cat", 2))
-  frames = "READY {term}\nSEND {term} * 0\n\nSNAPSHOT {term} 0 0\nPART {term} 0\n\n"
+  frames = "READY {term}\nSEND {term} * 0\n\nSNAPSHOT {term} 0 0\nPART {term} 0\n\nUSING {term}\n"
   expect play.send(name, frames)
-    == "ERR READY not_host\nERR SEND not_host\nERR SNAPSHOT not_host\nERR PART not_host\n"
+    == ["READY", "SEND", "SNAPSHOT", "PART", "USING"].map(word => "ERR {word} not_host\n").join("")
   for other in ["ann", "bob", "cat"] { expect play.receive(other) == "" }
 }
 

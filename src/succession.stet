@@ -27,7 +27,7 @@ fn Room.settle(edit self, now: MonotonicTime) {
 fn Room.ranked(self, now: MonotonicTime) -> List<ConnectionId> {
   candidates = @peers.map((connection, peer) => Candidate {
     connection,
-    missing_add_ons: 0,
+    missing_add_ons: @in_play.count(add_on => not @game.has(connection, add_on)),
     delay: peer.link.delay(now),
     connected_for: now - peer.connected_at,
     drops: peer.drops,
@@ -35,6 +35,33 @@ fn Room.ranked(self, now: MonotonicTime) -> List<ConnectionId> {
   })
 
   ranking.rank(candidates).map(candidate => candidate.connection)
+}
+
+// The players who could take over, with the best first.
+fn Room.possible_successors(self, now: MonotonicTime) -> List<Name> {
+  @ranked(now)
+    .filter(connection => @game.can_host(connection) and not @game.is_host(connection))
+    .filter_map(connection => @name_of(connection))
+}
+
+// A host who can no longer run the match is dismissed, so that a term only ever ends with its
+// host's connection.
+fn Room.set_add_ons(
+  edit self,
+  connection: ConnectionId,
+  take add_ons: Set<AddOn>,
+  now: MonotonicTime,
+) {
+  was_host = @game.is_host(connection)
+  @game.set_add_ons(connection, add_ons)
+  if was_host and not @game.is_host(connection) { @remove(connection, :add_ons, now) }
+  @settle(now)
+}
+
+fn Room.set_in_play(edit self, take add_ons: Set<AddOn>) {
+  if add_ons == @in_play { return }
+  @tell_everyone(:using(add_ons))
+  @in_play = add_ons
 }
 
 fn Room.name_of(self, connection: ConnectionId?) -> Name? { @peers.get(try connection)?.name }

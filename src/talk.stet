@@ -37,9 +37,10 @@ pub fn handle_connection(edit connection: listener.Connection) {
   }
 }
 
-// Handles each whole frame that has arrived, and leaves the rest buffered.
+// Handles each whole frame that has arrived, and leaves the rest buffered. Others get their
+// turns in between, since a few bytes can ask for a whole match to be ranked again.
 fn handle_frames(edit connection: listener.Connection, session: Session) {
-  loop {
+  while tasks.yield_now() {
     match take protocol.parse_frame(connection.buffered()) {
       :whole(request, size) => {
         connection.skip(size)
