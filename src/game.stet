@@ -3,8 +3,8 @@
 // The right to host belongs to a connection and not to a player, and no connection's id is used
 // twice. So a host who reconnects comes back as an ordinary player. Each choice of a host begins a
 // new *term*, which the host has to name in all that it does.
-import ./journal { Input, Journal, Snapshot }
-import ./names { AddOn }
+import ./journal { Input, Journal, Snapshot, Span, covers }
+import ./names { AddOn, Name }
 import ./refusal { Refusal }
 
 pub type ConnectionId = Size
@@ -17,6 +17,9 @@ pub type Host {
   pub readonly restored_from: Size,  // the last input in the snapshot that it started from
   pub readonly replay_end: Int,      // the last input when it was chosen
   pub readonly last_sent: Size,
+
+  // For each player, the numbers of their inputs in the replay.
+  pub readonly replayed: Map<Name, Span>,
 
   // Every input that `next_input` has given this host, in order.
   pub readonly received: ProofOnly<List<Input>> = proof_only([]),
@@ -50,7 +53,15 @@ pub type Game {
     }
   }
 
-  claim if @host is some(host) { host.restored_from <= host.replay_end }
+  // **The report.** An input is listed as replayed exactly if it's in the replay.
+  claim if @host is some(host) {
+    host.restored_from <= host.replay_end <= @journal.history.size
+      and every at, input in @journal.history {
+        covers(host.replayed, input) == (host.restored_from <= at < host.replay_end)
+      }
+      and every name, span in host.replayed { span.through <= @journal.last_number(name) }
+  }
+
   claim every connection, _ in @add_ons { connection < @next_connection }
 
   // **Only by being chosen.** Nothing but `choose` makes a connection the host or begins a term.
@@ -138,9 +149,14 @@ pub fn Game.choose(edit self, ranking: [ConnectionId]) {
   claim @successor == ranking.first_where(other => @can_host(other) and not @is_host(other))
 
   if @host is none and ranking.first_where(connection => @can_host(connection)) is some(best) {
-    through = @journal.snapshot.through
-    replay_end = @journal.last_position()
-    @host = Host { connection: best, restored_from: through, replay_end, last_sent: through }
+    @host = Host {
+      connection: best,
+      restored_from: @journal.snapshot.through,
+      replay_end: @journal.last_position(),
+      last_sent: @journal.snapshot.through,
+      replayed: @journal.unsaved_numbers(),
+    }
+
     @term += 1
   }
 

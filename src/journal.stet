@@ -11,13 +11,19 @@ const max_player_backlog = 1 << 20
 const max_match_backlog = 64 << 20
 const input_overhead = 128
 
+// A name's numbering is kept for the whole match, even if its player leaves.
+const max_senders = 10_000
+
 pub data Input { player: Name, number: Int, body: List<u8> }
 
 // The world after the first `through` inputs. The relay never looks inside `world`.
 pub data Snapshot { through: Size, needs: Set<AddOn>, world: List<u8> }
 
-// How many of one player's inputs were ever accepted, and what those since the snapshot cost.
-data Sender { accepted: Int = 0, backlog: Size = 0 }
+// The numbers or positions that follow `after`, up to and including `through`.
+pub data Span { after: Int, through: Int }
+
+// The numbers of one player's last saved and last accepted inputs, and what those between cost.
+data Sender { saved: Int = 0, accepted: Int = 0, backlog: Size = 0 }
 
 pub type Journal {
   pub readonly snapshot: Snapshot,
@@ -42,6 +48,12 @@ pub type Journal {
     }
   }
   claim every input in @history { input.number <= sender(@senders, input.player).accepted }
+
+  // A player's inputs are in the snapshot up to a number, and not beyond it.
+  claim every at, input in @history {
+    (input.number <= sender(@senders, input.player).saved) == (at < @snapshot.through)
+  }
+  claim every _, each in @senders { each.saved <= each.accepted }
 
   claim @backlog == @inputs.sum(input => cost(input)) and @backlog <= max_match_backlog
   claim every name: Name { sender(@senders, name).backlog == backlog_of(name, @inputs) }
@@ -72,9 +84,37 @@ pub fn Journal.size(self) -> Int { @snapshot.world.size + @backlog }
 // The number of a player's latest input, or 0 if there has never been one.
 pub fn Journal.last_number(self, player: Name) -> Int { sender(@senders, player).accepted }
 
+// For each player with inputs since the snapshot, the numbers of those inputs.
+pub fn Journal.unsaved_numbers(self) -> Map<Name, Span> {
+  claim every at, input in @history { covers(result, input) == (at >= @snapshot.through) }
+  claim every name, span in result { span.through == @last_number(name) }
+
+  var spans = Map<Name, Span>()
+  for name, each in @senders {
+    invariant every done, span in spans {
+      span.after == sender(@senders, done).saved and span.through == sender(@senders, done).accepted
+    }
+
+    invariant every done, other in @senders {
+      _rest.has(done) or spans.has(done) or other.saved == other.accepted
+    }
+
+    if each.saved < each.accepted {
+      spans[name] = Span { after: each.saved, through: each.accepted }
+    }
+  }
+
+  spans
+}
+
+pub spec fn covers(spans: Map<Name, Span>, input: Input) -> Bool {
+  spans.get(input.player) is some(span) and span.after < input.number <= span.through
+}
+
 // Adds an input, unless it's a repeat of one that was already accepted.
 pub fn Journal.append(edit self, take input: Input) fails Refusal {
   spec is_next = old input.number == old @last_number(input.player) + 1
+  claim every name: Name { @last_number(name) >= old @last_number(name) }
   claim @history == if succeeds and is_next { old @history + [old input] } else { old @history }
   claim if succeeds { old input.number <= @last_number(old input.player) }
   claim identical(@snapshot, old @snapshot)
@@ -82,13 +122,14 @@ pub fn Journal.append(edit self, take input: Input) fails Refusal {
   so_far = sender(@senders, input.player)
   if input.number <= so_far.accepted { return }
   if input.number > so_far.accepted + 1 { fail Refusal.gap }
+  if @senders.size >= max_senders and not @senders.has(input.player) { fail Refusal.full }
 
   backlog = so_far.backlog + cost(input)
   if backlog > max_player_backlog or @backlog + cost(input) > max_match_backlog {
     fail Refusal.backlog
   }
 
-  @senders[input.player] = Sender { accepted: input.number, backlog }
+  @senders[input.player] = Sender { ..so_far, accepted: input.number, backlog }
   @backlog += cost(input)
   @history = proof_only(@history + [input])
   @inputs.push(input)
@@ -98,6 +139,7 @@ pub fn Journal.append(edit self, take input: Input) fails Refusal {
 pub fn Journal.save(edit self, take snapshot: Snapshot) {
   proved require @snapshot.through <= snapshot.through <= @last_position()
   claim identical(@snapshot, old snapshot) and @history == old @history
+  claim every name: Name { @last_number(name) == old @last_number(name) }
 
   included = snapshot.through - @snapshot.through
   for at, input in @inputs[..included] {
@@ -107,8 +149,15 @@ pub fn Journal.save(edit self, take snapshot: Snapshot) {
     }
 
     invariant @backlog == @inputs[at..].sum(left => cost(left))
+    invariant every earlier, other in @history {
+      (other.number <= sender(@senders, other.player).saved) == (earlier < @snapshot.through + at)
+    }
 
-    @senders.get_or_insert(input.player, Sender {}).backlog -= cost(input)
+    invariant every _, each in @senders { each.saved <= each.accepted }
+
+    so_far = sender(@senders, input.player)
+    backlog = so_far.backlog - cost(input)
+    @senders[input.player] = Sender { ..so_far, saved: input.number, backlog }
     @backlog -= cost(input)
   }
 

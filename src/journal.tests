@@ -12,6 +12,10 @@ test "inputs are kept in order of arrival, until a snapshot includes them" {
 
   journal.save(snapshot(1))
   expect journal.inputs == [input("bob", 1), input("ann", 2)]
+  expect journal.unsaved_numbers() == Map.of_pairs([
+    ("ann", Span { after: 1, through: 2 }),
+    ("bob", Span { after: 0, through: 1 }),
+  ])
   expect journal.last_position() == 3 and journal.last_number("ann") == 2
 }
 
@@ -48,4 +52,11 @@ test "new names don't get around the match's limit" {
   }
 
   expect journal.append(input("late", 1)) fails :backlog
+}
+
+test "a match remembers only so many names, and those it has can go on" {
+  var journal = Journal.new(Set())
+  for player in 0..10_000 { journal.append(input("p{player}", 1)) }
+  expect journal.append(input("late", 1)) fails :full
+  journal.append(input("p0", 2))
 }

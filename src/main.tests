@@ -136,16 +136,17 @@ test "the match moves to a player with its add-ons when the host's connection cl
   with_server(() => {
     ann = greet("ann", "CREATE ann trains")
     expect ann.rest.ends_with("MOVING 1 ann\nSNAPSHOT 0 0 trains\nRESTORE 1 0\n")
-    expect send("ann", "READY 1\n") == "HOST 1 ann\n"
+    expect send("ann", "READY 1\n") == "HOST 1 ann\nREPLAYED 1 - -\n"
     _ = greet("bob", "JOIN {ann.code} bob boats")
     cat = greet("cat", "JOIN {ann.code} cat trains")
-    expect cat.rest.ends_with("HOST 1 ann\nSUCCESSOR cat\nSNAPSHOT 0 0 trains\n")
+    expect cat.rest.ends_with("HOST 1 ann\nREPLAYED 1 - -\nSUCCESSOR cat\nSNAPSHOT 0 0 trains\n")
 
     _ = receive("bob")
     close("ann")
     expect receive("cat") == "PLAYER ann away\nMOVING 2 cat\nSUCCESSOR -\nRESTORE 2 0\n"
-    expect send("cat", "READY 2\n") == "HOST 2 cat\n"
-    expect receive("bob") == "PLAYER ann away\nMOVING 2 cat\nSUCCESSOR -\nHOST 2 cat\n"
+    expect send("cat", "READY 2\n") == "HOST 2 cat\nREPLAYED 2 - -\n"
+    expect receive("bob")
+      == "PLAYER ann away\nMOVING 2 cat\nSUCCESSOR -\nHOST 2 cat\nREPLAYED 2 - -\n"
 
     close("cat")
     expect receive("bob") == "PLAYER cat away\nWAITING trains\n"

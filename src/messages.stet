@@ -1,5 +1,5 @@
 // Writes what the relay sends to players.
-import ./journal { Input, Snapshot }
+import ./journal { Input, Snapshot, Span }
 import ./names { AddOn, Name }
 import ./refusal { Refusal }
 
@@ -22,6 +22,7 @@ pub type Message =
   | waiting(needs: read Set<AddOn>)
   | moving(term: Int, host: Str)
   | hosted(term: Int, host: Str)
+  | replayed(term: Int, positions: Span, own_numbers: Span?)
   | successor(name: Str?)
   | using(in_play: read Set<AddOn>)
   | ranks(names: [Name])
@@ -44,6 +45,7 @@ pub fn Message.encode(self) -> List<u8> {
     :waiting(needs) => line("WAITING{listed(needs)}")
     :moving(term, host) => line("MOVING {term} {host}")
     :hosted(term, host) => line("HOST {term} {host}")
+    :replayed(term, positions, own) => line("REPLAYED {term} {range(positions)} {range(own)}")
     :successor(name) => line("SUCCESSOR {name else "-"}")
     :using(in_play) => line("USING{listed(in_play)}")
     :ranks(players) => line("RANKS{players.map(name => " {name}").join("")}")
@@ -64,5 +66,13 @@ pub fn Message.encode(self) -> List<u8> {
 fn line(words: Str) -> List<u8> { concat([words, "\n"]) }
 
 fn with_body(words: Str, body: [u8]) -> List<u8> { concat(["{words} {body.size}\n", body, "\n"]) }
+
+fn range(span: Span?) -> Text {
+  if span is some(found) and found.after < found.through {
+    "{found.after + 1}-{found.through}"
+  } else {
+    "-"
+  }
+}
 
 fn listed(add_ons: Set<AddOn>) -> Text { add_ons.map(add_on => " {add_on}").join("") }

@@ -5,7 +5,7 @@ import sha256
 import tasks
 import server/config
 import ./game { ConnectionId, Game, Host }
-import ./journal { Input, Journal }
+import ./journal { Input, Journal, Span }
 import ./link { Link }
 import ./messages { Dismissal, Message }
 import ./names { AddOn, Name }

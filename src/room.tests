@@ -104,6 +104,46 @@ test "a large snapshot is paced, and its receiver isn't ready until it has all b
   expect rest.count("x") == 300_000 - 8 * 32_768 and rest.ends_with("x\nRESTORE 2 0\n")
 }
 
+// ## The replay
+
+test "each player is told which of its inputs were replayed, even one who was away" {
+  var play = running_match()
+  _ = play.send("cat", "INPUT 1 1\na\nINPUT 2 1\nb\n")
+  _ = play.send("ann", "INPUT 1 1\nc\nSNAPSHOT 1 1 0 trains\n")
+  _ = play.send("cat", "INPUT 3 1\nd\n")
+  play.hang_up("ann")
+
+  // This comes too late for the replay, and follows it.
+  _ = play.send("cat", "INPUT 4 1\ne\n")
+  expect play.receive("bob").ends_with(
+    "RESTORE 2 3\nINPUT 2 cat 2 1\nb\nINPUT 3 ann 1 1\nc\nINPUT 4 cat 3 1\nd\nINPUT 5 cat 4 1\ne\n"
+  )
+  expect play.send("bob", "READY 2\nREADY 2\n") == "HOST 2 bob\nREPLAYED 2 2-4 -\n"
+  expect play.receive("cat") == "HOST 2 bob\nREPLAYED 2 2-4 2-3\n"
+
+  play.resume("ann", "trains")
+  expect play.receive("ann").contains("HOST 2 bob\nREPLAYED 2 2-4 1-1\n")
+}
+
+test "if the successor is lost as well, the next one gets the whole replay" {
+  var play = running_match()
+  _ = play.send("cat", "INPUT 1 1\na\n")
+  play.hang_up("ann")
+  _ = play.send("bob", each("", "READY 2\n"))
+  play.hang_up("bob")
+  expect play.receive("cat").ends_with("RESTORE 3 1\nINPUT 1 cat 1 1\na\n")
+}
+
+test "a player who comes back learns its last input's number, and resending is harmless" {
+  var play = running_match()
+  _ = play.send("cat", "INPUT 1 1\na\n")
+  play.resume("cat", "")
+  expect play.receive("cat").starts_with("WELCOME code cat-token 1\n")
+  expect play.send("cat", "INPUT 1 1\na\nINPUT 3 1\nc\nINPUT 2 1\nb\n")
+    == "ACK 1\nERR INPUT gap\nACK 2\n"
+  expect play.receive("ann").count("INPUT") == 2
+}
+
 // ## Ranking
 
 // Passes a second, in which each of these players answers its ping after that long, in order.

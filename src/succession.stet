@@ -81,6 +81,11 @@ fn Room.announce(edit self) {
         :moving(term, host) => :moving(term, host)
         :hosted(term, host) => :hosted(term, host)
       })
+
+      if @game.host is some(host) and host.is_ready {
+        positions = Span { after: host.restored_from, through: host.replay_end }
+        peer.tell(:replayed(@game.term, positions, host.replayed.get(peer.name)))
+      }
     }
 
     if peer.told.successor != successor { peer.tell(:successor(successor)) }
