@@ -1,0 +1,214 @@
+// Plays matches in which players come, go and change add-ons at random. They act only on the bytes
+// that they're sent, and what they end up with is compared with a plain record of the match.
+//
+// The game's world is the list of inputs that it has applied, so an input that's lost, repeated or
+// out of order shows at once.
+import random
+import tasks
+import ./game { ConnectionId }
+import ./names { Name }
+import ./protocol
+import ./room { Arrival, Room }
+
+data Player { name: Name, has_seat: Bool = false, add_ons: List<Text> = [], online: Client? = none }
+
+// What a player knows on its current connection.
+data Client {
+  connection: ConnectionId,
+  pings: List<Text> = [],  // those that it has yet to answer
+  snapshot: Text = "",
+  term: Int = 0,  // the term that it was told to restore
+  replay_left: Int = 0,
+  world: List<Text> = [],
+}
+
+data Trial {
+  rng: random.Rng,
+  room: Room = Room.new("code", Set()),
+  now: MonotonicTime = MonotonicTime.distant_past(),
+  players: List<Player> = [Player { name: "a" }, Player { name: "b" }, Player { name: "c" }],
+
+  // The plain record. An input is written as `name:number`.
+  accepted: List<Text> = [],
+  saved: Text = "",
+  saved_count: Int = 0,
+  needs: List<Text> = [],
+  term: Int = 0,
+  chosen: (Text, ConnectionId)? = none,
+  replay_from: Int = 0,
+  replay_to: Int = 0,
+  replays_checked: Int = 0,
+}
+
+fn Trial.some_add_ons(edit self, from: [Text]) -> List<Text> { from.filter(_ => @rng.below(3) > 0) }
+
+// Now and then a body is large enough to be paced.
+fn Trial.padding(edit self, size: Size) -> Text {
+  " ".repeat(if @rng.below(8) == 0 { size } else { 0 })
+}
+
+fn Trial.send(edit self, connection: ConnectionId, frame: Str) {
+  :whole(request, _) = protocol.parse_frame(frame) else panic("a bad frame")
+  @room.handle(connection, request, @now)
+}
+
+fn Trial.is_chosen(self, player: Player) -> Bool {
+  player.online is some(client) and @chosen == (player.name, client.connection)
+}
+
+// ## What the players do
+
+fn Trial.connect(edit self, edit player: Player) {
+  player.add_ons = @some_add_ons(["trains", "boats"])
+  owned = Set.of(player.add_ons.filter_map(word => names.AddOn.of(word)))
+  arrival = Arrival { name: player.name, add_ons: owned, bell: tasks.Notify.new() }
+  connection = if player.has_seat {
+    @room.resume(arrival, "t", @now)
+  } else {
+    @room.join(arrival, "t", @now)
+  }
+
+  player.has_seat = true
+  player.online = Client { connection }
+}
+
+fn Trial.act(edit self, edit player: Player) {
+  client = copy player.online else return @connect(edit player)
+  connection = client.connection
+  match @rng.below(24) {
+    0 => @connect(edit player)
+    1 => {
+      @room.hang_up(connection, @now)
+      player.online = none
+    }
+    2 => {
+      @send(connection, "LEAVE\n")
+      player.has_seat = false
+    }
+    3 => {
+      player.add_ons = @some_add_ons(["trains", "boats"])
+      @send(connection, "HAVE {player.add_ons.join(" ")}\n")
+    }
+    4 => {
+      @now += 1s
+      @room.beat(3, @now)
+    }
+    5..=7 => {
+      for id in client.pings { @send(connection, "PONG {id}\n") }
+      player.online = Client { ..client, pings: [] }
+    }
+    8..=11 => if client.replay_left == 0 { @send(connection, "READY {client.term}\n") }
+    12 => @send(connection, "SEND {@term - @rng.below(2)} * 1\n{player.name}\n")
+    13..=14 => @save(player, client)
+    else => @play(player.name, connection)
+  }
+}
+
+// Sends the next input, or one in four times the last one again.
+fn Trial.play(edit self, name: Str, connection: ConnectionId) {
+  is_new = @rng.below(4) > 0
+  number = @accepted.count(input => input.starts_with(name)) + if is_new { 1 } else { 0 }
+  body = "{name}:{number}{@padding(40_000)}"
+  if is_new { @accepted.push("{name}:{number}") }
+  @send(connection, "INPUT {number} {body.size}\n{body}\n")
+}
+
+// Everyone tries this with the current term, but it may only count for a host that's ready.
+fn Trial.save(edit self, player: Player, client: Client) {
+  needs = @some_add_ons(player.add_ons)
+  world = client.world.join(" ") + @padding(300_000)
+  if @is_chosen(player) and client.term == @term and client.replay_left == 0 {
+    @send(client.connection, "READY {@term}\n")
+    @saved = world
+    @saved_count = client.world.size
+    @needs = needs
+  }
+
+  @send(client.connection, "SNAPSHOT {@term} {client.world.size} {world.size} {needs.join(" ")}\n")
+  for part in world.bytes.chunks(50_000) {
+    @send(client.connection, "PART {@term} {part.size}\n{part.utf8_lossy()}\n")
+  }
+}
+
+// ## What they're told
+
+fn Trial.read(edit self, edit player: Player) {
+  output = @room.take_output((player.online else return).connection, @now)
+  text = output.bytes.utf8_lossy()
+  var lines = text.split('\n')
+  while lines.next() is some(line) {
+    words = line.words().list()
+    has_body = words is ["INPUT" | "PART" | "STATE", ..]
+    @hear(edit player, words, if has_body { lines.next() else panic("no body") } else { "" })
+  }
+
+  if output.is_last { player.online = none }
+}
+
+fn number(word: Str) -> Int { word.to_int() else panic("not a number") }
+
+fn Trial.hear(edit self, edit player: Player, words: [Str], body: Str) {
+  edit client = player.online else panic("it's being read")
+  match words {
+    ["PING", id] => client.pings.push(id)
+    ["SNAPSHOT", ..] => client.snapshot = ""
+    ["PART", _] => client.snapshot.add(body)
+    ["MOVING", term, name] if name == player.name => {
+      expect number(term) == @term + 1
+      @term += 1
+      @chosen = (player.name, client.connection)
+      @replay_from = @saved_count
+      @replay_to = @accepted.size
+    }
+    ["RESTORE", term, count] => {
+      expect client.snapshot == @saved and number(count) == @replay_to - @replay_from
+      client.term = number(term)
+      client.replay_left = number(count)
+      client.world = client.snapshot.words().map(word => "{word}")
+    }
+    ["INPUT", position, name, own_number, _] => {
+      client.world.push(body.trim())
+      if client.replay_left > 0 { client.replay_left -= 1 }
+      expect client.world == @accepted.first_items(number(position))
+      expect body.trim() == "{name}:{own_number}"
+    }
+    ["REPLAYED", _, positions, own] => {
+      replay = @accepted[@replay_from..@replay_to]
+      numbers = replay.filter_map(input => input.strip_prefix("{player.name}:"))
+      expect positions == if replay.is_empty() { "-" } else { "{@replay_from + 1}-{@replay_to}" }
+      expect own == if numbers.last() is some(last) { "{numbers[0]}-{last}" } else { "-" }
+      if not numbers.is_empty() { @replays_checked += 1 }
+    }
+    ["STATE", term, _] => expect number(term) == @term and @chosen?.0 == body
+    ["SUCCESSOR", name] if name == player.name => expect @is_equipped(player.add_ons)
+    else => {}
+  }
+}
+
+fn Trial.is_equipped(self, add_ons: [Text]) -> Bool { @needs.all(needed => add_ons.has(needed)) }
+
+fn Trial.step(edit self) {
+  var players = replace(edit @players, [])
+  actor = @rng.below(players.size)
+  @act(edit players[actor])
+  for edit player in players { @read(edit player) }
+
+  // There's a host whenever someone could be one, and it has the snapshot's add-ons.
+  able = players.filter(player => player.online is not none and @is_equipped(player.add_ons))
+  expect players.count(player => @is_chosen(player)) == min(able.size, 1)
+  expect able.is_empty() or able.any(player => @is_chosen(player))
+
+  // Unless pacing is holding some back, the host has applied every input.
+  if players.first_where(player => @is_chosen(player))?.online is some(host) {
+    expect host.pings.has("0") or host.world == @accepted
+  }
+
+  @players = players
+}
+
+test "every host ends up with every input, once and in order" {
+  var trial = Trial { rng: random.new(each(0..40)) }
+  for _ in 0..600 { trial.step() }
+
+  expect trial.term >= 5 and trial.replays_checked >= 3 and trial.saved_count > 0
+}
