@@ -1,19 +1,134 @@
-// Tries the built relay, for what a simulation can't show: real sockets, speed and memory.
+// Moves the largest match that the limits allow through the built relay: 64 players with 1,024
+// add-ons each, a 64 MiB snapshot, and everyone's whole share of inputs.
 import exec
 import net
 import settings
+import server/listener { Connection }
+
+const player_count = 64
+const part_size = 64 << 10
+const world_size = 64 << 20
+
+// Half of the players send the largest inputs, and half send the most.
+fn input_count(player: Int) -> Int {
+  if player % 2 == 0 { 15 } else { 8192 }
+}
+
+fn input_body(player: Int, number: Int) -> List<u8> {
+  List.filled(if player % 2 == 0 { 64 << 10 } else { 0 }, u8.wrap(player + number))
+}
+
+fn number(word: Str) -> Int { word.to_int() else panic("not a number") }
+
+// `world` holds the parts of the latest snapshot that the player was sent.
+type Player { connection: Connection, world: List<u8> = [] }
+data Frame { words: List<Text>, body: List<u8> }
+
+// Reads on to the next frame with this first word, and answers pings on the way.
+fn Player.read_until(edit self, wanted: Str) -> Frame {
+  loop {
+    words: List<Text> = @connection.read_line(80 << 10).utf8_lossy().words().map(word => "{word}")
+    var body = List<u8>()
+    if words[0] is "INPUT" | "PART" | "STATE" {
+      body = @connection.read_exact(number(words[words.size - 1]))
+      @connection.skip_line()
+    }
+
+    if words[0] == wanted { return Frame { words, body } }
+    match words[0] {
+      "PING" => @send("PONG {words[1]}")
+      "SNAPSHOT" => @world.clear()
+      "PART" => @world.extend(body)
+      "ERR" | "BYE" => panic("the relay refused something")
+      else => {}
+    }
+  }
+}
+
+fn Player.send(edit self, line: Str) {
+  @connection.send("{line}\n")
+  @connection.flush()
+}
+
+fn Player.send_with_body(edit self, line: Str, body: [u8]) {
+  @connection.send(concat(["{line} {body.size}\n", body, "\n"]))
+}
+
+// Fills a match, with the first player as its host, and returns its code.
+fn fill_match(edit players: List<Player>, world: [u8]) -> Text {
+  add_ons = List.filled_by(1024, i => "add-on-{i}@".pad_end(60, '1')).join(" ")
+  players[0].send("CREATE p0 {add_ons}")
+  code = copy players[0].read_until("WELCOME").words[1]
+  _ = players[0].read_until("RESTORE")
+  players[0].send("READY 1\nSNAPSHOT 1 0 {world.size} {add_ons}")
+  for part in world.chunks(part_size) { players[0].send_with_body("PART 1", part) }
+  _ = players[0].read_until("SAVED")
+
+  for at, edit player in players {
+    if at > 0 { player.send("JOIN {code} p{at} {add_ons}") }
+    for n in 1..=input_count(at) { player.send_with_body("INPUT {n}", input_body(at, n)) }
+    for _ in 1..=input_count(at) { _ = player.read_until("ACK") }
+  }
+
+  code
+}
+
+// Expects the snapshot and then every input, in the order that `fill_match` sent them.
+fn restore(edit host: Player, world: [u8]) {
+  count = number(host.read_until("RESTORE").words[2])
+  if host.world != world { panic("the snapshot was changed") }
+
+  var position = 0
+  for at in 0..player_count {
+    for n in 1..=input_count(at) {
+      position += 1
+      input = host.read_until("INPUT")
+      if input.words[1..4].join(" ") != "{position} p{at} {n}" or input.body != input_body(at, n) {
+        panic("the replay is wrong")
+      }
+    }
+  }
+
+  if count != position { panic("the replay's size is wrong") }
+  host.send("READY 2")
+}
+
+fn connect(port: net.Port) -> Player {
+  Player { connection: listener.wrap_outgoing(net.connect("127.0.0.1", port).into_id(), 60s) }
+}
+
+fn move_largest_match(port: net.Port) {
+  world = List.filled_by(world_size, i => u8.wrap(i % 251))
+  var players = List.filled_by(player_count, _ => connect(port))
+  code = fill_match(edit players, world)
+
+  var extra = connect(port)
+  extra.send("JOIN {code} one_too_many")
+  if extra.read_until("BYE").words[1] != "full" { panic("a full match let a player in") }
+
+  players[0].send("LEAVE")
+  chosen = number(players[1].read_until("MOVING").words[2].trim_prefix("p"))
+  restore(edit players[chosen], world)
+
+  total = List.filled_by(player_count, at => input_count(at)).sum()
+  for at in 1..player_count {
+    if players[at].read_until("REPLAYED").words.join(" ")
+        != "REPLAYED 2 1-{total} 1-{input_count(at)}" {
+      panic("a player was told the wrong replay")
+    }
+  }
+}
 
 fn main() {
   program = Env.get("PROGRAM") else panic("PROGRAM isn't set")
   port = settings.port("PORT") else panic("PORT isn't set")
-  command = exec.any_program(program, ["--listen", "127.0.0.1:{port}"])
+
+  // The players take turns here, so each is silent for a long time.
+  command = exec.any_program(program, ["--listen", "127.0.0.1:{port}", "--silence", "600"])
   :started(server) = exec.start(command, exec.Start { output: :pipe, error: :inherit })
     else panic("the relay didn't start")
   if Exec.stream(server, :output)?.next() is none { panic("the relay didn't start") }
 
-  client = net.connect("127.0.0.1", port)
-  client.add("CREATE ann\n".bytes)
-  if not (client.next() else []).starts_with("WELCOME ") { panic("no welcome") }
-
+  move_largest_match(port)
   if exec.stop(server, :term, 10s) is not :exited(0) { panic("the relay didn't stop cleanly") }
 }
