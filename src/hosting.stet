@@ -31,7 +31,7 @@ fn Peer.send_snapshot(edit self, journal: Journal) -> Bool {
 
 // An input is accepted even while there's no host, and waits in the journal for the next.
 fn Room.accept_input(edit self, connection: ConnectionId, take input: Input) fails Refusal {
-  check_memory(input.body.size)
+  @check_memory(input.body.size)
   player = input.player
   @game.accept_input(input)
   @tell(connection, :accepted(@game.journal.last_number(player)))
@@ -72,17 +72,21 @@ fn Room.act_as_host(
       @set_in_play(add_ons)
       @settle(now)
     }
-    :snapshot(through, size, needs) =>
+    :snapshot(through, size, needs) => {
+      _ = @take_upload(connection)
       @upload(connection, Upload.new(through, size, needs), [], now)
-    :part(body) => {
-      edit peer = @peers.get(connection) else fail Refusal.not_host
-      @upload(connection, peer.upload.take() else fail Refusal.stray, body, now)
     }
+    :part(body) => @upload(connection, @take_upload(connection) else fail Refusal.stray, body, now)
   }
 }
 
+fn Room.take_upload(edit self, connection: ConnectionId) -> Upload? {
+  edit peer = @peers.get(connection) else return none
+  peer.upload.take()
+}
+
 fn Room.send_state(edit self, receiver: Name?, body: [u8]) fails Refusal {
-  check_memory(body.size * max_seats)
+  @check_memory(body.size * max_seats)
   message = Message.state(@game.term, body)
   if receiver is some(name) {
     seat = @seats.get(name) else fail Refusal.unknown
@@ -105,12 +109,10 @@ fn Room.upload(
   part: [u8],
   now: MonotonicTime,
 ) fails Refusal {
-  edit peer = @peers.get(connection) else fail Refusal.not_host
-  peer.upload = none
-  check_memory(2 * upload.size)  // Its buffer may double.
+  @check_memory(2 * upload.size)  // Its buffer may double.
   match take upload.add(part) {
     :overrun => fail Refusal.stray
-    :unfinished(rest) => peer.upload = rest
+    :unfinished(rest) => if edit @peers.get(connection) is some(peer) { peer.upload = rest }
     :whole(snapshot) => {
       @game.save(connection, @game.term, snapshot)
       @tell(connection, :saved(@game.journal.snapshot.through))
@@ -119,6 +121,6 @@ fn Room.upload(
   }
 }
 
-fn check_memory(bytes: Int) fails Refusal {
-  if not config.has_memory_for_growth(bytes) { fail Refusal.full }
+fn Room.check_memory(self, bytes: Int) fails Refusal {
+  if @is_over_quota or not config.has_memory_for_growth(bytes) { fail Refusal.full }
 }

@@ -1,4 +1,4 @@
-// relay --listen HOST:PORT [--silence SECONDS]
+// relay --listen HOST:PORT [--silence SECONDS] [--quota MIB]
 //
 // A game relay that moves a match to another player when its host disappears. README.md describes
 // the protocol.
@@ -12,15 +12,17 @@ import ./relay { Relay }
 import ./talk
 
 type Seconds = Int where 2 <= it <= 3600
+type Mebibytes = Int where 1 <= it <= 1 << 30
 
 data Options is cli.Cli {
-  listen: net.Address,   // where players connect
-  silence: Seconds = 5,  // how many seconds a player may be silent before counting as lost
+  listen: net.Address,      // where players connect
+  silence: Seconds = 5,     // how many seconds a player may be silent before counting as lost
+  quota: Mebibytes = 1024,  // how many MiB the matches that one address created may hold
 }
 
 // The exit code is 2 for a bad option, and 1 for any other failure.
 fn main() {
-  Options { listen: address, silence } = cli.read<Options>("relay")
+  Options { listen: address, silence, quota } = cli.read<Options>("relay")
   with Relay = relay.new() {
     has_listened = listener.serve(
       address.host,
@@ -29,7 +31,7 @@ fn main() {
       port => Console.line("listening on {address.line_with_port(port)}"),
       connection => talk.handle_connection(edit connection),
       talk.send_goodbye,
-      background: () => relay.run_heartbeat(silence),
+      background: () => relay.run_heartbeat(silence, quota << 20),
     )
     if not has_listened { tasks.quit(1) }
   }

@@ -201,6 +201,24 @@ test "a player who stops reading is dropped, and holds up nobody" {
   })
 }
 
+test "an address's matches share a quota, and go on once they're back under it" {
+  scenarios.run(main, settings: ["--listen", "127.0.0.1:8090", "--quota", "1"], () => {
+    for host in ["ann", "bob"] {
+      _ = greet(host, "CREATE {host}")
+      part = "PART 1 60000\n{"x".repeat(60_000)}\n"
+      expect send(host, "READY 1\nSNAPSHOT 1 0 600000\n{part.repeat(10)}").ends_with("SAVED 0\n")
+    }
+
+    wait(1s)
+    expect send("ann", "INPUT 1 0\n\nSEND 1 * 0\n\nSNAPSHOT 1 0 1\n")
+      == "ERR INPUT full\nERR SEND full\nERR SNAPSHOT full\n"
+
+    _ = send("bob", "LEAVE\n")
+    wait(1s)
+    expect send("ann", "INPUT 1 0\n\n").starts_with("ACK 1\n")
+  })
+}
+
 test "a host who doesn't restore the match in thirty seconds is dropped" {
   with_server(() => {
     _ = greet("ann", "CREATE ann")

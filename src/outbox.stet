@@ -24,6 +24,8 @@ pub fn Outbox.new(bell: tasks.Notify) -> Outbox { Outbox { bell } }
 
 pub fn Outbox.is_empty(self) -> Bool { @bytes.is_empty() }
 
+pub fn Outbox.size(self) -> Size { @bytes.size }
+
 pub fn Outbox.wake(self) { @bell.wake_all() }
 
 // Once a frame hasn't fitted, none is added, so the player never reads on past a hole.

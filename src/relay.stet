@@ -23,6 +23,7 @@ pub shared port Relay = Matches {
   hang_up,
   codes,
   beat,
+  apply_quota,
 }
 
 // `source` stands for the address that created the match.
@@ -100,9 +101,23 @@ pub fn Matches.beat(edit self, code: Str, max_silent_beats: Int) {
   if found.room.is_over() { @by_code.swap_remove(code) }
 }
 
+// Stops an address's matches from growing while together they hold more than its quota, so that it
+// can't take the memory that everyone else's need.
+pub fn Matches.apply_quota(edit self, quota_bytes: Int) {
+  var allowances = Map<u64, i128>(), over_quota = Set<u64>()
+  for _, each in @by_code {
+    edit left = allowances.get_or_insert(each.source, quota_bytes)
+    size = each.room.size()
+    if size > left { over_quota.add(each.source) } else { left -= size }
+  }
+
+  for _, edit each in @by_code { each.room.is_over_quota = over_quota.has(each.source) }
+}
+
 // Gives every match a beat each second, until it's canceled.
-pub fn run_heartbeat(silence_seconds: Int) {
+pub fn run_heartbeat(silence_seconds: Int, quota_bytes: Int) {
   while tasks.sleep(1s) is :woke {
+    Relay.apply_quota(quota_bytes)
     for code in Relay.codes() {
       Relay.beat(code, silence_seconds)
       if not tasks.yield_now() { return }

@@ -42,6 +42,7 @@ pub type Room {
   seats: Map<Name, Seat> = Map(),
   peers: Map<ConnectionId, Peer> = Map(),
   restore_deadline: MonotonicTime = MonotonicTime.distant_future(),
+  pub is_over_quota: Bool = false,  // If so, it takes no more data.
 
   // The last bytes for each dismissed connection, until its task collects them.
   farewells: Map<ConnectionId, List<u8>> = Map(),
@@ -58,6 +59,15 @@ pub fn Room.new(code: Str, add_ons: Set<AddOn>) -> Room {
 }
 
 pub fn Room.is_over(self) -> Bool { @seats.is_empty() and @farewells.is_empty() }
+
+// Roughly how many bytes of its players' data it holds.
+pub fn Room.size(self) -> i128 {
+  claim result >= 0
+
+  in_transit =
+    @peers.map((_, peer) => i128(peer.outbox.size()) + (peer.upload?.received_size() else 0))
+  in_transit.sum() + @game.journal.size()
+}
 
 // ## Coming and going
 

@@ -15,6 +15,8 @@ pub fn Upload.new(through: Size, size: SnapshotSize, take needs: Set<AddOn>) -> 
   Upload { size, snapshot: Snapshot { through, needs, world: [] } }
 }
 
+pub fn Upload.received_size(self) -> Size { @snapshot.world.size }
+
 pub type Progress = unfinished(Upload) | whole(Snapshot) | overrun
 
 pub fn Upload.add(take self, part: [u8]) -> Progress {
