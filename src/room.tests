@@ -134,6 +134,19 @@ test "if the successor is lost as well, the next one gets the whole replay" {
   expect play.receive("cat").ends_with("RESTORE 3 1\nINPUT 1 cat 1 1\na\n")
 }
 
+test "a successor that never finishes restoring is passed over, later if the snapshot is large" {
+  (parts, allowed) = each((0, 30s), (4, 32s))
+  var play = running_match()
+  part = "PART 1 65536\n{"x".repeat(65_536)}\n"
+  _ = play.send("ann", "SNAPSHOT 1 0 {parts * 65_536}\n{part.repeat(parts)}LEAVE\n")
+
+  play.room.beat(5, play.now + allowed - 1ms)
+  expect play.room.status() == :moving(2, "bob")
+  play.room.beat(5, play.now + allowed)
+  expect play.room.status() == :moving(3, "cat")
+  expect play.receive("bob").ends_with("BYE stalled\n")
+}
+
 test "a player who comes back learns its last input's number, and resending is harmless" {
   var play = running_match()
   _ = play.send("cat", "INPUT 1 1\na\n")
@@ -220,6 +233,16 @@ test "nobody but the host of the current term can act as host" {
   expect play.send(name, frames)
     == ["READY", "SEND", "SNAPSHOT", "PART", "USING"].map(word => "ERR {word} not_host\n").join("")
   for other in ["ann", "bob", "cat"] { expect play.receive(other) == "" }
+}
+
+test "a host that was given up for silent can't act when its old connection wakes up" {
+  var play = running_match()
+  for _ in 0..6 { play.ping([("bob", 10ms), ("cat", 20ms)]) }
+  play.discard_output()
+
+  _ = play.send("ann", "SEND 1 * 0\n\nSNAPSHOT 1 0 0 boats\nREADY 2\nINPUT 1 0\n\n")
+  expect play.receive("bob") == "" and play.receive("cat") == ""
+  expect play.room.status() == :moving(2, "bob") and play.room.game.journal.revision == 0
 }
 
 test "a former host who is chosen again has to restore the match like anyone else" {
