@@ -19,3 +19,27 @@
 5. When the host is lost, the match moves to the best-ranked player who can run it, if there is one.
 6. What I'm told was replayed is what was replayed.
 7. Nobody gets into my match without its code, or into my seat without my token.
+
+## Other rules that a player would notice
+- A host keeps its place until its connection ends, however much better someone else ranks.
+- A chosen host has 30 seconds to send `READY`, and one more for each 128 KiB of snapshot and
+  inputs. Otherwise it's disconnected, and the next player is tried.
+- A host whose `HAVE` leaves out an add-on that the snapshot needs is disconnected.
+- A snapshot or a `USING` may only name add-ons that the host has. A snapshot can't be older than
+  the saved one, or include inputs that the host wasn't sent.
+- An unfinished snapshot counts for nothing. A refused part or another `SNAPSHOT` discards it.
+- After a restore, the add-ons in play are the snapshot's, and those that were in play and that the
+  new host has.
+- `RESUME` closes the seat's old connection. If that was the host's, it counts as a loss.
+- A player who joins or resumes is told about the current host's replay, and not earlier ones.
+- State from the host isn't kept for a player who's away, and `SEND` to one is refused.
+- Comings and goings aren't inputs, so they aren't replayed. A game should spawn by an input.
+- A name's input numbers carry on if it leaves and joins again. A match takes inputs from up to
+  10,000 names.
+- A link counts as 500 ms until it's first measured. Once a ping is two seconds late, the link
+  counts as at least that slow. A tie in the ranking goes to the older connection.
+- Silence is noticed up to a second late. A player who is so far behind in reading that it can't
+  answer a ping in time may count as silent, so a host should send a large state gradually.
+- A match ends when its last seat is given up or lapses.
+- The quota is checked once a second. While an address is over it, or the relay is short of memory,
+  inputs, state and snapshots are refused as `full`.

@@ -1,6 +1,137 @@
 # When the Host Leaves
 
-A game relay that keeps a successor ready for the player hosting a match.
+A game relay for matches in which one player's computer runs the world. It carries everyone's
+traffic to and from that host, and keeps the host's latest snapshot and the inputs since. It also
+ranks the other players, and sends each snapshot to the best of them. When the host is lost, that
+successor restores the match, and each player is told what was replayed.
 
     stet build
     tmp/main --listen 127.0.0.1:7777
+
+| Option | Default | |
+|-|-|-|
+| `--listen HOST:PORT` | | Where players connect, over TCP |
+| `--silence SECONDS` | 5 | How long a player may send nothing before it counts as lost |
+| `--quota MIB` | 1024 | How much the matches that one address created may hold |
+
+Matches are kept in memory. Traffic isn't encrypted, and players are believed about their add-ons.
+
+## Try it
+With the relay running, paste this into bash. Ann hosts, saves a world that has Bob's first input,
+and disappears after his second.
+
+```bash
+exec 3<>/dev/tcp/127.0.0.1/7777 4<>/dev/tcp/127.0.0.1/7777
+printf 'CREATE ann trains@2\nREADY 1\n' >&3; read -r _ code _ <&3
+printf 'JOIN %s bob trains@2\nINPUT 1 4\nwalk\nINPUT 2 4\njump\n' "$code" >&4; sleep 0.2
+printf 'SNAPSHOT 1 1 5 trains@2\nPART 1 5\nworld\n' >&3; sleep 0.2
+exec 3>&-; sleep 0.2
+printf 'READY 2\nLEAVE\n' >&4; grep -v ^PING <&4 | tail -n 13; exec 4>&-
+```
+
+This is the end of what Bob is sent:
+
+    ACK 2
+    SNAPSHOT 1 5 trains@2
+    PART 5
+    world
+    PLAYER ann away
+    MOVING 2 bob
+    SUCCESSOR -
+    RESTORE 2 1
+    INPUT 2 bob 2 4
+    jump
+    HOST 2 bob
+    REPLAYED 2 2-2 2-2
+    BYE left
+
+## The protocol
+A frame is a line of words. One that's marked ¶ goes on with `size` bytes of any kind, and a
+newline. A client has to keep reading and answering pings, even while it uploads or loads a world.
+
+- A **name** is 1 to 32 letters, digits or underscores. An **add-on** is a word of printable ASCII,
+  and is compared exactly, so put its version or hash in it.
+- Each player gives its inputs a **number**, counting on from the one in `WELCOME`. The relay gives
+  each a **position** in the match. The host's own inputs go through the relay too.
+- Each choice of a host begins a new **term**.
+
+| A player sends | |
+|-|-|
+| `CREATE name add-on…` | A first line. It starts a match with these add-ons in play |
+| `JOIN code name add-on…` | A first line, with the add-ons that the player has |
+| `RESUME code name token add-on…` | A first line. It takes a seat back, within five minutes of losing it |
+| `INPUT number size` ¶ | The reply is `ACK` with the player's latest number. A repeat is ignored, so resend when in doubt |
+| `HAVE add-on…` | Replaces the list of what the player has |
+| `RANKS` | The reply is `RANKS name…`, those who could take over, with the best first |
+| `PONG id` | Answers each `PING id`. Those with the id 0 pace snapshots and inputs |
+| `LEAVE` | Gives up the seat |
+
+| The host sends | |
+|-|-|
+| `READY term` | It has loaded the snapshot and applied the replay. The rest are refused until then |
+| `SEND term name size` ¶ | Sends state to one player, or with `*` to all the others |
+| `USING term add-on…` | These add-ons are now in play |
+| `SNAPSHOT term position size add-on…` | Begins a snapshot that has the inputs up to `position`, and needs these add-ons |
+| `PART term size` ¶ | The snapshot's next bytes. Once it's whole, it's checked, and the reply is `SAVED position` |
+
+| The relay sends | |
+|-|-|
+| `WELCOME code token number` | Give the code to other players, and keep the token to yourself |
+| `PLAYER name here`, `away` or `gone` | Someone has connected, lost their connection or lost their seat |
+| `USING add-on…` | The add-ons in play |
+| `SUCCESSOR name` | Who is next in line, or `-` for nobody |
+| `WAITING add-on…` | Nobody can host until they have these. Inputs are still accepted |
+| `MOVING term name` | That player is restoring the match. Inputs are still accepted |
+| `HOST term name` | The match is running there |
+| `REPLAYED term positions numbers` | Follows `HOST`. All that was replayed, and your own part of it, each as `first-last` or `-` |
+| `STATE term size` ¶ | From the host |
+| `SNAPSHOT position size add-on…`, then `PART size` ¶ until it's whole | To the successor or a new host. Keep it. It replaces any earlier one, even an unfinished one |
+| `RESTORE term count` | You're the host. Load the last snapshot, apply the next `count` inputs, and send `READY` |
+| `INPUT position name number size` ¶ | To the host |
+| `ERR COMMAND reason` | The request was refused. src/refusal.stet explains each reason |
+| `BYE reason` | The connection ends. The reason is a refusal, `shutdown`, or a dismissal from src/messages.stet |
+
+A match begins with an empty snapshot, which stands for a new world and needs the creator's
+add-ons. So the first host is sent `RESTORE` like any other.
+
+**Limits.** A line or a body may have 64 KiB, a snapshot 64 MiB, and a list 1,024 add-ons of up to
+128 bytes. A match has 64 seats. Between snapshots each player may send 1 MiB of inputs, and all of
+them 64 MiB, counting 128 bytes extra for each input. A player who falls 4 MiB behind is dropped.
+There can be 10,000 matches, and 100 from one address.
+
+## The ranking
+Only players with every add-on that the snapshot needs are considered. Those who lack the fewest of
+the add-ons in play come first. Among them, the lowest total of these wins:
+
+- **Link quality:** the median of the last nine round trips, plus their jitter.
+- **Staying power:** 100 ms for a new connection, falling to nothing over five minutes, and 100 ms
+  for each connection that the player has lost in this match.
+- The current successor gets 25 ms off, since it already has the snapshot.
+
+## What's proved
+These are about the relay's record of a match, in src/journal.stet and src/game.stet.
+
+- The host and the successor have, by their own account, every add-on that the snapshot needs.
+- The inputs that are handed out for a host are exactly those after the snapshot that it started
+  from, in their original order, with none skipped or repeated. It can't become ready before the
+  whole replay has been handed out.
+- An input that's sent again isn't recorded twice.
+- A new connection, such as a former host's, isn't the host. Only being chosen makes it so, and that
+  begins a new term. A request to send state, change the add-ons in play or upload a snapshot is
+  refused, and does nothing, unless it's from the ready host of the current term (src/hosting.stet).
+- The choice of a host, and then of a successor, falls on the first player in the ranking who has
+  the snapshot's add-ons. The ranking is in order of missing add-ons, and then of the total above
+  (src/ranking.stet). Working out those figures, and choosing after each loss, are only tested.
+- The numbers that are listed as replayed cover a player's input exactly if it's in the replay.
+- A seat is resumed only with its token, and can't be joined while it's held (src/room.stet).
+- No index or sum in the relay's own code can fail, apart from counters that would have to pass 2^56.
+
+**Only tested:** reading and writing frames, and so that each player is really sent what the record
+says; carrying snapshots; pacing; noticing a lost player; match codes; and the limits. The tests
+include random matches that are compared with a plain record, the whole server on a simulated
+network, and the largest allowed match on the built program.
+
+## The code
+src/talk.stet reads each connection, with protocol.stet, and passes its requests through relay.stet
+to a match. room.stet is one match's seats and connections, and its parts are succession.stet,
+hosting.stet and heartbeat.stet. What they send is written by messages.stet, and waits in an outbox.
