@@ -69,6 +69,13 @@ pub type Game {
     @term == old @term and if @host is some(host) { old @is_host(host.connection) }
   }
 
+  // A host's replay is fixed when it's chosen.
+  claim every method {
+    if old @host is some(before) and @host is some(after) {
+      after.restored_from == before.restored_from and after.replay_end == before.replay_end
+    }
+  }
+
 spec fn is_equipped(
   add_ons: Map<ConnectionId, Set<AddOn>>,
   connection: ConnectionId,

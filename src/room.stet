@@ -159,6 +159,11 @@ pub fn Room.handle(edit self, connection: ConnectionId, take request: Request, n
 // What a connection sends after it was dismissed is ignored.
 fn Room.carry_out(edit self, connection: ConnectionId, take request: Request, now: MonotonicTime)
     fails Refusal {
+  // Every request that's only for the host goes through the check in `act_as_host`.
+  claim if old request is :as_host(term, _) and not old @game.is_acting_host(connection, term) {
+    identical(self, old self)
+  }
+
   edit peer = @peers.get(connection) else return
   match take request {
     :pong(id) if id == outbox.pacing_ping_id => {
