@@ -79,6 +79,20 @@ pub fn parse_frame(input: [u8]) -> Frame {
 }
 
 fn parse_line(words: [Str]) -> Request? {
+  // A snapshot is taken to have the position, the size and the add-ons that its line gives.
+  claim if result is some(:as_host(term, :snapshot(through, size, needs))) {
+    words.size >= 4
+      and words[1].parse_digits(10) == term
+      and words[2].parse_digits(10) == through
+      and words[3].parse_digits(10) == size
+      and lists_exactly(words[4..], needs)
+  }
+
+  claim if result is some(:have(owned)) { words.size >= 1 and lists_exactly(words[1..], owned) }
+  claim if result is some(:as_host(_, :using(in_play))) {
+    words.size >= 2 and lists_exactly(words[2..], in_play)
+  }
+
   match words {
     ["PONG", id] => :pong(try parse_number(id))
     ["LEAVE"] => :leave
@@ -108,8 +122,15 @@ fn parse_with_body(words: [Str], body: [u8]) -> Request? {
 fn parse_number(word: Str) -> Size? { Size.of(try word.parse_digits(10)) }
 
 fn parse_add_ons(words: [Str]) -> Set<AddOn>? {
+  claim if result is some(add_ons) { lists_exactly(words, add_ons) }
+
   if words.size > max_add_ons { return none }
   var add_ons = Set<AddOn>()
   for word in words { add_ons.put(try AddOn.of(word)) }
   add_ons
+}
+
+// No add-on is left out, and none is made up.
+spec fn lists_exactly(words: [Str], add_ons: Set<AddOn>) -> Bool {
+  every word in words { add_ons.has(word) } and every add_on in add_ons { words.has(add_on) }
 }

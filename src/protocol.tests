@@ -13,6 +13,11 @@ test "a bad frame is refused" {
     "INPUT 99999999999999999999 0\n\n",
     "SEND 1 a*n 0\n\n",
     "SNAPSHOT 1 0 67108865\n",
+    "SNAPSHOT 1 0\n",
+    "HAVE {"x".repeat(129)}\n",
+    "HAVE é\n",
+    "INPUT 1 2 0\n\n",
+    "PART 0\n\n",
     "READY\n",
     "LEAVE now\n",
     "CREATE ann\n",
@@ -25,4 +30,88 @@ test "a line may be as long as the limit, and end in CR LF" {
   expect parse_frame(longest) == :partial
   expect parse_frame("{longest}\n") == :whole(:leave, max_line_size + 1)
   expect parse_frame(" {longest}\n") == :malformed
+}
+
+test "a line that isn't UTF-8 is refused" {
+  expect parse_frame(concat(["HAVE ", [0xff], "\n"])) == :malformed
+}
+
+// ## What's written is what's read
+
+fn listed(add_ons: Set<AddOn>) -> Text { add_ons.map(add_on => " {add_on}").join("") }
+
+// Writes a request as README.md's tables describe it.
+fn written(request: Request) -> List<u8> {
+  match request {
+    :pong(id) => concat(["PONG {id}\n"])
+    :leave => concat(["LEAVE\n"])
+    :have(owned) => concat(["HAVE{listed(owned)}\n"])
+    :ranks => concat(["RANKS\n"])
+    :input(number, body) => concat(["INPUT {number} {body.size}\n", body, "\n"])
+    :ready(term) => concat(["READY {term}\n"])
+    :as_host(term, :send(name, body)) =>
+      concat(["SEND {term} {name else "*"} {body.size}\n", body, "\n"])
+    :as_host(term, :using(in_play)) => concat(["USING {term}{listed(in_play)}\n"])
+    :as_host(term, :snapshot(through, size, needs)) =>
+      concat(["SNAPSHOT {term} {through} {size}{listed(needs)}\n"])
+    :as_host(term, :part(body)) => concat(["PART {term} {body.size}\n", body, "\n"])
+  }
+}
+
+fn numbered_add_ons(count: Size) -> Set<AddOn> {
+  Set.of(List.filled_by(count, i => "Mod-{i}@1.{i}").filter_map(word => AddOn.of(word)))
+}
+
+test "each request is read as it was written" (
+  term: Size,
+  number: Size,
+  size: SnapshotSize,
+  body: List<u8>,
+  add_on_count: u8,
+) {
+  add_ons = numbered_add_ons(add_on_count)
+  requests: List<Request> = [
+    :pong(number),
+    :leave,
+    :have(add_ons),
+    :ranks,
+    :input(number, body),
+    :ready(term),
+    :as_host(term, :send(none, body)),
+    :as_host(term, :send("Bob_2", body)),
+    :as_host(term, :using(add_ons)),
+    :as_host(term, :snapshot(number, size, add_ons)),
+    :as_host(term, :part(body)),
+  ]
+
+  for request in requests {
+    frame = written(request)
+    expect parse_frame(frame) == :whole(request, frame.size)
+  }
+}
+
+test "a first line keeps all of its add-ons, up to the limit" {
+  count = each(0, 1, 3, 1024, 1025)
+  add_ons = numbered_add_ons(count)
+  (start, entry) = each(
+    ("CREATE ann", Entry.create),
+    ("JOIN code ann", Entry.join("code")),
+    ("RESUME code ann token", Entry.resume("code", "token")),
+  )
+
+  expect parse_greeting("{start}{listed(add_ons)}")
+    == if count <= 1024 { Greeting { entry, name: "ann", add_ons } } else { none }
+}
+
+test "a later list of add-ons has the same limit" {
+  add_ons = numbered_add_ons(each(1024, 1025))
+  request = each(
+    Request.have(add_ons),
+    Request.as_host(1, :using(add_ons)),
+    Request.as_host(1, :snapshot(0, 0, add_ons)),
+  )
+
+  frame = written(request)
+  expect parse_frame(frame)
+    == if add_ons.size <= 1024 { :whole(request, frame.size) } else { :malformed }
 }

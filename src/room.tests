@@ -76,6 +76,17 @@ test "a snapshot with an add-on that the successor lacks goes to a new successor
   expect play.receive("cat") == "SUCCESSOR cat\nSNAPSHOT 0 0 boats\n"
 }
 
+test "a player who lacks any one of a snapshot's add-ons is neither the successor nor the host" {
+  needs = ["a@1", "b@1", "c@1", "d@1", "e@1"]
+  lacked = needs[each(0..5)]
+  all = needs.join(" ")
+  var play = running_match()
+  _ = play.send("bob", "HAVE trains {all.replace(lacked, lacked.replace("1", "2"))}\n")
+  _ = play.send("ann", "HAVE trains {all}\nSNAPSHOT 1 0 0 {all}\nLEAVE\n")
+  expect play.receive("bob") == "SUCCESSOR -\nPLAYER ann gone\nWAITING {all}\n"
+  expect play.send("bob", "HAVE {all}\n") == "MOVING 2 bob\nSNAPSHOT 0 0 {all}\nRESTORE 2 0\n"
+}
+
 test "a host that's lost partway through a snapshot leaves the last whole one" {
   var play = running_match()
   _ = play.send("cat", "INPUT 1 1\na\n")
