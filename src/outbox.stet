@@ -18,7 +18,20 @@ pub type Outbox {
   pub readonly has_overflowed: Bool = false,
   stretch_so_far: Size = 0,
   unanswered_stretches: Size = 0,
+
+  // All the bytes that `add` was ever given, and all that `take_bytes` has returned.
+  offered: ProofOnly<List<u8>> = proof_only([]),
+  taken: ProofOnly<List<u8>> = proof_only([]),
 }
+  // **No holes.** The player gets all that was meant for it, in order. After an overflow that stops
+  // short, but nothing is ever missing from the middle.
+  claim (@taken + @bytes).is_prefix_of(@offered)
+  claim @has_overflowed or @taken + @bytes == @offered
+
+  claim @bytes.size <= max_outbox_size
+  claim every method {
+    if old @has_overflowed { @has_overflowed }
+  }
 
 pub fn Outbox.new(bell: tasks.Notify) -> Outbox { Outbox { bell } }
 
@@ -30,12 +43,22 @@ pub fn Outbox.wake(self) { @bell.wake_all() }
 
 // Once a frame hasn't fitted, none is added, so the player never reads on past a hole.
 pub fn Outbox.add(edit self, frame: [u8]) {
+  claim @offered == old @offered + frame
+  claim @has_overflowed == (old @has_overflowed or old @bytes.size + frame.size > max_outbox_size)
+  claim @bytes == if @has_overflowed { old @bytes } else { old @bytes + frame }
+
+  @offered = proof_only(@offered + frame)
   if @bytes.size + frame.size > max_outbox_size { @has_overflowed = true }
   if not @has_overflowed { @bytes.extend(frame) }
   @wake()
 }
 
-pub fn Outbox.take_bytes(edit self) -> List<u8> { replace(edit @bytes, []) }
+pub fn Outbox.take_bytes(edit self) -> List<u8> {
+  claim result == old @bytes and @taken == old @taken + result and @offered == old @offered
+
+  @taken = proof_only(@taken + @bytes)
+  replace(edit @bytes, [])
+}
 
 // ## Pacing
 

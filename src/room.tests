@@ -168,6 +168,17 @@ test "a player who comes back learns its last input's number, and resending is h
   expect play.receive("ann").count("INPUT") == 2
 }
 
+test "a host that falls too far behind never reads past a hole, and the next gets every input" {
+  var play = running_match()
+  large = "SEND 1 ann 65000\n{"x".repeat(65_000)}\n"
+  play.room.handle_frames(play.connections["ann"], large.repeat(65), play.now)
+  _ = play.send("cat", "INPUT 1 1\na\n")
+
+  heard = play.receive("ann")
+  expect heard.count("STATE") == 64 and heard.ends_with("x\nBYE slow\n")
+  expect play.receive("bob").ends_with("RESTORE 2 1\nINPUT 1 cat 1 1\na\n")
+}
+
 // ## Ranking
 
 // Passes a second, in which each of these players answers its ping after that long, in order.
