@@ -69,6 +69,10 @@ pub type Game {
     @term == old @term and if @host is some(host) { old @is_host(host.connection) }
   }
 
+  // **One history.** Only `accept_input` adds to it, and only `save` replaces the snapshot.
+  claim every method except [accept_input] { @journal.history == old @journal.history }
+  claim every method except [accept_input, save] { identical(@journal, old @journal) }
+
   // A host's replay is fixed when it's chosen.
   claim every method {
     if old @host is some(before) and @host is some(after) {
@@ -132,7 +136,21 @@ pub fn Game.set_add_ons(edit self, connection: ConnectionId, take add_ons: Set<A
   @add_ons[connection] = add_ons
 }
 
-pub fn Game.accept_input(edit self, take input: Input) fails Refusal { @journal.append(input) }
+pub fn Game.accept_input(edit self, take input: Input) fails Refusal {
+  // A player's next input goes on the end of the history. A repeat is accepted and changes nothing.
+  claim succeeds == old (@journal.is_due(input) or @journal.is_repeat(input))
+  claim if old @journal.is_due(input) {
+    @journal.history == old @journal.history + [old input]
+  } else {
+    identical(self, old self)
+  }
+
+  claim identical(self, Game { ..old self, journal: @journal })
+  claim identical(@journal.snapshot, old @journal.snapshot)
+  claim @journal.revision == old @journal.revision
+
+  @journal.append(input)
+}
 
 // ## Choosing
 

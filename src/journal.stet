@@ -49,6 +49,13 @@ pub type Journal {
   }
   claim every input in @history { input.number <= sender(@senders, input.player).accepted }
 
+  // **An `ACK` is true.** A player whose last number is n has had exactly n inputs recorded. Only
+  // those who have had one count toward the limit on names.
+  claim every name: Name {
+    sender(@senders, name).accepted == @history.count(input => input.player == name)
+  }
+  claim every _, each in @senders { each.accepted >= 1 }
+
   // A player's inputs are in the snapshot up to a number, and not beyond it.
   claim every at, input in @history {
     (input.number <= sender(@senders, input.player).saved) == (at < @snapshot.through)
@@ -58,12 +65,18 @@ pub type Journal {
   claim @backlog == @inputs.sum(input => cost(input)) and @backlog <= max_match_backlog
   claim every name: Name { sender(@senders, name).backlog == backlog_of(name, @inputs) }
 
+  // A revision stands for one snapshot, so a download can tell when to start again.
+  claim every method {
+    @revision > old @revision
+      or (@revision == old @revision and identical(@snapshot, old @snapshot))
+  }
+
 fn sender(senders: Map<Name, Sender>, player: Name) -> Sender { senders.get(player) else Sender {} }
 
 fn cost(input: Input) -> Int { input.body.size + input_overhead }
 
 spec fn backlog_of(player: Name, inputs: [Input]) -> Int {
-  inputs.sum(input => if input.player == player { cost(input) } else { 0 })
+  inputs.sum(input => if input.player == player { input.body.size + 128 } else { 0 })
 }
 
 // A match begins with an empty snapshot, which stands for a new world with these add-ons.
@@ -82,7 +95,11 @@ pub fn Journal.last_position(self) -> Int {
 pub fn Journal.size(self) -> Int { @snapshot.world.size + @backlog }
 
 // The number of a player's latest input, or 0 if there has never been one.
-pub fn Journal.last_number(self, player: Name) -> Int { sender(@senders, player).accepted }
+pub fn Journal.last_number(self, player: Name) -> Int {
+  claim result == @history.count(input => input.player == player)
+
+  sender(@senders, player).accepted
+}
 
 // For each player with inputs since the snapshot, the numbers of those inputs.
 pub fn Journal.unsaved_numbers(self) -> Map<Name, Span> {
@@ -111,13 +128,30 @@ pub spec fn covers(spans: Map<Name, Span>, input: Input) -> Bool {
   spans.get(input.player) is some(span) and span.after < input.number <= span.through
 }
 
+// The input is its player's next, and is within the limits. Those are written out as README.md and
+// NOTES.md give them, so that a slip in a constant above doesn't change this too.
+pub spec fn Journal.is_due(self, input: Input) -> Bool {
+  input.number == @last_number(input.player) + 1
+    and (@senders.has(input.player) or @senders.size < 10_000)
+    and backlog_of(input.player, @inputs) + input.body.size + 128 <= 1 << 20
+    and @inputs.sum(other => other.body.size + 128) + input.body.size + 128 <= 64 << 20
+}
+
+pub spec fn Journal.is_repeat(self, input: Input) -> Bool {
+  input.number <= @last_number(input.player)
+}
+
 // Adds an input, unless it's a repeat of one that was already accepted.
 pub fn Journal.append(edit self, take input: Input) fails Refusal {
   spec is_next = old input.number == old @last_number(input.player) + 1
   claim every name: Name { @last_number(name) >= old @last_number(name) }
   claim @history == if succeeds and is_next { old @history + [old input] } else { old @history }
   claim if succeeds { old input.number <= @last_number(old input.player) }
-  claim identical(@snapshot, old @snapshot)
+  claim identical(@snapshot, old @snapshot) and @revision == old @revision
+
+  // A valid input is never refused, and any other changes nothing.
+  claim succeeds == old (@is_due(input) or @is_repeat(input))
+  claim if not old @is_due(input) { identical(self, old self) }
 
   so_far = sender(@senders, input.player)
   if input.number <= so_far.accepted { return }
