@@ -31,7 +31,7 @@ pub type Game {
   pub readonly term: Size = 0,
   pub readonly host: Host? = none,
   pub readonly successor: ConnectionId? = none,
-  next_connection: ConnectionId = 0,
+  pub readonly next_connection: ConnectionId = 0,
 }
   // **Add-ons.** The host and the successor are connected, and have all that the snapshot needs.
   claim if @host is some(host) { is_equipped(@add_ons, host.connection, @journal.snapshot) }
@@ -73,6 +73,15 @@ pub type Game {
   claim every method except [accept_input] { @journal.history == old @journal.history }
   claim every method except [accept_input, save] { identical(@journal, old @journal) }
 
+  // **A host stays.** Only its own going or its own `HAVE` unseats it.
+  claim every method except [disconnect, set_add_ons] {
+    if old @host is some(host) { @is_host(host.connection) }
+  }
+
+  claim every method except [connect, disconnect, set_add_ons] {
+    identical(@add_ons, old @add_ons) and @next_connection == old @next_connection
+  }
+
   // A host's replay is fixed when it's chosen.
   claim every method {
     if old @host is some(before) and @host is some(after) {
@@ -88,8 +97,20 @@ spec fn is_equipped(
   add_ons.get(connection) is some(owned) and every needed in snapshot.needs { owned.has(needed) }
 }
 
+// Every connection but this one is still open, or still closed, and has the add-ons that it had.
+pub spec fn Game.keeps_others(self, before: Game, connection: ConnectionId) -> Bool {
+  every other: ConnectionId {
+    other == connection or identical(@add_ons.get(other), before.add_ons.get(other))
+  }
+}
+
 // A new match has no host until `choose` gives it one, so its first host starts like any other.
-pub fn Game.new(take needs: Set<AddOn>) -> Game { Game { journal: Journal.new(needs) } }
+pub fn Game.new(take needs: Set<AddOn>) -> Game {
+  claim result.journal.snapshot.needs == old needs and result.journal.history.is_empty()
+  claim result.add_ons.is_empty() and result.host is none and result.term == 0
+
+  Game { journal: Journal.new(needs) }
+}
 
 pub fn Game.is_host(self, connection: ConnectionId) -> Bool {
   claim result == (@host is some(host) and host.connection == connection)
@@ -109,6 +130,12 @@ pub fn Game.connect(edit self, take add_ons: Set<AddOn>) -> ConnectionId {
   claim not @is_host(result) and not (old @add_ons).has(result)
   claim @add_ons.get(result) == old add_ons
 
+  // No id is used twice, even after its connection has closed.
+  claim result == old @next_connection and @next_connection == result + 1
+
+  claim @keeps_others(old self, result)
+  claim identical(@host, old @host) and @successor == old @successor
+
   connection = @next_connection
   @next_connection += 1
   @add_ons[connection] = add_ons
@@ -116,7 +143,12 @@ pub fn Game.connect(edit self, take add_ons: Set<AddOn>) -> ConnectionId {
 }
 
 pub fn Game.disconnect(edit self, connection: ConnectionId) {
-  claim not @is_host(connection) and not @can_host(connection)
+  claim not @is_host(connection) and not @can_host(connection) and not @add_ons.has(connection)
+
+  // Nobody else loses their place or their add-ons.
+  claim @keeps_others(old self, connection) and @next_connection == old @next_connection
+  claim old @is_host(connection) or identical(@host, old @host)
+  claim old @successor == connection or @successor == old @successor
 
   if @is_host(connection) { @host = none }
   if @successor == connection { @successor = none }
@@ -125,7 +157,16 @@ pub fn Game.disconnect(edit self, connection: ConnectionId) {
 
 // A host who no longer has what the snapshot needs stops being the host.
 pub fn Game.set_add_ons(edit self, connection: ConnectionId, take add_ons: Set<AddOn>) {
-  claim if (old @add_ons).has(connection) { @add_ons.get(connection) == old add_ons }
+  claim if (old @add_ons).has(connection) {
+    @add_ons.get(connection) == old add_ons
+  } else {
+    identical(self, old self)
+  }
+
+  // Nobody else loses their place or their add-ons, and nor does this player if it can still host.
+  claim @keeps_others(old self, connection) and @next_connection == old @next_connection
+  claim if @can_host(connection) or not old @is_host(connection) { identical(@host, old @host) }
+  claim if @can_host(connection) or old @successor != connection { @successor == old @successor }
 
   if not @add_ons.has(connection) { return }
   if not add_ons.has_all(@journal.snapshot.needs) {
@@ -171,6 +212,8 @@ pub fn Game.choose(edit self, ranking: [ConnectionId]) {
       and host.replay_end == @journal.history.size
   }
 
+  claim if @host is none { @term == old @term }
+
   claim @successor == ranking.first_where(other => @can_host(other) and not @is_host(other))
 
   if @host is none and ranking.first_where(connection => @can_host(connection)) is some(best) {
@@ -201,6 +244,10 @@ pub fn Game.next_input(edit self) -> (Int, Input)? {
     }
   }
 
+  // The position that it's sent with is its place in the history.
+  claim if result is some((position, input)) { @journal.history.get(position - 1) == input }
+  claim @host?.is_ready == old @host?.is_ready and @successor == old @successor
+
   edit host = @host else return none
   input = try @journal.inputs.get(host.last_sent - @journal.snapshot.through)
   host.last_sent += 1
@@ -216,6 +263,7 @@ pub fn Game.mark_ready(edit self, connection: ConnectionId, term: Int) fails Ref
       and host.connection == connection
       and host.last_sent >= host.replay_end)
   claim if succeeds { @is_acting_host(connection, term) } else { identical(self, old self) }
+  claim @host?.last_sent == old @host?.last_sent and @successor == old @successor
 
   edit host = @host else fail Refusal.not_host
   if host.connection != connection or term != @term { fail Refusal.not_host }
@@ -248,6 +296,9 @@ pub fn Game.save(edit self, connection: ConnectionId, term: Int, take snapshot: 
   } else {
     identical(self, old self)
   }
+
+  claim identical(@host, old @host)
+  claim if old @successor is some(successor) and @can_host(successor) { @successor == successor }
 
   @check_host(connection, term)
   if not (@host is some(host) and @journal.snapshot.through <= snapshot.through <= host.last_sent) {
