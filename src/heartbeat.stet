@@ -17,7 +17,18 @@ pub fn Room.beat(edit self, max_silent_beats: Int, now: MonotonicTime) {
   }
 
   // They all go before a host is chosen, so that the match isn't handed to one of them.
-  for connection in silent { @remove(connection, :silent, now) }
+  for connection in silent {
+    invariant @game.term == old @game.term and @game.next_connection == old @game.next_connection
+    invariant every other, _ in @peers { (old @peers).has(other) }
+    invariant if old @game.host is some(host) and @peers.has(host.connection) {
+      identical(@game.host, host)
+    } else {
+      @game.host is none
+    }
+
+    @remove(connection, :silent, now)
+  }
+
   if @stalled_host(now) is some(host) { @remove(host, :stalled, now) }
 
   for name in @seats.filter((_, seat) => seat.has_lapsed(now)).keys() {

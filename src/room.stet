@@ -47,6 +47,40 @@ pub type Room {
   // The last bytes for each dismissed connection, until its task collects them.
   farewells: Map<ConnectionId, List<u8>> = Map(),
 }
+  // **One seat, one connection.** The game's connections are exactly the peers, and each peer is
+  // the one connection of the seat with its name.
+  claim every connection: ConnectionId { @peers.has(connection) == @game.add_ons.has(connection) }
+  claim every connection, peer in @peers {
+    @seats.get(peer.name) is some(seat) and seat.whereabouts == :connected(connection)
+  }
+  claim every name, seat in @seats {
+    if seat.whereabouts is :connected(connection) {
+      @peers.get(connection) is some(peer) and peer.name == name
+    }
+  }
+
+  // **Gone for good.** A connection that has left the game never comes back into it.
+  claim every method {
+    @game.next_connection >= old @game.next_connection and every connection, _ in @game.add_ons {
+      (old @game.add_ons).has(connection) or connection >= old @game.next_connection
+    }
+  }
+
+  // **Terms.** A term only begins for a new host, who is still there afterward and isn't yet ready.
+  // It only ends with that host's connection.
+  claim every method {
+    if @game.host is some(host) and not old @game.is_host(host.connection) {
+      @game.term == old @game.term + 1 and not host.is_ready
+    } else {
+      @game.term == old @game.term
+    }
+  }
+
+  claim every method {
+    if old @game.host is some(host) {
+      @game.is_host(host.connection) == @peers.has(host.connection)
+    }
+  }
 
 // Someone who wants a seat. `bell` wakes their connection's task.
 pub data Arrival { name: Name, add_ons: Set<AddOn>, bell: tasks.Notify }
@@ -87,6 +121,16 @@ pub fn Room.resume(edit self, arrival: Arrival, token: Str, now: MonotonicTime) 
   claim succeeds == ((old @seats).get(arrival.name) is some(held) and held.token == token)
   claim if fails { identical(self, old self) }
 
+  // **A former host.** The seat's old connection leaves the game. The new one is only the host if
+  // it has just been chosen for a new term, and then it has yet to restore the match.
+  claim if succeeds and (old @seats).get(arrival.name)?.whereabouts is some(:connected(stale)) {
+    not @game.add_ons.has(stale) and not @game.is_host(stale)
+  }
+
+  claim if succeeds and @game.host is some(host) and host.connection == result {
+    @game.term == old @game.term + 1 and not host.is_ready
+  }
+
   seat = @seats.get(arrival.name) else fail Refusal.unknown
   if not sha256.constant_time_eq(seat.token, token) { fail Refusal.unknown }
   if seat.whereabouts is :connected(stale) { @remove(stale, :replaced, now) }
@@ -100,6 +144,9 @@ fn Room.seat(
   drops: Size,
   now: MonotonicTime,
 ) -> ConnectionId {
+  proved require @seats.get(arrival.name)?.whereabouts is not some(:connected(_))
+  claim result == old @game.next_connection and @peers.get(result)?.name == arrival.name
+
   Arrival { name, add_ons, bell } = arrival
   @tell_everyone(:player(name, :here))
   connection = @game.connect(add_ons)
@@ -131,6 +178,17 @@ pub fn Room.hang_up(edit self, connection: ConnectionId, now: MonotonicTime) {
 
 // The seat is kept unless the player asked to leave. The caller has to settle the match afterward.
 fn Room.remove(edit self, connection: ConnectionId, reason: Dismissal, now: MonotonicTime) {
+  claim every other: ConnectionId {
+    @peers.has(other) == ((old @peers).has(other) and other != connection)
+  }
+
+  claim @game.term == old @game.term and @game.next_connection == old @game.next_connection
+  claim if old @game.is_host(connection) {
+    @game.host is none
+  } else {
+    identical(@game.host, old @game.host)
+  }
+
   var peer = @peers.swap_remove(connection) else return
   @game.disconnect(connection)
   @farewells[connection] = peer.outbox.take_bytes() + Message.dismissed(reason).encode()

@@ -12,6 +12,12 @@ data Told { status: Status? = none, successor: Name? = none }
 
 // Call this after anything that could change who should host or come next.
 fn Room.settle(edit self, now: MonotonicTime) {
+  claim identical(@seats, old @seats) and identical(@game.add_ons, old @game.add_ons)
+  claim @game.next_connection == old @game.next_connection
+  claim every connection: ConnectionId {
+    @peers.get(connection)?.name == (old @peers).get(connection)?.name
+  }
+
   had_host = @game.host is not none
   @game.choose(@ranked(now))
   if not had_host {
