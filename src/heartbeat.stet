@@ -7,8 +7,25 @@ const max_ping_id = 1_000_000_000
 // Silence is counted in beats and not by the clock, so that if the relay itself is held up, it
 // doesn't blame the players.
 pub fn Room.beat(edit self, max_silent_beats: Int, now: MonotonicTime) {
+  // **Noticing a loss.** Exactly those who have been silent for too long are dropped, and a new
+  // host who is out of time. By Room's claim about terms, none of them is handed the match on the
+  // way.
+  claim every connection: ConnectionId {
+    @peers.has(connection)
+      == ((old @peers).get(connection) is some(peer)
+        and peer.silent_beats < max_silent_beats
+        and old @stalled_host(now) != connection)
+  }
+
   var silent = List<ConnectionId>()
   for connection, edit peer in @peers {
+    invariant every other: ConnectionId {
+      silent.has(other)
+        == (not _rest.has(other)
+          and (old @peers).get(other) is some(before)
+          and before.silent_beats >= max_silent_beats)
+    }
+
     peer.silent_beats += 1
     if peer.silent_beats > max_silent_beats { silent.push(connection) }
 
@@ -17,9 +34,13 @@ pub fn Room.beat(edit self, max_silent_beats: Int, now: MonotonicTime) {
   }
 
   // They all go before a host is chosen, so that the match isn't handed to one of them.
-  for connection in silent {
+  for at, connection in silent {
     invariant @game.term == old @game.term and @game.next_connection == old @game.next_connection
-    invariant every other, _ in @peers { (old @peers).has(other) }
+    invariant @restore_deadline == old @restore_deadline
+    invariant every other: ConnectionId {
+      @peers.has(other) == ((old @peers).has(other) and not silent[..at].has(other))
+    }
+
     invariant if old @game.host is some(host) and @peers.has(host.connection) {
       identical(@game.host, host)
     } else {
@@ -31,7 +52,10 @@ pub fn Room.beat(edit self, max_silent_beats: Int, now: MonotonicTime) {
 
   if @stalled_host(now) is some(host) { @remove(host, :stalled, now) }
 
+  spec staying = @game.add_ons
   for name in @seats.filter((_, seat) => seat.has_lapsed(now)).keys() {
+    invariant identical(@game.add_ons, staying)
+
     @seats.swap_remove(name)
     @tell_everyone(:player(name, :gone))
   }

@@ -218,6 +218,25 @@ test "the match doesn't move to a successor who went quiet just after the host" 
   expect play.room.status() == :moving(2, "cat")
 }
 
+test "a match isn't handed to a player who is dropped in the same beat as the host" {
+  var play = running_match()
+  _ = play.send("ann", "USING 1 trains boats\n")  // So Cat ranks first, however slow its link.
+  is_bob_left = each(true, false)
+  if not is_bob_left { _ = play.send("bob", "HAVE\n") }
+  for _ in 0..5 { play.ping([("bob", 10ms)]) }
+  play.discard_output()
+
+  play.room.beat(5, play.now)
+  expect play.receive("cat") == "PLAYER ann away\nBYE silent\n"
+  expect play.receive("bob").lines().filter(line => not line.starts_with("PING ")).join("\n")
+    == "PLAYER ann away\nPLAYER cat away\n"
+      + if is_bob_left {
+        "MOVING 2 bob\nSUCCESSOR -\nRESTORE 2 0"
+      } else {
+        "WAITING trains\nSUCCESSOR -"
+      }
+}
+
 test "an add-on that comes into play changes the successor before any snapshot needs it" {
   var play = running_match()
   expect play.send("ann", "USING 1 planes\n") == "ERR USING add_ons\n"
