@@ -104,6 +104,26 @@ pub spec fn Game.keeps_others(self, before: Game, connection: ConnectionId) -> B
   }
 }
 
+// All that may have changed is how many inputs the host has been sent.
+pub spec fn Game.has_only_fed_host(self, before: Game) -> Bool {
+  identical(@journal, before.journal)
+    and identical(@add_ons, before.add_ons)
+    and @term == before.term
+    and @successor == before.successor
+    and @next_connection == before.next_connection
+    and @host?.connection == before.host?.connection
+    and @host?.is_ready == before.host?.is_ready
+}
+
+// Neither place is empty while someone could fill it.
+pub spec fn Game.is_staffed(self) -> Bool {
+  every connection, _ in @add_ons {
+    if is_equipped(@add_ons, connection, @journal.snapshot) {
+      @host is some(host) and (host.connection == connection or @successor is not none)
+    }
+  }
+}
+
 // A new match has no host until `choose` gives it one, so its first host starts like any other.
 pub fn Game.new(take needs: Set<AddOn>) -> Game {
   claim result.journal.snapshot.needs == old needs and result.journal.history.is_empty()

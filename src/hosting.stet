@@ -6,6 +6,9 @@ part of room
 // Sends them whatever they're due next, as far as pacing allows. The successor is sent each
 // snapshot as it's saved, so that a takeover only has to wait for the inputs.
 fn Room.feed(edit self) {
+  claim identical(self, Room { ..old self, game: @game, peers: @peers })
+  claim @game.has_only_fed_host(old @game)
+
   if @game.successor is some(successor) and edit @peers.get(successor) is some(peer) {
     _ = peer.send_snapshot(@game.journal)
   }

@@ -8,8 +8,13 @@ import cli
 import net
 import tasks
 import server/listener
+import ./game
 import ./relay { Relay }
+import ./room
 import ./talk
+
+// Every host and successor is chosen by `settle`, whose claims say that it takes the best.
+claim never uses game.Game.choose except [room.Room.settle]
 
 type Seconds = Int where 2 <= it <= 3600
 type Mebibytes = Int where 1 <= it <= 1 << 30

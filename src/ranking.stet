@@ -26,6 +26,11 @@ fn Candidate.handicap(self) -> Duration {
   @delay + staying - (if @is_successor { successor_credit } else { 0ms })
 }
 
+pub spec fn Candidate.outranks(self, other: Candidate) -> Bool {
+  @missing_add_ons < other.missing_add_ons
+    or (@missing_add_ons == other.missing_add_ons and @handicap() < other.handicap())
+}
+
 // Returns the candidates with the best first. A tie goes to the older connection.
 pub fn rank(candidates: [Candidate]) -> List<Candidate> {
   claim is_permutation(result, candidates)

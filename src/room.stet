@@ -82,6 +82,11 @@ pub type Room {
     }
   }
 
+  // **The match moves.** Whatever happens, it has a host and a successor if anyone could be one.
+  claim every method except [remove] {
+    if old @game.is_staffed() { @game.is_staffed() }
+  }
+
 // Someone who wants a seat. `bell` wakes their connection's task.
 pub data Arrival { name: Name, add_ons: Set<AddOn>, bell: tasks.Notify }
 
@@ -89,6 +94,8 @@ pub data Arrival { name: Name, add_ons: Set<AddOn>, bell: tasks.Notify }
 pub data Output { bytes: List<u8>, is_last: Bool }
 
 pub fn Room.new(code: Str, add_ons: Set<AddOn>) -> Room {
+  claim result.game.is_staffed()
+
   Room { code, game: Game.new(add_ons), in_play: add_ons }
 }
 
@@ -146,6 +153,7 @@ fn Room.seat(
 ) -> ConnectionId {
   proved require @seats.get(arrival.name)?.whereabouts is not some(:connected(_))
   claim result == old @game.next_connection and @peers.get(result)?.name == arrival.name
+  claim @game.is_staffed()
 
   Arrival { name, add_ons, bell } = arrival
   @tell_everyone(:player(name, :here))

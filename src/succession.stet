@@ -18,6 +18,22 @@ fn Room.settle(edit self, now: MonotonicTime) {
     @peers.get(connection)?.name == (old @peers).get(connection)?.name
   }
 
+  // **The best.** Nobody who could have taken the place ranks above the one who gets it.
+  claim @game.is_staffed()
+  claim if old @game.host is none and @game.host is some(host) {
+    every rival, _ in @peers {
+      if @game.can_host(rival) { not (old self).outranks(rival, host.connection, now) }
+    }
+  }
+
+  claim if @game.successor is some(successor) {
+    not @game.is_host(successor) and every rival, _ in @peers {
+      if @game.can_host(rival) and not @game.is_host(rival) {
+        not (old self).outranks(rival, successor, now)
+      }
+    }
+  }
+
   had_host = @game.host is not none
   @game.choose(@ranked(now))
   if not had_host {
@@ -31,16 +47,30 @@ fn Room.settle(edit self, now: MonotonicTime) {
 
 // All the connections, with the best host first.
 fn Room.ranked(self, now: MonotonicTime) -> List<ConnectionId> {
-  candidates = @peers.map((connection, peer) => Candidate {
+  claim every connection, _ in @peers { result.has(connection) }
+  claim every later in 0..result.size {
+    every earlier in 0..later { not @outranks(result[later], result[earlier], now) }
+  }
+
+  candidates = @peers.map((connection, peer) => @candidate(connection, peer, now))
+  ranking.rank(candidates).map(candidate => candidate.connection)
+}
+
+fn Room.candidate(self, connection: ConnectionId, peer: Peer, now: MonotonicTime) -> Candidate {
+  Candidate {
     connection,
     missing_add_ons: @in_play.count(add_on => not @game.has(connection, add_on)),
     delay: peer.link.delay(now),
     connected_for: now - peer.connected_at,
     drops: peer.drops,
     is_successor: @game.successor == connection,
-  })
+  }
+}
 
-  ranking.rank(candidates).map(candidate => candidate.connection)
+spec fn Room.outranks(self, one: ConnectionId, other: ConnectionId, now: MonotonicTime) -> Bool {
+  @peers.get(one) is some(first)
+    and @peers.get(other) is some(second)
+    and @candidate(one, first, now).outranks(@candidate(other, second, now))
 }
 
 // The players who could take over, with the best first.
@@ -78,6 +108,8 @@ fn Room.status(self) -> Status {
 }
 
 fn Room.announce(edit self) {
+  claim identical(self, Room { ..old self, peers: @peers })
+
   status = @status()
   successor = @name_of(@game.successor)
   for _, edit peer in @peers {
