@@ -67,6 +67,17 @@ fn Room.act_as_host(
   // **Only the host.** Nobody else reaches the players or the snapshot, or changes anything.
   claim if not old @game.is_acting_host(connection, term) { fails and identical(self, old self) }
 
+  // **What's saved** has the position and the add-ons of the host's `SNAPSHOT`, and the bytes of
+  // the parts that followed it.
+  claim if succeeds and old action is :snapshot(through, size, needs) {
+    @has_uploaded(old self, connection, Upload.new(through, size, needs), [])
+  }
+
+  claim if succeeds and old action is :part(body) {
+    (old @peers).get(connection)?.upload is some(begun)
+      and @has_uploaded(old self, connection, begun, body)
+  }
+
   @game.check_host(connection, term)
   match take action {
     :send(receiver, body) => @send_state(receiver, body)
@@ -112,6 +123,8 @@ fn Room.upload(
   part: [u8],
   now: MonotonicTime,
 ) fails Refusal {
+  claim if succeeds { @has_uploaded(old self, connection, old upload, part) }
+
   @check_memory(2 * upload.size)  // Its buffer may double.
   match take upload.add(part) {
     :overrun => fail Refusal.stray
@@ -121,6 +134,26 @@ fn Room.upload(
       @tell(connection, :saved(@game.journal.snapshot.through))
       @settle(now)
     }
+  }
+}
+
+// With `part`, the upload has either become the saved snapshot, or is waiting for more.
+spec fn Room.has_uploaded(
+  self,
+  before: Room,
+  connection: ConnectionId,
+  upload: Upload,
+  part: [u8],
+) -> Bool {
+  if upload.snapshot.world.size + part.size == upload.size {
+    upload.grows_to(@game.journal.snapshot, part)
+  } else {
+    identical(@game, before.game)
+      and if @peers.get(connection) is some(peer) {
+        peer.upload is some(rest)
+          and rest.size == upload.size
+          and upload.grows_to(rest.snapshot, part)
+      }
   }
 }
 

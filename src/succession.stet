@@ -14,6 +14,7 @@ data Told { status: Status? = none, successor: Name? = none }
 fn Room.settle(edit self, now: MonotonicTime) {
   claim identical(@seats, old @seats) and identical(@game.add_ons, old @game.add_ons)
   claim @game.next_connection == old @game.next_connection
+  claim identical(@game.journal, old @game.journal)
   claim every connection: ConnectionId {
     @peers.get(connection)?.name == (old @peers).get(connection)?.name
   }

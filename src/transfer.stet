@@ -9,9 +9,12 @@ const max_snapshot_size = 64 << 20
 pub type SnapshotSize = Size where it <= max_snapshot_size
 
 // A snapshot on its way from the host. It counts for nothing until it's whole.
-pub type Upload { pub readonly size: SnapshotSize, snapshot: Snapshot }
+pub type Upload { pub readonly size: SnapshotSize, pub readonly snapshot: Snapshot }
 
 pub fn Upload.new(through: Size, size: SnapshotSize, take needs: Set<AddOn>) -> Upload {
+  claim result.size == size and result.snapshot.through == through
+  claim identical(result.snapshot.needs, old needs) and result.snapshot.world.is_empty()
+
   Upload { size, snapshot: Snapshot { through, needs, world: [] } }
 }
 
@@ -19,9 +22,21 @@ pub fn Upload.received_size(self) -> Size { @snapshot.world.size }
 
 pub type Progress = unfinished(Upload) | whole(Snapshot) | overrun
 
+// `grown` has the position and the add-ons that the host named, and the bytes so far and then
+// `part`.
+pub spec fn Upload.grows_to(self, grown: Snapshot, part: [u8]) -> Bool {
+  grown.through == @snapshot.through
+    and identical(grown.needs, @snapshot.needs)
+    and grown.world == @snapshot.world + part
+}
+
 pub fn Upload.add(take self, part: [u8]) -> Progress {
-  claim if result is :whole(snapshot) {
-    snapshot.world == old @snapshot.world + part and snapshot.world.size == old @size
+  claim match result {
+    :whole(snapshot) => (old self).grows_to(snapshot, part) and snapshot.world.size == old @size
+    :unfinished(rest) => (old self).grows_to(rest.snapshot, part)
+      and rest.snapshot.world.size < rest.size
+      and rest.size == old @size
+    :overrun => old @snapshot.world.size + part.size > old @size
   }
 
   if @snapshot.world.size + part.size > @size { return :overrun }
