@@ -22,12 +22,20 @@ fn Room.feed(edit self) {
   }
 
   while peer.outbox.wants_paced() and @game.next_input() is some((position, input)) {
+    invariant peer.restore_term == @game.term
+    invariant @game.host?.is_ready == true or peer.download.is_whole(@game.journal)
+
     peer.outbox.add_paced(:input(position, input))
   }
 }
 
 // Returns whether all of it has now been sent.
 fn Peer.send_snapshot(edit self, journal: Journal) -> Bool {
+  proved require @download.follows(journal)
+  claim @download.follows(journal) and if result { @download.is_whole(journal) }
+  claim if old @download.is_whole(journal) { @download.is_whole(journal) }
+  claim identical(self, Peer { ..old self, outbox: @outbox, download: @download })
+
   while @outbox.wants_paced() { @outbox.add_paced(@download.next(journal) else return true) }
   false
 }

@@ -59,6 +59,21 @@ pub type Room {
     }
   }
 
+  // **The snapshot first.** A host isn't given an input, and can't be ready, until it has been told
+  // to restore. It's only told that once it has been given the saved snapshot whole.
+  claim every _, peer in @peers {
+    peer.download.follows(@game.journal) and peer.restore_term <= @game.term
+  }
+  claim if @game.host is some(host) and @peers.get(host.connection) is some(peer) {
+    if peer.restore_term == @game.term {
+      host.is_ready or peer.download.is_whole(@game.journal)
+    } else {
+      not host.is_ready and host.last_sent == host.restored_from
+    }
+  }
+
+  claim if @game.host is not none { @game.term > 0 }
+
   // **Gone for good.** A connection that has left the game never comes back into it.
   claim every method {
     @game.next_connection >= old @game.next_connection and every connection, _ in @game.add_ons {

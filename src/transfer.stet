@@ -45,23 +45,68 @@ pub fn Upload.add(take self, part: [u8]) -> Progress {
 }
 
 // How much of which snapshot a connection has been sent.
-pub type Download { revision: Size? = none, bytes_sent: Size = 0 }
+pub type Download {
+  revision: Size? = none,
+  bytes_sent: Size = 0,
 
-pub fn Download.new() -> Download { Download {} }
+  // The snapshot that `next` last announced, and the parts that it has returned since.
+  announced: ProofOnly<Snapshot?> = proof_only(none),
+  parts: ProofOnly<List<u8>> = proof_only([]),
+}
+
+// It's partway through this journal's snapshot, or else is due to start again.
+pub spec fn Download.follows(self, journal: Journal) -> Bool {
+  if @revision is some(revision) and revision >= journal.revision {
+    revision == journal.revision
+      and identical(@announced, journal.snapshot)
+      and @bytes_sent <= journal.snapshot.world.size
+      and @parts == journal.snapshot.world[..@bytes_sent]
+  }
+}
+
+// Someone who kept what `next` returned now has the journal's snapshot.
+pub spec fn Download.is_whole(self, journal: Journal) -> Bool {
+  @revision == journal.revision
+    and identical(@announced, journal.snapshot)
+    and @parts == journal.snapshot.world
+}
+
+pub fn Download.new() -> Download {
+  claim every journal: Journal { result.follows(journal) }
+
+  Download {}
+}
 
 // Returns the next message of the journal's snapshot, or none once it has all been sent. If the
 // snapshot has been replaced meanwhile, it starts again with the new one.
 pub fn Download.next(edit self, journal: Journal) -> Message? {
   from journal
+  proved require @follows(journal)
+  claim @follows(journal)
+  claim match result {
+    some(:snapshot(snapshot)) => identical(@announced, snapshot) and @parts.is_empty()
+    some(:part(part)) =>
+      identical(@announced, old @announced) and @parts == old @parts + part and not part.is_empty()
+    some(_) => false
+    none => @is_whole(journal) and identical(self, old self)
+  }
+
+  claim if old @is_whole(journal) { result is none }
+
+  // It only starts again for a new snapshot, so it comes to an end.
+  claim (result is some(:snapshot(_))) == (old @revision != journal.revision)
+    and @revision == journal.revision
 
   if @revision != journal.revision {
     @revision = journal.revision
     @bytes_sent = 0
+    (@announced, @parts) = (proof_only(journal.snapshot), proof_only([]))
     return :snapshot(journal.snapshot)
   }
 
   if @bytes_sent >= journal.snapshot.world.size { return none }
   part = journal.snapshot.world[@bytes_sent..].first_items(outbox.stretch_size)
   @bytes_sent += part.size
+  @parts = proof_only(@parts + part)
   :part(part)
 }
