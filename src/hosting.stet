@@ -34,6 +34,7 @@ fn Peer.send_snapshot(edit self, journal: Journal) -> Bool {
   proved require @download.follows(journal)
   claim @download.follows(journal) and if result { @download.is_whole(journal) }
   claim if old @download.is_whole(journal) { @download.is_whole(journal) }
+  claim @outbox.inputs == old @outbox.inputs
   claim identical(self, Peer { ..old self, outbox: @outbox, download: @download })
 
   while @outbox.wants_paced() { @outbox.add_paced(@download.next(journal) else return true) }

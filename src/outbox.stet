@@ -4,6 +4,7 @@
 // would hold up the pings and the game traffic behind it. So it's *paced*: each stretch of it is
 // followed by a ping with the id 0, and only a few of those may be unanswered.
 import tasks
+import ./journal { Input }
 import ./messages { Message }
 
 const max_outbox_size = 4 << 20
@@ -22,12 +23,16 @@ pub type Outbox {
   // All the bytes that `add` was ever given, and all that `take_bytes` has returned.
   offered: ProofOnly<List<u8>> = proof_only([]),
   taken: ProofOnly<List<u8>> = proof_only([]),
+
+  // The inputs among the messages that `add_paced` was given.
+  pub readonly inputs: ProofOnly<List<Input>> = proof_only([]),
 }
   // **No holes.** The player gets all that was meant for it, in order. After an overflow that stops
   // short, but nothing is ever missing from the middle.
   claim (@taken + @bytes).is_prefix_of(@offered)
   claim @has_overflowed or @taken + @bytes == @offered
 
+  claim every method except [add_paced] { @inputs == old @inputs }
   claim @bytes.size <= max_outbox_size
   claim every method {
     if old @has_overflowed { @has_overflowed }
@@ -65,6 +70,10 @@ pub fn Outbox.take_bytes(edit self) -> List<u8> {
 pub fn Outbox.wants_paced(self) -> Bool { @unanswered_stretches < max_unanswered_stretches }
 
 pub fn Outbox.add_paced(edit self, message: Message) {
+  claim @inputs == if message is :input(_, input) { old @inputs + [input] } else { old @inputs }
+  claim (old @offered + message.encode()).is_prefix_of(@offered)
+
+  if message is :input(_, input) { @inputs = proof_only(@inputs + [input]) }
   frame = message.encode()
   @add(frame)
   if @stretch_so_far + frame.size < stretch_size {

@@ -74,6 +74,16 @@ pub type Room {
 
   claim if @game.host is not none { @game.term > 0 }
 
+  // **Exactly once.** The inputs that were put in the host's outbox are those that the game gave
+  // out for it, and nobody else's outbox has had any.
+  claim every connection, peer in @peers {
+    if @game.host is some(host) and host.connection == connection {
+      peer.outbox.inputs == host.received
+    } else {
+      peer.outbox.inputs.is_empty()
+    }
+  }
+
   // **Gone for good.** A connection that has left the game never comes back into it.
   claim every method {
     @game.next_connection >= old @game.next_connection and every connection, _ in @game.add_ons {

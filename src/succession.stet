@@ -89,9 +89,12 @@ fn Room.set_add_ons(
   take add_ons: Set<AddOn>,
   now: MonotonicTime,
 ) {
-  was_host = @game.is_host(connection)
-  @game.set_add_ons(connection, add_ons)
-  if was_host and not @game.is_host(connection) { @remove(connection, :add_ons, now) }
+  if @game.is_host(connection) and not add_ons.has_all(@game.journal.snapshot.needs) {
+    @remove(connection, :add_ons, now)
+  } else {
+    @game.set_add_ons(connection, add_ons)
+  }
+
   @settle(now)
 }
 
