@@ -43,6 +43,13 @@ fn Peer.send_snapshot(edit self, journal: Journal) -> Bool {
 
 // An input is accepted even while there's no host, and waits in the journal for the next.
 fn Room.accept_input(edit self, connection: ConnectionId, take input: Input) fails Refusal {
+  claim @has_handled_input(old self, old input, succeeds)
+
+  // A valid input is only refused for lack of memory.
+  claim if old (@game.journal.is_due(input) or @game.journal.is_repeat(input)) {
+    succeeds or Room.check_memory failed _
+  }
+
   @check_memory(input.body.size)
   player = input.player
   @game.accept_input(input)

@@ -107,6 +107,15 @@ pub type Room {
     }
   }
 
+  // **One history.** Nothing but a player's request adds an input or replaces the snapshot.
+  claim every method except [handle, carry_out, accept_input] {
+    @game.journal.history == old @game.journal.history
+  }
+
+  claim every method except [handle, carry_out, accept_input, act_as_host, upload] {
+    identical(@game.journal, old @game.journal)
+  }
+
   // **The match moves.** Whatever happens, it has a host and a successor if anyone could be one.
   claim every method except [remove] {
     if old @game.is_staffed() { @game.is_staffed() }
@@ -255,6 +264,19 @@ fn Room.carry_out(edit self, connection: ConnectionId, take request: Request, no
     identical(self, old self)
   }
 
+  // An input is recorded as it was sent, under its sender's name. No other request records one.
+  claim if old request is :input(number, body) and (old @peers).get(connection) is some(sender) {
+    @has_handled_input(old self, Input { player: sender.name, number, body }, succeeds)
+  } else {
+    @game.journal.history == old @game.journal.history
+  }
+
+  // A player who is still here after its `HAVE` is held to that list, and the others to theirs.
+  claim if old request is :have(owned) {
+    @game.keeps_others(old @game, connection)
+      and if @peers.has(connection) { @game.add_ons.get(connection) == owned }
+  }
+
   edit peer = @peers.get(connection) else return
   match take request {
     :pong(id) if id == outbox.pacing_ping_id => {
@@ -268,6 +290,15 @@ fn Room.carry_out(edit self, connection: ConnectionId, take request: Request, no
     :input(number, body) => @accept_input(connection, Input { player: peer.name, number, body })
     :ready(term) => @mark_ready(connection, term, now)
     :as_host(term, action) => @act_as_host(connection, term, action, now)
+  }
+}
+
+// If the input was accepted, it's either a repeat or now the last in the history.
+spec fn Room.has_handled_input(self, before: Room, input: Input, is_accepted: Bool) -> Bool {
+  if is_accepted and not before.game.journal.is_repeat(input) {
+    @game.journal.history == before.game.journal.history + [input]
+  } else {
+    @game.journal.history == before.game.journal.history
   }
 }
 

@@ -89,6 +89,9 @@ fn Room.set_add_ons(
   take add_ons: Set<AddOn>,
   now: MonotonicTime,
 ) {
+  claim @game.keeps_others(old @game, connection)
+  claim if @peers.has(connection) { @game.add_ons.get(connection) == old add_ons }
+
   if @game.is_host(connection) and not add_ons.has_all(@game.journal.snapshot.needs) {
     @remove(connection, :add_ons, now)
   } else {
