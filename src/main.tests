@@ -102,6 +102,49 @@ test "players see each other come and go, and only the token gets a seat back" {
   })
 }
 
+// Ways to get a secret slightly wrong.
+fn near_misses(secret: Str) -> List<Text> {
+  other = if secret.ends_with("0") { "1" } else { "0" }
+  [secret[..31], "{secret[..31]}{other}", "{secret}0", secret[1..], "-"]
+}
+
+test "a wrong code or token tells a stranger nothing, and the match doesn't notice" {
+  with_server(() => {
+    ann = greet("ann", "CREATE ann")
+    elsewhere = greet("other-ann", "CREATE ann")
+    var guesses: List<Text> = [
+      "RESUME {ann.code} ann {elsewhere.token}",
+      "RESUME {elsewhere.code} ann {ann.token}",
+      "RESUME {ann.code} nobody {ann.token}",
+      "JOIN {ann.token} bob",
+    ]
+
+    for token in near_misses(ann.token) { guesses.push("RESUME {ann.code} ann {token}") }
+    for code in near_misses(ann.code) {
+      guesses.append(["JOIN {code} ann", "JOIN {code} bob", "RESUME {code} ann {ann.token}"])
+    }
+
+    replies = tasks.map_index(guesses.size, i => send("guess-{i}", "{guesses[i]}\nLEAVE\n"))
+    expect replies.all(reply => reply == "BYE unknown\n")
+    expect receive("ann") == "" and receive("other-ann") == ""
+  })
+}
+
+test "matches with the same names in them hear nothing of each other" {
+  with_server(() => {
+    for host in ["ann-1", "ann-2"] {
+      code = greet(host, "CREATE ann").code
+      _ = greet(host.replace("ann", "bob"), "JOIN {code} bob")
+    }
+
+    for name in ["ann-2", "bob-2"] { _ = receive(name) }
+    _ = send("bob-1", "INPUT 1 1\na\n")
+    _ = send("ann-1", "READY 1\nSEND 1 * 1\nb\nSNAPSHOT 1 1 0\nLEAVE\n")
+    expect receive("bob-1").ends_with("RESTORE 2 0\n")
+    expect receive("ann-2") == "" and receive("bob-2") == ""
+  })
+}
+
 test "a silent player is dropped after five seconds, and one who answers pings stays" {
   with_server(() => {
     code = greet("ann", "CREATE ann").code

@@ -35,11 +35,34 @@ pub type Matches { by_code: Map<Text, Match> = Map() }
 pub unique type Session { code: Text, connection: ConnectionId }
   cleanup Relay.hang_up(code, connection)
 
+// Every match but this one is as it was.
+spec fn Matches.keeps_others(self, before: Matches, code: Str) -> Bool {
+  every other: Text {
+    other == code or identical(@by_code.get(other), before.by_code.get(other))
+  }
+}
+
 pub fn new() -> Matches { Matches {} }
 
 // Seats a new connection. `bell` is rung whenever it has output.
 pub fn Matches.enter(edit self, take greeting: Greeting, source: u64, bell: tasks.Notify) -> Session
     fails Refusal {
+  // **Only with its code.** Whoever doesn't start a match gets into the one whose code they gave.
+  claim if succeeds and old greeting.entry is :join(given) | :resume(given, _) {
+    (old @by_code).has(given) and result.code == given
+  }
+
+  claim if succeeds { @keeps_others(old self, result.code) }
+
+  // **Only with its token.** The refusal doesn't say which of the code, name and token was wrong.
+  claim if old greeting.entry is :resume(given, token) {
+    if (old @by_code).get(given) is some(held) and held.room.is_token_of(old greeting.name, token) {
+      succeeds
+    } else {
+      fails :unknown
+    }
+  }
+
   Greeting { entry, name, add_ons } = take greeting
   if entry is not :resume(_, _) and not config.has_memory_for_growth() { fail Refusal.full }
   code = match entry {
@@ -68,11 +91,15 @@ fn Matches.create(edit self, source: u64, add_ons: Set<names.AddOn>) -> Text fai
 }
 
 pub fn Matches.handle(edit self, session: Session, take request: Request) {
+  claim @keeps_others(old self, session.code)
+
   edit found = @by_code.get(session.code) else return
   found.room.handle(session.connection, request, Clock.monotonic())
 }
 
 pub fn Matches.dismiss(edit self, session: Session, reason: Dismissal) {
+  claim @keeps_others(old self, session.code)
+
   edit found = @by_code.get(session.code) else return
   found.room.dismiss(session.connection, reason, Clock.monotonic())
 }
@@ -83,11 +110,15 @@ pub fn Matches.has_output(self, session: Session) -> Bool {
 }
 
 pub fn Matches.take_output(edit self, session: Session) -> Output {
+  claim @keeps_others(old self, session.code)
+
   edit found = @by_code.get(session.code) else return Output { bytes: [], is_last: true }
   found.room.take_output(session.connection, Clock.monotonic())
 }
 
 pub fn Matches.hang_up(edit self, code: Str, connection: ConnectionId) {
+  claim @keeps_others(old self, code)
+
   edit found = @by_code.get(code) else return
   found.room.hang_up(connection, Clock.monotonic())
   if found.room.is_over() { @by_code.swap_remove(code) }

@@ -1,7 +1,6 @@
 // One match as its players see it: their seats, their connections, and what each is told.
 part heartbeat, hosting, succession
 
-import sha256
 import tasks
 import server/config
 import ./game { ConnectionId, Game, Host }
@@ -13,12 +12,13 @@ import ./outbox { Outbox }
 import ./protocol { HostAction, Request }
 import ./ranking { Candidate }
 import ./refusal { Refusal }
+import ./token { Token }
 import ./transfer { Download, Upload }
 
 const max_seats = 64
 
 // A player's place in the match, which outlasts their connection.
-data Seat { token: Text, whereabouts: Whereabouts, drops: Size }
+data Seat { token: Token, whereabouts: Whereabouts, drops: Size }
 type Whereabouts = connected(ConnectionId) | away(since: MonotonicTime)
 
 // A connection that's in the match.
@@ -57,6 +57,22 @@ pub type Room {
     if seat.whereabouts is :connected(connection) {
       @peers.get(connection) is some(peer) and peer.name == name
     }
+  }
+
+  // **My seat.** Its token never changes, and no seat is made except by joining.
+  claim every method except [seat] {
+    every name, seat in @seats {
+      if (old @seats).get(name) is some(before) { seat.token == before.token }
+    }
+  }
+
+  claim every method except [join, seat] {
+    every name, _ in @seats { (old @seats).has(name) }
+  }
+
+  // Nor does a connection get in except by joining or resuming.
+  claim every method except [join, resume, seat] {
+    @game.next_connection == old @game.next_connection
   }
 
   // **The snapshot first.** A host isn't given an input, and can't be ready, until it has been told
@@ -149,18 +165,29 @@ pub fn Room.size(self) -> i128 {
 pub fn Room.join(edit self, arrival: Arrival, token: Str, now: MonotonicTime) -> ConnectionId
     fails Refusal {
   // A seat that someone holds is never given away, even while they're not connected.
-  claim if succeeds { not (old @seats).has(arrival.name) }
+  claim succeeds == (not (old @seats).has(arrival.name) and (old @seats).size < 64)
+  claim if succeeds {
+    @seats.get(arrival.name)?.token == Token.new(token) and @peers.get(result)?.name == arrival.name
+  } else {
+    identical(self, old self)
+  }
 
   if @seats.has(arrival.name) { fail Refusal.name_taken }
   if @seats.size >= max_seats { fail Refusal.full }
   @seat(arrival, token, drops: 0, now: now)
 }
 
+pub spec fn Room.is_token_of(self, name: Name, token: Str) -> Bool {
+  @seats.get(name) is some(held) and held.token.matches(token)
+}
+
 // The seat's old connection may still look alive, and is dismissed if so.
 pub fn Room.resume(edit self, arrival: Arrival, token: Str, now: MonotonicTime) -> ConnectionId
     fails Refusal {
-  claim succeeds == ((old @seats).get(arrival.name) is some(held) and held.token == token)
-  claim if fails { identical(self, old self) }
+  claim succeeds == old @is_token_of(arrival.name, token)
+
+  // A wrong guess gets the same answer whatever the token is, and whether or not there's a seat.
+  claim if fails { fails :unknown and identical(self, old self) }
 
   // **A former host.** The seat's old connection leaves the game. The new one is only the host if
   // it has just been chosen for a new term, and then it has yet to restore the match.
@@ -173,7 +200,7 @@ pub fn Room.resume(edit self, arrival: Arrival, token: Str, now: MonotonicTime) 
   }
 
   seat = @seats.get(arrival.name) else fail Refusal.unknown
-  if not sha256.constant_time_eq(seat.token, token) { fail Refusal.unknown }
+  if not seat.token.matches(token) { fail Refusal.unknown }
   if seat.whereabouts is :connected(stale) { @remove(stale, :replaced, now) }
   @seat(arrival, token, drops: @seats.get(arrival.name)?.drops else 0, now: now)
 }
@@ -188,11 +215,15 @@ fn Room.seat(
   proved require @seats.get(arrival.name)?.whereabouts is not some(:connected(_))
   claim result == old @game.next_connection and @peers.get(result)?.name == arrival.name
   claim @game.is_staffed()
+  claim @seats.get(arrival.name)?.token == Token.new(token)
+  claim every name: Name {
+    name == arrival.name or identical(@seats.get(name), (old @seats).get(name))
+  }
 
   Arrival { name, add_ons, bell } = arrival
   @tell_everyone(:player(name, :here))
   connection = @game.connect(add_ons)
-  @seats[name] = Seat { token, whereabouts: :connected(connection), drops }
+  @seats[name] = Seat { token: Token.new(token), whereabouts: :connected(connection), drops }
 
   var peer = Peer { name, connected_at: now, drops, outbox: Outbox.new(bell) }
   peer.tell(:welcome(@code, token, @game.journal.last_number(name)))
@@ -229,6 +260,11 @@ fn Room.remove(edit self, connection: ConnectionId, reason: Dismissal, now: Mono
     @game.host is none
   } else {
     identical(@game.host, old @game.host)
+  }
+
+  // Only a player who asked to leave loses a seat.
+  claim every name, _ in old @seats {
+    @seats.has(name) == not (reason is :left and (old @peers).get(connection)?.name == name)
   }
 
   var peer = @peers.swap_remove(connection) else return

@@ -54,6 +54,25 @@ fn running_match() -> Play fails Refusal {
   play
 }
 
+// ## Seats
+
+test "a match has 64 seats, and one whose player is away is held for five minutes" {
+  var play = running_match()
+  for i in 3..64 { play.join("p{i}", "") }
+  play.hang_up("cat")
+  expect play.send("ann", "SEND 1 cat 0\n\n").ends_with("ERR SEND unknown\n")
+
+  play.room.beat(5, play.now + 5m - 1ms)
+  expect play.join("dan", "") fails :full
+  expect play.join("cat", "") fails :name_taken
+  expect not play.receive("ann").contains("gone")
+
+  play.room.beat(5, play.now + 5m)
+  expect play.receive("ann") == "PLAYER cat gone\n"
+  expect play.resume("cat", "") fails :unknown
+  play.join("dan", "")
+}
+
 // ## Snapshots
 
 test "the successor is sent each snapshot, so a takeover only needs the inputs since" {
