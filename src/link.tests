@@ -28,3 +28,17 @@ test "a link that stops answering gets worse, and a guessed answer doesn't help"
   expect link.delay(start + 1s) == 40ms
   expect link.delay(start + 3s) == 3s
 }
+
+test "exactly the last nine round trips count" {
+  // The third slowest of nine is the edge of the jitter.
+  expect measured([300, 300, 300] + List.filled(6, 20)).delay(start) == 300ms
+  expect measured([300, 300, 300] + List.filled(7, 20)).delay(start) == 20ms
+  expect measured(List.filled(5, 300) + List.filled(4, 20)).delay(start) == 580ms
+}
+
+test "a ping is late from two seconds on, and never makes a link look better" {
+  (usual, waited, delay) = each((40, 1999ms, 40ms), (40, 2s, 2s), (3000, 2s, 3s))
+  var link = measured([usual])
+  expect link.start_ping(8, start)
+  expect link.delay(start + waited) == delay
+}

@@ -39,3 +39,11 @@ test "the successor keeps its place against a rival who is only a little better"
   expect beats_settled(Candidate { ..rival, delay: 104ms, is_successor: true })
   expect not beats_settled(Candidate { ..rival, delay: 106ms, is_successor: true })
 }
+
+test "a handicap is the sum that README.md gives" {
+  (connected_for, newness) = each((0s, 100ms), (75s, 75ms), (297s, 1ms), (5m, 0ms), (9000h, 0ms))
+  (drops, lost) = each((0, 0ms), (1, 100ms), (7, 700ms))
+  (is_successor, credit) = each((false, 0ms), (true, 25ms))
+  expect Candidate { ..settled, connected_for, drops, is_successor }.handicap()
+    == 80ms + newness + lost - credit
+}

@@ -229,6 +229,34 @@ test "a player who has dropped out ranks below one who has stayed" {
   expect play.send("ann", "RANKS\n") == "RANKS cat bob\n"
 }
 
+test "each drop counts, so the match goes to the player who has had fewer" {
+  var play = running_match()
+  for _ in 0..3 { play.resume("bob", "trains") }
+  for _ in 0..2 { play.resume("cat", "trains") }
+  play.ping([("ann", 1ms), ("bob", 20ms), ("cat", 70ms)])
+  play.hang_up("ann")
+  expect play.room.status() == :moving(2, "cat")
+}
+
+test "a newcomer with a better link only becomes the successor once it has settled in" {
+  var play = running_match()
+  play.now += 10m
+  play.join("dan", "trains")
+  links = [("ann", 1ms), ("dan", 10ms), ("bob", 85ms), ("cat", 90ms)]
+  for _ in 0..140 { play.ping(links) }
+  expect play.send("ann", "RANKS\n") == "RANKS bob dan cat\n"
+  for _ in 0..20 { play.ping(links) }
+  expect play.send("ann", "RANKS\n") == "RANKS dan bob cat\n"
+}
+
+test "if nobody has all the add-ons in play, the match goes to whoever lacks the fewest" {
+  var play = running_match()
+  _ = play.send("ann", "HAVE trains boats planes\nUSING 1 trains boats planes\n")
+  play.ping([("ann", 1ms), ("bob", 10ms), ("cat", 900ms)])
+  play.hang_up("ann")
+  expect play.room.status() == :moving(2, "cat")
+}
+
 test "the match doesn't move to a successor who went quiet just after the host" {
   var play = running_match()
   play.ping([("ann", 1ms), ("bob", 10ms), ("cat", 200ms)])

@@ -19,6 +19,9 @@ fn Room.settle(edit self, now: MonotonicTime) {
     @peers.get(connection)?.name == (old @peers).get(connection)?.name
   }
 
+  // A new host's time to restore isn't extended by what happens meanwhile.
+  claim if old @game.host is not none { @restore_deadline == old @restore_deadline }
+
   // **The best.** Nobody who could have taken the place ranks above the one who gets it.
   claim @game.is_staffed()
   claim if old @game.host is none and @game.host is some(host) {
@@ -58,6 +61,8 @@ fn Room.ranked(self, now: MonotonicTime) -> List<ConnectionId> {
 }
 
 fn Room.candidate(self, connection: ConnectionId, peer: Peer, now: MonotonicTime) -> Candidate {
+  claim result.missing_add_ons == @in_play.keys().count(add_on => not @game.has(connection, add_on))
+
   Candidate {
     connection,
     missing_add_ons: @in_play.count(add_on => not @game.has(connection, add_on)),
