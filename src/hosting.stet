@@ -22,7 +22,7 @@ fn Room.feed(edit self) {
   }
 
   while peer.outbox.wants_paced() and @game.next_input() is some((position, input)) {
-    invariant peer.restore_term == @game.term
+    invariant peer.restore_term == @game.term and peer.has_queued_download()
     invariant @game.host?.is_ready == true or peer.download.is_whole(@game.journal)
 
     peer.outbox.add_paced(:input(position, input))
@@ -31,7 +31,8 @@ fn Room.feed(edit self) {
 
 // Returns whether all of it has now been sent.
 fn Peer.send_snapshot(edit self, journal: Journal) -> Bool {
-  proved require @download.follows(journal)
+  proved require @download.follows(journal) and @has_queued_download()
+  claim @has_queued_download()
   claim @download.follows(journal) and if result { @download.is_whole(journal) }
   claim if old @download.is_whole(journal) { @download.is_whole(journal) }
   claim @outbox.inputs == old @outbox.inputs
@@ -39,6 +40,11 @@ fn Peer.send_snapshot(edit self, journal: Journal) -> Bool {
 
   while @outbox.wants_paced() { @outbox.add_paced(@download.next(journal) else return true) }
   false
+}
+
+// All that the download gave out has been put in the outbox.
+spec fn Peer.has_queued_download(self) -> Bool {
+  identical(@outbox.announced, @download.announced) and @outbox.parts == @download.parts
 }
 
 // An input is accepted even while there's no host, and waits in the journal for the next.

@@ -4,7 +4,7 @@
 // would hold up the pings and the game traffic behind it. So it's *paced*: each stretch of it is
 // followed by a ping with the id 0, and only a few of those may be unanswered.
 import tasks
-import ./journal { Input }
+import ./journal { Input, Snapshot }
 import ./messages { Message }
 
 const max_outbox_size = 4 << 20
@@ -24,15 +24,20 @@ pub type Outbox {
   offered: ProofOnly<List<u8>> = proof_only([]),
   taken: ProofOnly<List<u8>> = proof_only([]),
 
-  // The inputs among the messages that `add_paced` was given.
+  // Of the messages that `add_paced` was given, the inputs, the last snapshot and the parts since.
   pub readonly inputs: ProofOnly<List<Input>> = proof_only([]),
+  pub readonly announced: ProofOnly<Snapshot?> = proof_only(none),
+  pub readonly parts: ProofOnly<List<u8>> = proof_only([]),
 }
   // **No holes.** The player gets all that was meant for it, in order. After an overflow that stops
   // short, but nothing is ever missing from the middle.
   claim (@taken + @bytes).is_prefix_of(@offered)
   claim @has_overflowed or @taken + @bytes == @offered
 
-  claim every method except [add_paced] { @inputs == old @inputs }
+  claim every method except [add_paced] {
+    @inputs == old @inputs and identical(@announced, old @announced) and @parts == old @parts
+  }
+
   claim @bytes.size <= max_outbox_size
   claim every method {
     if old @has_overflowed { @has_overflowed }
@@ -71,9 +76,21 @@ pub fn Outbox.wants_paced(self) -> Bool { @unanswered_stretches < max_unanswered
 
 pub fn Outbox.add_paced(edit self, message: Message) {
   claim @inputs == if message is :input(_, input) { old @inputs + [input] } else { old @inputs }
+  claim match message {
+    :snapshot(snapshot) => identical(@announced, snapshot) and @parts.is_empty()
+    :part(part) => identical(@announced, old @announced) and @parts == old @parts + part
+    else => identical(@announced, old @announced) and @parts == old @parts
+  }
+
   claim (old @offered + message.encode()).is_prefix_of(@offered)
 
-  if message is :input(_, input) { @inputs = proof_only(@inputs + [input]) }
+  match message {
+    :input(_, input) => @inputs = proof_only(@inputs + [input])
+    :snapshot(snapshot) => (@announced, @parts) = (proof_only(snapshot), proof_only([]))
+    :part(part) => @parts = proof_only(@parts + part)
+    else => {}
+  }
+
   frame = message.encode()
   @add(frame)
   if @stretch_so_far + frame.size < stretch_size {

@@ -115,3 +115,9 @@ test "a later list of add-ons has the same limit" {
   expect parse_frame(frame)
     == if add_ons.size <= 1024 { :whole(request, frame.size) } else { :malformed }
 }
+
+test "a name may have 32 bytes, and an add-on 128" {
+  (name_size, add_on_size, is_valid) = each((32, 128, true), (33, 128, false), (32, 129, false))
+  greeting = parse_greeting("CREATE {"n".repeat(name_size)} {"a".repeat(add_on_size)}")
+  expect (greeting is not none) == is_valid
+}

@@ -88,6 +88,7 @@ pub type Room {
     }
   }
 
+  claim every _, peer in @peers { peer.has_queued_download() }
   claim if @game.host is not none { @game.term > 0 }
 
   // **Exactly once.** The inputs that were put in the host's outbox are those that the game gave

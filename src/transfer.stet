@@ -50,8 +50,8 @@ pub type Download {
   bytes_sent: Size = 0,
 
   // The snapshot that `next` last announced, and the parts that it has returned since.
-  announced: ProofOnly<Snapshot?> = proof_only(none),
-  parts: ProofOnly<List<u8>> = proof_only([]),
+  pub readonly announced: ProofOnly<Snapshot?> = proof_only(none),
+  pub readonly parts: ProofOnly<List<u8>> = proof_only([]),
 }
 
 // It's partway through this journal's snapshot, or else is due to start again.
