@@ -158,7 +158,8 @@ pub fn Room.size(self) -> i128 {
 
   in_transit =
     @peers.map((_, peer) => i128(peer.outbox.size()) + (peer.upload?.received_size() else 0))
-  in_transit.sum() + @game.journal.size()
+  uncollected = @farewells.map((_, bytes) => i128(bytes.size))
+  in_transit.sum() + uncollected.sum() + @game.journal.size()
 }
 
 // ## Coming and going
