@@ -56,6 +56,13 @@ fn Room.accept_input(edit self, connection: ConnectionId, take input: Input) fai
     succeeds or Room.check_memory failed _
   }
 
+  // The sender is told how many of its inputs are in the history.
+  claim before Room.tell(room, receiver, message) {
+    receiver == connection
+      and message is :accepted(count)
+      and count == room.game.journal.last_number(old input.player)
+  }
+
   @check_memory(input.body.size)
   player = input.player
   @game.accept_input(input)

@@ -155,6 +155,16 @@ test "a silent player is dropped after five seconds, and one who answers pings s
   })
 }
 
+test "--silence sets how soon a silent host loses the match" {
+  seconds = each(2, 9)
+  scenarios.run(main, settings: ["--listen", "127.0.0.1:8090", "--silence", "{seconds}"], () => {
+    code = greet("ann", "CREATE ann").code
+    _ = greet("bob", "JOIN {code} bob")
+    expect listen("bob", seconds * 1s - 500ms) == ""
+    expect listen("bob", 2s) == "PLAYER ann away\nMOVING 2 bob\nSUCCESSOR -\nRESTORE 2 0\n"
+  })
+}
+
 test "a match that everyone has dropped out of is kept for five minutes" {
   with_server(() => {
     ann = greet("ann", "CREATE ann")

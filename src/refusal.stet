@@ -8,6 +8,6 @@ pub type Refusal =
   | add_ons     // The host lacks an add-on that it says the match uses.
   | gap         // An input's number skips one that the relay doesn't have.
   | backlog     // Too many inputs are waiting for the host's next snapshot.
-  // A snapshot is older than the saved one, or has inputs that its host wasn't sent.
   | stray       // A part isn't within the size of a snapshot that was begun.
+  // A snapshot is older than the saved one, or has inputs that its host wasn't sent.
   | out_of_range

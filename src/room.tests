@@ -73,6 +73,28 @@ test "a match has 64 seats, and one whose player is away is held for five minute
   play.join("dan", "")
 }
 
+test "a newcomer is told the add-ons now in play, and who is away" {
+  var play = running_match()
+  _ = play.send("ann", "USING 1 trains boats\n")
+  play.hang_up("cat")
+  play.join("dan", "")
+  expect play.receive("dan")
+    == "WELCOME code dan-token 0\nUSING trains boats\n"
+      + "PLAYER ann here\nPLAYER bob here\nPLAYER cat away\nPLAYER dan here\n"
+      + "HOST 1 ann\nREPLAYED 1 - -\nSUCCESSOR bob\n"
+}
+
+test "any request shows that a player is still there, even one that's refused" {
+  var play = running_match()
+  frame = each("INPUT 1 0\n\n", "RANKS\n", "READY 9\n")
+  for _ in 0..10 {
+    play.room.beat(5, play.now)
+    expect not play.send("cat", frame).contains("BYE")
+  }
+
+  expect play.room.status() == :moving(2, "cat")
+}
+
 // ## Snapshots
 
 test "the successor is sent each snapshot, so a takeover only needs the inputs since" {
@@ -175,6 +197,16 @@ test "a successor that never finishes restoring is passed over, later if the sna
   play.room.beat(5, play.now + allowed)
   expect play.room.status() == :moving(3, "cat")
   expect play.receive("bob").ends_with("BYE stalled\n")
+}
+
+test "comings and goings don't give a new host longer to restore" {
+  var play = running_match()
+  play.hang_up("ann")
+  play.now += 29s
+  for name in ["dan", "eve", "fay"] { play.join("{name}", "") }
+  play.hang_up("dan")
+  play.room.beat(5, play.now + 1s)
+  expect play.room.status() == :moving(3, "cat")
 }
 
 test "a player who comes back learns its last input's number, and resending is harmless" {
@@ -289,6 +321,14 @@ test "an add-on that comes into play changes the successor before any snapshot n
   expect play.send("ann", "USING 1 planes\n") == "ERR USING add_ons\n"
   expect play.send("ann", "USING 1 trains boats\nRANKS\n")
     == "USING trains boats\nSUCCESSOR cat\nRANKS cat bob\n"
+}
+
+test "an add-on stays in play if the new host has it, and a second READY changes nothing" {
+  var play = running_match()
+  _ = play.send("ann", "USING 1 trains boats\nLEAVE\n")
+  _ = play.receive("cat")
+  expect play.send("cat", "READY 2\n") == "HOST 2 cat\nREPLAYED 2 - -\n"
+  expect play.send("cat", "HAVE trains\nREADY 2\n") == ""
 }
 
 test "as a last resort the match goes on without an add-on that its snapshot doesn't need" {

@@ -122,6 +122,16 @@ fn Room.status(self) -> Status {
 fn Room.announce(edit self) {
   claim identical(self, Room { ..old self, peers: @peers })
 
+  // **The report.** A player is told the bounds of the host's replay, and its own part of it.
+  claim before Peer.tell(peer, message) {
+    if message is :replayed(term, positions, own) {
+      old @game.host is some(host)
+        and term == old @game.term
+        and positions == Span { after: host.restored_from, through: host.replay_end }
+        and own == host.replayed.get(peer.name)
+    }
+  }
+
   status = @status()
   successor = @name_of(@game.successor)
   for _, edit peer in @peers {
