@@ -27,6 +27,7 @@ data Trial {
   room: Room = Room.new("code", Set()),
   now: MonotonicTime = MonotonicTime.distant_past(),
   players: List<Player> = [Player { name: "a" }, Player { name: "b" }, Player { name: "c" }],
+  add_ons: List<Text> = ["trains", "boats"],  // all that there are
 
   // The plain record. An input is written as `name:number`.
   accepted: List<Text> = [],
@@ -59,13 +60,13 @@ fn Trial.is_chosen(self, player: Player) -> Bool {
 // ## What the players do
 
 fn Trial.connect(edit self, edit player: Player) {
-  player.add_ons = @some_add_ons(["trains", "boats"])
+  player.add_ons = @some_add_ons(copy @add_ons)
   owned = Set.of(player.add_ons.filter_map(word => names.AddOn.of(word)))
   arrival = Arrival { name: player.name, add_ons: owned, bell: tasks.Notify.new() }
   connection = if player.has_seat {
-    @room.resume(arrival, "t", @now)
+    @room.resume(arrival, "secret-{player.name}", @now)
   } else {
-    @room.join(arrival, "t", @now)
+    @room.join(arrival, "secret-{player.name}", @now)
   }
 
   player.has_seat = true
@@ -86,7 +87,7 @@ fn Trial.act(edit self, edit player: Player) {
       player.has_seat = false
     }
     3 => {
-      player.add_ons = @some_add_ons(["trains", "boats"])
+      player.add_ons = @some_add_ons(copy @add_ons)
       @send(connection, "HAVE {player.add_ons.join(" ")}\n")
     }
     4 => {
@@ -135,6 +136,8 @@ fn Trial.save(edit self, player: Player, client: Client) {
 fn Trial.read(edit self, edit player: Player) {
   output = @room.take_output((player.online else return).connection, @now)
   text = output.bytes.utf8_lossy()
+  expect text.count("secret-") == text.count("WELCOME code secret-{player.name} ")
+
   var lines = text.split('\n')
   while lines.next() is some(line) {
     words = line.words().list()
@@ -151,7 +154,14 @@ fn Trial.hear(edit self, edit player: Player, words: [Str], body: Str) {
   edit client = player.online else panic("it's being read")
   match words {
     ["PING", id] => client.pings.push(id)
-    ["SNAPSHOT", ..] => client.snapshot = ""
+    ["WELCOME", _, _, last] | ["ACK", last] =>
+      expect number(last) == @accepted.count(input => input.starts_with(player.name))
+    ["WAITING", ..] => expect words[1..].join(" ") == @needs.join(" ")
+    ["SNAPSHOT", through, size, ..] => {
+      expect number(through) == @saved_count and number(size) == @saved.size
+      expect words[3..].join(" ") == @needs.join(" ") and @is_equipped(player.add_ons)
+      client.snapshot = ""
+    }
     ["PART", _] => client.snapshot.add(body)
     ["MOVING", term, name] if name == player.name => {
       expect number(term) == @term + 1
@@ -211,4 +221,15 @@ test "every host ends up with every input, once and in order" {
   for _ in 0..600 { trial.step() }
 
   expect trial.term >= 5 and trial.replays_checked >= 3 and trial.saved_count > 0
+}
+
+// Its seed is generated, so `stet test --for` plays new matches.
+test "the same rules hold with more players and more add-ons" (seed: u64) {
+  var trial = Trial {
+    rng: random.new(seed),
+    players: ["a", "b", "c", "d", "e"].map(name => Player { name }),
+    add_ons: ["trains", "boats", "planes", "cars", "trains@2"],
+  }
+
+  for _ in 0..300 { trial.step() }
 }
