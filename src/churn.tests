@@ -10,7 +10,13 @@ import ./names { Name }
 import ./protocol
 import ./room { Arrival, Room }
 
-data Player { name: Name, has_seat: Bool = false, add_ons: List<Text> = [], online: Client? = none }
+data Player {
+  name: Name,
+  has_seat: Bool = false,
+  add_ons: List<Text> = [],
+  online: Client? = none,
+  is_about_to_save: Bool = false,
+}
 
 // What a player knows on its current connection.
 data Client {
@@ -57,6 +63,10 @@ fn Trial.is_chosen(self, player: Player) -> Bool {
   player.online is some(client) and @chosen == (player.name, client.connection)
 }
 
+fn Trial.has_restored(self, player: Player, client: Client) -> Bool {
+  @is_chosen(player) and client.term == @term and client.replay_left == 0
+}
+
 // ## What the players do
 
 fn Trial.connect(edit self, edit player: Player) {
@@ -100,7 +110,10 @@ fn Trial.act(edit self, edit player: Player) {
     }
     8..=11 => if client.replay_left == 0 { @send(connection, "READY {client.term}\n") }
     12 => @send(connection, "SEND {@term - @rng.below(2)} * 1\n{player.name}\n")
-    13..=14 => @save(player, client)
+    13..=14 => {
+      if @has_restored(player, client) { @send(connection, "READY {@term}\n") }
+      player.is_about_to_save = true
+    }
     else => @play(player.name, connection)
   }
 }
@@ -118,8 +131,7 @@ fn Trial.play(edit self, name: Str, connection: ConnectionId) {
 fn Trial.save(edit self, player: Player, client: Client) {
   needs = @some_add_ons(player.add_ons)
   world = client.world.join(" ") + @padding(300_000)
-  if @is_chosen(player) and client.term == @term and client.replay_left == 0 {
-    @send(client.connection, "READY {@term}\n")
+  if @has_restored(player, client) {
     @saved = world
     @saved_count = client.world.size
     @needs = needs
@@ -203,6 +215,13 @@ fn Trial.step(edit self) {
   @act(edit players[actor])
   for edit player in players { @read(edit player) }
 
+  // `READY` can change the successor, so that's read before a snapshot changes the record.
+  if replace(edit players[actor].is_about_to_save, false)
+      and players[actor].online is some(client) {
+    @save(players[actor], client)
+    for edit player in players { @read(edit player) }
+  }
+
   // There's a host whenever someone could be one, and it has the snapshot's add-ons.
   able = players.filter(player => player.online is not none and @is_equipped(player.add_ons))
   expect players.count(player => @is_chosen(player)) == min(able.size, 1)
@@ -223,8 +242,7 @@ test "every host ends up with every input, once and in order" {
   expect trial.term >= 5 and trial.replays_checked >= 3 and trial.saved_count > 0
 }
 
-// Its seed is generated, so `stet test --for` plays new matches.
-test "the same rules hold with more players and more add-ons" (seed: u64) {
+fn play_larger_match(seed: u64) {
   var trial = Trial {
     rng: random.new(seed),
     players: ["a", "b", "c", "d", "e"].map(name => Player { name }),
@@ -232,4 +250,13 @@ test "the same rules hold with more players and more add-ons" (seed: u64) {
   }
 
   for _ in 0..300 { trial.step() }
+}
+
+// Its seed is generated, so `stet test --for` plays new matches.
+test "the same rules hold with more players and more add-ons" (seed: u64) {
+  play_larger_match(seed)
+}
+
+test "they hold when a READY changes the successor just before a snapshot" {
+  play_larger_match(each(15, 16152433555416597620))
 }
