@@ -10,10 +10,10 @@ fn with_server(scenario: fn()) {
 
 // Sends text on the named connection, which stays open, and returns what arrives soon after. Pings
 // are answered and left out.
-fn send(connection: Str, text: Str) -> Text {
+fn send(connection: Str, text: Str, patience: Duration = 20ms) -> Text {
   var heard = "", unsent: Text = text
   loop {
-    reply = write_bytes(connection, replace(edit unsent, ""), 20ms)
+    reply = write_bytes(connection, replace(edit unsent, ""), patience)
     for line in reply.bytes().utf8_lossy().lines() {
       if line.strip_prefix("PING ") is some(id) {
         unsent.add("PONG {id}\n")
@@ -25,6 +25,9 @@ fn send(connection: Str, text: Str) -> Text {
     if unsent.is_empty() or reply.is_closed() { return heard }
   }
 }
+
+// A simulation resumes tasks late, so a reply takes longer there.
+fn send_in_race(connection: Str, text: Str) -> Text { send(connection, text, patience: 300ms) }
 
 fn receive(connection: Str) -> Text { send(connection, "") }
 
@@ -180,7 +183,8 @@ test "a match that everyone has dropped out of is kept for five minutes" {
 test "of players who ask for one name at once, only one gets it" {
   with_server(() => {
     code = greet("ann", "CREATE ann").code
-    replies = simulate(only: [], () => tasks.map_index(3, i => send("b{i}", "JOIN {code} bob\n")))
+    replies =
+      simulate(only: [], () => tasks.map_index(3, i => send_in_race("b{i}", "JOIN {code} bob\n")))
     expect replies.count(reply => reply == "BYE name_taken\n") == 2
   })
 }
@@ -214,7 +218,7 @@ test "inputs from players who send at once all reach the host, each player's in 
     for name in ["ann", "p0", "p1", "p2"] { _ = receive(name) }
 
     acks = simulate(only: [], () => tasks.map_index(3, i => {
-      send("p{i}", "INPUT 1 1\na\n") + send("p{i}", "INPUT 2 1\nb\n")
+      send_in_race("p{i}", "INPUT 1 1\na\n") + send_in_race("p{i}", "INPUT 2 1\nb\n")
     }))
 
     expect acks.all(ack => ack == "ACK 1\nACK 2\n")
@@ -227,6 +231,35 @@ test "inputs from players who send at once all reach the host, each player's in 
     for i in 0..3 {
       expect inputs.filter(words => words[2] == "p{i}").map(words => words[3]) == ["1", "2"]
     }
+  })
+}
+
+test "inputs that race with the host's own return all reach the next host once, in order" {
+  with_server(() => {
+    ann = greet("ann", "CREATE ann trains")
+    _ = send("ann", "READY 1\n")
+    _ = greet("bob", "JOIN {ann.code} bob trains")
+    _ = greet("cat", "JOIN {ann.code} cat")
+    for name in ["ann", "bob", "cat"] { _ = receive(name) }
+
+    replies = simulate(only: [], () => tasks.map_index(3, i => match i {
+      0 => send_in_race("ann-2", "RESUME {ann.code} ann {ann.token} trains\nSEND 1 * 1\nx\n")
+      1 => send_in_race("ann", "INPUT 1 1\na\n")
+      else =>
+        send_in_race("cat", "INPUT 1 1\nb\n") + send_in_race("cat", "INPUT 1 1\nb\nINPUT 2 1\nc\n")
+    }))
+
+    expect (replies[0] + receive("ann-2")).contains("ERR SEND not_host\n")
+    heard = receive("bob")
+    inputs =
+      heard.lines().filter(line => line.starts_with("INPUT ")).map(line => line.words().list())
+    expect heard.count("RESTORE 2 ") == 1 and not heard.contains("STATE")
+    expect inputs.map(words => words[1]) == ["1", "2", "3"].first_items(inputs.size)
+    expect inputs.filter(words => words[2] == "cat").map(words => words[3]) == ["1", "2"]
+
+    // The old connection's input counts if it came first, and Ann's new one is told whether it did.
+    from_ann = inputs.count(words => words[2] == "ann")
+    expect replies[0].starts_with("WELCOME {ann.code} {ann.token} {from_ann}\n")
   })
 }
 
