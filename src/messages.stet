@@ -37,6 +37,9 @@ pub type Message =
   | turned_away(Refusal)
   | dismissed(Dismissal)
 
+// These go through `Outbox.add_paced`, which keeps the record that Room's claims are about.
+pub spec fn Message.is_paced(self) -> Bool { self is :snapshot(_) | :part(_) | :input(_, _) }
+
 pub fn Message.encode(self) -> List<u8> {
   match self {
     :welcome(code, token, last_number) => line("WELCOME {code} {token} {last_number}")

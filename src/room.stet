@@ -89,7 +89,7 @@ pub type Room {
   }
 
   claim every _, peer in @peers { peer.has_queued_download() }
-  claim if @game.host is not none { @game.term > 0 }
+  claim if @game.host is not none { @game.term > 0 }  // So a new peer's 0 is no host's term.
 
   // **Exactly once.** The inputs that were put in the host's outbox are those that the game gave
   // out for it, and nobody else's outbox has had any.
@@ -342,13 +342,21 @@ spec fn Room.has_handled_input(self, before: Room, input: Input, is_accepted: Bo
 
 // ## Output
 
-fn Peer.tell(edit self, message: Message) { @outbox.add(message.encode()) }
+fn Peer.tell(edit self, message: Message) {
+  proved require not message.is_paced()
+
+  @outbox.add(message.encode())
+}
 
 fn Room.tell(edit self, connection: ConnectionId, message: Message) {
+  proved require not message.is_paced()
+
   if edit @peers.get(connection) is some(peer) { peer.tell(message) }
 }
 
 fn Room.tell_everyone(edit self, message: Message) {
+  proved require not message.is_paced()
+
   frame = message.encode()
   for _, edit peer in @peers { peer.outbox.add(frame) }
 }
