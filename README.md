@@ -109,29 +109,54 @@ the add-ons in play come first. Among them, the lowest total of these wins:
 - The current successor gets 25 ms off, since it already has the snapshot.
 
 ## What's proved
-These are about the relay's record of a match, in src/journal.stet and src/game.stet.
+The proofs run from a parsed request to the messages that are put in each player's outbox. They're
+grouped here by the rules in NOTES.md.
 
-- The host and the successor have, by their own account, every add-on that the snapshot needs.
-- The inputs that are handed out for a host are exactly those after the snapshot that it started
-  from, in their original order, with none skipped or repeated. It can't become ready before the
-  whole replay has been handed out.
-- An input that's sent again isn't recorded twice.
-- A new connection, such as a former host's, isn't the host. Only being chosen makes it so, and that
-  begins a new term. A request to send state, change the add-ons in play or upload a snapshot is
-  refused, and does nothing, unless it's from the ready host of the current term (src/hosting.stet).
-- The choice of a host, and then of a successor, falls on the first player in the ranking who has
-  the snapshot's add-ons. The ranking is in order of missing add-ons, and then of the total above
-  (src/ranking.stet). Working out those figures, and choosing after each loss, are only tested.
-- The numbers that are listed as replayed cover a player's input exactly if it's in the replay.
-- A seat is resumed only with its token, and can't be joined while it's held (src/room.stet).
-- No index or sum in the relay's own code can fail, apart from counters that would have to pass 2^56.
+1. **Add-ons.** The host and the successor have, by their own account, every add-on that the
+   snapshot needs. When a line is read as a `SNAPSHOT`, `HAVE` or `USING`, no add-on is left out or
+   made up. A saved snapshot has the position, add-ons and bytes that its host gave. One player's
+   coming, going or `HAVE` doesn't change another's add-ons. Reading a first line is only tested.
+2. **The replay.** A new host's outbox is given the saved snapshot whole, and then the inputs that
+   follow it, in their original order, with none skipped or repeated. It can't become ready before
+   it has been given the whole replay. An outbox passes on its bytes in order, and if it overflows
+   they stop there, with no hole. That pacing lets the rest through, and the count in `RESTORE` and
+   the position in each `INPUT`, are only tested.
+3. **Inputs.** A player's next input is recorded as it was sent, under that player's name, and a
+   repeat isn't. Nothing else changes the order of inputs. An `ACK` is the count of that player's
+   recorded inputs. A next input is only refused if it's over the limits on inputs and names, or
+   fails the check on memory and the quota. That check is only tested.
+4. **Former hosts.** Each connection belongs to one seat. Resuming a seat takes its old connection
+   out of the match for good. A new connection is only the host if it's chosen, which begins a new
+   term in which it isn't yet ready. A request to send state, change the add-ons in play or upload a
+   snapshot is refused, and does nothing, unless it's from the ready host of the current term.
+5. **Moving.** After every request, departure and beat, the match has a host and a successor if
+   anyone could be one. When they're chosen, nobody who has the snapshot's add-ons ranks above them,
+   by missing add-ons and then by the total above. A host stays until its own connection leaves the
+   match. A beat drops exactly those whose count of silent beats is too high, and a new host who is
+   out of time, and hands the match to none of them. Keeping those counts and times, measuring
+   links, adding up the total and following the add-ons in play are only tested.
+6. **The report.** A `REPLAYED` has the bounds of the current host's replay, and its numbers cover
+   one of the player's inputs exactly if that's in the replay. That everyone is sent one is only
+   tested.
+7. **Codes and tokens.** A `JOIN` or `RESUME` only gets into the match whose code it gives. A seat
+   is resumed exactly if its token is given, and can't be joined while it's held. Its token never
+   changes. A wrong `RESUME` gets the same refusal whichever part was wrong, and the compiler keeps
+   a stored token from being read or printed. A seated player's request changes no other match. That
+   each new match and seat gets a random secret of its own, and how long a seat is held, are only
+   tested. Nothing checks how long a refusal takes.
 
-**Only tested:** reading and writing frames, and so that each player is really sent what the record
-says; carrying snapshots; pacing; noticing a lost player; match codes; and the limits. The tests
-include random matches that are compared with a plain record, the whole server on a simulated
-network, and the largest allowed match on the built program.
+No index or sum in the relay's own code can fail, apart from counters that would have to pass 2^56.
+
+**Also only tested:** cutting what arrives into frames and words, writing each message as bytes,
+moving an outbox's bytes to the socket, the other messages, and the other limits. The tests include
+random matches that are compared with a plain record, the whole server on a simulated network with
+players who race, and the largest allowed match on the built program. No test reaches the limit of
+10,000 matches, or runs the relay short of memory.
 
 ## The code
 src/talk.stet reads each connection, with protocol.stet, and passes its requests through relay.stet
 to a match. room.stet is one match's seats and connections, and its parts are succession.stet,
 hosting.stet and heartbeat.stet. What they send is written by messages.stet, and waits in an outbox.
+game.stet decides who hosts, journal.stet keeps the snapshot and the inputs since, and transfer.stet
+carries snapshots. Each rule's claims are under the types `Room`, `Game`, `Journal` and `Outbox`, or
+at the top of the function that's responsible.
