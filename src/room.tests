@@ -219,6 +219,13 @@ test "a player who comes back learns its last input's number, and resending is h
   expect play.receive("ann").count("INPUT") == 2
 }
 
+test "an input that was recorded is acknowledged again, even once the match is over its quota" {
+  var play = running_match()
+  _ = play.send("cat", "INPUT 1 1\na\n")
+  play.room.is_over_quota = true
+  expect play.send("cat", "INPUT 1 1\na\nINPUT 2 1\nb\n") == "ACK 1\nERR INPUT full\n"
+}
+
 test "a host that falls too far behind never reads past a hole, and the next gets every input" {
   var play = running_match()
   large = "SEND 1 ann 65000\n{"x".repeat(65_000)}\n"
