@@ -51,10 +51,11 @@ spec fn Peer.has_queued_download(self) -> Bool {
 fn Room.accept_input(edit self, connection: ConnectionId, take input: Input) fails Refusal {
   claim @has_handled_input(old self, old input, succeeds)
 
-  // A valid input is only refused for lack of memory.
-  claim if old (@game.journal.is_due(input) or @game.journal.is_repeat(input)) {
-    succeeds or Room.check_memory failed _
-  }
+  // Nobody is told that an input was refused when it's in the history.
+  claim if fails { old input.number > @game.journal.last_number(old input.player) }
+
+  // A player's next input is only refused for lack of memory.
+  claim if old @game.journal.is_due(input) { succeeds or Room.check_memory failed _ }
 
   // The sender is told how many of its inputs are in the history.
   claim before Room.tell(room, receiver, message) {
