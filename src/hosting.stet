@@ -52,7 +52,9 @@ fn Room.accept_input(edit self, connection: ConnectionId, take input: Input) fai
   claim @has_handled_input(old self, old input, succeeds)
 
   // Nobody is told that an input was refused when it's in the history.
-  claim if fails { old input.number > @game.journal.last_number(old input.player) }
+  claim if fails {
+    old input.number > @game.journal.last_number(old input.player)
+  }
 
   // A player's next input is only refused for lack of memory.
   claim if old @game.journal.is_due(input) { succeeds or Room.check_memory failed _ }
@@ -64,8 +66,8 @@ fn Room.accept_input(edit self, connection: ConnectionId, take input: Input) fai
       and count == room.game.journal.last_number(old input.player)
   }
 
-  @check_memory(input.body.size)
   player = input.player
+  if input.number > @game.journal.last_number(player) { @check_memory(input.body.size) }
   @game.accept_input(input)
   @tell(connection, :accepted(@game.journal.last_number(player)))
   @feed()
