@@ -90,3 +90,21 @@ test "the last player to leave gets its goodbye, even if a beat comes first" {
   Relay.beat(session.code, 5)
   expect Relay.codes().is_empty()
 }
+
+test "a match that's over its quota gets back under it by saving its inputs" {
+  (first, second) = (host(1), host(1))
+  hold(first, :inputs)
+  hold(second, :inputs)
+  Relay.apply_quota(mebibyte)
+  expect is_refused_as_full(first)
+
+  Relay.handle(first, :pong(0))
+  Relay.handle(first, :pong(0))
+  _ = receive(first)
+  Relay.handle(first, :as_host(1, :snapshot(10, 5, Set())))
+  Relay.handle(first, :as_host(1, :part(copy "world".bytes)))
+  expect receive(first) == "SAVED 10\n"
+
+  Relay.apply_quota(mebibyte)
+  expect not is_refused_as_full(first)
+}
