@@ -157,6 +157,16 @@ fn Room.upload(
 ) fails Refusal {
   claim if succeeds { @has_uploaded(old self, connection, old upload, part) }
 
+  // **A way back under the quota.** It never stops a snapshot of all the inputs that would leave
+  // the match no larger. Nor does it let through one that makes the match larger.
+  claim if fails :full
+      and old upload.snapshot.through == @game.journal.history.size
+      and old upload.size <= @game.journal.size() {
+    config.has_memory_for_growth returned false
+  }
+
+  claim if old @is_over_quota { @game.journal.size() <= old @game.journal.size() }
+
   @check_memory(2 * upload.size)  // Its buffer may double.
   match take upload.add(part) {
     :overrun => fail Refusal.stray
