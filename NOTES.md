@@ -42,5 +42,7 @@
   answer a ping in time may count as silent, so a host should send a large state gradually.
 - A match ends when its last seat is given up or lapses.
 - The quota is checked once a second. While an address is over it, or the relay is short of memory,
-  inputs, state and snapshots are refused as `full`. It counts snapshots, even unfinished ones, the
+  new inputs, state and snapshots are refused as `full`. The quota still lets a snapshot through if
+  it's no larger than the saved one, or if it has every input and is no larger than all that it
+  replaces. The quota counts snapshots, even unfinished ones, the
   inputs since, and all that's waiting to be sent, even to a connection that has been dismissed.

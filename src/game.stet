@@ -317,6 +317,11 @@ pub fn Game.save(edit self, connection: ConnectionId, term: Int, take snapshot: 
     identical(self, old self)
   }
 
+  claim if succeeds {
+    @journal.size()
+      <= old (@journal.size() - @journal.size_replaced_by(snapshot) + snapshot.world.size)
+  }
+
   claim identical(@host, old @host)
   claim if old @successor is some(successor) and @can_host(successor) { @successor == successor }
 

@@ -56,8 +56,10 @@ fn Room.accept_input(edit self, connection: ConnectionId, take input: Input) fai
     old input.number > @game.journal.last_number(old input.player)
   }
 
-  // A player's next input is only refused for lack of memory.
-  claim if old @game.journal.is_due(input) { succeeds or Room.check_memory failed _ }
+  // A player's next input is only refused over the quota, or for lack of memory.
+  claim if old @game.journal.is_due(input) and fails {
+    @is_over_quota or config.has_memory_for_growth returned false
+  }
 
   // The sender is told how many of its inputs are in the history.
   claim before Room.tell(room, receiver, message) {
@@ -67,7 +69,7 @@ fn Room.accept_input(edit self, connection: ConnectionId, take input: Input) fai
   }
 
   player = input.player
-  if input.number > @game.journal.last_number(player) { @check_memory(input.body.size) }
+  if input.number > @game.journal.last_number(player) { @check_growth(input.body.size) }
   @game.accept_input(input)
   @tell(connection, :accepted(@game.journal.last_number(player)))
   @feed()
@@ -132,7 +134,7 @@ fn Room.take_upload(edit self, connection: ConnectionId) -> Upload? {
 }
 
 fn Room.send_state(edit self, receiver: Name?, body: [u8]) fails Refusal {
-  @check_memory(body.size * max_seats)
+  @check_growth(body.size * max_seats)
   message = Message.state(@game.term, body)
   if receiver is some(name) {
     seat = @seats.get(name) else fail Refusal.unknown
@@ -167,7 +169,8 @@ fn Room.upload(
 
   claim if old @is_over_quota { @game.journal.size() <= old @game.journal.size() }
 
-  @check_memory(2 * upload.size)  // Its buffer may double.
+  if upload.size > @game.journal.size_replaced_by(upload.snapshot) { @check_quota() }
+  check_memory(2 * upload.size)  // Its buffer may double.
   match take upload.add(part) {
     :overrun => fail Refusal.stray
     :unfinished(rest) => if edit @peers.get(connection) is some(peer) { peer.upload = rest }
@@ -199,6 +202,15 @@ spec fn Room.has_uploaded(
   }
 }
 
-fn Room.check_memory(self, bytes: Int) fails Refusal {
-  if @is_over_quota or not config.has_memory_for_growth(bytes) { fail Refusal.full }
+fn Room.check_growth(self, bytes: Int) fails Refusal {
+  @check_quota()
+  check_memory(bytes)
+}
+
+fn Room.check_quota(self) fails Refusal {
+  if @is_over_quota { fail Refusal.full }
+}
+
+fn check_memory(bytes: Int) fails Refusal {
+  if not config.has_memory_for_growth(bytes) { fail Refusal.full }
 }

@@ -94,6 +94,12 @@ pub fn Journal.last_position(self) -> Int {
 // Roughly how many bytes a restore takes.
 pub fn Journal.size(self) -> Int { @snapshot.world.size + @backlog }
 
+// How much of that size is sure to be freed by saving this snapshot. The inputs only count if it
+// has them all, since this is asked at each part and mustn't have to add them up.
+pub fn Journal.size_replaced_by(self, snapshot: Snapshot) -> Int {
+  if snapshot.through == @last_position() { @size() } else { @snapshot.world.size }
+}
+
 // The number of a player's latest input, or 0 if there has never been one.
 pub fn Journal.last_number(self, player: Name) -> Int {
   claim result == @history.count(input => input.player == player)
@@ -173,6 +179,7 @@ pub fn Journal.append(edit self, take input: Input) fails Refusal {
 pub fn Journal.save(edit self, take snapshot: Snapshot) {
   proved require @snapshot.through <= snapshot.through <= @last_position()
   claim identical(@snapshot, old snapshot) and @history == old @history
+  claim @size() <= old (@size() - @size_replaced_by(snapshot) + snapshot.world.size)
   claim every name: Name { @last_number(name) == old @last_number(name) }
 
   included = snapshot.through - @snapshot.through

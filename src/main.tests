@@ -296,7 +296,7 @@ test "an address's matches share a quota, and go on once they're back under it" 
     }
 
     wait(1s)
-    expect send("ann", "INPUT 1 0\n\nSEND 1 * 0\n\nSNAPSHOT 1 0 1\n")
+    expect send("ann", "INPUT 1 0\n\nSEND 1 * 0\n\nSNAPSHOT 1 0 600001\n")
       == "ERR INPUT full\nERR SEND full\nERR SNAPSHOT full\n"
 
     _ = send("bob", "LEAVE\n")
