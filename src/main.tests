@@ -305,6 +305,15 @@ test "an address's matches share a quota, and go on once they're back under it" 
   })
 }
 
+test "a new match can't outrun the quota" {
+  scenarios.run(main, settings: ["--listen", "127.0.0.1:8090", "--quota", "1"], () => {
+    _ = greet("ann", "CREATE ann")
+    part = "PART 1 60000\n{"x".repeat(60_000)}\n"
+    expect send("ann", "READY 1\nSNAPSHOT 1 0 1140000\n{part.repeat(19)}")
+      .ends_with("ERR PART full\n")
+  })
+}
+
 test "a host who doesn't restore the match in thirty seconds is dropped" {
   with_server(() => {
     _ = greet("ann", "CREATE ann")

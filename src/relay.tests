@@ -108,3 +108,12 @@ test "a match that's over its quota gets back under it by saving its inputs" {
   Relay.apply_quota(mebibyte)
   expect not is_refused_as_full(first)
 }
+
+test "what's being written to a slow player still counts toward the quota" {
+  (first, second) = (host(1), host(1))
+  hold(second, :outbox)
+  output = Relay.take_output(second)
+  hold(first, :snapshot)
+  Relay.apply_quota(mebibyte)
+  expect is_refused_as_full(first) and output.bytes.size > 600_000
+}

@@ -398,3 +398,12 @@ test "the host's state goes to one player, or to all the others" {
   expect play.receive("bob") == "STATE 1 1\na\n"
   expect play.receive("cat") == "STATE 1 1\na\nSTATE 1 1\nb\n"
 }
+
+// ## The quota
+
+test "over the quota, a short request can't have much more queued in reply" {
+  var play = running_match()
+  play.room.is_over_quota = true
+  expect play.send("ann", "USING 1 boats\nRANKS\n") == "ERR USING full\nERR RANKS full\n"
+  expect play.receive("bob") == ""
+}
