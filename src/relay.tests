@@ -117,3 +117,55 @@ test "what's being written to a slow player still counts toward the quota" {
   Relay.apply_quota(mebibyte)
   expect is_refused_as_full(first) and output.bytes.size > 600_000
 }
+
+// ## Floods
+
+// `errors` is the one that can't be refused, since each of its replies is already a refusal.
+type Flood = inputs | state | using | snapshot | ranks | errors
+
+const long_list: Set<names.AddOn> =
+  Set.of(List.filled_by(500, i => "{i}".pad_end(120, 'x')).filter_map(word => names.AddOn.of(word)))
+
+// Asks for some megabytes to be held, while nobody reads.
+fn flood(sender: Session, kind: Flood) {
+  body = List.filled(60_000, u8('x'))
+  match kind {
+    :inputs => for number in 1..=17 { Relay.handle(sender, :input(number, body)) }
+    :state => for _ in 0..30 { Relay.handle(sender, :as_host(1, :send(none, body))) }
+    :using => for at in 0..30 {
+      Relay.handle(sender, :as_host(1, :using(if at % 2 == 0 { long_list } else { Set() })))
+    }
+    :snapshot => {
+      Relay.handle(sender, :as_host(1, :snapshot(0, 64 << 20, Set())))
+      for _ in 0..60 { Relay.handle(sender, :as_host(1, :part(body))) }
+    }
+    :ranks => for _ in 0..20_000 { Relay.handle(sender, :ranks) }
+    :errors => for _ in 0..120_000 { Relay.handle(sender, :as_host(2, :using(Set()))) }
+  }
+}
+
+test "whatever an address floods its matches with, they hold little more than its quota" {
+  Relay.apply_quota(mebibyte)
+  var sessions = List<Session>(), being_written = List<Output>()
+  for kind in [each(Flood.all), each(Flood.all)] {
+    sender = host(1)
+    Relay.handle(sender, :have(long_list))
+    for at in 0..3 {
+      name = names.Name.of("{at}".pad_end(32, 'x')) else panic("not a name")
+      greeting = Greeting { entry: :join(sender.code), name, add_ons: Set() }
+      sessions.push(Relay.enter(greeting, 2, tasks.Notify.new()))
+    }
+
+    flood(sender, kind)
+    being_written.push(Relay.take_output(sender))
+    sessions.push(sender)
+
+    // The request that crosses the quota may queue 64 KiB for each of its four players.
+    held = Relay.by_code.map((_, found) => found.room.size()).sum()
+      + being_written.sum(output => output.bytes.size)
+    unrefusable = being_written.count(output => output.bytes.contains("not_host")) * mebibyte
+    expect held <= mebibyte + 4 * 65_536 + unrefusable
+  }
+
+  expect not is_refused_as_full(host(2))
+}
