@@ -41,8 +41,9 @@
 - Silence is noticed up to a second late. A player who is so far behind in reading that it can't
   answer a ping in time may count as silent, so a host should send a large state gradually.
 - A match ends when its last seat is given up or lapses.
-- The quota is checked once a second. While an address is over it, or the relay is short of memory,
-  new inputs, state and snapshots are refused as `full`. The quota still lets a snapshot through if
-  it's no larger than the saved one, or if it has every input and is no larger than all that it
-  replaces. The quota counts snapshots, even unfinished ones, the
-  inputs since, and all that's waiting to be sent, even to a connection that has been dismissed.
+- While an address is over its quota, or the relay is short of memory, new inputs, state, `USING`
+  and snapshots are refused as `full`. The quota still lets a snapshot through if it's no larger
+  than the saved one, or if it has every input and is no larger than all that it replaces.
+- Over the quota, `RANKS` is refused too, and a player who falls 1 MiB behind is dropped.
+- The quota counts snapshots, even unfinished ones, the inputs since, and all that's waiting to be
+  sent or being sent, even to a connection that has been dismissed.

@@ -146,7 +146,7 @@ fn Trial.save(edit self, player: Player, client: Client) {
 // ## What they're told
 
 fn Trial.read(edit self, edit player: Player) {
-  output = @room.take_output((player.online else return).connection, @now)
+  output = @room.take_output((player.online else return).connection)
   text = output.bytes.utf8_lossy()
   expect text.count("secret-") == text.count("WELCOME code secret-{player.name} ")
 

@@ -117,6 +117,7 @@ fn Room.act_as_host(
     :send(receiver, body) => @send_state(receiver, body)
     :using(add_ons) => {
       if not @game.has_all(connection, add_ons) { fail Refusal.add_ons }
+      @check_growth(protocol.max_line_size * max_seats)
       @set_in_play(add_ons)
       @settle(now)
     }

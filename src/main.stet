@@ -28,7 +28,7 @@ data Options is cli.Cli {
 // The exit code is 2 for a bad option, and 1 for any other failure.
 fn main() {
   Options { listen: address, silence, quota } = cli.read<Options>("relay")
-  with Relay = relay.new() {
+  with Relay = relay.new(quota << 20) {
     has_listened = listener.serve(
       address.host,
       address.port,
@@ -36,7 +36,7 @@ fn main() {
       port => Console.line("listening on {address.line_with_port(port)}"),
       connection => talk.handle_connection(edit connection),
       talk.send_goodbye,
-      background: () => relay.run_heartbeat(silence, quota << 20),
+      background: () => relay.run_heartbeat(silence),
     )
     if not has_listened { tasks.quit(1) }
   }

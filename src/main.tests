@@ -282,25 +282,26 @@ test "a player who stops reading is dropped, and holds up nobody" {
     _ = greet("bob", "JOIN {code} bob")
     _ = receive("ann")
     burst = "SEND 1 bob 60000\n{"x".repeat(60_000)}\n".repeat(90)
-    expect send("ann", "{burst}INPUT 1 0\n\n") == "ACK 1\nINPUT 1 ann 1 0\n\n"
+    expect send("ann", "{burst}INPUT 1 0\n\n").replace("ERR SEND unknown\n", "")
+      == "PLAYER bob away\nSUCCESSOR -\nACK 1\nINPUT 1 ann 1 0\n\n"
     expect receive("bob").ends_with("x\nBYE slow\n")
   })
 }
 
 test "an address's matches share a quota, and go on once they're back under it" {
   scenarios.run(main, settings: ["--listen", "127.0.0.1:8090", "--quota", "1"], () => {
-    for host in ["ann", "bob"] {
+    // Bob's last part is the one that crosses it.
+    for (host, parts) in [("ann", 10), ("bob", 8)] {
       _ = greet(host, "CREATE {host}")
       part = "PART 1 60000\n{"x".repeat(60_000)}\n"
-      expect send(host, "READY 1\nSNAPSHOT 1 0 600000\n{part.repeat(10)}").ends_with("SAVED 0\n")
+      expect send(host, "READY 1\nSNAPSHOT 1 0 {parts * 60_000}\n{part.repeat(parts)}")
+        .ends_with("SAVED 0\n")
     }
 
-    wait(1s)
     expect send("ann", "INPUT 1 0\n\nSEND 1 * 0\n\nSNAPSHOT 1 0 600001\n")
       == "ERR INPUT full\nERR SEND full\nERR SNAPSHOT full\n"
 
     _ = send("bob", "LEAVE\n")
-    wait(1s)
     expect send("ann", "INPUT 1 0\n\n").starts_with("ACK 1\n")
   })
 }

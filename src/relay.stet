@@ -8,6 +8,7 @@ import ./game { ConnectionId }
 import ./messages { Dismissal }
 import ./names
 import ./protocol { Greeting, Request }
+import ./quota { Quota }
 import ./refusal { Refusal }
 import ./room { Arrival, Output, Room }
 
@@ -20,20 +21,29 @@ pub shared port Relay = Matches {
   dismiss,
   has_output,
   take_output,
+  count_as_sent,
   hang_up,
   codes,
   beat,
-  apply_quota,
 }
 
-// `source` stands for the address that created the match.
-data Match { source: u64, room: Room }
+// `source` stands for the address that created the match, whose quota has `counted` bytes for it.
+data Match { source: u64, room: Room, counted: Size = 0 }
 
-pub type Matches { by_code: Map<Text, Match> = Map() }
+pub type Matches { quota: Quota, by_code: Map<Text, Match> = Map() }
 
 // A connection's place in a match. However its task ends, even in a panic, the match is told.
 pub unique type Session { code: Text, connection: ConnectionId }
   cleanup Relay.hang_up(code, connection)
+
+// Bytes for a connection to write, and whether it ends after them. They count toward the quota
+// until this is dropped, since a slow player can take a long time over them.
+pub unique type Delivery {
+  pub readonly bytes: List<u8>,
+  pub readonly is_last: Bool,
+  source: u64,
+  size: Size,
+} cleanup Relay.count_as_sent(source, size)
 
 // Every match but this one is as it was.
 spec fn Matches.keeps_others(self, before: Matches, code: Str) -> Bool {
@@ -42,7 +52,16 @@ spec fn Matches.keeps_others(self, before: Matches, code: Str) -> Bool {
   }
 }
 
-pub fn new() -> Matches { Matches {} }
+pub fn new(quota_bytes: Int) -> Matches { Matches { quota: Quota.new(quota_bytes) } }
+
+// Call this after each change to a match, so that no burst of requests can outrun the quota.
+fn Match.recount(edit self, edit quota: Quota) {
+  @room.is_over_quota = quota.is_exceeded_by(@source)
+  @room.drop_slow_players(Clock.monotonic())
+  size = if @room.is_over() { 0 } else { Size(min(@room.size(), Size.max_items())) }
+  quota.add(@source, size - @counted)
+  @counted = size
+}
 
 // Seats a new connection. `bell` is rung whenever it has output.
 pub fn Matches.enter(edit self, take greeting: Greeting, source: u64, bell: tasks.Notify) -> Session
@@ -77,6 +96,7 @@ pub fn Matches.enter(edit self, take greeting: Greeting, source: u64, bell: task
     :resume(_, token) => found.room.resume(arrival, token, Clock.monotonic())
   }
 
+  found.recount(edit @quota)
   Session { code, connection }
 }
 
@@ -94,7 +114,9 @@ pub fn Matches.handle(edit self, session: Session, take request: Request) {
   claim @keeps_others(old self, session.code)
 
   edit found = @by_code.get(session.code) else return
+  found.room.is_over_quota = @quota.is_exceeded_by(found.source)
   found.room.handle(session.connection, request, Clock.monotonic())
+  found.recount(edit @quota)
 }
 
 pub fn Matches.dismiss(edit self, session: Session, reason: Dismissal) {
@@ -102,6 +124,7 @@ pub fn Matches.dismiss(edit self, session: Session, reason: Dismissal) {
 
   edit found = @by_code.get(session.code) else return
   found.room.dismiss(session.connection, reason, Clock.monotonic())
+  found.recount(edit @quota)
 }
 
 pub fn Matches.has_output(self, session: Session) -> Bool {
@@ -109,18 +132,26 @@ pub fn Matches.has_output(self, session: Session) -> Bool {
   found.room.has_output(session.connection)
 }
 
-pub fn Matches.take_output(edit self, session: Session) -> Output {
+pub fn Matches.take_output(edit self, session: Session) -> Delivery {
   claim @keeps_others(old self, session.code)
 
-  edit found = @by_code.get(session.code) else return Output { bytes: [], is_last: true }
-  found.room.take_output(session.connection, Clock.monotonic())
+  edit found = @by_code.get(session.code)
+    else return Delivery { bytes: [], is_last: true, source: 0, size: 0 }
+  Output { bytes, is_last } = found.room.take_output(session.connection)
+  size = bytes.size
+  @quota.add(found.source, size)
+  found.recount(edit @quota)
+  Delivery { bytes, is_last, source: found.source, size }
 }
+
+pub fn Matches.count_as_sent(edit self, source: u64, size: Size) { @quota.add(source, -size) }
 
 pub fn Matches.hang_up(edit self, code: Str, connection: ConnectionId) {
   claim @keeps_others(old self, code)
 
   edit found = @by_code.get(code) else return
   found.room.hang_up(connection, Clock.monotonic())
+  found.recount(edit @quota)
   if found.room.is_over() { @by_code.swap_remove(code) }
 }
 
@@ -129,26 +160,13 @@ pub fn Matches.codes(self) -> List<Text> { @by_code.keys() }
 pub fn Matches.beat(edit self, code: Str, max_silent_beats: Int) {
   edit found = @by_code.get(code) else return
   found.room.beat(max_silent_beats, Clock.monotonic())
+  found.recount(edit @quota)
   if found.room.is_over() { @by_code.swap_remove(code) }
 }
 
-// Stops an address's matches from growing while together they hold more than its quota, so that it
-// can't take the memory that everyone else's need.
-pub fn Matches.apply_quota(edit self, quota_bytes: Int) {
-  var allowances = Map<u64, i128>(), over_quota = Set<u64>()
-  for _, each in @by_code {
-    edit left = allowances.get_or_insert(each.source, quota_bytes)
-    size = each.room.size()
-    if size > left { over_quota.add(each.source) } else { left -= size }
-  }
-
-  for _, edit each in @by_code { each.room.is_over_quota = over_quota.has(each.source) }
-}
-
 // Gives every match a beat each second, until it's canceled.
-pub fn run_heartbeat(silence_seconds: Int, quota_bytes: Int) {
+pub fn run_heartbeat(silence_seconds: Int) {
   while tasks.sleep(1s) is :woke {
-    Relay.apply_quota(quota_bytes)
     for code in Relay.codes() {
       Relay.beat(code, silence_seconds)
       if not tasks.yield_now() { return }

@@ -1,9 +1,10 @@
 // A scene's players all have one address, so these tests call the relay with several.
 import ./protocol { Entry }
 
-with Relay = new()
-
 const mebibyte = 1 << 20
+const ample_quota = 1 << 30
+
+with Relay = new(ample_quota)
 
 fn enter(take entry: Entry, source: u64) -> Session fails Refusal {
   Relay.enter(Greeting { entry, name: "ann", add_ons: Set() }, source, tasks.Notify.new())
@@ -18,10 +19,12 @@ fn host(source: u64) -> Session fails Refusal {
 
 fn receive(session: Session) -> Text { Relay.take_output(session).bytes.utf8_lossy() }
 
+// Tries a request under a quota of one mebibyte.
 fn is_refused_as_full(session: Session) -> Bool {
-  _ = receive(session)
+  Relay.quota.limit = mebibyte
   Relay.handle(session, :as_host(1, :send(none, [])))
-  receive(session) == "ERR SEND full\n"
+  Relay.quota.limit = ample_quota
+  receive(session).ends_with("ERR SEND full\n")
 }
 
 type Holding = snapshot | unfinished_snapshot | inputs | outbox
@@ -52,11 +55,9 @@ test "all that an address's matches hold counts toward its quota, and not toward
   (first, second, stranger) = (host(1), host(1), host(2))
   hold(first, :snapshot)
   hold(stranger, :snapshot)
-  Relay.apply_quota(mebibyte)
   expect not is_refused_as_full(first)
 
   hold(second, each(Holding.all))
-  Relay.apply_quota(mebibyte)
   expect is_refused_as_full(first) and is_refused_as_full(second)
   expect not is_refused_as_full(stranger)
 }
@@ -66,11 +67,9 @@ test "what a dismissed connection has yet to read counts toward the quota" {
   hold(first, :snapshot)
   hold(second, :outbox)
   Relay.dismiss(second, :slow)
-  Relay.apply_quota(mebibyte)
   expect is_refused_as_full(first)
 
   _ = receive(second)
-  Relay.apply_quota(mebibyte)
   expect not is_refused_as_full(first)
 }
 
@@ -95,17 +94,16 @@ test "a match that's over its quota gets back under it by saving its inputs" {
   (first, second) = (host(1), host(1))
   hold(first, :inputs)
   hold(second, :inputs)
-  Relay.apply_quota(mebibyte)
   expect is_refused_as_full(first)
 
   Relay.handle(first, :pong(0))
   Relay.handle(first, :pong(0))
   _ = receive(first)
+  Relay.quota.limit = mebibyte
   Relay.handle(first, :as_host(1, :snapshot(10, 5, Set())))
   Relay.handle(first, :as_host(1, :part(copy "world".bytes)))
   expect receive(first) == "SAVED 10\n"
 
-  Relay.apply_quota(mebibyte)
   expect not is_refused_as_full(first)
 }
 
@@ -114,7 +112,6 @@ test "what's being written to a slow player still counts toward the quota" {
   hold(second, :outbox)
   output = Relay.take_output(second)
   hold(first, :snapshot)
-  Relay.apply_quota(mebibyte)
   expect is_refused_as_full(first) and output.bytes.size > 600_000
 }
 
@@ -144,9 +141,13 @@ fn flood(sender: Session, kind: Flood) {
   }
 }
 
-test "whatever an address floods its matches with, they hold little more than its quota" {
-  Relay.apply_quota(mebibyte)
-  var sessions = List<Session>(), being_written = List<Output>()
+fn size_of_refusals(output: [u8]) -> Int {
+  output.split('\n').filter(line => line.starts_with("ERR ")).sum(line => line.size + 1)
+}
+
+test "whatever an address floods its matches with, they hold little more than its quota"
+    with Relay = new(mebibyte) {
+  var sessions = List<Session>(), being_written = List<Delivery>()
   for kind in [each(Flood.all), each(Flood.all)] {
     sender = host(1)
     Relay.handle(sender, :have(long_list))
@@ -163,9 +164,23 @@ test "whatever an address floods its matches with, they hold little more than it
     // The request that crosses the quota may queue 64 KiB for each of its four players.
     held = Relay.by_code.map((_, found) => found.room.size()).sum()
       + being_written.sum(output => output.bytes.size)
-    unrefusable = being_written.count(output => output.bytes.contains("not_host")) * mebibyte
+    unrefusable = being_written.sum(output => min(size_of_refusals(output.bytes), mebibyte))
     expect held <= mebibyte + 4 * 65_536 + unrefusable
   }
 
   expect not is_refused_as_full(host(2))
+}
+
+fn host_and_vanish(holding: Holding) {
+  session = host(1)
+  hold(session, holding)
+  _ = Relay.take_output(session)
+  hold(session, :outbox)
+  Relay.handle(session, :leave)
+}
+
+test "once an address's matches have ended, nothing is held against it" {
+  host_and_vanish(each(Holding.all))
+  Relay.quota.limit = 0
+  expect Relay.codes().is_empty() and not Relay.quota.is_exceeded_by(1)
 }

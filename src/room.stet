@@ -17,6 +17,9 @@ import ./transfer { Download, Upload }
 
 const max_seats = 64
 
+// Over the quota, a player may only be this far behind. It's more than pacing ever queues.
+const max_lag_over_quota = 1 << 20
+
 // A player's place in the match, which outlasts their connection.
 data Seat { token: Token, whereabouts: Whereabouts, drops: Size }
 type Whereabouts = connected(ConnectionId) | away(since: MonotonicTime)
@@ -324,7 +327,10 @@ fn Room.carry_out(edit self, connection: ConnectionId, take request: Request, no
     :pong(id) => peer.link.record_pong(id, now)
     :leave => @dismiss(connection, :left, now)
     :have(add_ons) => @set_add_ons(connection, add_ons, now)
-    :ranks => @tell(connection, :ranks(@possible_successors(now)))
+    :ranks => {
+      @check_quota()
+      @tell(connection, :ranks(@possible_successors(now)))
+    }
     :input(number, body) => @accept_input(connection, Input { player: peer.name, number, body })
     :ready(term) => @mark_ready(connection, term, now)
     :as_host(term, action) => @act_as_host(connection, term, action, now)
@@ -366,8 +372,21 @@ pub fn Room.has_output(self, connection: ConnectionId) -> Bool {
   not peer.outbox.is_empty()
 }
 
-pub fn Room.take_output(edit self, connection: ConnectionId, now: MonotonicTime) -> Output {
-  if @peers.get(connection)?.outbox.has_overflowed == true { @dismiss(connection, :slow, now) }
+// Some messages can't be refused, so this is what keeps those within the quota.
+pub fn Room.drop_slow_players(edit self, now: MonotonicTime) {
+  var slow = List<ConnectionId>()
+  for connection, peer in @peers {
+    if peer.outbox.has_overflowed or (@is_over_quota and peer.outbox.size() > max_lag_over_quota) {
+      slow.push(connection)
+    }
+  }
+
+  if slow.is_empty() { return }
+  for connection in slow { @remove(connection, :slow, now) }
+  @settle(now)
+}
+
+pub fn Room.take_output(edit self, connection: ConnectionId) -> Output {
   edit peer = @peers.get(connection)
     else return Output { bytes: @farewells.swap_remove(connection) else [], is_last: true }
 

@@ -34,7 +34,8 @@ fn Room.handle_frames(edit self, connection: ConnectionId, frames: [u8], now: Mo
 // Returns all that the player has been sent since it last looked.
 fn Play.send(edit self, name: Str, frames: Str) -> Text {
   @room.handle_frames(@connections[name], frames, @now)
-  @room.take_output(@connections[name], @now).bytes.utf8_lossy()
+  @room.drop_slow_players(@now)
+  @room.take_output(@connections[name]).bytes.utf8_lossy()
 }
 
 fn Play.receive(edit self, name: Str) -> Text { @send(name, "") }

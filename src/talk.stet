@@ -26,15 +26,20 @@ pub fn handle_connection(edit connection: listener.Connection) {
 
   loop {
     if listener.is_draining() { fail listener.EndReason.draining }
-    output = Relay.take_output(session)
-    connection.send(output.bytes)
-    if output.is_last { return }
+    if not send_output(edit connection, session) { return }
 
     // Output keeps flowing while only part of a frame has arrived.
     connection.mark_idle()
     event = connection.wait_for_more_input_or(bell, forever, () => Relay.has_output(session))
     if event is :input { handle_frames(edit connection, session) }
   }
+}
+
+// Returns whether the connection goes on.
+fn send_output(edit connection: listener.Connection, session: Session) -> Bool {
+  delivery = Relay.take_output(session)
+  connection.send(delivery.bytes)
+  not delivery.is_last
 }
 
 // Handles each whole frame that has arrived, and leaves the rest buffered. Others get their
