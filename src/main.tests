@@ -168,6 +168,32 @@ test "--silence sets how soon a silent host loses the match" {
   })
 }
 
+test "a host isn't silent while it's sending one large frame over a slow link" {
+  with_server(() => {
+    _ = greet("ann", "CREATE ann")
+    _ = send("ann", "READY 1\nSNAPSHOT 1 0 64000\nPART 1 64000\n")
+    for _ in 0..8 {
+      wait(1s)
+      expect not write_bytes("ann", "x".repeat(8000), 20ms).is_closed()
+    }
+
+    expect send("ann", "\n") == "SAVED 0\n"
+  })
+}
+
+test "a player who is behind in reading isn't silent, and its inputs reach the host" {
+  with_server(() => {
+    code = greet("ann", "CREATE ann").code
+    _ = send("ann", "READY 1\n")
+    _ = greet("bob", "JOIN {code} bob")
+    _ = send("ann", "SEND 1 bob 60000\n{"x".repeat(60_000)}\n".repeat(40))
+    for number in 1..=8 {
+      _ = write_bytes("bob", "INPUT {number} 0\n\n", 0s)
+      expect listen("ann", 1s) == "INPUT {number} bob {number} 0\n\n"
+    }
+  })
+}
+
 test "a match that everyone has dropped out of is kept for five minutes" {
   with_server(() => {
     ann = greet("ann", "CREATE ann")
