@@ -194,6 +194,36 @@ test "a player who is behind in reading isn't silent, and its inputs reach the h
   })
 }
 
+// A pause that's shorter than five seconds, and then a few more bytes.
+type Trickle { pause_ms: Int, size: Int } where 0 <= pause_ms <= 4000 and 1 <= size <= 40
+
+test "only sending nothing is silence, however a player's bytes are cut and whatever it has to read" (
+  trickles: [Trickle; 6],
+  is_behind: Bool,
+) {
+  with_server(() => {
+    code = greet("ann", "CREATE ann").code
+    _ = send("ann", "READY 1\n")
+    _ = greet("bob", "JOIN {code} bob")
+    if is_behind {
+      _ = send("ann", "SEND 1 bob 60000\n{"x".repeat(60_000)}\n".repeat(20))
+    }
+
+    stream = List.filled_by(4, at => "INPUT {at + 1} 60\n{"x".repeat(60)}\n").join("")
+    var sent = 0, heard = ""
+    for Trickle { pause_ms, size } in trickles {
+      heard.add(listen("ann", pause_ms * 1ms))
+      _ = write_bytes("bob", stream.bytes[sent..sent + size], 0s)
+      sent += size
+    }
+
+    heard.add(listen("ann", 4s))
+    expect not heard.contains("away")
+      and heard.count("INPUT") == stream.bytes[..sent].count(byte => byte == '\n') / 2
+    expect listen("ann", 2.5s).starts_with("PLAYER bob away\n")
+  })
+}
+
 test "a match that everyone has dropped out of is kept for five minutes" {
   with_server(() => {
     ann = greet("ann", "CREATE ann")
