@@ -38,8 +38,10 @@
   10,000 names.
 - A link counts as 500 ms until it's first measured. Once a ping is two seconds late, the link
   counts as at least that slow. A tie in the ranking goes to the older connection.
-- Silence is noticed up to a second late. A player who is so far behind in reading that it can't
-  answer a ping in time may count as silent, so a host should send a large state gradually.
+- Silence is noticed up to a second late. Any bytes break it, but a frame has to arrive within a
+  minute. A player who only answers pings may count as silent if it's far behind in reading them, so
+  a host should send a large state gradually.
+- A player who reads nothing for a minute, while there's something to read, is disconnected.
 - A match ends when its last seat is given up or lapses.
 - While an address is over its quota, or the relay is short of memory, new inputs, state, `USING`
   and snapshots are refused as `full`. The quota still lets a snapshot through if it's no larger

@@ -389,3 +389,22 @@ test "a shutdown says goodbye, and doesn't wait for the players" {
     expect receive("ann") == "BYE shutdown\n"
   })
 }
+
+test "a shutdown lets a player who is behind read on to its goodbye, but doesn't wait for long" {
+  with_server(() => {
+    code = greet("ann", "CREATE ann").code
+    _ = send("ann", "READY 1\n")
+    for name in ["bob", "cat"] { _ = greet(name, "JOIN {code} {name}") }
+    _ = send("ann", "SEND 1 * 60000\n{"x".repeat(60_000)}\n".repeat(5))
+    since = checkpoint()
+    _ = tasks.all(
+      () => send_sigterm(),
+      () => {
+        wait(500ms)
+        expect receive("bob").ends_with("x\nBYE shutdown\n")
+      },
+    )
+
+    expect since.exit_codes() == [0] and checkpoint().at - since.at < 4000
+  })
+}

@@ -17,8 +17,10 @@ const max_matches_per_source = 100
 
 pub shared port Relay = Matches {
   enter,
+  hear,
   handle,
   dismiss,
+  is_dismissed,
   has_output,
   take_output,
   count_as_sent,
@@ -110,6 +112,13 @@ fn Matches.create(edit self, source: u64, add_ons: Set<names.AddOn>) -> Text fai
   code
 }
 
+pub fn Matches.hear(edit self, session: Session) {
+  claim @keeps_others(old self, session.code)
+
+  edit found = @by_code.get(session.code) else return
+  found.room.hear(session.connection)
+}
+
 pub fn Matches.handle(edit self, session: Session, take request: Request) {
   claim @keeps_others(old self, session.code)
 
@@ -125,6 +134,11 @@ pub fn Matches.dismiss(edit self, session: Session, reason: Dismissal) {
   edit found = @by_code.get(session.code) else return
   found.room.dismiss(session.connection, reason, Clock.monotonic())
   found.recount(edit @quota)
+}
+
+pub fn Matches.is_dismissed(self, session: Session) -> Bool {
+  found = @by_code.get(session.code) else return true
+  not found.room.is_connected(session.connection)
 }
 
 pub fn Matches.has_output(self, session: Session) -> Bool {

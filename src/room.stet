@@ -155,6 +155,8 @@ pub fn Room.new(code: Str, add_ons: Set<AddOn>) -> Room {
 
 pub fn Room.is_over(self) -> Bool { @seats.is_empty() and @farewells.is_empty() }
 
+pub fn Room.is_connected(self, connection: ConnectionId) -> Bool { @peers.has(connection) }
+
 // Roughly how many bytes of its players' data it holds.
 pub fn Room.size(self) -> i128 {
   claim result >= 0
@@ -289,8 +291,13 @@ fn Room.remove(edit self, connection: ConnectionId, reason: Dismissal, now: Mono
 
 // ## Requests
 
-pub fn Room.handle(edit self, connection: ConnectionId, take request: Request, now: MonotonicTime) {
+// Any bytes show that a player is still there, even if they aren't yet a whole frame.
+pub fn Room.hear(edit self, connection: ConnectionId) {
   if edit @peers.get(connection) is some(peer) { peer.silent_beats = 0 }
+}
+
+pub fn Room.handle(edit self, connection: ConnectionId, take request: Request, now: MonotonicTime) {
+  @hear(connection)
   command = request.command()
   @carry_out(connection, request, now) catch refusal {
     @tell(connection, :refused(command, refusal))

@@ -24,22 +24,44 @@ pub fn handle_connection(edit connection: listener.Connection) {
     return connection.send(Message.turned_away(refusal).encode())
   }
 
-  loop {
-    if listener.is_draining() { fail listener.EndReason.draining }
-    if not send_output(edit connection, session) { return }
+  // These are separate tasks, so that a player who is slow to read is still heard.
+  socket = connection.socket
+  _ = tasks.all(
+    () => read_input(edit connection, session, bell),
+    () => write_output(socket, session, bell),
+  )
+}
 
-    // Output keeps flowing while only part of a frame has arrived.
+// Returns once the connection has been dismissed.
+fn read_input(edit connection: listener.Connection, session: Session, bell: tasks.Notify) {
+  while not Relay.is_dismissed(session) {
+    if listener.is_draining() { fail listener.EndReason.draining }
     connection.mark_idle()
-    event = connection.wait_for_more_input_or(bell, forever, () => Relay.has_output(session))
-    if event is :input { handle_frames(edit connection, session) }
+    event = connection.wait_for_more_input_or(bell, forever, () => Relay.is_dismissed(session))
+    if event is :input {
+      Relay.hear(session)
+      handle_frames(edit connection, session)
+
+      // The replies go first, since the next read may find that the player has closed its side.
+      _ = tasks.sleep(0s)
+    }
   }
 }
 
-// Returns whether the connection goes on.
-fn send_output(edit connection: listener.Connection, session: Session) -> Bool {
-  delivery = Relay.take_output(session)
-  connection.send(delivery.bytes)
-  not delivery.is_last
+// Returns once the last bytes have been written.
+fn write_output(socket: net.ConnId, session: Session, bell: tasks.Notify) fails listener.EndReason {
+  while bell.wait_until(forever, () => Relay.has_output(session)) {
+    delivery = Relay.take_output(session)
+    if not write_whole(socket, delivery.bytes) { fail listener.EndReason.aborted }
+    if delivery.is_last { return }
+  }
+}
+
+// A write that a shutdown interrupts gets a little longer, so that a goodbye can follow it.
+fn write_whole(socket: net.ConnId, bytes: [u8]) -> Bool {
+  :sent(count) = Net.write_counted(socket, bytes, options.write_timeout) else return false
+  rest = bytes.slice(count, bytes.size) else return false
+  rest.is_empty() or tasks.uncanceled(options.drain_timeout, () => Net.write(socket, rest)) is :sent
 }
 
 // Handles each whole frame that has arrived, and leaves the rest buffered. Others get their
