@@ -344,6 +344,17 @@ test "a player who stops reading is dropped, and holds up nobody" {
   })
 }
 
+test "a guest can't flood the host with changes of successor" {
+  with_server(() => {
+    code = greet("ann", "CREATE ann trains").code
+    _ = send("ann", "READY 1\n")
+    _ = greet("bob", "JOIN {code} {"b".repeat(32)} trains")
+    _ = receive("ann")
+    _ = write_bytes("bob", "HAVE\nHAVE trains\n".repeat(1000), 0s)
+    expect write_bytes("ann", "", 1s).bytes().size < 1000
+  })
+}
+
 test "an address's matches share a quota, and go on once they're back under it" {
   scenarios.run(main, settings: ["--listen", "127.0.0.1:8090", "--quota", "1"], () => {
     // Bob's last part is the one that crosses it.
