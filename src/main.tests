@@ -355,6 +355,33 @@ test "a guest can't flood the host with changes of successor" {
   })
 }
 
+type Pestering = have | input | resume | join_and_leave
+
+fn pester(frames: Str) { _ = write_bytes("bob", frames, 1s) }
+
+fn pester_anew(frames: Str) {
+  _ = tasks.map_index(4000, max_tasks: 500, at => write_bytes("bob-{at}", frames, 0s))
+}
+
+test "whatever a guest repeats, the host is sent little enough for a slow link" {
+  with_server(() => {
+    name = "b".repeat(32)
+    code = greet("ann", "CREATE ann trains").code
+    _ = send("ann", "READY 1\n")
+    token = greet("bob", "JOIN {code} {name} trains").token
+    _ = receive("ann")
+
+    match each(Pestering.all) {
+      :have => pester("HAVE\nHAVE trains\n".repeat(7000))
+      :input => pester(List.filled_by(4000, at => "INPUT {at + 1} 99\n{"x".repeat(99)}\n").join(""))
+      :resume => pester_anew("RESUME {code} {name} {token} trains\n")
+      :join_and_leave => pester_anew("JOIN {code} {"c".repeat(32)}\nLEAVE\n")
+    }
+
+    expect write_bytes("ann", "", 1s).bytes().size < 300_000
+  })
+}
+
 test "an address's matches share a quota, and go on once they're back under it" {
   scenarios.run(main, settings: ["--listen", "127.0.0.1:8090", "--quota", "1"], () => {
     // Bob's last part is the one that crosses it.
