@@ -97,7 +97,9 @@ add-ons. So the first host is sent `RESTORE` like any other.
 **Limits.** A line or a body may have 64 KiB, a snapshot 64 MiB, and a list 1,024 add-ons of up to
 128 bytes. A match has 64 seats. Between snapshots each player may send 1 MiB of inputs, and all of
 them 64 MiB, counting 128 bytes extra for each input. A player who falls 4 MiB behind is dropped.
-There can be 10,000 matches, and 100 from one address.
+There can be 10,000 matches, and 100 from one address. An address may send 1,000 first lines at once
+and then 100 a second, and more get `BYE full`. A player may send ten `HAVE`s at once and then ten a
+second, and more wait their turn, along with all that it sends after them.
 
 ## The ranking
 Only players with every add-on that the snapshot needs are considered. Those who lack the fewest of

@@ -382,6 +382,25 @@ test "whatever a guest repeats, the host is sent little enough for a slow link" 
   })
 }
 
+test "a burst of HAVEs is only delayed, and ten aren't even that" {
+  with_server(() => {
+    _ = greet("ann", "CREATE ann")
+    expect send("ann", "{"HAVE\n".repeat(10)}RANKS\n") == "RANKS\n"
+    expect send("ann", "{"HAVE\n".repeat(80)}RANKS\n") == "" and listen("ann", 8s) == "RANKS\n"
+  })
+}
+
+test "a thousand players behind one address can arrive at once" {
+  with_server(() => {
+    codes = tasks.map_index(20, at => greet("host-{at}", "CREATE ann").code)
+    replies = tasks.map_index(980, max_tasks: 980, at => {
+      write_bytes("guest-{at}", "JOIN {codes[at % 20]} p{at}\n", 1s)
+    })
+
+    expect replies.all(reply => reply.bytes().starts_with("WELCOME "))
+  })
+}
+
 test "an address's matches share a quota, and go on once they're back under it" {
   scenarios.run(main, settings: ["--listen", "127.0.0.1:8090", "--quota", "1"], () => {
     // Bob's last part is the one that crosses it.
