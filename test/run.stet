@@ -1,9 +1,7 @@
 // Moves the largest match that the limits allow through the built relay: 64 players with 1,024
 // add-ons each, a 64 MiB snapshot, and everyone's whole share of inputs.
-import exec
 import net
-import settings
-import server/listener { Connection }
+import ./client { Player, connect, number, with_relay }
 
 const player_count = 64
 const part_size = 64 << 10
@@ -16,42 +14,6 @@ fn input_count(player: Int) -> Int {
 
 fn input_body(player: Int, number: Int) -> List<u8> {
   List.filled(if player % 2 == 0 { 64 << 10 } else { 0 }, u8.wrap(player + number))
-}
-
-fn number(word: Str) -> Int { word.to_int() else panic("not a number") }
-
-// `world` holds the parts of the latest snapshot that the player was sent.
-type Player { connection: Connection, world: List<u8> = [] }
-data Frame { words: List<Text>, body: List<u8> }
-
-// Reads on to the next frame with this first word, and answers pings on the way.
-fn Player.read_until(edit self, wanted: Str) -> Frame {
-  loop {
-    words: List<Text> = @connection.read_line(80 << 10).utf8_lossy().words().map(word => "{word}")
-    var body = List<u8>()
-    if words[0] is "INPUT" | "PART" | "STATE" {
-      body = @connection.read_exact(number(words[words.size - 1]))
-      @connection.skip_line()
-    }
-
-    if words[0] == wanted { return Frame { words, body } }
-    match words[0] {
-      "PING" => @send("PONG {words[1]}")
-      "SNAPSHOT" => @world.clear()
-      "PART" => @world.extend(body)
-      "ERR" | "BYE" => panic("the relay refused something")
-      else => {}
-    }
-  }
-}
-
-fn Player.send(edit self, line: Str) {
-  @connection.send("{line}\n")
-  @connection.flush()
-}
-
-fn Player.send_with_body(edit self, line: Str, body: [u8]) {
-  @connection.send(concat(["{line} {body.size}\n", body, "\n"]))
 }
 
 // Fills a match, with the first player as its host, and returns its code.
@@ -93,10 +55,6 @@ fn restore(edit host: Player, world: [u8]) {
   host.send("READY 2")
 }
 
-fn connect(port: net.Port) -> Player {
-  Player { connection: listener.wrap_outgoing(net.connect("127.0.0.1", port).into_id(), 60s) }
-}
-
 fn move_largest_match(port: net.Port) {
   world = List.filled_by(world_size, i => u8.wrap(i % 251))
   var players = List.filled_by(player_count, _ => connect(port))
@@ -119,16 +77,4 @@ fn move_largest_match(port: net.Port) {
   }
 }
 
-fn main() {
-  program = Env.get("PROGRAM") else panic("PROGRAM isn't set")
-  port = settings.port("PORT") else panic("PORT isn't set")
-
-  // The players take turns here, so each is silent for a long time.
-  command = exec.any_program(program, ["--listen", "127.0.0.1:{port}", "--silence", "600"])
-  :started(server) = exec.start(command, exec.Start { output: :pipe, error: :inherit })
-    else panic("the relay didn't start")
-  if Exec.stream(server, :output)?.next() is none { panic("the relay didn't start") }
-
-  move_largest_match(port)
-  if exec.stop(server, :term, 10s) is not :exited(0) { panic("the relay didn't stop cleanly") }
-}
+fn main() { with_relay(port => move_largest_match(port)) }

@@ -1,0 +1,59 @@
+// Starts the built relay, and plays its players, for the scripts in this folder.
+import exec
+import net
+import settings
+import server/listener { Connection }
+
+pub fn number(word: Str) -> Int { word.to_int() else panic("not a number") }
+
+// `world` holds the parts of the latest snapshot that the player was sent.
+pub type Player { connection: Connection, pub readonly world: List<u8> = [] }
+pub data Frame { words: List<Text>, body: List<u8> }
+
+// Reads on to the next frame with this first word, and answers pings on the way.
+pub fn Player.read_until(edit self, wanted: Str) -> Frame {
+  loop {
+    words: List<Text> = @connection.read_line(80 << 10).utf8_lossy().words().map(word => "{word}")
+    var body = List<u8>()
+    if words[0] is "INPUT" | "PART" | "STATE" {
+      body = @connection.read_exact(number(words[words.size - 1]))
+      @connection.skip_line()
+    }
+
+    if words[0] == wanted { return Frame { words, body } }
+    match words[0] {
+      "PING" => @send("PONG {words[1]}")
+      "SNAPSHOT" => @world.clear()
+      "PART" => @world.extend(body)
+      "ERR" | "BYE" => panic("the relay refused something")
+      else => {}
+    }
+  }
+}
+
+pub fn Player.send(edit self, line: Str) {
+  @connection.send("{line}\n")
+  @connection.flush()
+}
+
+pub fn Player.send_with_body(edit self, line: Str, body: [u8]) {
+  @connection.send(concat(["{line} {body.size}\n", body, "\n"]))
+}
+
+pub fn connect(port: net.Port) -> Player {
+  Player { connection: listener.wrap_outgoing(net.connect("127.0.0.1", port).into_id(), 60s) }
+}
+
+pub fn with_relay<E>(script: fn(net.Port) fails E) {
+  program = Env.get("PROGRAM") else panic("PROGRAM isn't set")
+  port = settings.port("PORT") else panic("PORT isn't set")
+
+  // The players take turns here, so each is silent for a long time.
+  command = exec.any_program(program, ["--listen", "127.0.0.1:{port}", "--silence", "600"])
+  :started(server) = exec.start(command, exec.Start { output: :pipe, error: :inherit })
+    else panic("the relay didn't start")
+  if Exec.stream(server, :output)?.next() is none { panic("the relay didn't start") }
+
+  script(port)
+  if exec.stop(server, :term, 10s) is not :exited(0) { panic("the relay didn't stop cleanly") }
+}
