@@ -4,6 +4,8 @@ import net
 import settings
 import server/listener { Connection }
 
+pub const inputs_per_share = 8192
+
 pub fn number(word: Str) -> Int { word.to_int() else panic("not a number") }
 
 // `world` holds the parts of the latest snapshot that the player was sent.
@@ -44,13 +46,24 @@ pub fn connect(port: net.Port) -> Player {
   Player { connection: listener.wrap_outgoing(net.connect("127.0.0.1", port).into_id(), 60s) }
 }
 
-pub fn with_relay<E>(script: fn(net.Port) fails E) {
+// Joins a match, and sends as many inputs as a player's share allows.
+pub fn join_and_fill_share(port: net.Port, code: Str, name: Str, add_ons: Str) -> Player {
+  var player = connect(port)
+  player.send("JOIN {code} {name} {add_ons}")
+  for n in 1..=inputs_per_share { player.send_with_body("INPUT {n}", []) }
+  for _ in 1..=inputs_per_share { _ = player.read_until("ACK") }
+  player
+}
+
+// `memory` is the most that the relay's process may use.
+pub fn with_relay<E>(memory: Str, script: fn(net.Port) fails E) {
   program = Env.get("PROGRAM") else panic("PROGRAM isn't set")
   port = settings.port("PORT") else panic("PORT isn't set")
 
   // The players take turns here, so each is silent for a long time.
   command = exec.any_program(program, ["--listen", "127.0.0.1:{port}", "--silence", "600"])
-  :started(server) = exec.start(command, exec.Start { output: :pipe, error: :inherit })
+  env: List<exec.Variable> = [exec.Variable { name: "STET_MEMORY", value: memory }]
+  :started(server) = exec.start(command, exec.Start { output: :pipe, error: :inherit, env })
     else panic("the relay didn't start")
   if Exec.stream(server, :output)?.next() is none { panic("the relay didn't start") }
 

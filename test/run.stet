@@ -77,4 +77,4 @@ fn move_largest_match(port: net.Port) {
   }
 }
 
-fn main() { with_relay(port => move_largest_match(port)) }
+fn main() { with_relay("2G", port => move_largest_match(port)) }
