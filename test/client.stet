@@ -42,6 +42,8 @@ pub fn Player.send_with_body(edit self, line: Str, body: [u8]) {
   @connection.send(concat(["{line} {body.size}\n", body, "\n"]))
 }
 
+pub fn Player.hang_up(take self) { Net.close(@connection.socket) }
+
 pub fn connect(port: net.Port) -> Player {
   Player { connection: listener.wrap_outgoing(net.connect("127.0.0.1", port).into_id(), 60s) }
 }
