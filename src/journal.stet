@@ -31,6 +31,7 @@ pub type Journal {
   pub readonly inputs: List<Input> = [],
   senders: Map<Name, Sender> = Map(),
   backlog: Size = 0,
+  shrunk_at: Size = 0,  // The snapshot's position when `inputs` last gave up its spare room.
 
   // Every input that was ever accepted, in order.
   pub readonly history: ProofOnly<List<Input>> = proof_only([]),
@@ -203,6 +204,13 @@ pub fn Journal.save(edit self, take snapshot: Snapshot) {
   }
 
   @inputs.remove_range(0, included)
+
+  // The quota no longer counts their room, so it's freed once they outnumber those that are left.
+  if snapshot.through - @shrunk_at > @inputs.size {
+    @inputs.shrink_to_fit()
+    @shrunk_at = snapshot.through
+  }
+
   @snapshot = snapshot
   @revision += 1
 }
