@@ -41,18 +41,28 @@ fn time_requests(edit host: Player, request: fn(Int) -> Text) -> Duration {
   fastest
 }
 
+// These are the requests that rank the players again, apart from those whose pace is limited.
 fn time_match(port: net.Port, add_on_count: Size, has_inputs: Bool) -> List<(Str, Duration)> {
   add_ons = List.filled_by(add_on_count, at => "add-on-{at}@".pad_end(60, '1'))
   var host = start_match(port, add_ons.join(" "), has_inputs)
-  [("RANKS", time_requests(edit host, _ => "RANKS"))]
+  ranks = time_requests(edit host, _ => "RANKS")
+  using =
+    time_requests(edit host, at => if at % 2 == 0 { "USING 1" } else { "USING 1 {add_ons[0]}" })
+
+  host.send("USING 1 {add_ons.join(" ")}")
+  snapshot = time_requests(edit host, at => "SNAPSHOT 1 {at + 1} 0")
+  [("RANKS", ranks), ("USING", using), ("SNAPSHOT", snapshot)]
 }
 
 fn main() {
   with_relay("2G", port => {
     bare = time_match(port, 1, false)
+    var is_too_slow = false
     for at, (request, time) in time_match(port, 1024, true) {
       Log.line("{request}: {time}, against {bare[at].1}")
-      if time > bare[at].1 * max_ratio { panic("a short request costs too much in a large match") }
+      if time > bare[at].1 * max_ratio { is_too_slow = true }
     }
+
+    if is_too_slow { panic("a short request costs too much in a large match") }
   })
 }
