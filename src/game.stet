@@ -32,7 +32,20 @@ pub type Game {
   pub readonly host: Host? = none,
   pub readonly successor: ConnectionId? = none,
   pub readonly next_connection: ConnectionId = 0,
+  pub readonly in_play: Set<AddOn>,  // These may be newer than the snapshot's.
+
+  // The connections that have the snapshot's add-ons, and how many of those in play each one
+  // lacks. Lists can be long, and most changes rank the players without touching one.
+  equipped: Set<ConnectionId> = Set(),
+  missing: Map<ConnectionId, Int> = Map(),
 }
+  claim every connection: ConnectionId {
+    @equipped.has(connection) == is_equipped(@add_ons, connection, @journal.snapshot)
+  }
+  claim every connection, owned in @add_ons {
+    @missing.get(connection) == count_missing(owned, @in_play)
+  }
+
   // **Add-ons.** The host and the successor are connected, and have all that the snapshot needs.
   claim if @host is some(host) { is_equipped(@add_ons, host.connection, @journal.snapshot) }
   claim if @successor is some(successor) { is_equipped(@add_ons, successor, @journal.snapshot) }
@@ -97,6 +110,29 @@ spec fn is_equipped(
   add_ons.get(connection) is some(owned) and every needed in snapshot.needs { owned.has(needed) }
 }
 
+fn find_equipped(add_ons: Map<ConnectionId, Set<AddOn>>, snapshot: Snapshot) -> Set<ConnectionId> {
+  claim every connection: ConnectionId {
+    result.has(connection) == is_equipped(add_ons, connection, snapshot)
+  }
+
+  var equipped = Set<ConnectionId>()
+  for connection, owned in add_ons {
+    invariant every other: ConnectionId {
+      equipped.has(other) == (not _rest.has(other) and is_equipped(add_ons, other, snapshot))
+    }
+
+    if owned.has_all(snapshot.needs) { equipped.put(connection) }
+  }
+
+  equipped
+}
+
+fn count_missing(owned: Set<AddOn>, in_play: Set<AddOn>) -> Int {
+  claim result == in_play.keys().count(add_on => not owned.has(add_on))
+
+  in_play.count(add_on => not owned.has(add_on))
+}
+
 // Every connection but this one is still open, or still closed, and has the add-ons that it had.
 pub spec fn Game.keeps_others(self, before: Game, connection: ConnectionId) -> Bool {
   every other: ConnectionId {
@@ -129,7 +165,7 @@ pub fn Game.new(take needs: Set<AddOn>) -> Game {
   claim result.journal.snapshot.needs == old needs and result.journal.history.is_empty()
   claim result.add_ons.is_empty() and result.host is none and result.term == 0
 
-  Game { journal: Journal.new(needs) }
+  Game { journal: Journal.new(needs), in_play: needs }
 }
 
 pub fn Game.is_host(self, connection: ConnectionId) -> Bool {
@@ -141,7 +177,16 @@ pub fn Game.is_host(self, connection: ConnectionId) -> Bool {
 pub fn Game.can_host(self, connection: ConnectionId) -> Bool {
   claim result == is_equipped(@add_ons, connection, @journal.snapshot)
 
-  @has_all(connection, @journal.snapshot.needs)
+  @equipped.has(connection)
+}
+
+// How many of the add-ons in play the connection lacks. One that has closed lacks them all.
+pub fn Game.missing_add_ons(self, connection: ConnectionId) -> Int {
+  claim if @add_ons.get(connection) is some(owned) {
+    result == @in_play.keys().count(add_on => not owned.has(add_on))
+  }
+
+  @missing.get(connection) else @in_play.size
 }
 
 // ## Players
@@ -158,6 +203,8 @@ pub fn Game.connect(edit self, take add_ons: Set<AddOn>) -> ConnectionId {
 
   connection = @next_connection
   @next_connection += 1
+  if add_ons.has_all(@journal.snapshot.needs) { @equipped.put(connection) }
+  @missing[connection] = count_missing(add_ons, @in_play)
   @add_ons[connection] = add_ons
   connection
 }
@@ -173,6 +220,8 @@ pub fn Game.disconnect(edit self, connection: ConnectionId) {
   if @is_host(connection) { @host = none }
   if @successor == connection { @successor = none }
   @add_ons.swap_remove(connection)
+  @equipped.swap_remove(connection)
+  @missing.swap_remove(connection)
 }
 
 // A host who no longer has what the snapshot needs stops being the host.
@@ -189,12 +238,23 @@ pub fn Game.set_add_ons(edit self, connection: ConnectionId, take add_ons: Set<A
   claim if @can_host(connection) or old @successor != connection { @successor == old @successor }
 
   if not @add_ons.has(connection) { return }
-  if not add_ons.has_all(@journal.snapshot.needs) {
+  if add_ons.has_all(@journal.snapshot.needs) {
+    @equipped.put(connection)
+  } else {
     if @is_host(connection) { @host = none }
     if @successor == connection { @successor = none }
+    @equipped.swap_remove(connection)
   }
 
+  @missing[connection] = count_missing(add_ons, @in_play)
   @add_ons[connection] = add_ons
+}
+
+pub fn Game.set_in_play(edit self, take add_ons: Set<AddOn>) {
+  claim identical(self, Game { ..old self, in_play: old add_ons, missing: @missing })
+
+  for connection, owned in @add_ons { @missing[connection] = count_missing(owned, add_ons) }
+  @in_play = add_ons
 }
 
 pub fn Game.accept_input(edit self, take input: Input) fails Refusal {
@@ -332,7 +392,8 @@ pub fn Game.save(edit self, connection: ConnectionId, term: Int, take snapshot: 
 
   if not @has_all(connection, snapshot.needs) { fail Refusal.add_ons }
 
-  if @successor is some(successor) and not @has_all(successor, snapshot.needs) { @successor = none }
+  @equipped = find_equipped(@add_ons, snapshot)
+  if @successor is some(successor) and not @equipped.has(successor) { @successor = none }
   @journal.save(snapshot)
 }
 

@@ -86,7 +86,7 @@ fn Room.mark_ready(edit self, connection: ConnectionId, term: Int, now: Monotoni
   if was_ready { return }
 
   // The world is now the snapshot's, with those of the newer add-ons that this host has.
-  kept = @in_play.filter(add_on => @game.has(connection, add_on))
+  kept = @game.in_play.filter(add_on => @game.has(connection, add_on))
   @set_in_play(kept.union(@game.journal.snapshot.needs))
   @settle(now)
 }

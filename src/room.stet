@@ -41,7 +41,6 @@ data Peer {
 pub type Room {
   code: Text,
   game: Game,
-  in_play: Set<AddOn>,  // These may be newer than the snapshot's.
   seats: Map<Name, Seat> = Map(),
   peers: Map<ConnectionId, Peer> = Map(),
   restore_deadline: MonotonicTime = MonotonicTime.distant_future(),
@@ -150,7 +149,7 @@ pub data Output { bytes: List<u8>, is_last: Bool }
 pub fn Room.new(code: Str, add_ons: Set<AddOn>) -> Room {
   claim result.game.is_staffed()
 
-  Room { code, game: Game.new(add_ons), in_play: add_ons }
+  Room { code, game: Game.new(add_ons) }
 }
 
 pub fn Room.is_over(self) -> Bool { @seats.is_empty() and @farewells.is_empty() }
@@ -234,7 +233,7 @@ fn Room.seat(
 
   var peer = Peer { name, connected_at: now, drops, outbox: Outbox.new(bell) }
   peer.tell(:welcome(@code, token, @game.journal.last_number(name)))
-  peer.tell(:using(@in_play))
+  peer.tell(:using(@game.in_play))
   for other, seat in @seats {
     peer.tell(:player(other, if seat.whereabouts is :away(_) { :away } else { :here }))
   }
@@ -262,6 +261,7 @@ fn Room.remove(edit self, connection: ConnectionId, reason: Dismissal, now: Mono
     @peers.has(other) == ((old @peers).has(other) and other != connection)
   }
 
+  claim @game.keeps_others(old @game, connection)
   claim @game.term == old @game.term and @game.next_connection == old @game.next_connection
   claim if old @game.is_host(connection) {
     @game.host is none

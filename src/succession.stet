@@ -61,11 +61,13 @@ fn Room.ranked(self, now: MonotonicTime) -> List<ConnectionId> {
 }
 
 fn Room.candidate(self, connection: ConnectionId, peer: Peer, now: MonotonicTime) -> Candidate {
-  claim result.missing_add_ons == @in_play.keys().count(add_on => not @game.has(connection, add_on))
+  claim if @game.add_ons.get(connection) is some(owned) {
+    result.missing_add_ons == @game.in_play.keys().count(add_on => not owned.has(add_on))
+  }
 
   Candidate {
     connection,
-    missing_add_ons: @in_play.count(add_on => not @game.has(connection, add_on)),
+    missing_add_ons: @game.missing_add_ons(connection),
     delay: peer.link.delay(now),
     connected_for: now - peer.connected_at,
     drops: peer.drops,
@@ -107,9 +109,9 @@ fn Room.set_add_ons(
 }
 
 fn Room.set_in_play(edit self, take add_ons: Set<AddOn>) {
-  if add_ons == @in_play { return }
+  if add_ons == @game.in_play { return }
   @tell_everyone(:using(add_ons))
-  @in_play = add_ons
+  @game.set_in_play(add_ons)
 }
 
 fn Room.name_of(self, connection: ConnectionId?) -> Name? { @peers.get(try connection)?.name }
