@@ -28,7 +28,7 @@ data Sender { saved: Int = 0, accepted: Int = 0, backlog: Size = 0 }
 pub type Journal {
   pub readonly snapshot: Snapshot,
   pub readonly revision: Size = 0,  // How many times the snapshot has been replaced.
-  pub readonly inputs: List<Input> = [],
+  pub readonly inputs: Deque<Input> = Deque(),
   senders: Map<Name, Sender> = Map(),
   backlog: Size = 0,
   shrunk_at: Size = 0,  // The snapshot's position when `inputs` last gave up its spare room.
@@ -38,7 +38,7 @@ pub type Journal {
 }
   // **Nothing is lost.** The inputs are exactly those that came after the snapshot, in order.
   claim @history.size == @snapshot.through + @inputs.size
-  claim @inputs == @history[@snapshot.through..]
+  claim @inputs.items() == @history[@snapshot.through..]
 
   // **Nothing counts twice.** A player's numbers only go up.
   claim every later in 0..@history.size {
@@ -63,8 +63,10 @@ pub type Journal {
   }
   claim every _, each in @senders { each.saved <= each.accepted }
 
-  claim @backlog == @inputs.sum(input => cost(input)) and @backlog <= max_match_backlog
-  claim every name: Name { sender(@senders, name).backlog == backlog_of(name, @inputs) }
+  claim @backlog == @inputs.items().sum(input => cost(input)) and @backlog <= max_match_backlog
+  claim every name: Name {
+    sender(@senders, name).backlog == backlog_of(name, @inputs.items())
+  }
 
   // A revision stands for one snapshot, so a download can tell when to start again.
   claim every method {
@@ -140,8 +142,8 @@ pub spec fn covers(spans: Map<Name, Span>, input: Input) -> Bool {
 pub spec fn Journal.is_due(self, input: Input) -> Bool {
   input.number == @last_number(input.player) + 1
     and (@senders.has(input.player) or @senders.size < 10_000)
-    and backlog_of(input.player, @inputs) + input.body.size + 128 <= 1 << 20
-    and @inputs.sum(other => other.body.size + 128) + input.body.size + 128 <= 64 << 20
+    and backlog_of(input.player, @inputs.items()) + input.body.size + 128 <= 1 << 20
+    and @inputs.items().sum(other => other.body.size + 128) + input.body.size + 128 <= 64 << 20
 }
 
 pub spec fn Journal.is_repeat(self, input: Input) -> Bool {
@@ -173,7 +175,7 @@ pub fn Journal.append(edit self, take input: Input) fails Refusal {
   @senders[input.player] = Sender { ..so_far, accepted: input.number, backlog }
   @backlog += cost(input)
   @history = proof_only(@history + [input])
-  @inputs.push(input)
+  @inputs.push_back(input)
 }
 
 // Replaces the snapshot, and forgets the inputs that the new one includes.
@@ -184,26 +186,26 @@ pub fn Journal.save(edit self, take snapshot: Snapshot) {
   claim every name: Name { @last_number(name) == old @last_number(name) }
 
   included = snapshot.through - @snapshot.through
-  for at, input in @inputs[..included] {
+  for at in 0..included {
+    invariant @inputs.items() == @history[@snapshot.through + at..]
     invariant every name: Name {
-      sender(@senders, name).backlog == backlog_of(name, @inputs[at..])
+      sender(@senders, name).backlog == backlog_of(name, @inputs.items())
         and sender(@senders, name).accepted == sender(old @senders, name).accepted
     }
 
-    invariant @backlog == @inputs[at..].sum(left => cost(left))
+    invariant @backlog == @inputs.items().sum(left => cost(left))
     invariant every earlier, other in @history {
       (other.number <= sender(@senders, other.player).saved) == (earlier < @snapshot.through + at)
     }
 
     invariant every _, each in @senders { each.saved <= each.accepted }
 
+    input = @inputs.pop_front() else never
     so_far = sender(@senders, input.player)
     backlog = so_far.backlog - cost(input)
     @senders[input.player] = Sender { ..so_far, saved: input.number, backlog }
     @backlog -= cost(input)
   }
-
-  @inputs.remove_range(0, included)
 
   // The quota no longer counts their room, so it's freed once they outnumber those that are left.
   if snapshot.through - @shrunk_at > @inputs.size {

@@ -11,7 +11,7 @@ test "inputs are kept in order of arrival, until a snapshot includes them" {
   }
 
   journal.save(snapshot(1))
-  expect journal.inputs == [input("bob", 1), input("ann", 2)]
+  expect journal.inputs.into_list() == [input("bob", 1), input("ann", 2)]
   expect journal.unsaved_numbers() == Map.of_pairs([
     ("ann", Span { after: 1, through: 2 }),
     ("bob", Span { after: 0, through: 1 }),
@@ -23,7 +23,7 @@ test "a repeated input is ignored, even after a snapshot, and a skipped number i
   var journal = Journal.new(Set())
   journal.append(input("ann", 1))
   journal.append(input("ann", 1, size: 9))
-  expect journal.inputs == [input("ann", 1)]
+  expect journal.inputs.into_list() == [input("ann", 1)]
 
   journal.save(snapshot(1))
   journal.append(input("ann", 1))
