@@ -75,6 +75,13 @@ pub fn Matches.enter(edit self, take greeting: Greeting, source: u64, bell: task
 
   claim if succeeds { @keeps_others(old self, result.code) }
 
+  // The session is that of a new connection, with the name and the add-ons that were given.
+  claim before Room.join(_, arrival, _, _) { stands_for(arrival, old greeting) }
+  claim before Room.resume(_, arrival, _, _) { stands_for(arrival, old greeting) }
+  claim if succeeds {
+    Room.join returned result.connection or Room.resume returned result.connection
+  }
+
   // **Only with its token.** The refusal doesn't say which of the code, name and token was wrong.
   claim if old greeting.entry is :resume(given, token) {
     if (old @by_code).get(given) is some(held) and held.room.is_token_of(old greeting.name, token) {
@@ -102,6 +109,10 @@ pub fn Matches.enter(edit self, take greeting: Greeting, source: u64, bell: task
   Session { code, connection }
 }
 
+spec fn stands_for(arrival: Arrival, greeting: Greeting) -> Bool {
+  arrival.name == greeting.name and identical(arrival.add_ons, greeting.add_ons)
+}
+
 // Starts a match, and returns the code that lets players in.
 fn Matches.create(edit self, source: u64, add_ons: Set<names.AddOn>) -> Text fails Refusal {
   from_source = @by_code.count((_, other) => other.source == source)
@@ -121,6 +132,12 @@ pub fn Matches.hear(edit self, session: Session) {
 
 pub fn Matches.handle(edit self, session: Session, take request: Request) {
   claim @keeps_others(old self, session.code)
+
+  // The match gets the request as it was sent, and as coming from its sender's own connection.
+  claim (Room.handle called) == (old @by_code).has(session.code)
+  claim before Room.handle(_, sender, given, _) {
+    sender == session.connection and identical(given, old request)
+  }
 
   edit found = @by_code.get(session.code) else return
   found.room.is_over_quota = @quota.is_exceeded_by(found.source)

@@ -184,3 +184,13 @@ test "once an address's matches have ended, nothing is held against it" {
   Relay.quota.limit = 0
   expect Relay.codes().is_empty() and not Relay.quota.is_exceeded_by(1)
 }
+
+test "the relay has room for 10,000 matches, and no more" {
+  set_time_limit(120s)
+  var sessions = List.filled_by(10_000, at => enter(:create, u64(at / 100)))
+  expect enter(:create, 100) fails :full
+
+  Relay.handle(sessions[0], :leave)
+  _ = sessions.swap_remove(0)
+  _ = enter(:create, 100)
+}

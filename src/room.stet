@@ -245,6 +245,8 @@ fn Room.seat(
 
 // Takes a connection out of the match at once, and has its task close it.
 pub fn Room.dismiss(edit self, connection: ConnectionId, reason: Dismissal, now: MonotonicTime) {
+  claim @game.keeps_others(old @game, connection)
+
   @remove(connection, reason, now)
   @settle(now)
 }
@@ -297,6 +299,9 @@ pub fn Room.hear(edit self, connection: ConnectionId) {
 }
 
 pub fn Room.handle(edit self, connection: ConnectionId, take request: Request, now: MonotonicTime) {
+  // No request puts anyone but its sender out of the match, or changes another's add-ons.
+  claim @game.keeps_others(old @game, connection)
+
   @hear(connection)
   command = request.command()
   @carry_out(connection, request, now) catch refusal {
@@ -320,9 +325,9 @@ fn Room.carry_out(edit self, connection: ConnectionId, take request: Request, no
   }
 
   // A player who is still here after its `HAVE` is held to that list, and the others to theirs.
-  claim if old request is :have(owned) {
-    @game.keeps_others(old @game, connection)
-      and if @peers.has(connection) { @game.add_ons.get(connection) == owned }
+  claim @game.keeps_others(old @game, connection)
+  claim if old request is :have(owned) and @peers.has(connection) {
+    @game.add_ons.get(connection) == owned
   }
 
   edit peer = @peers.get(connection) else return
@@ -381,16 +386,45 @@ pub fn Room.has_output(self, connection: ConnectionId) -> Bool {
 
 // Some messages can't be refused, so this is what keeps those within the quota.
 pub fn Room.drop_slow_players(edit self, now: MonotonicTime) {
-  var slow = List<ConnectionId>()
-  for connection, peer in @peers {
-    if peer.outbox.has_overflowed or (@is_over_quota and peer.outbox.size() > max_lag_over_quota) {
-      slow.push(connection)
+  // A player who has missed nothing and is within a mebibyte stays, whatever the others have done.
+  claim every connection, peer in old @peers {
+    if peer.outbox.has_overflowed {
+      not @peers.has(connection)
+    } else if not old @is_over_quota or peer.outbox.size() <= 1 << 20 {
+      @peers.has(connection)
     }
   }
 
+  var slow = List<ConnectionId>()
+  for connection, peer in @peers {
+    invariant every other: ConnectionId {
+      slow.has(other)
+        == (not _rest.has(other) and @peers.get(other) is some(each) and @is_too_slow(each))
+    }
+
+    if @is_too_slow(peer) { slow.push(connection) }
+  }
+
   if slow.is_empty() { return }
-  for connection in slow { @remove(connection, :slow, now) }
+  for at, connection in slow {
+    invariant @game.term == old @game.term and @game.next_connection == old @game.next_connection
+    invariant if @game.host is some(host) { old @game.is_host(host.connection) }
+    invariant if old @game.host is some(host) and @peers.has(host.connection) {
+      @game.is_host(host.connection)
+    }
+
+    invariant every other: ConnectionId {
+      @peers.has(other) == ((old @peers).has(other) and not slow[..at].has(other))
+    }
+
+    @remove(connection, :slow, now)
+  }
+
   @settle(now)
+}
+
+fn Room.is_too_slow(self, peer: Peer) -> Bool {
+  peer.outbox.has_overflowed or (@is_over_quota and peer.outbox.size() > max_lag_over_quota)
 }
 
 pub fn Room.take_output(edit self, connection: ConnectionId) -> Output {
