@@ -253,6 +253,12 @@ fn Play.ping(edit self, round_trips: [(Str, Duration)]) {
   @now = start + 1s
 }
 
+// Ann saves a snapshot of that many times 64 KiB.
+fn Play.save_snapshot(edit self, parts: Int) {
+  part = "PART 1 65536\n{"x".repeat(65_536)}\n"
+  expect @send("ann", "SNAPSHOT 1 0 {parts * 65_536}\n{part.repeat(parts)}").ends_with("SAVED 0\n")
+}
+
 test "the successor's place goes to a link that's clearly better" {
   var play = running_match()
   play.ping([("ann", 1ms), ("cat", 60ms), ("bob", 80ms)])
@@ -260,6 +266,27 @@ test "the successor's place goes to a link that's clearly better" {
   for _ in 0..9 { play.ping([("ann", 1ms), ("cat", 20ms), ("bob", 80ms)]) }
   expect play.send("ann", "RANKS\n") == "RANKS cat bob\n"
   expect play.room.game.successor == play.connections["cat"]
+}
+
+test "a successor doesn't lose its place because its pings wait behind the snapshot" {
+  var play = running_match()
+  for _ in 0..9 { play.ping([("ann", 1ms), ("bob", 40ms), ("cat", 40ms)]) }
+  play.save_snapshot(parts: 32)
+  for _ in 0..5 {
+    play.room.beat(9, play.now)
+    for name in ["cat", "bob"] {
+      pings = play.receive(name).lines().filter(line => line.starts_with("PING ")).join("\n")
+      delay = if name == "bob" { 300ms } else { 40ms }
+      play.room.handle_frames(
+        play.connections[name],
+        "{pings.replace("PING", "PONG")}\n",
+        play.now + delay,
+      )
+    }
+
+    play.now += 1s
+    expect play.room.game.successor == play.connections["bob"]
+  }
 }
 
 test "a player who has dropped out ranks below one who has stayed" {
