@@ -289,6 +289,50 @@ test "a successor doesn't lose its place because its pings wait behind the snaps
   }
 }
 
+// A link that carries one byte after another. `pongs` are the answers that are on their way back.
+type Wire { name: Text, busy_until: MonotonicTime, pongs: Deque<(MonotonicTime, Text)> = Deque() }
+
+type Speed { bytes_per_ms: Int, round_trip_ms: Int }
+  where 20 <= bytes_per_ms <= 200 and 0 <= round_trip_ms <= 400
+
+fn Play.carry(edit self, edit wire: Wire, speed: Speed) {
+  for line in @receive(wire.name).lines() {
+    wire.busy_until = max(wire.busy_until, @now) + 1ms * (line.size + 1) / speed.bytes_per_ms
+    if line.strip_prefix("PING ") is some(id) {
+      wire.pongs.push_back((wire.busy_until + speed.round_trip_ms * 1ms, "PONG {id}\n"))
+    }
+  }
+
+  while wire.pongs.first() is some((due, pong)) and due <= @now {
+    @room.handle_frames(@connections[wire.name], pong, due)
+    wire.pongs.pop_front()
+  }
+}
+
+test "of two players with equal links of any speed, one stays next and gets each snapshot whole" (
+  speed: Speed,
+) {
+  var play = running_match()
+  var wires = ["bob", "cat"].map(name => Wire { name, busy_until: play.now })
+  bob = play.connections["bob"]
+  for second in 0..30 {
+    // Each takes about ten seconds to send.
+    if second is 5 | 17 { play.save_snapshot(parts: speed.bytes_per_ms * 10 / 66) }
+
+    play.room.beat(600, play.now)
+    _ = play.receive("ann")
+    for _ in 0..20 {
+      for edit wire in wires { play.carry(edit wire, speed) }
+      play.now += 50ms
+    }
+
+    expect play.room.game.successor == bob
+  }
+
+  play.hang_up("ann")
+  expect play.receive("bob").ends_with("MOVING 2 bob\nSUCCESSOR cat\nRESTORE 2 0\n")
+}
+
 test "a player who has dropped out ranks below one who has stayed" {
   var play = running_match()
   play.resume("bob", "trains")
