@@ -38,6 +38,8 @@
   10,000 names.
 - A link counts as 500 ms until it's first measured. Once a ping is two seconds late, the link
   counts as at least that slow. A tie in the ranking goes to the older connection.
+- A ping that waits behind a snapshot isn't measured, and is only late if the snapshot stops getting
+  through. So a player who is always downloading keeps the figures that it had before.
 - Silence is noticed up to a second late. Any bytes break it, but a frame has to arrive within a
   minute. A player who only answers pings may count as silent if it's far behind in reading them, so
   a host should send a large state gradually.

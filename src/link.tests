@@ -42,3 +42,13 @@ test "a ping is late from two seconds on, and never makes a link look better" {
   expect link.start_ping(8, start)
   expect link.delay(start + waited) == delay
 }
+
+test "a ping that's behind paced data isn't measured, but is late if that stops getting through" {
+  var link = measured([40])
+  expect link.start_ping(8, start)
+  link.excuse_ping(start + 5s)
+  expect link.delay(start + 6s) == 40ms and link.delay(start + 8s) == 3s
+
+  link.record_pong(8, start + 6s)
+  expect link.delay(start + 8s) == 40ms and link.start_ping(9, start + 8s)
+}

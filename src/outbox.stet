@@ -102,7 +102,9 @@ pub fn Outbox.add_paced(edit self, message: Message) {
   }
 }
 
-// An answer that nothing asked for is ignored.
-pub fn Outbox.record_answer(edit self) {
-  if @unanswered_stretches > 0 { @unanswered_stretches -= 1 }
+// An answer that nothing asked for is ignored, and returns false.
+pub fn Outbox.record_answer(edit self) -> Bool {
+  if @unanswered_stretches == 0 { return false }
+  @unanswered_stretches -= 1
+  true
 }

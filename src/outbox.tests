@@ -23,12 +23,12 @@ test "nothing follows a frame that didn't fit, even once there's room" {
 
 test "each answer lets one more stretch through, and answers can't be saved up" {
   var outbox = Outbox.new(tasks.Notify.new())
-  for _ in 0..each(0, 5) { outbox.record_answer() }
+  for _ in 0..each(0, 5) { expect not outbox.record_answer() }
 
   stretch = "x".repeat(32 << 10)
   for allowed in [8, 1] {
     while outbox.wants_paced() { outbox.add_paced(:part(stretch)) }
     expect outbox.take_bytes() == "PART 32768\n{stretch}\nPING 0\n".repeat(allowed)
-    outbox.record_answer()
+    expect outbox.record_answer()
   }
 }

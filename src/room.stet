@@ -333,7 +333,7 @@ fn Room.carry_out(edit self, connection: ConnectionId, take request: Request, no
   edit peer = @peers.get(connection) else return
   match take request {
     :pong(id) if id == outbox.pacing_ping_id => {
-      peer.outbox.record_answer()
+      if peer.outbox.record_answer() { peer.link.excuse_ping(now) }
       @feed()
     }
     :pong(id) => peer.link.record_pong(id, now)
