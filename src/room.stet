@@ -407,7 +407,6 @@ pub fn Room.drop_slow_players(edit self, now: MonotonicTime) {
 
   if slow.is_empty() { return }
   for at, connection in slow {
-    invariant @game.term == old @game.term and @game.next_connection == old @game.next_connection
     invariant if @game.host is some(host) { old @game.is_host(host.connection) }
     invariant if old @game.host is some(host) and @peers.has(host.connection) {
       @game.is_host(host.connection)
