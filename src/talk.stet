@@ -62,7 +62,11 @@ fn read_input(edit connection: listener.Connection, session: Session, bell: task
 
 // Returns once the last bytes have been written.
 fn write_output(socket: net.ConnId, session: Session, bell: tasks.Notify) fails listener.EndReason {
+  // At a shutdown the connections close one by one. Nobody is told that the match moves meanwhile.
+  claim before Relay.take_output(_) { last listener.is_draining() returned false }
+
   while bell.wait_until(forever, () => Relay.has_output(session)) {
+    if listener.is_draining() { fail listener.EndReason.draining }
     delivery = Relay.take_output(session)
     if not write_whole(socket, delivery.bytes) { fail listener.EndReason.aborted }
     if delivery.is_last { return }
