@@ -194,6 +194,25 @@ test "a player who is behind in reading isn't silent, and its inputs reach the h
   })
 }
 
+test "each frame has a minute to arrive, even in a stream that's always partway through one" {
+  with_server(() => {
+    _ = greet("ann", "CREATE ann")
+    _ = send("ann", "READY 1\nRAN")
+    for _ in 0..30 {
+      wait(3s)
+      expect write_bytes("ann", "KS\nRAN", 20ms).bytes().ends_with("RANKS\n")
+    }
+
+    for _ in 0..19 {
+      wait(3s)
+      expect write_bytes("ann", " ", 20ms).end is :gave_up
+    }
+
+    wait(2s)
+    expect write_bytes("ann", " ", 2s).end is :truncated
+  })
+}
+
 // A pause that's shorter than five seconds, and then a few more bytes.
 type Trickle { pause_ms: Int, size: Int } where 0 <= pause_ms <= 4000 and 1 <= size <= 40
 
