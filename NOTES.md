@@ -10,6 +10,18 @@
   is lost before it saves a snapshot, its world is lost too, so the next one gets the same inputs.
 - **Must a match outlive the relay?** The spec only speaks of losing the host, so matches are kept
   in memory, and a restart of the relay ends them.
+- **Must a player who was away for two moves be told about both replays?** It's only told about the
+  current host's, so it may never hear that one of its inputs was replayed. The alternative is to
+  keep each seat's reports until it returns.
+- **Is everyone who has a match's code trusted not to spoil it?** It's assumed. A guest can hold all
+  64 seats, or use up the match's 10,000 names so that no newcomer can send an input, and nobody can
+  remove it. The alternative is to let the host remove players and change the code.
+- **Should the quota follow the relay's memory?** It's 1 GiB unless it's set, so on a small machine
+  one address can run the relay short of memory. Every match is then refused inputs and snapshots,
+  even those that would free some. The alternative is a default that's a share of the memory.
+- **Should the quota count each player's list of add-ons, and a match's names?** It doesn't, since
+  it could only act on them by refusing a `HAVE` or a player whom the match may need. They take up
+  to about 130 KB a player and 4 MB a match, and the limits on connections and matches bound them.
 
 ## Rules that must always hold
 1. Whoever takes over my match, or is next in line to, has every add-on that its snapshot needs.
@@ -27,11 +39,11 @@
 - A host whose `HAVE` leaves out an add-on that the snapshot needs is disconnected.
 - A snapshot or a `USING` may only name add-ons that the host has. A snapshot can't be older than
   the saved one, or include inputs that the host wasn't sent.
-- An unfinished snapshot counts for nothing. A refused part or another `SNAPSHOT` discards it.
+- An unfinished snapshot counts for nothing. A refused part or another `SNAPSHOT` discards it,
+  unless that names the wrong term.
 - After a restore, the add-ons in play are the snapshot's, and those that were in play and that the
   new host has.
 - `RESUME` closes the seat's old connection. If that was the host's, it counts as a loss.
-- A player who joins or resumes is told about the current host's replay, and not earlier ones.
 - State from the host isn't kept for a player who's away, and `SEND` to one is refused.
 - Comings and goings aren't inputs, so they aren't replayed. A game should spawn by an input.
 - A name's input numbers carry on if it leaves and joins again. A match takes inputs from up to
@@ -47,7 +59,8 @@
 - A match ends when its last seat is given up or lapses.
 - While an address is over its quota, or the relay is short of memory, new inputs, state, `USING`
   and snapshots are refused as `full`. The quota still lets a snapshot through if it's no larger
-  than the saved one, or if it has every input and is no larger than all that it replaces.
+  than the saved one, or if it has every input and is no larger than all that it replaces. So
+  while those arrive, an address may hold up to twice its quota.
 - Over the quota, `RANKS` is refused too, and a player who falls 1 MiB behind is dropped.
 - The quota counts snapshots, even unfinished ones, the inputs since, and all that's waiting to be
   sent or being sent, even to a connection that has been dismissed.

@@ -12,7 +12,7 @@ successor restores the match, and each player is told what was replayed.
 |-|-|-|
 | `--listen HOST:PORT` | | Where players connect, over TCP |
 | `--silence SECONDS` | 5 | How long a player may send nothing before it counts as lost |
-| `--quota MIB` | 1024 | How much the matches that one address created may hold |
+| `--quota MIB` | 1024 | How much the matches that one address created may hold. Keep it well under the relay's memory |
 
 Matches are kept in memory. Traffic isn't encrypted, and players are believed about their add-ons.
 
@@ -101,6 +101,9 @@ There can be 10,000 matches, and 100 from one address. An address may send 1,000
 and then 100 a second, and more get `BYE full`. A player may send ten `HAVE`s at once and then ten a
 second, and more wait their turn, along with all that it sends after them.
 
+A list has to fit in its line, so leave room for the longest one that will carry it, `RESUME`. The
+relay's own lines may be a few bytes over 64 KiB, since it passes lists on after other words.
+
 ## The ranking
 Only players with every add-on that the snapshot needs are considered. Those who lack the fewest of
 the add-ons in play come first. Among them, the lowest total of these wins:
@@ -125,40 +128,48 @@ grouped here by the rules in NOTES.md.
    the position in each `INPUT`, are only tested.
 3. **Inputs.** A player's next input is recorded as it was sent, under that player's name, and a
    repeat isn't. Nothing else changes the order of inputs. An `ACK` is the count of that player's
-   recorded inputs. A next input is only refused if it's over the limits on inputs and names, or
-   fails the check on memory and the quota. That check is only tested.
-4. **Former hosts.** Each connection belongs to one seat. Resuming a seat takes its old connection
-   out of the match for good. A new connection is only the host if it's chosen, which begins a new
-   term in which it isn't yet ready. A request to send state, change the add-ons in play or upload a
-   snapshot is refused, and does nothing, unless it's from the ready host of the current term.
+   recorded inputs. An input that was recorded is never reported as refused. A next input is only
+   refused if it's over the limits on inputs and names, its address is over the quota, or the relay
+   is short of memory. The quota never stops a snapshot that has every input and leaves the match no
+   larger. Counting what an address holds is only tested.
+4. **Former hosts.** Each connection belongs to one seat, and its requests reach the match as its
+   own. Resuming a seat takes its old connection out of the match for good. A new connection is only
+   the host if it's chosen, which begins a new term in which it isn't yet ready. A request to send
+   state, change the add-ons in play or upload a snapshot is refused, and does nothing, unless it's
+   from the ready host of the current term.
 5. **Moving.** After every request, departure and beat, the match has a host and a successor if
    anyone could be one. When they're chosen, nobody who has the snapshot's add-ons ranks above them,
    by missing add-ons and then by the total above. A host stays until its own connection leaves the
    match. A beat drops exactly those whose count of silent beats is too high, and a new host who is
-   out of time, and hands the match to none of them. Keeping those counts and times, measuring
-   links, adding up the total and following the add-ons in play are only tested.
+   out of time, and hands the match to none of them. A request puts nobody but its sender out of the
+   match, though what it queues may leave another too far behind. Nobody is dropped for that unless
+   its outbox overflowed, or holds more than 1 MiB while the match is over the quota. Keeping those
+   counts and times, measuring links, adding up the total and following the add-ons in play are only
+   tested.
 6. **The report.** A `REPLAYED` has the bounds of the current host's replay, and its numbers cover
    one of the player's inputs exactly if that's in the replay. That everyone is sent one is only
    tested.
-7. **Codes and tokens.** A `JOIN` or `RESUME` only gets into the match whose code it gives. A seat
-   is resumed exactly if its token is given, and can't be joined while it's held. Its token never
-   changes. A wrong `RESUME` gets the same refusal whichever part was wrong, and the compiler keeps
-   a stored token from being read or printed. A seated player's request changes no other match. That
-   each new match and seat gets a random secret of its own, and how long a seat is held, are only
-   tested. Nothing checks how long a refusal takes.
+7. **Codes and tokens.** A `JOIN` or `RESUME` only gets into the match whose code it gives. Within
+   the limit on first lines, a seat is resumed exactly if its token is given. It can't be joined
+   while it's held, and its token never changes. A wrong `RESUME` gets the same refusal whichever
+   part was wrong, and the compiler keeps a stored token from being read or printed. A seated
+   player's request changes no other match, though it may use up a quota that they share. That each
+   new match and seat gets a random secret of its own, and how long a seat is held, are only tested.
+   Nothing checks how long a refusal takes.
 
 No index or sum in the relay's own code can fail, apart from counters that would have to pass 2^56.
 
 **Also only tested:** cutting what arrives into frames and words, writing each message as bytes,
 moving an outbox's bytes to the socket, the other messages, and the other limits. The tests include
 random matches that are compared with a plain record, the whole server on a simulated network with
-players who race, and the largest allowed match on the built program. No test reaches the limit of
-10,000 matches, or runs the relay short of memory.
+players who race, and floods of requests. On the built program, they move the largest allowed match,
+time its short requests and check that saved inputs are freed. No test runs the relay short of
+memory.
 
 ## The code
 src/talk.stet reads each connection, with protocol.stet, and passes its requests through relay.stet
-to a match. room.stet is one match's seats and connections, and its parts are succession.stet,
-hosting.stet and heartbeat.stet. What they send is written by messages.stet, and waits in an outbox.
-game.stet decides who hosts, journal.stet keeps the snapshot and the inputs since, and transfer.stet
-carries snapshots. Each rule's claims are under the types `Room`, `Game`, `Journal` and `Outbox`, or
-at the top of the function that's responsible.
+to a match, whose memory quota.stet counts. room.stet is one match's seats and connections, and its
+parts are succession.stet, hosting.stet and heartbeat.stet. What they send is written by
+messages.stet, and waits in an outbox. game.stet decides who hosts, journal.stet keeps the snapshot
+and the inputs since, and transfer.stet carries snapshots. Each rule's claims are under the types
+`Room`, `Game`, `Journal` and `Outbox`, or at the top of the function that's responsible.
