@@ -5,7 +5,7 @@ import ./client { Player, connect, join_and_fill_share, with_relay }
 
 const guest_count = 63
 const batch_size = 200
-const batch_count = 5
+const batch_count = 30
 const max_ratio = 8
 
 // Returns the host. The players all have these add-ons.
