@@ -1,27 +1,10 @@
 # Notes
 
 ## Open questions about the spec
-- **May a player host without an add-on that's in play, if the snapshot doesn't need it?** The spec
-  ranks by the add-ons in play, but only requires the snapshot's. So yes, as a last resort, and
-  everyone is told which add-ons are left. Inputs made with the lost add-on are still replayed.
-- **What if nobody has the snapshot's add-ons?** The match waits, and says what it needs. It never
-  falls back to an older snapshot.
-- **Does "exactly once" hold across two losses?** It's read as once for each restore. If a successor
-  is lost before it saves a snapshot, its world is lost too, so the next one gets the same inputs.
-- **Must a match outlive the relay?** The spec only speaks of losing the host, so matches are kept
-  in memory, and a restart of the relay ends them.
-- **Must a player who was away for two moves be told about both replays?** It's only told about the
-  current host's, so it may never hear that one of its inputs was replayed. The alternative is to
-  keep each seat's reports until it returns.
-- **Is everyone who has a match's code trusted not to spoil it?** It's assumed. A guest can hold all
-  64 seats, or use up the match's 10,000 names so that no newcomer can send an input, and nobody can
-  remove it. The alternative is to let the host remove players and change the code.
-- **Should the quota follow the relay's memory?** It's 1 GiB unless it's set, so on a small machine
-  one address can run the relay short of memory. Every match is then refused inputs and snapshots,
-  even those that would free some. The alternative is a default that's a share of the memory.
-- **Should the quota count each player's list of add-ons, and a match's names?** It doesn't, since
-  it could only act on them by refusing a `HAVE` or a player whom the match may need. They take up
-  to about 130 KB a player and 4 MB a match, and the limits on connections and matches bound them.
+- **Should a `PART` that's still arriving buy time after a `STUCK`?** It only does once it's whole,
+  since nothing but a `SNAPSHOT` or a `PART` may. So a host that takes over 30 seconds to send one
+  part loses the match, though it never stopped sending. With the largest parts, that's a link of
+  about 2 KiB a second. The alternative is to count each byte of a `PART`.
 
 ## Rules that must always hold
 1. Whoever takes over my match, or is next in line to, has every add-on that its snapshot needs.
@@ -31,9 +14,32 @@
 5. When the host is lost, the match moves to the best-ranked player who can run it, if there is one.
 6. What I'm told was replayed is what was replayed.
 7. Nobody gets into my match without its code, or into my seat without my token.
+8. A handover only gives my match to the player whom its host named, once that player has agreed,
+   has been sent the whole snapshot, and has every add-on that it needs or that's in play.
+9. From the moment of a handover, the former host can't act as host unless it's chosen again, and
+   every input since the snapshot reaches the new host exactly once, in order.
+10. A host who keeps sending a snapshot, or has saved one since it was asked, never loses the match
+    to `STUCK`.
 
 ## Other rules that a player would notice
-- A host keeps its place until its connection ends, however much better someone else ranks.
+- A host keeps its place until its connection ends or its heir takes over, however much better
+  someone else ranks.
+- As a last resort, a player may host without an add-on that's in play, if the snapshot doesn't need
+  it. Inputs made with the lost add-on are still replayed.
+- If nobody has the snapshot's add-ons, the match waits. It never falls back to an older snapshot.
+- "Exactly once" means once for each restore. If a new host is lost or hands over before it saves a
+  snapshot, the next one gets the same inputs.
+- A player who was away for two moves is only told about the current host's replay.
+- A restart of the relay ends every match.
+- Everyone who has a match's code is trusted. A guest can hold all 64 seats or use up the match's
+  names, and nobody can remove it.
+- A player counts as having been sent a snapshot once the relay has queued the last part. A
+  connection isn't sent the same snapshot twice, even if it has hosted in between.
+- A `HANDOVER` whose name couldn't be anyone's is malformed, as such a `SEND` is.
+- A host may send `STUCK` about itself. Any snapshot that's saved meets the demand, even one that was
+  begun before it, or that has no new inputs.
+- A frozen host is replaced if anyone else has the snapshot's add-ons, even as a last resort. While
+  nobody has, a late `SNAPSHOT` or `PART` still gives it 30 seconds afresh.
 - A chosen host has 30 seconds to send `READY`, and one more for each 128 KiB of snapshot and
   inputs. Otherwise it's disconnected, and the next player is tried.
 - A host whose `HAVE` leaves out an add-on that the snapshot needs is disconnected.
@@ -62,5 +68,10 @@
   than the saved one, or if it has every input and is no larger than all that it replaces. So
   while those arrive, an address may hold up to twice its quota.
 - Over the quota, `RANKS` is refused too, and a player who falls 1 MiB behind is dropped.
+  `HANDOVER`, `TAKE` and `STUCK` are never refused as `full`.
+- The quota doesn't follow the relay's memory. On a small machine one address can run the relay
+  short, and every match is then refused inputs and snapshots, even those that would free some.
 - The quota counts snapshots, even unfinished ones, the inputs since, and all that's waiting to be
   sent or being sent, even to a connection that has been dismissed.
+- It doesn't count players' lists of add-ons or a match's names, which take up to about 130 KB a
+  player and 4 MB a match.
