@@ -31,6 +31,7 @@ pub type Game {
   pub readonly term: Size = 0,
   pub readonly host: Host? = none,
   pub readonly successor: ConnectionId? = none,
+  pub readonly heir: ConnectionId? = none,  // whom the host has offered the match to
   pub readonly next_connection: ConnectionId = 0,
   pub readonly in_play: Set<AddOn>,  // These may be newer than the snapshot's.
 
@@ -49,6 +50,16 @@ pub type Game {
   // **Add-ons.** The host and the successor are connected, and have all that the snapshot needs.
   claim if @host is some(host) { is_equipped(@add_ons, host.connection, @journal.snapshot) }
   claim if @successor is some(successor) { is_equipped(@add_ons, successor, @journal.snapshot) }
+
+  // **The heir** is another player, with all that the snapshot needs and all that's in play.
+  claim if @heir is some(heir) {
+    @host is some(host) and host.is_ready and host.connection != heir and @is_fit_heir(heir)
+  }
+
+  // Only the host names it, and only for its own term.
+  claim every method except [name_heir] {
+    @heir is none or (@heir == old @heir and @term == old @term)
+  }
 
   // **Exactly once.** The host has been sent the inputs that follow the snapshot that it started
   // from, in order, with none skipped and none repeated.
@@ -110,6 +121,12 @@ spec fn is_equipped(
   add_ons.get(connection) is some(owned) and every needed in snapshot.needs { owned.has(needed) }
 }
 
+pub spec fn Game.is_fit_heir(self, connection: ConnectionId) -> Bool {
+  is_equipped(@add_ons, connection, @journal.snapshot)
+    and @add_ons.get(connection) is some(owned)
+    and every add_on in @in_play { owned.has(add_on) }
+}
+
 fn find_equipped(add_ons: Map<ConnectionId, Set<AddOn>>, snapshot: Snapshot) -> Set<ConnectionId> {
   claim every connection: ConnectionId {
     result.has(connection) == is_equipped(add_ons, connection, snapshot)
@@ -146,6 +163,7 @@ pub spec fn Game.has_only_fed_host(self, before: Game) -> Bool {
     and identical(@add_ons, before.add_ons)
     and @term == before.term
     and @successor == before.successor
+    and @heir == before.heir
     and @next_connection == before.next_connection
     and @host?.connection == before.host?.connection
     and @host?.is_ready == before.host?.is_ready
@@ -189,6 +207,12 @@ pub fn Game.missing_add_ons(self, connection: ConnectionId) -> Int {
   @missing.get(connection) else @in_play.size
 }
 
+fn Game.can_inherit(self, connection: ConnectionId) -> Bool {
+  claim result == @is_fit_heir(connection)
+
+  @can_host(connection) and @missing_add_ons(connection) == 0
+}
+
 // ## Players
 
 pub fn Game.connect(edit self, take add_ons: Set<AddOn>) -> ConnectionId {
@@ -216,9 +240,11 @@ pub fn Game.disconnect(edit self, connection: ConnectionId) {
   claim @keeps_others(old self, connection) and @next_connection == old @next_connection
   claim old @is_host(connection) or identical(@host, old @host)
   claim old @successor == connection or @successor == old @successor
+  claim old @is_host(connection) or old @heir == connection or @heir == old @heir
 
-  if @is_host(connection) { @host = none }
+  if @is_host(connection) { (@host, @heir) = (none, none) }
   if @successor == connection { @successor = none }
+  if @heir == connection { @heir = none }
   @add_ons.swap_remove(connection)
   @equipped.swap_remove(connection)
   @missing.swap_remove(connection)
@@ -236,24 +262,29 @@ pub fn Game.set_add_ons(edit self, connection: ConnectionId, take add_ons: Set<A
   claim @keeps_others(old self, connection) and @next_connection == old @next_connection
   claim if @can_host(connection) or not old @is_host(connection) { identical(@host, old @host) }
   claim if @can_host(connection) or old @successor != connection { @successor == old @successor }
+  claim if old @heir is some(heir) and @is_fit_heir(heir) and @host is not none { @heir == heir }
 
   if not @add_ons.has(connection) { return }
+  missing = count_missing(add_ons, @in_play)
   if add_ons.has_all(@journal.snapshot.needs) {
     @equipped.put(connection)
   } else {
-    if @is_host(connection) { @host = none }
+    if @is_host(connection) { (@host, @heir) = (none, none) }
     if @successor == connection { @successor = none }
     @equipped.swap_remove(connection)
   }
 
-  @missing[connection] = count_missing(add_ons, @in_play)
+  if @heir == connection and (missing > 0 or not @equipped.has(connection)) { @heir = none }
+  @missing[connection] = missing
   @add_ons[connection] = add_ons
 }
 
 pub fn Game.set_in_play(edit self, take add_ons: Set<AddOn>) {
-  claim identical(self, Game { ..old self, in_play: old add_ons, missing: @missing })
+  claim identical(self, Game { ..old self, in_play: old add_ons, missing: @missing, heir: @heir })
+  claim if old @heir is some(heir) and @is_fit_heir(heir) { @heir == heir }
 
   for connection, owned in @add_ons { @missing[connection] = count_missing(owned, add_ons) }
+  if @heir is some(heir) and @missing.get(heir) != 0 { @heir = none }
   @in_play = add_ons
 }
 
@@ -311,6 +342,20 @@ pub fn Game.choose(edit self, ranking: [ConnectionId]) {
   @successor = ranking.first_where(other => @can_host(other) and not @is_host(other))
 }
 
+// Names an heir in place of any earlier one, or with none calls the handover off.
+pub fn Game.name_heir(edit self, connection: ConnectionId, term: Int, heir: ConnectionId?)
+    fails Refusal {
+  claim succeeds
+    == (old @is_acting_host(connection, term)
+      and if heir is some(named) { named != connection and old @is_fit_heir(named) })
+  claim identical(self, Game { ..old self, heir: if succeeds { heir } else { old @heir } })
+
+  @check_host(connection, term)
+  if heir == connection { fail Refusal.unknown }
+  if heir is some(named) and not @can_inherit(named) { fail Refusal.add_ons }
+  @heir = heir
+}
+
 // ## Hosting
 
 // Returns the next input for the host and its position, or none if the host has them all.
@@ -363,7 +408,7 @@ pub fn Game.check_host(self, connection: ConnectionId, term: Int) fails Refusal 
   if @host?.is_ready != true { fail Refusal.not_ready }
 }
 
-// Replaces the snapshot. A successor who lacks one of its add-ons loses that place.
+// Replaces the snapshot. A successor or an heir who lacks one of its add-ons loses that place.
 pub fn Game.save(edit self, connection: ConnectionId, term: Int, take snapshot: Snapshot)
     fails Refusal {
   claim succeeds
@@ -384,6 +429,7 @@ pub fn Game.save(edit self, connection: ConnectionId, term: Int, take snapshot: 
 
   claim identical(@host, old @host)
   claim if old @successor is some(successor) and @can_host(successor) { @successor == successor }
+  claim if old @heir is some(heir) and @can_host(heir) { @heir == heir }
 
   @check_host(connection, term)
   if not (@host is some(host) and @journal.snapshot.through <= snapshot.through <= host.last_sent) {
@@ -394,6 +440,7 @@ pub fn Game.save(edit self, connection: ConnectionId, term: Int, take snapshot: 
 
   @equipped = find_equipped(@add_ons, snapshot)
   if @successor is some(successor) and not @equipped.has(successor) { @successor = none }
+  if @heir is some(heir) and not @equipped.has(heir) { @heir = none }
   @journal.save(snapshot)
 }
 

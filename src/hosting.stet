@@ -1,15 +1,19 @@
 // What passes between the relay and the host.
 part of room
 
-// ## To the host and the successor
+// ## To the host, the successor and the heir
 
-// Sends them whatever they're due next, as far as pacing allows. The successor is sent each
-// snapshot as it's saved, so that a takeover only has to wait for the inputs.
+// Sends them whatever they're due next, as far as pacing allows. The successor and the heir are
+// sent each snapshot as it's saved, so that a takeover only has to wait for the inputs.
 fn Room.feed(edit self) {
   claim identical(self, Room { ..old self, game: @game, peers: @peers })
   claim @game.has_only_fed_host(old @game)
 
   if @game.successor is some(successor) and edit @peers.get(successor) is some(peer) {
+    _ = peer.send_snapshot(@game.journal)
+  }
+
+  if @game.heir is some(heir) and edit @peers.get(heir) is some(peer) {
     _ = peer.send_snapshot(@game.journal)
   }
 
@@ -126,6 +130,7 @@ fn Room.act_as_host(
       @upload(connection, Upload.new(through, size, needs), [], now)
     }
     :part(body) => @upload(connection, @take_upload(connection) else fail Refusal.stray, body, now)
+    :hand_over(name) => @name_heir(connection, name)
   }
 }
 
@@ -137,11 +142,7 @@ fn Room.take_upload(edit self, connection: ConnectionId) -> Upload? {
 fn Room.send_state(edit self, receiver: Name?, body: [u8]) fails Refusal {
   @check_growth(body.size * max_seats)
   message = Message.state(@game.term, body)
-  if receiver is some(name) {
-    seat = @seats.get(name) else fail Refusal.unknown
-    :connected(connection) = seat.whereabouts else fail Refusal.unknown
-    return @tell(connection, message)
-  }
+  if receiver is some(name) { return @tell(@connection_of(name), message) }
 
   frame = message.encode()
   for connection, edit peer in @peers {

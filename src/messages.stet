@@ -24,6 +24,7 @@ pub type Message =
   | hosted(term: Int, host: Str)
   | replayed(term: Int, positions: Span, own_numbers: Span?)
   | successor(name: Str?)
+  | handing(term: Int, heir: Str?)
   | using(in_play: read Set<AddOn>)
   | ranks(names: [Name])
   | snapshot(read Snapshot)
@@ -50,6 +51,7 @@ pub fn Message.encode(self) -> List<u8> {
     :hosted(term, host) => line("HOST {term} {host}")
     :replayed(term, positions, own) => line("REPLAYED {term} {range(positions)} {range(own)}")
     :successor(name) => line("SUCCESSOR {name else "-"}")
+    :handing(term, heir) => line("HANDING {term} {heir else "-"}")
     :using(in_play) => line("USING{listed(in_play)}")
     :ranks(players) => line("RANKS{players.map(name => " {name}").join("")}")
     :snapshot(saved) => line("SNAPSHOT {saved.through} {saved.world.size}{listed(saved.needs)}")

@@ -20,12 +20,14 @@ pub type Request =
   | ready(term: Int)
   | as_host(term: Int, action: HostAction)
 
-// What only the host may do. With no receiver, `send` is for all the other players.
+// What only the host may do. With no receiver, `send` is for all the other players. With no
+// heir, `hand_over` calls the handover off.
 pub type HostAction =
   | send(receiver: Name?, body: List<u8>)
   | using(Set<AddOn>)
   | snapshot(through: Size, size: SnapshotSize, needs: Set<AddOn>)
   | part(body: List<u8>)
+  | hand_over(heir: Name?)
 
 // The request's first word.
 pub fn Request.command(self) -> Literal {
@@ -40,6 +42,7 @@ pub fn Request.command(self) -> Literal {
     :as_host(_, :using(_)) => "USING"
     :as_host(_, :snapshot(_, _, _)) => "SNAPSHOT"
     :as_host(_, :part(_)) => "PART"
+    :as_host(_, :hand_over(_)) => "HANDOVER"
   }
 }
 
@@ -105,6 +108,8 @@ fn parse_line(words: [Str]) -> Request? {
       bytes = try SnapshotSize.of(try parse_number(size))
       :as_host(try parse_number(term), :snapshot(try parse_number(through), bytes, needs))
     }
+    ["HANDOVER", term, "-"] => :as_host(try parse_number(term), :hand_over(none))
+    ["HANDOVER", term, name] => :as_host(try parse_number(term), :hand_over(try Name.of(name)))
     else => none
   }
 }

@@ -20,6 +20,9 @@ test "a bad frame is refused" {
     "PART 0\n\n",
     "READY\n",
     "LEAVE now\n",
+    "HANDOVER 1\n",
+    "HANDOVER 1 a*n\n",
+    "HANDOVER 1 bob cat\n",
     "CREATE ann\n",
   )
   expect parse_frame(frame) == :malformed
@@ -55,6 +58,7 @@ fn written(request: Request) -> List<u8> {
     :as_host(term, :snapshot(through, size, needs)) =>
       concat(["SNAPSHOT {term} {through} {size}{listed(needs)}\n"])
     :as_host(term, :part(body)) => concat(["PART {term} {body.size}\n", body, "\n"])
+    :as_host(term, :hand_over(heir)) => concat(["HANDOVER {term} {heir else "-"}\n"])
   }
 }
 
@@ -82,6 +86,8 @@ test "each request is read as it was written" (
     :as_host(term, :using(add_ons)),
     :as_host(term, :snapshot(number, size, add_ons)),
     :as_host(term, :part(body)),
+    :as_host(term, :hand_over(none)),
+    :as_host(term, :hand_over("Bob_2")),
   ]
 
   for request in requests {

@@ -5,7 +5,7 @@ pub type Refusal =
   | name_taken  // Another seat in the match has that name.
   | not_host    // The sender isn't the host of the term that it named.
   | not_ready   // The host hasn't finished restoring the match.
-  | add_ons     // The host lacks an add-on that it says the match uses.
+  | add_ons     // The host lacks an add-on that it says the match uses, or its heir would.
   | gap         // An input's number skips one that the relay doesn't have.
   | backlog     // Too many inputs are waiting for the host's next snapshot.
   | stray       // A part isn't within the size of a snapshot that was begun.

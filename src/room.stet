@@ -1,5 +1,5 @@
 // One match as its players see it: their seats, their connections, and what each is told.
-part heartbeat, hosting, succession
+part handover, heartbeat, hosting, succession
 
 import tasks
 import server/config

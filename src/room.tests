@@ -471,6 +471,131 @@ test "the host's state goes to one player, or to all the others" {
   expect play.receive("cat") == "STATE 1 1\na\nSTATE 1 1\nb\n"
 }
 
+// ## Naming an heir
+
+test "everyone is told when the heir changes, and so is a newcomer while there is one" {
+  var play = running_match()
+  told = "HANDING 1 bob\nHANDING 1 -\nHANDING 1 bob\n"
+  expect play.send(
+    "ann",
+    ["-", "bob", "bob", "-", "-", "bob"].map(n => "HANDOVER 1 {n}\n").join(""),
+  ) == told
+  expect play.receive("bob") == told and play.receive("cat") == told
+
+  play.join("dan", "")
+  expect play.receive("dan").ends_with("SUCCESSOR bob\nHANDING 1 bob\n")
+  expect play.send("ann", "HANDOVER 1 cat\nHANDOVER 1 -\n")
+    == "PLAYER dan here\nHANDING 1 cat\nHANDING 1 -\n"
+  play.join("eve", "")
+  expect not play.receive("eve").contains("HANDING")
+}
+
+test "a refused HANDOVER leaves the heir, and the snapshot that's being sent, as they were" {
+  var play = running_match()
+  for name in ["dan", "eve"] { play.join("{name}", "trains boats") }
+  play.join("fay", "boats")
+  play.hang_up("dan")
+  _ = play.send("eve", "LEAVE\n")
+  _ = play.send("ann", "USING 1 boats\nHANDOVER 1 cat\nSNAPSHOT 1 0 1 trains\n")
+  play.discard_output()
+
+  (sender, words, reason) = each(
+    ("bob", "1 zed", "not_host"),
+    ("cat", "1 -", "not_host"),
+    ("ann", "2 zed", "not_host"),
+    ("ann", "1 ann", "unknown"),
+    ("ann", "1 dan", "unknown"),
+    ("ann", "1 eve", "unknown"),
+    ("ann", "1 zed", "unknown"),
+    ("ann", "1 bob", "add_ons"),  // He lacks one that's in play.
+    ("ann", "1 fay", "add_ons"),  // She lacks one that the snapshot needs.
+  )
+  expect play.send(sender, "HANDOVER {words}\n") == "ERR HANDOVER {reason}\n"
+  expect play.room.game.heir == play.connections["cat"] and play.receive("fay") == ""
+  expect play.send("ann", "PART 1 1\nx\n") == "SAVED 0\n"
+}
+
+test "a host can't name an heir before it's ready" {
+  var play = running_match()
+  play.hang_up("ann")
+  expect play.send("bob", "HANDOVER 2 {each("cat", "zed", "-")}\n")
+    .ends_with("ERR HANDOVER not_ready\n")
+}
+
+test "the heir is sent each snapshot until the handover is called off, and so is the successor" {
+  var play = running_match()
+  _ = play.send(
+    "ann",
+    "HANDOVER 1 cat\nSNAPSHOT 1 0 1\nPART 1 1\nx\nHANDOVER 1 -\nSNAPSHOT 1 0 0\n",
+  )
+  expect play.receive("cat")
+    == "HANDING 1 cat\nSNAPSHOT 0 0 trains\nSNAPSHOT 0 1\nPART 1\nx\nHANDING 1 -\n"
+  expect play.receive("bob")
+    == "HANDING 1 cat\nSNAPSHOT 0 1\nPART 1\nx\nHANDING 1 -\nSNAPSHOT 0 0\n"
+}
+
+test "naming an heir doesn't change the successor, even if the next beat will" {
+  var play = running_match()
+  play.ping([("ann", 1ms), ("cat", 10ms), ("bob", 200ms)])
+  heir = each("bob", "cat")
+  expect play.send("ann", "RANKS\nHANDOVER 1 {heir}\nRANKS\n")
+    == "RANKS cat bob\nHANDING 1 {heir}\nRANKS cat bob\n"
+}
+
+test "a handover is called off once the heir lacks an add-on, whichever list changed" {
+  var play = running_match()
+  _ = play.send("ann", "HAVE trains boats planes\nUSING 1 boats\nHANDOVER 1 cat\n")
+  _ = play.send("cat", "HAVE boats trains cars\n")
+  expect not play.send("ann", "USING 1 trains boats\nUSING 1 boats\nSNAPSHOT 1 0 0 trains\n")
+    .contains("HANDING")
+
+  (sender, frame) = each(
+    ("cat", "HAVE trains\n"),
+    ("cat", "HAVE boats\n"),
+    ("ann", "USING 1 planes\n"),
+    ("ann", "SNAPSHOT 1 0 0 planes\n"),
+  )
+  expect play.send(sender, frame).ends_with("HANDING 1 -\n")
+  expect play.receive("bob").count("HANDING 1 -\n") == 1
+
+  _ = play.send("cat", "HAVE trains boats planes\n")
+  expect play.room.game.heir is none
+}
+
+type Loss = hang_up | leave | resume | silence
+
+fn Play.lose(edit self, name: Name, loss: Loss) fails Refusal {
+  match loss {
+    :hang_up => @hang_up(name)
+    :leave => _ = @send(name, "LEAVE\n")
+    :resume => @resume(name, "trains")
+    :silence => for _ in 0..6 {
+      for other, connection in @connections {
+        if other != name { @room.hear(connection) }
+      }
+
+      @room.beat(5, @now)
+    }
+  }
+}
+
+test "a handover is called off when the heir's connection ends" {
+  var play = running_match()
+  _ = play.send("ann", "HANDOVER 1 cat\n")
+  play.lose("cat", each(Loss.all))
+  expect play.receive("ann").ends_with("HANDING 1 -\n") and play.room.status() == :hosted(1, "ann")
+}
+
+test "if the host is lost first, the ranking decides, and the handover ends without a word" {
+  var play = running_match()
+  _ = play.send("ann", "HANDOVER 1 cat\n")
+  play.discard_output()
+  play.lose("ann", each(Loss.all))
+  _ = play.send("bob", "READY 2\n")
+  expect play.room.status() == :hosted(2, "bob") and play.room.game.heir is none
+  expect not play.receive("cat").contains("HANDING")
+}
+
 // ## The quota
 
 test "over the quota, a short request can't have much more queued in reply" {

@@ -8,7 +8,7 @@ const restore_bytes_per_second = 128 << 10
 type Status = waiting | moving(term: Int, host: Name) | hosted(term: Int, host: Name)
 
 // What a connection has been told about the match. It's sent whatever differs from the truth.
-data Told { status: Status? = none, successor: Name? = none }
+data Told { status: Status? = none, successor: Name? = none, heir: Name? = none }
 
 // Call this after anything that could change who should host or come next.
 fn Room.settle(edit self, now: MonotonicTime) {
@@ -116,6 +116,12 @@ fn Room.set_in_play(edit self, take add_ons: Set<AddOn>) {
 
 fn Room.name_of(self, connection: ConnectionId?) -> Name? { @peers.get(try connection)?.name }
 
+fn Room.connection_of(self, name: Name) -> ConnectionId fails Refusal {
+  seat = @seats.get(name) else fail Refusal.unknown
+  :connected(connection) = seat.whereabouts else fail Refusal.unknown
+  connection
+}
+
 fn Room.status(self) -> Status {
   name = @name_of(@game.host?.connection) else return :waiting
   if @game.host?.is_ready == true { :hosted(@game.term, name) } else { :moving(@game.term, name) }
@@ -136,6 +142,7 @@ fn Room.announce(edit self) {
 
   status = @status()
   successor = @name_of(@game.successor)
+  heir = @name_of(@game.heir)
   for _, edit peer in @peers {
     if peer.told.status != status {
       peer.tell(match status {
@@ -148,10 +155,13 @@ fn Room.announce(edit self) {
         positions = Span { after: host.restored_from, through: host.replay_end }
         peer.tell(:replayed(@game.term, positions, host.replayed.get(peer.name)))
       }
+
+      peer.told.heir = none  // It goes without saying that a handover ends with its term.
     }
 
     if peer.told.successor != successor { peer.tell(:successor(successor)) }
-    peer.told = Told { status, successor }
+    if peer.told.heir != heir { peer.tell(:handing(@game.term, heir)) }
+    peer.told = Told { status, successor, heir }
   }
 }
 
