@@ -2,7 +2,8 @@
 //
 // The right to host belongs to a connection and not to a player, and no connection's id is used
 // twice. So a host who reconnects comes back as an ordinary player. Each choice of a host begins a
-// new *term*, which the host has to name in all that it does.
+// new *term*, which the host has to name in all that it does. So a host who hands the match over is
+// an ordinary player too, on the connection that it has.
 import ./journal { Input, Journal, Snapshot, Span, covers }
 import ./names { AddOn, Name }
 import ./refusal { Refusal }
@@ -57,9 +58,7 @@ pub type Game {
   }
 
   // Only the host names it, and only for its own term.
-  claim every method except [name_heir] {
-    @heir is none or (@heir == old @heir and @term == old @term)
-  }
+  claim every method except [name_heir] { @keeps_heir(old self) }
 
   // **Exactly once.** The host has been sent the inputs that follow the snapshot that it started
   // from, in order, with none skipped and none repeated.
@@ -88,8 +87,8 @@ pub type Game {
 
   claim every connection, _ in @add_ons { connection < @next_connection }
 
-  // **Only by being chosen.** Nothing but `choose` makes a connection the host or begins a term.
-  claim every method except [choose] {
+  // **Only by being chosen.** Nothing else makes a connection the host or begins a term.
+  claim every method except [choose, take_over] {
     @term == old @term and if @host is some(host) { old @is_host(host.connection) }
   }
 
@@ -97,8 +96,8 @@ pub type Game {
   claim every method except [accept_input] { @journal.history == old @journal.history }
   claim every method except [accept_input, save] { identical(@journal, old @journal) }
 
-  // **A host stays.** Only its own going or its own `HAVE` unseats it.
-  claim every method except [disconnect, set_add_ons] {
+  // **A host stays.** Only its own going, its own `HAVE` or its own heir unseats it.
+  claim every method except [disconnect, set_add_ons, take_over] {
     if old @host is some(host) { @is_host(host.connection) }
   }
 
@@ -107,7 +106,7 @@ pub type Game {
   }
 
   // A host's replay is fixed when it's chosen.
-  claim every method {
+  claim every method except [take_over] {
     if old @host is some(before) and @host is some(after) {
       after.restored_from == before.restored_from and after.replay_end == before.replay_end
     }
@@ -155,6 +154,11 @@ pub spec fn Game.keeps_others(self, before: Game, connection: ConnectionId) -> B
   every other: ConnectionId {
     other == connection or identical(@add_ons.get(other), before.add_ons.get(other))
   }
+}
+
+// The handover is the one that there was, unless it has ended.
+pub spec fn Game.keeps_heir(self, before: Game) -> Bool {
+  @heir is none or (@heir == before.heir and @term == before.term)
 }
 
 // All that may have changed is how many inputs the host has been sent.
@@ -306,6 +310,16 @@ pub fn Game.accept_input(edit self, take input: Input) fails Refusal {
 
 // ## Choosing
 
+fn Host.new(connection: ConnectionId, journal: Journal) -> Host {
+  Host {
+    connection,
+    restored_from: journal.snapshot.through,
+    replay_end: journal.last_position(),
+    last_sent: journal.snapshot.through,
+    replayed: journal.unsaved_numbers(),
+  }
+}
+
 // Fills the host's place if it's empty, and then the successor's. `ranking` has the best first.
 pub fn Game.choose(edit self, ranking: [ConnectionId]) {
   // A host is never replaced just because someone ranks higher.
@@ -328,14 +342,7 @@ pub fn Game.choose(edit self, ranking: [ConnectionId]) {
   claim @successor == ranking.first_where(other => @can_host(other) and not @is_host(other))
 
   if @host is none and ranking.first_where(connection => @can_host(connection)) is some(best) {
-    @host = Host {
-      connection: best,
-      restored_from: @journal.snapshot.through,
-      replay_end: @journal.last_position(),
-      last_sent: @journal.snapshot.through,
-      replayed: @journal.unsaved_numbers(),
-    }
-
+    @host = Host.new(best, @journal)
     @term += 1
   }
 
@@ -354,6 +361,22 @@ pub fn Game.name_heir(edit self, connection: ConnectionId, term: Int, heir: Conn
   if heir == connection { fail Refusal.unknown }
   if heir is some(named) and not @can_inherit(named) { fail Refusal.add_ons }
   @heir = heir
+}
+
+// Begins the heir's term. If it was the successor too, that place is left for `choose` to fill.
+pub fn Game.take_over(edit self, heir: ConnectionId) {
+  proved require @heir == heir
+  claim @term == old @term + 1 and @heir is none and identical(@in_play, old @in_play)
+  claim @host is some(host)
+    and host.connection == heir
+    and not host.is_ready
+    and host.received.is_empty()
+    and host.replay_end == @journal.history.size
+
+  @host = Host.new(heir, @journal)
+  @term += 1
+  @heir = none
+  if @successor == heir { @successor = none }
 }
 
 // ## Hosting

@@ -9,12 +9,18 @@ import net
 import tasks
 import server/listener
 import ./game
+import ./outbox
 import ./relay { Relay }
 import ./room
 import ./talk
 
-// Every host and successor is chosen by `settle`, whose claims say that it takes the best.
+// Every host and successor is chosen by `settle`, whose claims say that it takes the best, or else
+// is an heir who got past the checks in `take_over`.
 claim never uses game.Game.choose except [room.Room.settle]
+claim never uses game.Game.take_over except [room.Room.take_over]
+
+// Only a handover wipes the record of the inputs that a connection was sent.
+claim never uses outbox.Outbox.forget_inputs except [room.Room.take_over]
 
 type Seconds = Int where 2 <= it <= 3600
 type Mebibytes = Int where 1 <= it <= 1 << 30

@@ -34,7 +34,7 @@ pub type Outbox {
   claim (@taken + @bytes).is_prefix_of(@offered)
   claim @has_overflowed or @taken + @bytes == @offered
 
-  claim every method except [add_paced] {
+  claim every method except [add_paced, forget_inputs] {
     @inputs == old @inputs and identical(@announced, old @announced) and @parts == old @parts
   }
 
@@ -100,6 +100,13 @@ pub fn Outbox.add_paced(edit self, message: Message) {
     @stretch_so_far = 0
     @unanswered_stretches += 1
   }
+}
+
+// Starts the record of inputs afresh, for a connection that stops hosting and may host again.
+pub fn Outbox.forget_inputs(edit self) {
+  claim @inputs.is_empty() and identical(self, Outbox { ..old self, inputs: @inputs })
+
+  @inputs = proof_only([])
 }
 
 // An answer that nothing asked for is ignored, and returns false.

@@ -94,7 +94,7 @@ pub type Room {
   claim if @game.host is not none { @game.term > 0 }  // So a new peer's 0 is no host's term.
 
   // **Exactly once.** The inputs that were put in the host's outbox are those that the game gave
-  // out for it, and nobody else's outbox has had any.
+  // out for it, and nobody else's outbox has had any, except in a term that it handed over.
   claim every connection, peer in @peers {
     if @game.host is some(host) and host.connection == connection {
       peer.outbox.inputs == host.received
@@ -111,7 +111,7 @@ pub type Room {
   }
 
   // **Terms.** A term only begins for a new host, who is still there afterward and isn't yet ready.
-  // It only ends with that host's connection.
+  // It only ends with that host's connection, or by a `TAKE`.
   claim every method {
     if @game.host is some(host) and not old @game.is_host(host.connection) {
       @game.term == old @game.term + 1 and not host.is_ready
@@ -120,10 +120,15 @@ pub type Room {
     }
   }
 
-  claim every method {
+  claim every method except [handle, carry_out, take_over] {
     if old @game.host is some(host) {
       @game.is_host(host.connection) == @peers.has(host.connection)
     }
+  }
+
+  // **Only the host's choice.** Nothing but a `HANDOVER` makes anyone the heir.
+  claim every method except [handle, carry_out, act_as_host, name_heir] {
+    @game.keeps_heir(old @game)
   }
 
   // **One history.** Nothing but a player's request adds an input or replaces the snapshot.
@@ -301,6 +306,7 @@ pub fn Room.hear(edit self, connection: ConnectionId) {
 pub fn Room.handle(edit self, connection: ConnectionId, take request: Request, now: MonotonicTime) {
   // No request puts anyone but its sender out of the match, or changes another's add-ons.
   claim @game.keeps_others(old @game, connection)
+  claim @follows_handover_rules(old self, connection, old request)
 
   @hear(connection)
   command = request.command()
@@ -330,6 +336,8 @@ fn Room.carry_out(edit self, connection: ConnectionId, take request: Request, no
     @game.add_ons.get(connection) == owned
   }
 
+  claim @follows_handover_rules(old self, connection, old request)
+
   edit peer = @peers.get(connection) else return
   match take request {
     :pong(id) if id == outbox.pacing_ping_id => {
@@ -345,6 +353,7 @@ fn Room.carry_out(edit self, connection: ConnectionId, take request: Request, no
     }
     :input(number, body) => @accept_input(connection, Input { player: peer.name, number, body })
     :ready(term) => @mark_ready(connection, term, now)
+    :take_over(term) => @take_over(connection, term, now)
     :as_host(term, action) => @act_as_host(connection, term, action, now)
   }
 }

@@ -596,7 +596,90 @@ test "if the host is lost first, the ranking decides, and the handover ends with
   expect not play.receive("cat").contains("HANDING")
 }
 
+// ## Taking over
+
+test "an heir can't take over until it has been sent all of the latest snapshot" {
+  var play = running_match()
+  _ = play.send("ann", "HANDOVER 1 cat\n")
+  play.save_snapshot(parts: 8)
+  expect play.send("cat", "{"PONG 0\n".repeat(7)}TAKE 1\n").ends_with("ERR TAKE not_ready\n")
+
+  // The last part uses up the pacing, so it's only RESTORE that has to wait for an answer.
+  expect play.send("cat", "PONG 0\nTAKE 1\n").ends_with("x\nPING 0\nMOVING 2 cat\n")
+  expect play.send("cat", "PONG 0\n") == "RESTORE 2 0\n"
+}
+
+test "having been sent an earlier snapshot isn't enough, even if it's the same size" {
+  var play = running_match()
+  _ = play.send("ann", "HANDOVER 1 cat\n")
+  for _ in 0..2 { play.save_snapshot(parts: 4) }
+  expect play.send("cat", "TAKE 1\n").ends_with("ERR TAKE not_ready\n")
+}
+
+test "only the latest heir can take over, and only once" {
+  var play = running_match()
+  _ = play.send("ann", "HANDOVER 1 cat\nHANDOVER 1 bob\n")
+  play.discard_output()
+  for name in ["ann", "cat"] { expect play.send(name, "TAKE 1\n") == "ERR TAKE unknown\n" }
+  expect play.send("bob", "TAKE 1\nTAKE 1\nTAKE 2\n")
+    == "MOVING 2 bob\nSUCCESSOR ann\nRESTORE 2 0\nERR TAKE unknown\nERR TAKE unknown\n"
+}
+
+test "an heir has as long to restore as any new host, counted from its TAKE" {
+  (parts, allowed) = each((0, 30s), (2, 31s))
+  var play = running_match()
+  play.save_snapshot(parts)
+  _ = play.send("ann", "HANDOVER 1 cat\n")
+  play.now += 10m
+  play.room.beat(5, play.now)
+  _ = play.send("cat", "TAKE 1\n")
+
+  play.room.beat(5, play.now + allowed - 1ms)
+  expect play.room.status() == :moving(2, "cat")
+  play.room.beat(5, play.now + allowed)
+  expect play.receive("cat").ends_with("BYE stalled\n") and play.room.game.term == 3
+}
+
+test "a former host's unfinished snapshot is freed, and can't be finished in a later term" {
+  var play = running_match()
+  _ = play.send("ann", "HANDOVER 1 cat\nSNAPSHOT 1 0 2\nPART 1 1\na\n")
+  _ = play.send("cat", "TAKE 1\nREADY 2\nHANDOVER 2 ann\n")
+  play.discard_output()
+  expect play.room.size() == 0
+  expect play.send("ann", "PART 1 1\nb\nTAKE 2\nREADY 3\nPART 3 1\nb\n")
+    == "ERR PART not_host\nMOVING 3 ann\nRESTORE 3 0\nHOST 3 ann\nREPLAYED 3 - -\nERR PART stray\n"
+}
+
+test "a former host is sent none of the inputs that pacing held back, until it's chosen again" {
+  var play = running_match()
+  large = List.filled_by(10, at => "INPUT {at + 1} 40000\n{"x".repeat(40_000)}\n").join("")
+  _ = play.send("bob", "{large}LEAVE\n")
+  expect play.send("ann", "HANDOVER 1 cat\n").count("INPUT") == 8
+  _ = play.send("cat", "TAKE 1\n")
+  expect play.send("ann", "PONG 0\n".repeat(8)) == "MOVING 2 cat\nSUCCESSOR ann\n"
+
+  play.hang_up("cat")
+  heard = play.send("ann", "SEND 3 * 0\n\nPONG 0\nPONG 0\n")
+  expect heard.contains("RESTORE 3 10\nINPUT 1 bob 1 ") and heard.contains("ERR SEND not_ready\n")
+  expect heard.count("INPUT") == 10
+}
+
+test "handing over costs a host none of its staying power" {
+  var play = running_match()
+  play.now += 10m
+  play.ping([("ann", 10ms), ("bob", 60ms), ("cat", 60ms)])
+  _ = play.send("ann", "HANDOVER 1 cat\n")
+  expect play.send("cat", "TAKE 1\nRANKS\n").ends_with("RANKS ann bob\n")
+}
+
 // ## The quota
+
+test "a match that's over its quota can still be handed over" {
+  var play = running_match()
+  play.room.is_over_quota = true
+  expect play.send("ann", "HANDOVER 1 cat\n") == "HANDING 1 cat\n"
+  expect play.send("cat", "TAKE 1\n").ends_with("MOVING 2 cat\nRESTORE 2 0\n")
+}
 
 test "over the quota, a short request can't have much more queued in reply" {
   var play = running_match()

@@ -40,13 +40,13 @@ fn Room.settle(edit self, now: MonotonicTime) {
 
   had_host = @game.host is not none
   @game.choose(@ranked(now))
-  if not had_host {
-    transfer_time = Duration.from_seconds(@game.journal.size() / restore_bytes_per_second)
-    @restore_deadline = now + restore_time + transfer_time
-  }
-
+  if not had_host { @restore_deadline = deadline_to_restore(@game.journal, now) }
   @announce()
   @feed()
+}
+
+fn deadline_to_restore(journal: Journal, now: MonotonicTime) -> MonotonicTime {
+  now + restore_time + Duration.from_seconds(journal.size() / restore_bytes_per_second)
 }
 
 // All the connections, with the best host first.
@@ -89,7 +89,7 @@ fn Room.possible_successors(self, now: MonotonicTime) -> List<Name> {
 }
 
 // A host who can no longer run the match is dismissed, so that a term only ever ends with its
-// host's connection.
+// host's connection or a handover.
 fn Room.set_add_ons(
   edit self,
   connection: ConnectionId,

@@ -77,6 +77,13 @@ pub fn Download.new() -> Download {
   Download {}
 }
 
+pub fn Download.is_finished(self, journal: Journal) -> Bool {
+  proved require @follows(journal)
+  claim result == @is_whole(journal)
+
+  @revision == journal.revision and @bytes_sent == journal.snapshot.world.size
+}
+
 // Returns the next message of the journal's snapshot, or none once it has all been sent. If the
 // snapshot has been replaced meanwhile, it starts again with the new one.
 pub fn Download.next(edit self, journal: Journal) -> Message? {
