@@ -156,6 +156,8 @@ pub spec fn Game.keeps_others(self, before: Game, connection: ConnectionId) -> B
   }
 }
 
+pub spec fn Game.is_in_term(self, term: Int) -> Bool { @host is not none and @term == term }
+
 // The handover is the one that there was, unless it has ended.
 pub spec fn Game.keeps_heir(self, before: Game) -> Bool {
   @heir is none or (@heir == before.heir and @term == before.term)
@@ -421,6 +423,10 @@ pub fn Game.mark_ready(edit self, connection: ConnectionId, term: Int) fails Ref
 
 pub spec fn Game.is_acting_host(self, connection: ConnectionId, term: Int) -> Bool {
   term == @term and @host is some(host) and host.connection == connection and host.is_ready
+}
+
+pub spec fn Game.has_ready_host(self, term: Int) -> Bool {
+  term == @term and @host is some(host) and host.is_ready
 }
 
 // Fails unless the connection may act as the host of this term.

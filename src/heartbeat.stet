@@ -7,14 +7,15 @@ const max_ping_id = 1_000_000_000
 // Silence is counted in beats and not by the clock, so that if the relay itself is held up, it
 // doesn't blame the players.
 pub fn Room.beat(edit self, max_silent_beats: Int, now: MonotonicTime) {
-  // **Noticing a loss.** Exactly those who have been silent for too long are dropped, and a new
-  // host who is out of time. By Room's claim about terms, none of them is handed the match on the
-  // way.
+  // **Noticing a loss.** Exactly those who have been silent for too long are dropped, a new host
+  // who is out of time, and a frozen one whom someone else can replace. By Room's claim about
+  // terms, none of them is handed the match on the way.
   claim every connection: ConnectionId {
     @peers.has(connection)
       == ((old @peers).get(connection) is some(peer)
         and peer.silent_beats < max_silent_beats
-        and old @stalled_host(now) != connection)
+        and old @stalled_host(now) != connection
+        and not (old @frozen_host(now) == connection and @has_stand_in(connection)))
   }
 
   var silent = List<ConnectionId>()
@@ -61,6 +62,11 @@ pub fn Room.beat(edit self, max_silent_beats: Int, now: MonotonicTime) {
   }
 
   @settle(now)
+
+  // This comes last, so that the successor is someone who has outlasted this beat.
+  if @frozen_host(now) is some(host) and @game.successor is not none {
+    @dismiss(host, :stalled, now)
+  }
 }
 
 fn Seat.has_lapsed(self, now: MonotonicTime) -> Bool {

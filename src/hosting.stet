@@ -117,6 +117,12 @@ fn Room.act_as_host(
   }
 
   @game.check_host(connection, term)
+
+  // This comes before any refusal, since even a refused one shows that the host's game is running.
+  if action is :snapshot(_, _, _) | :part(_) and @save_deadline is not none {
+    @save_deadline = now + save_time
+  }
+
   match take action {
     :send(receiver, body) => @send_state(receiver, body)
     :using(add_ons) => {
@@ -178,6 +184,7 @@ fn Room.upload(
     :unfinished(rest) => if edit @peers.get(connection) is some(peer) { peer.upload = rest }
     :whole(snapshot) => {
       @game.save(connection, @game.term, snapshot)
+      @save_deadline = none
       @tell(connection, :saved(@game.journal.snapshot.through))
       @settle(now)
     }

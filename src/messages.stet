@@ -11,7 +11,7 @@ pub type Dismissal =
   | replaced   // The player resumed on another connection.
   | silent     // Nothing has come from the player for too long.
   | slow       // The player isn't reading fast enough.
-  | stalled    // The player was chosen to host, and didn't restore the match in time.
+  | stalled    // The host didn't restore the match in time, or didn't save it when asked.
   | add_ons    // The host no longer has an add-on that the snapshot needs.
   | malformed  // The player sent something that isn't a request.
 
@@ -29,6 +29,7 @@ pub type Message =
   | ranks(names: [Name])
   | snapshot(read Snapshot)
   | part(body: [u8])
+  | save(term: Int)
   | saved(through: Int)
   | restore(term: Int, input_count: Int)
   | accepted(last_number: Int)
@@ -56,6 +57,7 @@ pub fn Message.encode(self) -> List<u8> {
     :ranks(players) => line("RANKS{players.map(name => " {name}").join("")}")
     :snapshot(saved) => line("SNAPSHOT {saved.through} {saved.world.size}{listed(saved.needs)}")
     :part(body) => with_body("PART", body)
+    :save(term) => line("SAVE {term}")
     :saved(through) => line("SAVED {through}")
     :restore(term, input_count) => line("RESTORE {term} {input_count}")
     :accepted(last_number) => line("ACK {last_number}")

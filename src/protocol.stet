@@ -19,6 +19,7 @@ pub type Request =
   | input(number: Int, body: List<u8>)
   | ready(term: Int)
   | take_over(term: Int)
+  | stuck(term: Int)
   | as_host(term: Int, action: HostAction)
 
 // What only the host may do. With no receiver, `send` is for all the other players. With no
@@ -40,6 +41,7 @@ pub fn Request.command(self) -> Literal {
     :input(_, _) => "INPUT"
     :ready(_) => "READY"
     :take_over(_) => "TAKE"
+    :stuck(_) => "STUCK"
     :as_host(_, :send(_, _)) => "SEND"
     :as_host(_, :using(_)) => "USING"
     :as_host(_, :snapshot(_, _, _)) => "SNAPSHOT"
@@ -105,6 +107,7 @@ fn parse_line(words: [Str]) -> Request? {
     ["RANKS"] => :ranks
     ["READY", term] => :ready(try parse_number(term))
     ["TAKE", term] => :take_over(try parse_number(term))
+    ["STUCK", term] => :stuck(try parse_number(term))
     ["USING", term, ..] => :as_host(try parse_number(term), :using(try parse_add_ons(words[2..])))
     ["SNAPSHOT", term, through, size, ..] => {
       needs = try parse_add_ons(words[4..])

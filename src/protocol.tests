@@ -21,6 +21,7 @@ test "a bad frame is refused" {
     "READY\n",
     "LEAVE now\n",
     "TAKE\n",
+    "STUCK 1 ann\n",
     "HANDOVER 1\n",
     "HANDOVER 1 a*n\n",
     "HANDOVER 1 bob cat\n",
@@ -54,6 +55,7 @@ fn written(request: Request) -> List<u8> {
     :input(number, body) => concat(["INPUT {number} {body.size}\n", body, "\n"])
     :ready(term) => concat(["READY {term}\n"])
     :take_over(term) => concat(["TAKE {term}\n"])
+    :stuck(term) => concat(["STUCK {term}\n"])
     :as_host(term, :send(name, body)) =>
       concat(["SEND {term} {name else "*"} {body.size}\n", body, "\n"])
     :as_host(term, :using(in_play)) => concat(["USING {term}{listed(in_play)}\n"])
@@ -84,6 +86,7 @@ test "each request is read as it was written" (
     :input(number, body),
     :ready(term),
     :take_over(term),
+    :stuck(term),
     :as_host(term, :send(none, body)),
     :as_host(term, :send("Bob_2", body)),
     :as_host(term, :using(add_ons)),

@@ -1,5 +1,5 @@
 // One match as its players see it: their seats, their connections, and what each is told.
-part handover, heartbeat, hosting, succession
+part handover, heartbeat, hosting, succession, watchdog
 
 import tasks
 import server/config
@@ -44,7 +44,8 @@ pub type Room {
   seats: Map<Name, Seat> = Map(),
   peers: Map<ConnectionId, Peer> = Map(),
   restore_deadline: MonotonicTime = MonotonicTime.distant_future(),
-  pub is_over_quota: Bool = false,  // If so, it takes no more data.
+  save_deadline: MonotonicTime? = none,  // This is set while a demand to save stands.
+  pub is_over_quota: Bool = false,       // If so, it takes no more data.
 
   // The last bytes for each dismissed connection, until its task collects them.
   farewells: Map<ConnectionId, List<u8>> = Map(),
@@ -129,6 +130,13 @@ pub type Room {
   // **Only the host's choice.** Nothing but a `HANDOVER` makes anyone the heir.
   claim every method except [handle, carry_out, act_as_host, name_heir] {
     @game.keeps_heir(old @game)
+  }
+
+  // **A demand to save** is made of a ready host, and ends with its term. Otherwise only a request
+  // changes it.
+  claim if @save_deadline is not none { @game.host?.is_ready == true }
+  claim every method except [handle, carry_out, demand_save, act_as_host, upload] {
+    @save_deadline == if @game.is_in_term(old @game.term) { old @save_deadline } else { none }
   }
 
   // **One history.** Nothing but a player's request adds an input or replaces the snapshot.
@@ -282,6 +290,7 @@ fn Room.remove(edit self, connection: ConnectionId, reason: Dismissal, now: Mono
   }
 
   var peer = @peers.swap_remove(connection) else return
+  if @game.is_host(connection) { @save_deadline = none }
   @game.disconnect(connection)
   @farewells[connection] = peer.outbox.take_bytes() + Message.dismissed(reason).encode()
   peer.outbox.wake()
@@ -307,6 +316,7 @@ pub fn Room.handle(edit self, connection: ConnectionId, take request: Request, n
   // No request puts anyone but its sender out of the match, or changes another's add-ons.
   claim @game.keeps_others(old @game, connection)
   claim @follows_handover_rules(old self, connection, old request)
+  claim @follows_demand_rules(old self, connection, old request, now)
 
   @hear(connection)
   command = request.command()
@@ -337,6 +347,7 @@ fn Room.carry_out(edit self, connection: ConnectionId, take request: Request, no
   }
 
   claim @follows_handover_rules(old self, connection, old request)
+  claim @follows_demand_rules(old self, connection, old request, now)
 
   edit peer = @peers.get(connection) else return
   match take request {
@@ -354,6 +365,7 @@ fn Room.carry_out(edit self, connection: ConnectionId, take request: Request, no
     :input(number, body) => @accept_input(connection, Input { player: peer.name, number, body })
     :ready(term) => @mark_ready(connection, term, now)
     :take_over(term) => @take_over(connection, term, now)
+    :stuck(term) => @demand_save(term, now)
     :as_host(term, action) => @act_as_host(connection, term, action, now)
   }
 }

@@ -1,0 +1,64 @@
+// Finds out whether a host's game has frozen, by asking it to save. Its pings prove nothing, since
+// another thread may be answering them.
+part of room
+
+const save_time = 30s
+
+// What a request does to the demand to save. The time is written out as README.md gives it, so that
+// a slip in the constant above doesn't change this too.
+spec fn Room.follows_demand_rules(
+  self,
+  before: Room,
+  sender: ConnectionId,
+  request: Request,
+  now: MonotonicTime,
+) -> Bool {
+  restarts_clock = match request {
+    :stuck(term) =>
+      before.save_deadline is none and before.peers.has(sender) and before.game.has_ready_host(term)
+    :as_host(term, :snapshot(_, _, _) | :part(_)) =>
+      before.save_deadline is not none and before.game.is_acting_host(sender, term)
+    else => false
+  }
+
+  has_saved = @game.journal.revision != before.game.journal.revision
+  if has_saved or not @game.is_in_term(before.game.term) {
+    @save_deadline is none
+  } else if restarts_clock {
+    @save_deadline == now + 30s
+  } else {
+    @save_deadline == before.save_deadline
+  }
+}
+
+fn Room.demand_save(edit self, term: Int, now: MonotonicTime) fails Refusal {
+  claim if old @game.has_ready_host(term) { succeeds } else { fails :unknown }
+  claim if fails or old @save_deadline is not none { identical(self, old self) }
+
+  // The clock never starts without the host being asked.
+  claim if @save_deadline != old @save_deadline { Room.tell called }
+  claim before Room.tell(_, receiver, message) {
+    old @game.is_host(receiver) and message is :save(asked) and asked == term
+  }
+
+  host = @game.host else fail Refusal.unknown
+  if term != @game.term or not host.is_ready { fail Refusal.unknown }
+  if @save_deadline is not none { return }
+  @save_deadline = now + save_time
+  @tell(host.connection, :save(term))
+}
+
+// The host, if it was asked to save and has run out of time.
+fn Room.frozen_host(self, now: MonotonicTime) -> ConnectionId? {
+  claim every connection: ConnectionId {
+    (result == connection)
+      == (@game.is_host(connection) and @save_deadline is some(deadline) and now >= deadline)
+  }
+
+  if now >= try @save_deadline { @game.host?.connection } else { none }
+}
+
+// Someone other than this connection could host the match.
+spec fn Room.has_stand_in(self, connection: ConnectionId) -> Bool {
+  any other, _ in @peers { other != connection and @game.can_host(other) }
+}
