@@ -456,6 +456,102 @@ test "a host who doesn't restore the match in thirty seconds is dropped" {
   })
 }
 
+// Ann hosts a match with trains. Each guest's first line ends with these words.
+fn start_trains_match(guests: [Str]) {
+  code = greet("ann", "CREATE ann trains").code
+  _ = send("ann", "READY 1\n")
+  for guest in guests { _ = greet(guest.cut(' ').0, "JOIN {code} {guest}") }
+  _ = receive("ann")
+  for guest in guests { _ = receive(guest.cut(' ').0) }
+}
+
+// These players all answer pings alike for about that long. Returns what each was sent.
+fn listen_together(connections: [Str], time: Duration) -> List<Text> {
+  tasks.map(connections, connection => listen(connection, time))
+}
+
+const trio: [Str] = ["ann", "bob", "cy"]
+
+test "a host who sends state but no snapshot loses the match 30 seconds after it's asked" {
+  with_server(() => {
+    start_trains_match(["bob trains", "cy trains"])
+    asked_at = checkpoint().at
+    expect send("bob", "STUCK 1\n") == "" and receive("ann") == "SAVE 1\n"
+
+    heard = tasks.map(trio, name => {
+      var text = ""
+      for second in 1..=32 {
+        if name == "ann" { text.add(send(name, "SEND 1 * 0\n\n")) }
+        if name == "cy" and second == 21 { text.add(send(name, "STUCK 1\n")) }
+        while checkpoint().at - asked_at < second * 1000 and not text.contains("BYE") {
+          text.add(receive(name))
+        }
+
+        if text.contains("BYE") {
+          expect 30_000 <= checkpoint().at - asked_at <= 31_000
+          break
+        }
+      }
+
+      text.replace("STATE 1 0\n\n", "")
+    })
+
+    moved = "PLAYER ann away\nMOVING 2 bob\nSUCCESSOR cy\n"
+    expect heard == ["BYE stalled\n", "{moved}RESTORE 2 0\n", "{moved}SNAPSHOT 0 0 trains\n"]
+    expect send("cy", "STUCK 1\nSTUCK 2\n") == "ERR STUCK unknown\nERR STUCK unknown\n"
+  })
+}
+
+test "a host who is slow to save when it's asked keeps the match, and can be asked again" {
+  with_server(() => {
+    start_trains_match(["bob trains", "cy trains"])
+    _ = send("bob", "STUCK 1\n")
+    expect listen_together(trio, 25s) == ["SAVE 1\n", "", ""]
+    expect send("ann", "SNAPSHOT 1 0 5 trains\n") == ""
+    expect listen_together(trio, 25s) == ["", "", ""]
+    expect send("ann", "PART 1 5\nworld\n") == "SAVED 0\n"
+    expect listen_together(trio, 1m) == ["", "SNAPSHOT 0 5 trains\nPART 5\nworld\n", ""]
+    expect send("bob", "STUCK 1\n") == "" and receive("ann") == "SAVE 1\n"
+  })
+}
+
+test "a frozen host stays until someone else could take over" {
+  with_server(() => {
+    start_trains_match(["di"])
+    _ = send("di", "STUCK 1\n")
+    expect listen_together(["ann", "di"], 40s) == ["SAVE 1\n", ""]
+
+    _ = write_bytes("di", "HAVE trains\n", 0s)
+    wait(1s)
+    expect receive("ann") == "SUCCESSOR di\nBYE stalled\n"
+    expect receive("di").ends_with("PLAYER ann away\nMOVING 2 di\nSUCCESSOR -\nRESTORE 2 0\n")
+  })
+}
+
+test "if a TAKE races with inputs and a change of heir, one heir gets the match and every input" {
+  with_server(() => {
+    start_trains_match(["bob trains", "cy trains", "di"])
+    _ = send("ann", "HANDOVER 1 cy\n")
+    replies = simulate(only: [], () => tasks.map(["ann", "cy", "di"], name => match name {
+      "ann" => send_in_race(name, "HANDOVER 1 bob\nSEND 1 * 0\n\n")
+      "cy" => send_in_race(name, "TAKE 1\n")
+      else => send_in_race(name, "INPUT 1 1\na\n") + send_in_race(name, "INPUT 2 1\nb\n")
+    }))
+
+    bob = send("bob", "TAKE 1\n")
+    cy = replies[1] + receive("cy")
+    was_cy_first = replies[0].contains("ERR HANDOVER not_host\n")
+    (winner, loser) = if was_cy_first { (cy, bob) } else { (bob, cy) }
+    expect loser.contains("ERR TAKE unknown\n") and not loser.contains("INPUT")
+    expect winner.count("RESTORE 2 ") == 1 and winner.count("INPUT") == 2
+    expect winner.ends_with("INPUT 1 di 1 1\na\nINPUT 2 di 2 1\nb\n")
+    expect winner.contains("STATE") == not was_cy_first
+
+    (_, since_moving) = (replies[0] + receive("ann")).cut_text("MOVING 2 ")
+    expect since_moving?.contains("INPUT") == false
+  })
+}
+
 test "a shutdown says goodbye, and doesn't wait for the players" {
   with_server(() => {
     _ = greet("ann", "CREATE ann")

@@ -672,6 +672,102 @@ test "handing over costs a host none of its staying power" {
   expect play.send("cat", "TAKE 1\nRANKS\n").ends_with("RANKS ann bob\n")
 }
 
+// ## Whole handovers
+
+// Ann hosts, and Bob is the successor. All three have just trains.
+fn trains_match() -> Play fails Refusal {
+  var play = Play { room: Room.new("code", arrival("ann", "trains").add_ons) }
+  play.join("ann", "trains")
+  _ = play.send("ann", "READY 1\n")
+  play.join("bob", "trains")
+  play.join("cy", "trains")
+  play.discard_output()
+  play
+}
+
+fn match_handed_to_cy() -> Play fails Refusal {
+  var play = trains_match()
+  _ = play.send("bob", "INPUT 1 1\na\nINPUT 2 1\nb\n")
+  _ = play.send("ann", "SNAPSHOT 1 1 5 trains\nPART 1 5\nworld\n")
+  play.discard_output()
+
+  expect play.send("ann", "HANDOVER 1 cy\n") == "HANDING 1 cy\n"
+  expect play.receive("bob") == "HANDING 1 cy\n"
+  expect play.receive("cy") == "HANDING 1 cy\nSNAPSHOT 1 5 trains\nPART 5\nworld\n"
+  expect play.send("ann", "SEND 1 * 1\ns\nINPUT 1 1\nc\n") == "ACK 1\nINPUT 3 ann 1 1\nc\n"
+  for name in ["bob", "cy"] { expect play.receive(name) == "STATE 1 1\ns\n" }
+
+  expect play.send("cy", "TAKE 1\n")
+    == "MOVING 2 cy\nRESTORE 2 2\nINPUT 2 bob 2 1\nb\nINPUT 3 ann 1 1\nc\n"
+  expect play.send("cy", "READY 2\n") == "HOST 2 cy\nREPLAYED 2 2-3 -\n"
+  expect play.receive("ann") == "MOVING 2 cy\nHOST 2 cy\nREPLAYED 2 2-3 1-1\n"
+  expect play.receive("bob") == "MOVING 2 cy\nHOST 2 cy\nREPLAYED 2 2-3 2-2\n"
+  play
+}
+
+test "a host runs the match until its heir takes over, and everyone is told what was replayed" {
+  _ = match_handed_to_cy()
+}
+
+test "a former host is an ordinary player, and restores like one if the match is handed back" {
+  var play = match_handed_to_cy()
+  expect play.send("ann", "SEND 1 * 0\n\nSEND 2 * 0\n\nREADY 2\nHANDOVER 2 bob\n")
+    == "ERR SEND not_host\nERR SEND not_host\nERR READY not_host\nERR HANDOVER not_host\n"
+  expect play.send("ann", "INPUT 2 1\nd\n") == "ACK 2\n"
+  expect play.receive("cy") == "INPUT 4 ann 2 1\nd\n" and play.receive("bob") == ""
+
+  _ = play.send("cy", "HANDOVER 2 ann\n")
+  expect play.receive("ann") == "HANDING 2 ann\nSNAPSHOT 1 5 trains\nPART 5\nworld\n"
+  expect play.send("ann", "TAKE 2\n")
+    == "MOVING 3 ann\nRESTORE 3 3\nINPUT 2 bob 2 1\nb\nINPUT 3 ann 1 1\nc\nINPUT 4 ann 2 1\nd\n"
+  expect play.send("ann", "READY 3\n") == "HOST 3 ann\nREPLAYED 3 2-4 1-2\n"
+}
+
+test "a handover outlasts repeats, arrivals and refusals" {
+  var play = trains_match()
+  expect play.send("ann", "HANDOVER 1 cy\nHANDOVER 1 cy\n") == "HANDING 1 cy\n"
+  for name in ["bob", "cy"] { expect play.receive(name).count("HANDING 1 cy\n") == 1 }
+  play.join("di", "")
+  expect play.receive("di").ends_with("HANDING 1 cy\n")
+  play.discard_output()
+
+  expect play.send("ann", "HANDOVER 1 di\nHANDOVER 1 ann\nHANDOVER 1 zed\n")
+    == "ERR HANDOVER add_ons\nERR HANDOVER unknown\nERR HANDOVER unknown\n"
+  expect play.send("bob", "TAKE 1\n") == "ERR TAKE unknown\n"
+  expect play.send("cy", "TAKE 2\nTAKE 1\n") == "ERR TAKE unknown\nMOVING 2 cy\nRESTORE 2 0\n"
+}
+
+test "a handover that was called off stays off when the heir gets the add-on or comes back" {
+  var play = trains_match()
+  told = "HANDING 1 cy\nUSING trains boats\nHANDING 1 -\n"
+  expect play.send("ann", "HAVE trains boats\nHANDOVER 1 cy\nUSING 1 trains boats\n") == told
+  expect play.receive("bob") == told
+  expect play.receive("cy").replace("SNAPSHOT 0 0 trains\n", "") == told
+  expect play.send("cy", "HAVE trains boats\nTAKE 1\n") == "SUCCESSOR cy\nERR TAKE unknown\n"
+
+  _ = play.receive("bob")
+  expect play.send("ann", "HANDOVER 1 cy\n") == "SUCCESSOR cy\nHANDING 1 cy\n"
+  play.resume("cy", "trains boats")
+  told_again = "PLAYER cy away\nPLAYER cy here\nHANDING 1 -\n"
+  expect play.receive("ann") == told_again and play.receive("bob") == "HANDING 1 cy\n{told_again}"
+  expect play.send("cy", "TAKE 1\n").ends_with("ERR TAKE unknown\n")
+  expect play.room.status() == :hosted(1, "ann")
+}
+
+test "an heir who is still downloading when the host is lost has no claim to the match" {
+  var play = trains_match()
+  play.save_snapshot(parts: 64)
+  while play.send("bob", "PONG 0\n") != "" {}
+  _ = play.send("ann", "HANDOVER 1 cy\n")
+  expect play.send("cy", "TAKE 1\n").ends_with("ERR TAKE not_ready\n")
+  play.discard_output()
+
+  play.hang_up("ann")
+  expect play.receive("bob") == "PLAYER ann away\nMOVING 2 bob\nSUCCESSOR cy\nRESTORE 2 0\n"
+  expect play.send("cy", "TAKE 1\n")
+    == "PLAYER ann away\nMOVING 2 bob\nSUCCESSOR cy\nERR TAKE unknown\n"
+}
+
 // ## A frozen host
 
 // Gives the match a beat after that long, in which nobody counts as silent.
