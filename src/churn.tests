@@ -23,6 +23,10 @@ data Client {
   connection: ConnectionId,
   pings: List<Text> = [],  // those that it has yet to answer
   snapshot: Text = "",
+  snapshot_number: Int = -1,  // how many had been saved when that one began to arrive
+  running_term: Int? = none,  // the term of the last HOST, unless that has since ended
+  heir: Text = "-",
+  is_hosting: Bool = false,
   term: Int = 0,  // the term that it was told to restore
   replay_left: Int = 0,
   world: List<Text> = [],
@@ -34,6 +38,7 @@ data Trial {
   now: MonotonicTime = MonotonicTime.distant_past(),
   players: List<Player> = [Player { name: "a" }, Player { name: "b" }, Player { name: "c" }],
   add_ons: List<Text> = ["trains", "boats"],  // all that there are
+  replaces_hosts: Bool = false,               // whether they use HANDOVER, TAKE and STUCK
 
   // The plain record. An input is written as `name:number`.
   accepted: List<Text> = [],
@@ -45,6 +50,17 @@ data Trial {
   replay_from: Int = 0,
   replay_to: Int = 0,
   replays_checked: Int = 0,
+  saves: Int = 0,
+  in_play: List<Text> = [],
+  ready_term: Int = 0,  // the latest in which a host was ready
+  heir: (Text, ConnectionId)? = none,
+  save_by: MonotonicTime? = none,
+  handovers: Int = 0,
+  frozen_hosts: Int = 0,
+
+  // What the record says of this step: whose TAKE counts, and whether a beat found the host late.
+  taker: (Text, ConnectionId)? = none,
+  was_overdue: Bool = false,
 }
 
 fn Trial.some_add_ons(edit self, from: [Text]) -> List<Text> { from.filter(_ => @rng.below(3) > 0) }
@@ -100,10 +116,7 @@ fn Trial.act(edit self, edit player: Player) {
       player.add_ons = @some_add_ons(copy @add_ons)
       @send(connection, "HAVE {player.add_ons.join(" ")}\n")
     }
-    4 => {
-      @now += 1s
-      @room.beat(3, @now)
-    }
+    4 => @beat(1s)
     5..=7 => {
       for id in client.pings { @send(connection, "PONG {id}\n") }
       player.online = Client { ..client, pings: [] }
@@ -135,12 +148,77 @@ fn Trial.save(edit self, player: Player, client: Client) {
     @saved = world
     @saved_count = client.world.size
     @needs = needs
+    @saves += 1
+    @save_by = none
   }
 
   @send(client.connection, "SNAPSHOT {@term} {client.world.size} {world.size} {needs.join(" ")}\n")
   for part in world.bytes.chunks(50_000) {
     @send(client.connection, "PART {@term} {part.size}\n{part.utf8_lossy()}\n")
   }
+}
+
+fn Trial.can_inherit(self, player: Player) -> Bool {
+  @is_equipped(player.add_ons) and @in_play.all(add_on => player.add_ons.has(add_on))
+}
+
+// Whoever may make one of these requests usually does, but anyone may try, and with an old term.
+fn Trial.try_to_replace_host(edit self, players: [Player]) {
+  kind = @rng.below(9)
+  anyone = players[@rng.below(players.size)]
+  entitled = copy if @rng.below(4) == 0 { none } else if kind <= 1 { @heir?.0 } else { @chosen?.0 }
+  player = players.first_where(one => one.name == entitled) else anyone
+  client = player.online else return
+  term = if @rng.below(6) > 0 { @term } else { @term - 1 }
+  is_current = term == @term == @ready_term and players.any(one => @is_chosen(one))
+  is_host = is_current and @is_chosen(player)
+
+  // Otherwise most of these would find a host who isn't ready.
+  if @has_restored(player, client) and @ready_term != @term and @rng.below(2) == 0 {
+    return @send(client.connection, "READY {@term}\n")
+  }
+
+  match kind {
+    0..=1 => {
+      has_snapshot = client.snapshot_number == @saves and client.snapshot == @saved
+      if is_current and @heir == (player.name, client.connection) and has_snapshot {
+        @taker = @heir
+        @handovers += 1
+      }
+
+      @send(client.connection, "TAKE {term}\n")
+    }
+    2..=3 => {
+      if is_host
+          and anyone.name != player.name
+          and @can_inherit(anyone)
+          and anyone.online is some(heir) {
+        @heir = (anyone.name, heir.connection)
+      }
+
+      @send(client.connection, "HANDOVER {term} {anyone.name}\n")
+    }
+    4 => {
+      if is_host { @heir = none }
+      @send(client.connection, "HANDOVER {term} -\n")
+    }
+    5 => @send(client.connection, "USING {term} {@some_add_ons(player.add_ons).join(" ")}\n")
+    6 => {
+      if is_current and @save_by is none { @save_by = @now + 30s }
+      @send((anyone.online else client).connection, "STUCK {term}\n")
+    }
+    7 => {
+      if is_host and @save_by is not none { @save_by = @now + 30s }
+      @send(client.connection, "PART {term} 0\n\n")
+    }
+    else => @beat(15s)
+  }
+}
+
+fn Trial.beat(edit self, after: Duration) {
+  @now += after
+  @room.beat(3, @now)
+  @was_overdue = @save_by is some(deadline) and @now >= deadline
 }
 
 // ## What they're told
@@ -164,15 +242,25 @@ fn number(word: Str) -> Int { word.to_int() else panic("not a number") }
 
 fn Trial.hear(edit self, edit player: Player, words: [Str], body: Str) {
   edit client = player.online else panic("it's being read")
+  if words is ["MOVING" | "WAITING", ..] {
+    (client.running_term, client.heir, client.is_hosting) = (none, "-", false)
+  }
+
   match words {
     ["PING", id] => client.pings.push(id)
     ["WELCOME", _, _, last] | ["ACK", last] =>
       expect number(last) == @accepted.count(input => input.starts_with(player.name))
     ["WAITING", ..] => expect words[1..].join(" ") == @needs.join(" ")
+    ["USING", ..] => @in_play = words[1..].map(word => "{word}")
+    ["HOST", term, _] => (@ready_term, client.running_term) = (number(term), number(term))
+    ["HANDING", term, name] => {
+      expect number(term) == client.running_term and name != client.heir
+      client.heir = name
+    }
     ["SNAPSHOT", through, size, ..] => {
       expect number(through) == @saved_count and number(size) == @saved.size
       expect words[3..].join(" ") == @needs.join(" ") and @is_equipped(player.add_ons)
-      client.snapshot = ""
+      (client.snapshot, client.snapshot_number) = ("", @saves)
     }
     ["PART", _] => client.snapshot.add(body)
     ["MOVING", term, name] if name == player.name => {
@@ -185,10 +273,12 @@ fn Trial.hear(edit self, edit player: Player, words: [Str], body: Str) {
     ["RESTORE", term, count] => {
       expect client.snapshot == @saved and number(count) == @replay_to - @replay_from
       client.term = number(term)
+      client.is_hosting = true
       client.replay_left = number(count)
       client.world = client.snapshot.words().map(word => "{word}")
     }
     ["INPUT", position, name, own_number, _] => {
+      expect client.is_hosting
       client.world.push(body.trim())
       if client.replay_left > 0 { client.replay_left -= 1 }
       expect client.world == @accepted.first_items(number(position))
@@ -201,6 +291,10 @@ fn Trial.hear(edit self, edit player: Player, words: [Str], body: Str) {
       expect own == if numbers.last() is some(last) { "{numbers[0]}-{last}" } else { "-" }
       if not numbers.is_empty() { @replays_checked += 1 }
     }
+    ["BYE", "stalled"] if client.is_hosting and client.term == @ready_term => {
+      expect @was_overdue
+      @frozen_hosts += 1
+    }
     ["STATE", term, _] => expect number(term) == @term and @chosen?.0 == body
     ["SUCCESSOR", name] if name == player.name => expect @is_equipped(player.add_ons)
     else => {}
@@ -209,10 +303,52 @@ fn Trial.hear(edit self, edit player: Player, words: [Str], body: Str) {
 
 fn Trial.is_equipped(self, add_ons: [Text]) -> Bool { @needs.all(needed => add_ons.has(needed)) }
 
+// `host` and `frozen_hosts` are as they were when this step began.
+fn Trial.check_replacement(
+  edit self,
+  players: [Player],
+  host: (Text, ConnectionId)?,
+  frozen_hosts: Int,
+) {
+  is_still_here =
+    players.any(one => one.online is some(client) and host == (one.name, client.connection))
+  if @taker is not none {
+    expect @chosen == @taker and is_still_here
+  } else if is_still_here {
+    expect @chosen == host
+  }
+
+  // A host who is out of time stays exactly if nobody else could take over.
+  able = players.count(player => player.online is not none and @is_equipped(player.add_ons))
+  if @was_overdue and is_still_here { expect able == 1 }
+  if @frozen_hosts > frozen_hosts { expect able > 0 }
+
+  if @chosen != host or not is_still_here { (@heir, @save_by) = (none, none) }
+  if not players.any(
+    one => one.online is some(client)
+      and @heir == (one.name, client.connection)
+      and @can_inherit(one)
+  ) {
+    @heir = none
+  }
+
+  for player in players {
+    if player.online is some(client) { expect client.heir == (@heir?.0 else "-") }
+  }
+
+  (@taker, @was_overdue) = (none, false)
+}
+
 fn Trial.step(edit self) {
   var players = replace(edit @players, [])
+  (former, frozen_hosts) = copy (@chosen, @frozen_hosts)
   actor = @rng.below(players.size)
-  @act(edit players[actor])
+  if @replaces_hosts and @rng.below(4) > 0 {
+    @try_to_replace_host(players)
+  } else {
+    @act(edit players[actor])
+  }
+
   for edit player in players { @read(edit player) }
 
   // `READY` can change the successor, so that's read before a snapshot changes the record.
@@ -232,6 +368,7 @@ fn Trial.step(edit self) {
     expect host.pings.has("0") or host.world == @accepted
   }
 
+  @check_replacement(players, former, frozen_hosts)
   @players = players
 }
 
@@ -242,8 +379,9 @@ test "every host ends up with every input, once and in order" {
   expect trial.term >= 5 and trial.replays_checked >= 3 and trial.saved_count > 0
 }
 
-fn play_larger_match(seed: u64) {
+fn play_larger_match(seed: u64, replaces_hosts: Bool = false) {
   var trial = Trial {
+    replaces_hosts,
     rng: random.new(seed),
     players: ["a", "b", "c", "d", "e"].map(name => Player { name }),
     add_ons: ["trains", "boats", "planes", "cars", "trains@2"],
@@ -259,4 +397,15 @@ test "the same rules hold with more players and more add-ons" (seed: u64) {
 
 test "they hold when a READY changes the successor just before a snapshot" {
   play_larger_match(each(15, 16152433555416597620))
+}
+
+test "they hold while hosts hand over and freeze, and each does so only as the record says" {
+  var trial = Trial { rng: random.new(each(0..20)), replaces_hosts: true }
+  for _ in 0..2000 { trial.step() }
+
+  expect trial.handovers >= 3 and trial.frozen_hosts >= 1
+}
+
+test "hosts hand over and freeze by the same rules in a larger match" (seed: u64) {
+  play_larger_match(seed, replaces_hosts: true)
 }
