@@ -456,6 +456,7 @@ pub fn Game.save(edit self, connection: ConnectionId, term: Int, take snapshot: 
       <= old (@journal.size() - @journal.size_replaced_by(snapshot) + snapshot.world.size)
   }
 
+  claim succeeds == (@journal.revision != old @journal.revision)
   claim identical(@host, old @host)
   claim if old @successor is some(successor) and @can_host(successor) { @successor == successor }
   claim if old @heir is some(heir) and @can_host(heir) { @heir == heir }

@@ -53,19 +53,27 @@ pub fn Room.beat(edit self, max_silent_beats: Int, now: MonotonicTime) {
 
   if @stalled_host(now) is some(host) { @remove(host, :stalled, now) }
 
-  spec staying = @game.add_ons
-  for name in @seats.filter((_, seat) => seat.has_lapsed(now)).keys() {
-    invariant identical(@game.add_ons, staying)
-
-    @seats.swap_remove(name)
-    @tell_everyone(:player(name, :gone))
+  @free_lapsed_seats(now)
+  @settle(now)
+  prove every connection: ConnectionId {
+    @peers.has(connection)
+      == ((old @peers).get(connection) is some(peer)
+        and peer.silent_beats < max_silent_beats
+        and old @stalled_host(now) != connection)
   }
 
-  @settle(now)
+  prove @frozen_host(now)
+    == if old @frozen_host(now) is some(host) and @peers.has(host) { host } else { none }
+  prove every name, seat in @seats { (old @seats).get(name)?.token == seat.token }
+  @replace_frozen_host(now)  // This comes last, so that a stand-in has outlasted the beat.
+}
 
-  // This comes last, so that the successor is someone who has outlasted this beat.
-  if @frozen_host(now) is some(host) and @game.successor is not none {
-    @dismiss(host, :stalled, now)
+fn Room.free_lapsed_seats(edit self, now: MonotonicTime) {
+  claim identical(self, Room { ..old self, seats: @seats, peers: @peers })
+
+  for name in @seats.filter((_, seat) => seat.has_lapsed(now)).keys() {
+    @seats.swap_remove(name)
+    @tell_everyone(:player(name, :gone))
   }
 }
 

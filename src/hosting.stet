@@ -116,6 +116,17 @@ fn Room.act_as_host(
       and @has_uploaded(old self, connection, begun, body)
   }
 
+  // A demand to save is met by saving. Short of that, only sending a snapshot buys time.
+  claim @game.term == old @game.term and (@game.host is none) == (old @game.host is none)
+  claim if @game.journal.revision != old @game.journal.revision or old @save_deadline is none {
+    @save_deadline is none
+  } else if old action is :snapshot(_, _, _) | :part(_)
+      and old @game.is_acting_host(connection, term) {
+    @save_deadline == now + 30s
+  } else {
+    @save_deadline == old @save_deadline
+  }
+
   @game.check_host(connection, term)
 
   // This comes before any refusal, since even a refused one shows that the host's game is running.
@@ -175,6 +186,8 @@ fn Room.upload(
     config.has_memory_for_growth returned false
   }
 
+  claim @save_deadline
+    == if @game.journal.revision == old @game.journal.revision { old @save_deadline } else { none }
   claim if old @is_over_quota { @game.journal.size() <= old @game.journal.size() }
 
   if upload.size > @game.journal.size_replaced_by(upload.snapshot) { @check_quota() }

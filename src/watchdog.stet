@@ -48,6 +48,28 @@ fn Room.demand_save(edit self, term: Int, now: MonotonicTime) fails Refusal {
   @tell(host.connection, :save(term))
 }
 
+fn Room.replace_frozen_host(edit self, now: MonotonicTime) {
+  proved require @game.is_staffed() and if @game.successor is some(next) { not @game.is_host(next) }
+  claim every connection: ConnectionId {
+    @peers.has(connection)
+      == ((old @peers).has(connection)
+        and not (old @frozen_host(now) == connection and @has_stand_in(connection)))
+  }
+
+  // **Never for nothing.** The match isn't left without a host, or with a new one while the old one
+  // still has time.
+  claim if old @game.host is not none { @game.host is not none }
+  claim if old @frozen_host(now) is none { identical(self, old self) }
+
+  if @frozen_host(now) is some(host) and @game.successor is not none {
+    @dismiss(host, :stalled, now)
+  }
+
+  prove if old @frozen_host(now) is some(host) {
+    @has_stand_in(host) == (old @game.successor is not none)
+  }
+}
+
 // The host, if it was asked to save and has run out of time.
 fn Room.frozen_host(self, now: MonotonicTime) -> ConnectionId? {
   claim every connection: ConnectionId {
