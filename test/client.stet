@@ -33,6 +33,14 @@ pub fn Player.read_until(edit self, wanted: Str) -> Frame {
   }
 }
 
+// Reads on until the player has this much of a snapshot.
+pub fn Player.download(edit self, size: Int) {
+  while @world.size < size {
+    part = @read_until("PART").body
+    @world.extend(part)
+  }
+}
+
 pub fn Player.send(edit self, line: Str) {
   @connection.send("{line}\n")
   @connection.flush()

@@ -1,5 +1,6 @@
 // Moves the largest match that the limits allow through the built relay: 64 players with 1,024
-// add-ons each, a 64 MiB snapshot, and everyone's whole share of inputs.
+// add-ons each, a 64 MiB snapshot, and everyone's whole share of inputs. It moves once by a loss,
+// and once by a handover.
 import net
 import ./client { Player, connect, number, with_relay }
 
@@ -36,7 +37,7 @@ fn fill_match(edit players: List<Player>, world: [u8]) -> Text {
 }
 
 // Expects the snapshot and then every input, in the order that `fill_match` sent them.
-fn restore(edit host: Player, world: [u8]) {
+fn restore(edit host: Player, world: [u8], term: Int) {
   count = number(host.read_until("RESTORE").words[2])
   if host.world != world { panic("the snapshot was changed") }
 
@@ -52,7 +53,17 @@ fn restore(edit host: Player, world: [u8]) {
   }
 
   if count != position { panic("the replay's size is wrong") }
-  host.send("READY 2")
+  host.send("READY {term}")
+}
+
+fn check_reports(edit players: List<Player>, term: Int) {
+  total = List.filled_by(player_count, at => input_count(at)).sum()
+  for at in 1..player_count {
+    if players[at].read_until("REPLAYED").words.join(" ")
+        != "REPLAYED {term} 1-{total} 1-{input_count(at)}" {
+      panic("a player was told the wrong replay")
+    }
+  }
 }
 
 fn move_largest_match(port: net.Port) {
@@ -66,15 +77,17 @@ fn move_largest_match(port: net.Port) {
 
   players[0].send("LEAVE")
   chosen = number(players[1].read_until("MOVING").words[2].trim_prefix("p"))
-  restore(edit players[chosen], world)
+  restore(edit players[chosen], world, 2)
+  check_reports(edit players, 2)
 
-  total = List.filled_by(player_count, at => input_count(at)).sum()
-  for at in 1..player_count {
-    if players[at].read_until("REPLAYED").words.join(" ")
-        != "REPLAYED 2 1-{total} 1-{input_count(at)}" {
-      panic("a player was told the wrong replay")
-    }
-  }
+  heir = if chosen == 63 { 62 } else { 63 }
+  players[heir].send("STUCK 2")
+  _ = players[chosen].read_until("SAVE")
+  players[chosen].send("HANDOVER 2 p{heir}")
+  players[heir].download(world.size)
+  players[heir].send("TAKE 2")
+  restore(edit players[heir], world, 3)
+  check_reports(edit players, 3)
 }
 
 fn main() { with_relay("2G", port => move_largest_match(port)) }

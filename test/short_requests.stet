@@ -41,7 +41,8 @@ fn time_requests(edit host: Player, request: fn(Int) -> Text) -> Duration {
   fastest
 }
 
-// These are the requests that rank the players again, apart from those whose pace is limited.
+// These are the requests that rank the players again or check an heir, apart from those whose pace
+// is limited.
 fn time_match(port: net.Port, add_on_count: Size, has_inputs: Bool) -> List<(Str, Duration)> {
   add_ons = List.filled_by(add_on_count, at => "add-on-{at}@".pad_end(60, '1'))
   var host = start_match(port, add_ons.join(" "), has_inputs)
@@ -50,8 +51,10 @@ fn time_match(port: net.Port, add_on_count: Size, has_inputs: Bool) -> List<(Str
     time_requests(edit host, at => if at % 2 == 0 { "USING 1" } else { "USING 1 {add_ons[0]}" })
 
   host.send("USING 1 {add_ons.join(" ")}")
+  handover = time_requests(edit host, at => "HANDOVER 1 p{at % 2}")
+  host.send("HANDOVER 1 -")
   snapshot = time_requests(edit host, at => "SNAPSHOT 1 {at + 1} 0")
-  [("RANKS", ranks), ("USING", using), ("SNAPSHOT", snapshot)]
+  [("RANKS", ranks), ("USING", using), ("HANDOVER", handover), ("SNAPSHOT", snapshot)]
 }
 
 fn main() {
