@@ -3,7 +3,8 @@
 A game relay for matches in which one player's computer runs the world. It carries everyone's
 traffic to and from that host, and keeps the host's latest snapshot and the inputs since. It also
 ranks the other players, and sends each snapshot to the best of them. When the host is lost, that
-successor restores the match, and each player is told what was replayed.
+successor restores the match, and each player is told what was replayed. A host can also hand the
+match to a player of its choice, and players can have a frozen host replaced.
 
     stet build
     tmp/main --listen 127.0.0.1:7777
@@ -63,6 +64,8 @@ newline. A client has to keep reading and answering pings, even while it uploads
 | `INPUT number size` ¶ | The reply is `ACK` with the player's latest number. A repeat is ignored, so resend when in doubt |
 | `HAVE add-on…` | Replaces the list of what the player has |
 | `RANKS` | The reply is `RANKS name…`, those who could take over, with the best first |
+| `TAKE term` | The heir agrees to a handover. It's `unknown` from anyone else, and `not_ready` until the heir has been sent all of the latest snapshot |
+| `STUCK term` | Has the host asked to save. There's no reply, or `unknown` if that isn't the term of a ready host |
 | `PONG id` | Answers each `PING id`. Those with the id 0 pace snapshots and inputs |
 | `LEAVE` | Gives up the seat |
 
@@ -73,6 +76,7 @@ newline. A client has to keep reading and answering pings, even while it uploads
 | `USING term add-on…` | These add-ons are now in play |
 | `SNAPSHOT term position size add-on…` | Begins a snapshot that has the inputs up to `position`, and needs these add-ons |
 | `PART term size` ¶ | The snapshot's next bytes. Once it's whole, it's checked, and the reply is `SAVED position` |
+| `HANDOVER term name` | Names an **heir** in place of any earlier one, or with `-` calls the handover off. It's `unknown` unless that's another connected player, and `add_ons` unless they have all that the snapshot needs and all that's in play |
 
 | The relay sends | |
 |-|-|
@@ -80,14 +84,16 @@ newline. A client has to keep reading and answering pings, even while it uploads
 | `PLAYER name here`, `away` or `gone` | Someone has connected, lost their connection or lost their seat |
 | `USING add-on…` | The add-ons in play |
 | `SUCCESSOR name` | Who is next in line, or `-` for nobody |
+| `HANDING term name` | Who the heir is, or `-` for nobody. A handover also ends with its term, without this line |
 | `WAITING add-on…` | Nobody can host until they have these. Inputs are still accepted |
 | `MOVING term name` | That player is restoring the match. Inputs are still accepted |
 | `HOST term name` | The match is running there |
 | `REPLAYED term positions numbers` | Follows `HOST`. All that was replayed, and your own part of it, each as `first-last` or `-` |
 | `STATE term size` ¶ | From the host |
-| `SNAPSHOT position size add-on…`, then `PART size` ¶ until it's whole | To the successor or a new host. Keep it. It replaces any earlier one, even an unfinished one |
+| `SNAPSHOT position size add-on…`, then `PART size` ¶ until it's whole | To the successor, the heir or a new host. Keep it, even while you host. It replaces any earlier one, even an unfinished one |
 | `RESTORE term count` | You're the host. Load the last snapshot, apply the next `count` inputs, and send `READY` |
 | `INPUT position name number size` ¶ | To the host |
+| `SAVE term` | To the host, after a `STUCK`. Save a snapshot, or lose the match |
 | `ERR COMMAND reason` | The request was refused. src/refusal.stet explains each reason |
 | `BYE reason` | The connection ends. The reason is a refusal, `shutdown`, or a dismissal from src/messages.stet |
 
@@ -103,6 +109,39 @@ second, and more wait their turn, along with all that it sends after them.
 
 A list has to fit in its line, so leave room for the longest one that will carry it, `RESUME`. The
 relay's own lines may be a few bytes over 64 KiB, since it passes lists on after other words.
+
+## Handing over
+The host runs the match while its heir downloads, for as long as that takes. Play only pauses from
+the `TAKE` to the `READY`. To keep that short:
+
+1. **Host:** save a snapshot, so that there's little to replay. After `SAVED`, send `HANDOVER`. The
+   successor is already being sent the snapshot, so it's the quickest heir.
+2. **Host:** keep running the match, but don't save again unless you're sent `SAVE`, since each
+   snapshot starts the heir's download again.
+3. **Heir:** once `HANDING` names you and you have a whole snapshot, load it in the background, and
+   then send `TAKE`. You aren't sent one that you already have. After `not_ready`, a newer one is on
+   its way, so try again when that's whole.
+4. **Heir:** on `RESTORE`, make sure that you loaded the last snapshot that you were sent. Apply the
+   replay, and send `READY`. The time limit is the same as after a loss.
+5. **Host:** at `MOVING`, stop hosting. You're now an ordinary player, and a snapshot that you hadn't
+   finished is discarded. If you mean to leave, wait for `HOST`, in case the match needs you back.
+
+The handover is called off if the heir's connection ends, or it comes to lack an add-on that the
+snapshot needs or that's in play. If the host is lost first, the ranking decides as usual.
+
+## A frozen host
+Send `STUCK` when the host is still `here` but its game seems to have stopped, such as when no state
+has come for several seconds in a game that always sends some. Don't send it while the match is
+moving, or just for lag, since it costs a healthy host a snapshot. Once is enough: the demand stands
+until a snapshot is saved or the term ends.
+
+The host has 30 seconds from the `SAVE`, and 30 afresh from each whole `SNAPSHOT` or `PART` that it
+sends for its term, even a refused one. Nothing else buys time, so on a slow link use small parts,
+and keep trying if you're refused. Out of time, it gets `BYE stalled`, up to a second late, and the
+match moves as after any loss. But it stays for as long as nobody else could take over.
+
+Answer `SAVE` from the game's own loop, and not from the thread that answers pings, or a frozen game
+will look healthy.
 
 ## The ranking
 Only players with every add-on that the snapshot needs are considered. Those who lack the fewest of
@@ -138,14 +177,14 @@ grouped here by the rules in NOTES.md.
    state, change the add-ons in play or upload a snapshot is refused, and does nothing, unless it's
    from the ready host of the current term.
 5. **Moving.** After every request, departure and beat, the match has a host and a successor if
-   anyone could be one. When they're chosen, nobody who has the snapshot's add-ons ranks above them,
-   by missing add-ons and then by the total above. A host stays until its own connection leaves the
-   match. A beat drops exactly those whose count of silent beats is too high, and a new host who is
-   out of time, and hands the match to none of them. A request puts nobody but its sender out of the
-   match, though what it queues may leave another too far behind. Nobody is dropped for that unless
-   its outbox overflowed, or holds more than 1 MiB while the match is over the quota. Keeping those
-   counts and times, measuring links, adding up the total and following the add-ons in play are only
-   tested.
+   anyone could be one. Except in a handover, nobody who has the snapshot's add-ons ranks above them
+   when they're chosen, by missing add-ons and then by the total above. A host stays until its own
+   connection leaves the match or its heir takes over. A beat drops exactly those whose count of
+   silent beats is too high, a new host who is out of time, and a frozen host as in 10, and hands
+   the match to none of them. A request puts nobody but its sender out of the match, though what it
+   queues may leave another too far behind. Nobody is dropped for that unless its outbox overflowed,
+   or holds more than 1 MiB while the match is over the quota. Keeping those counts and the time to
+   restore, measuring links, adding up the total and following the add-ons in play are only tested.
 6. **The report.** A `REPLAYED` has the bounds of the current host's replay, and its numbers cover
    one of the player's inputs exactly if that's in the replay. That everyone is sent one is only
    tested.
@@ -156,20 +195,36 @@ grouped here by the rules in NOTES.md.
    player's request changes no other match, though it may use up a quota that they share. That each
    new match and seat gets a random secret of its own, and how long a seat is held, are only tested.
    Nothing checks how long a refusal takes.
+8. **The heir.** A player only becomes the heir when the ready host names it, and only for that
+   term. The heir always has, by its own account, every add-on that the snapshot needs or that's in
+   play. A `TAKE` is accepted exactly if it's from that term's heir, and its outbox has been given
+   all of the latest snapshot. A refused `HANDOVER` or `TAKE` changes nothing, and naming an heir
+   doesn't change the successor. That a valid `HANDOVER` is accepted and then stands, that the heir
+   is sent the snapshot, the reason for each refusal and the `HANDING` lines are only tested.
+9. **After a handover.** The heir begins a new term, and all of 2, 4 and 6 holds for it as after a
+   loss, even on a connection that has hosted before. The former host keeps its seat and its
+   connection, isn't the host, and is given no more inputs unless it's chosen again. Discarding its
+   unfinished snapshot is only tested.
+10. **A frozen host.** A demand only begins with a `STUCK` for a ready host's term, and that host is
+    then sent `SAVE`. Its deadline is 30 seconds after that, or after the host's latest `SNAPSHOT` or
+    `PART` for its term, accepted or not. It ends exactly when a snapshot is saved or the term ends.
+    A beat drops the host for it exactly if the deadline has come and another player who outlasts
+    that beat has the snapshot's add-ons. That beats come each second is only tested.
 
 No index or sum in the relay's own code can fail, apart from counters that would have to pass 2^56.
 
 **Also only tested:** cutting what arrives into frames and words, writing each message as bytes,
 moving an outbox's bytes to the socket, the other messages, and the other limits. The tests include
 random matches that are compared with a plain record, the whole server on a simulated network with
-players who race, and floods of requests. On the built program, they move the largest allowed match,
-time its short requests and check that saved inputs are freed. No test runs the relay short of
-memory.
+players who race, and floods of requests. On the built program, they move the largest allowed match
+by a loss and by a handover, time its short requests and check that saved inputs are freed. No test
+runs the relay short of memory.
 
 ## The code
 src/talk.stet reads each connection, with protocol.stet, and passes its requests through relay.stet
 to a match, whose memory quota.stet counts. room.stet is one match's seats and connections, and its
-parts are succession.stet, hosting.stet and heartbeat.stet. What they send is written by
-messages.stet, and waits in an outbox. game.stet decides who hosts, journal.stet keeps the snapshot
-and the inputs since, and transfer.stet carries snapshots. Each rule's claims are under the types
-`Room`, `Game`, `Journal` and `Outbox`, or at the top of the function that's responsible.
+parts are succession.stet, hosting.stet, handover.stet, watchdog.stet and heartbeat.stet. What they
+send is written by messages.stet, and waits in an outbox. game.stet decides who hosts, journal.stet
+keeps the snapshot and the inputs since, and transfer.stet carries snapshots. Each rule's claims are
+under the types `Room`, `Game`, `Journal` and `Outbox`, or at the top of the function that's
+responsible.
