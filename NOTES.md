@@ -36,8 +36,8 @@
 - A player counts as having been sent a snapshot once the relay has queued the last part. A
   connection isn't sent the same snapshot twice, even if it has hosted in between.
 - A `HANDOVER` whose name couldn't be anyone's is malformed, as such a `SEND` is.
-- A host may send `STUCK` about itself. Any snapshot that's saved meets the demand, even one that was
-  begun before it, or that has no new inputs.
+- A host may send `STUCK` about itself. Any snapshot that's saved meets the demand, even one that
+  was begun before it, or that has no new inputs.
 - A frozen host is replaced if anyone else has the snapshot's add-ons, even as a last resort. While
   nobody has, a late `SNAPSHOT` or `PART` still gives it 30 seconds afresh.
 - A chosen host has 30 seconds to send `READY`, and one more for each 128 KiB of snapshot and

@@ -206,10 +206,10 @@ grouped here by the rules in NOTES.md.
    connection, isn't the host, and is given no more inputs unless it's chosen again. Discarding its
    unfinished snapshot is only tested.
 10. **A frozen host.** A demand only begins with a `STUCK` for a ready host's term, and that host is
-    then sent `SAVE`. Its deadline is 30 seconds after that, or after the host's latest `SNAPSHOT` or
-    `PART` for its term, accepted or not. It ends exactly when a snapshot is saved or the term ends.
-    A beat drops the host for it exactly if the deadline has come and another player who outlasts
-    that beat has the snapshot's add-ons. That beats come each second is only tested.
+    then sent `SAVE`. Its deadline is 30 seconds after that, or after the host's latest `SNAPSHOT`
+    or `PART` for its term, accepted or not. It ends exactly when a snapshot is saved or the term
+    ends. A beat drops the host for it exactly if the deadline has come and another player who
+    outlasts that beat has the snapshot's add-ons. That beats come each second is only tested.
 
 No index or sum in the relay's own code can fail, apart from counters that would have to pass 2^56.
 
