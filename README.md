@@ -123,7 +123,7 @@ the `TAKE` to the `READY`. To keep that short:
    its way, so try again when that's whole.
 4. **Heir:** on `RESTORE`, make sure that you loaded the last snapshot that you were sent. Apply the
    replay, and send `READY`. The time limit is the same as after a loss.
-5. **Host:** at `MOVING`, stop hosting. You're now an ordinary player, and a snapshot that you hadn't
+5. **Host:** at `MOVING`, stop hosting. You're an ordinary player, and a snapshot that you hadn't
    finished is discarded. If you mean to leave, wait for `HOST`, in case the match needs you back.
 
 The handover is called off if the heir's connection ends, or it comes to lack an add-on that the
