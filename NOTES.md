@@ -1,10 +1,10 @@
 # Notes
 
 ## Open questions about the spec
-- **Should a `PART` that's still arriving buy time after a `STUCK`?** It only does once it's whole,
-  since nothing but a `SNAPSHOT` or a `PART` may. So a host that takes over 30 seconds to send one
-  part loses the match, though it never stopped sending. With the largest parts, that's a link of
-  about 2 KiB a second. The alternative is to count each byte of a `PART`.
+- **Should a preferred player rank first even without an add-on that the snapshot needs?** The
+  ticket says "whatever the ranking would otherwise say", but rule 1 below has to hold. So such a
+  player is passed over and left out of `RANKS`. The `PREFER` isn't refused, and applies whenever
+  the player has those add-ons.
 
 ## Rules that must always hold
 1. Whoever takes over my match, or is next in line to, has every add-on that its snapshot needs.
@@ -19,13 +19,21 @@
 9. From the moment of a handover, the former host can't act as host unless it's chosen again, and
    every input since the snapshot reaches the new host exactly once, in order.
 10. A host who keeps sending a snapshot, or has saved one since it was asked, never loses the match
-    to `STUCK`.
+    to `STUCK`. It keeps sending if a whole `SNAPSHOT` or `PART` arrives at least every 30 seconds.
+11. Only the ready host of the current term can prefer a player, and its preference never carries
+    into a later term or to a newcomer who takes the same name.
+12. Preferring a player never takes the match from its host.
 
 ## Other rules that a player would notice
 - A host keeps its place until its connection ends or its heir takes over, however much better
   someone else ranks.
-- As a last resort, a player may host without an add-on that's in play, if the snapshot doesn't need
-  it. Inputs made with the lost add-on are still replayed.
+- As a last resort, or if it's preferred, a player may host without an add-on that's in play, if the
+  snapshot doesn't need it. Inputs made with the lost add-on are still replayed.
+- A preferred player ranks first even if it has stopped answering pings, until it's disconnected.
+- The successor's 25 ms go to a preferred successor too, and not to the player whom it displaced. So
+  when a preference ends, that player doesn't always get its place back.
+- The `SUCCESSOR` line that follows a `PREFER` counts toward how far behind a player is, like any
+  other line. A host who doesn't read is still dropped for that.
 - If nobody has the snapshot's add-ons, the match waits. It never falls back to an older snapshot.
 - "Exactly once" means once for each restore. If a new host is lost or hands over before it saves a
   snapshot, the next one gets the same inputs.
@@ -35,7 +43,7 @@
   names, and nobody can remove it.
 - A player counts as having been sent a snapshot once the relay has queued the last part. A
   connection isn't sent the same snapshot twice, even if it has hosted in between.
-- A `HANDOVER` whose name couldn't be anyone's is malformed, as such a `SEND` is.
+- A `HANDOVER` or `PREFER` whose name couldn't be anyone's is malformed, as such a `SEND` is.
 - A host may send `STUCK` about itself. Any snapshot that's saved meets the demand, even one that
   was begun before it, or that has no new inputs.
 - A frozen host is replaced if anyone else has the snapshot's add-ons, even as a last resort. While
@@ -68,7 +76,7 @@
   than the saved one, or if it has every input and is no larger than all that it replaces. So
   while those arrive, an address may hold up to twice its quota.
 - Over the quota, `RANKS` is refused too, and a player who falls 1 MiB behind is dropped.
-  `HANDOVER`, `TAKE` and `STUCK` are never refused as `full`.
+  `HANDOVER`, `TAKE`, `STUCK` and `PREFER` are never refused as `full`.
 - The quota doesn't follow the relay's memory. On a small machine one address can run the relay
   short, and every match is then refused inputs and snapshots, even those that would free some.
 - The quota counts snapshots, even unfinished ones, the inputs since, and all that's waiting to be
