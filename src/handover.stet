@@ -71,6 +71,7 @@ fn Room.take_over(edit self, connection: ConnectionId, term: Int, now: Monotonic
 
   @game.take_over(connection)
   @save_deadline = none
+  @preferred = none
   @restore_deadline = deadline_to_restore(@game.journal, now)
   @settle(now)
 }

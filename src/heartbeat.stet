@@ -69,10 +69,11 @@ pub fn Room.beat(edit self, max_silent_beats: Int, now: MonotonicTime) {
 }
 
 fn Room.free_lapsed_seats(edit self, now: MonotonicTime) {
-  claim identical(self, Room { ..old self, seats: @seats, peers: @peers })
+  claim identical(self, Room { ..old self, seats: @seats, peers: @peers, preferred: @preferred })
 
   for name in @seats.filter((_, seat) => seat.has_lapsed(now)).keys() {
     @seats.swap_remove(name)
+    if @preferred == name { @preferred = none }
     @tell_everyone(:player(name, :gone))
   }
 }

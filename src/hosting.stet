@@ -148,6 +148,7 @@ fn Room.act_as_host(
     }
     :part(body) => @upload(connection, @take_upload(connection) else fail Refusal.stray, body, now)
     :hand_over(name) => @name_heir(connection, name)
+    :prefer(name) => @prefer(connection, name, now)
   }
 }
 

@@ -23,13 +23,14 @@ pub type Request =
   | as_host(term: Int, action: HostAction)
 
 // What only the host may do. With no receiver, `send` is for all the other players. With no
-// heir, `hand_over` calls the handover off.
+// heir, `hand_over` calls the handover off. With no player, `prefer` prefers nobody.
 pub type HostAction =
   | send(receiver: Name?, body: List<u8>)
   | using(Set<AddOn>)
   | snapshot(through: Size, size: SnapshotSize, needs: Set<AddOn>)
   | part(body: List<u8>)
   | hand_over(heir: Name?)
+  | prefer(player: Name?)
 
 // The request's first word.
 pub fn Request.command(self) -> Literal {
@@ -47,6 +48,7 @@ pub fn Request.command(self) -> Literal {
     :as_host(_, :snapshot(_, _, _)) => "SNAPSHOT"
     :as_host(_, :part(_)) => "PART"
     :as_host(_, :hand_over(_)) => "HANDOVER"
+    :as_host(_, :prefer(_)) => "PREFER"
   }
 }
 
@@ -116,6 +118,8 @@ fn parse_line(words: [Str]) -> Request? {
     }
     ["HANDOVER", term, "-"] => :as_host(try parse_number(term), :hand_over(none))
     ["HANDOVER", term, name] => :as_host(try parse_number(term), :hand_over(try Name.of(name)))
+    ["PREFER", term, "-"] => :as_host(try parse_number(term), :prefer(none))
+    ["PREFER", term, name] => :as_host(try parse_number(term), :prefer(try Name.of(name)))
     else => none
   }
 }

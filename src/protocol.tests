@@ -25,6 +25,10 @@ test "a bad frame is refused" {
     "HANDOVER 1\n",
     "HANDOVER 1 a*n\n",
     "HANDOVER 1 bob cat\n",
+    "PREFER 1\n",
+    "PREFER cat\n",
+    "PREFER 1 a*n\n",
+    "PREFER 1 bob cat\n",
     "CREATE ann\n",
   )
   expect parse_frame(frame) == :malformed
@@ -63,6 +67,7 @@ fn written(request: Request) -> List<u8> {
       concat(["SNAPSHOT {term} {through} {size}{listed(needs)}\n"])
     :as_host(term, :part(body)) => concat(["PART {term} {body.size}\n", body, "\n"])
     :as_host(term, :hand_over(heir)) => concat(["HANDOVER {term} {heir else "-"}\n"])
+    :as_host(term, :prefer(player)) => concat(["PREFER {term} {player else "-"}\n"])
   }
 }
 
@@ -94,6 +99,8 @@ test "each request is read as it was written" (
     :as_host(term, :part(body)),
     :as_host(term, :hand_over(none)),
     :as_host(term, :hand_over("Bob_2")),
+    :as_host(term, :prefer(none)),
+    :as_host(term, :prefer("Bob_2")),
   ]
 
   for request in requests {

@@ -12,6 +12,7 @@ const successor_credit = 25ms
 
 pub data Candidate {
   connection: ConnectionId,
+  is_preferred: Bool,    // by the host
   missing_add_ons: Int,  // how many of those in play it lacks
   delay: Duration,
   connected_for: Duration,
@@ -27,6 +28,7 @@ fn Candidate.handicap(self) -> Duration {
 }
 
 pub spec fn Candidate.outranks(self, other: Candidate) -> Bool {
+  if @is_preferred != other.is_preferred { return @is_preferred }
   @missing_add_ons < other.missing_add_ons
     or (@missing_add_ons == other.missing_add_ons and @handicap() < other.handicap())
 }
@@ -35,14 +37,21 @@ pub spec fn Candidate.outranks(self, other: Candidate) -> Bool {
 pub fn rank(candidates: [Candidate]) -> List<Candidate> {
   claim is_permutation(result, candidates)
 
-  // No link is good enough to make up for an add-on that the match would lose.
+  // The host's preference comes first. After that, no link is good enough to make up for an add-on
+  // that the match would lose.
   claim every later in 0..result.size {
     every earlier in 0..later {
-      result[earlier].missing_add_ons < result[later].missing_add_ons
-        or (result[earlier].missing_add_ons == result[later].missing_add_ons
-          and result[earlier].handicap() <= result[later].handicap())
+      if result[earlier].is_preferred != result[later].is_preferred {
+        result[earlier].is_preferred
+      } else {
+        result[earlier].missing_add_ons < result[later].missing_add_ons
+          or (result[earlier].missing_add_ons == result[later].missing_add_ons
+            and result[earlier].handicap() <= result[later].handicap())
+      }
     }
   }
 
-  candidates.sorted_by(one => (one.missing_add_ons, one.handicap(), one.connection))
+  candidates.sorted_by(
+    one => (not one.is_preferred, one.missing_add_ons, one.handicap(), one.connection)
+  )
 }

@@ -1,5 +1,6 @@
 const settled = Candidate {
   connection: 1,
+  is_preferred: false,
   missing_add_ons: 0,
   delay: 80ms,
   connected_for: 10m,
@@ -25,6 +26,17 @@ test "the add-ons in play count for more than any link" {
     delay: 0ms,
     missing_add_ons: 1,
     is_successor: true,
+  })
+}
+
+test "the host's preference counts for more than everything else" {
+  expect beats_settled(Candidate {
+    ..rival,
+    is_preferred: true,
+    missing_add_ons: 1024,
+    delay: 10m,
+    connected_for: 0s,
+    drops: 1000,
   })
 }
 

@@ -1,5 +1,5 @@
 // One match as its players see it: their seats, their connections, and what each is told.
-part handover, heartbeat, hosting, succession, watchdog
+part handover, heartbeat, hosting, preference, succession, watchdog
 
 import tasks
 import server/config
@@ -45,6 +45,7 @@ pub type Room {
   peers: Map<ConnectionId, Peer> = Map(),
   restore_deadline: MonotonicTime = MonotonicTime.distant_future(),
   save_deadline: MonotonicTime? = none,  // This is set while a demand to save stands.
+  preferred: Name? = none,               // the seat that the host wants to come next
   pub is_over_quota: Bool = false,       // If so, it takes no more data.
 
   // The last bytes for each dismissed connection, until its task collects them.
@@ -297,6 +298,7 @@ fn Room.remove(edit self, connection: ConnectionId, reason: Dismissal, now: Mono
 
   if reason is :left {
     @seats.swap_remove(peer.name)
+    if @preferred == peer.name { @preferred = none }
     @tell_everyone(:player(peer.name, :gone))
   } else if edit @seats.get(peer.name) is some(seat) {
     seat.whereabouts = :away(now)

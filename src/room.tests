@@ -768,6 +768,114 @@ test "an heir who is still downloading when the host is lost has no claim to the
     == "PLAYER ann away\nMOVING 2 bob\nSUCCESSOR cy\nERR TAKE unknown\n"
 }
 
+// ## Preferring a player
+
+test "a preferred player ranks first even without an add-on that's in play, and the rest as usual" {
+  var play = running_match()
+  play.join("dan", "trains")
+  _ = play.send("ann", "USING 1 trains boats\n")
+  expect play.send("ann", "RANKS\nPREFER 1 dan\nRANKS\n")
+    == "RANKS cat bob dan\nSUCCESSOR dan\nRANKS dan cat bob\n"
+
+  play.lose("ann", each(Loss.all))
+  expect play.room.status() == :moving(2, "dan") and play.room.preferred is none
+}
+
+test "a preferred player is passed over for as long as it lacks an add-on that the snapshot needs" {
+  var play = running_match()
+  play.join("dan", "")
+  play.discard_output()
+  expect play.send("ann", "PREFER 1 dan\nRANKS\n") == "RANKS bob cat\n"
+  expect play.send("dan", "HAVE trains\n") == "SUCCESSOR dan\nSNAPSHOT 0 0 trains\n"
+
+  _ = play.send("ann", "SNAPSHOT 1 0 0 boats\n")
+  expect play.receive("dan") == "SUCCESSOR cat\n"
+  expect play.send("dan", "HAVE boats\nHAVE\n")
+    == "SUCCESSOR dan\nSNAPSHOT 0 0 boats\nSUCCESSOR cat\n"
+  play.hang_up("ann")
+  expect play.room.status() == :moving(2, "cat")
+}
+
+test "a refused PREFER leaves the preference, and the snapshot that's being sent, as they were" {
+  var play = running_match()
+  play.join("eve", "trains")
+  _ = play.send("eve", "LEAVE\n")
+  _ = play.send("ann", "PREFER 1 cat\nSNAPSHOT 1 0 1 trains\n")
+  play.discard_output()
+
+  (sender, words, reason) = each(
+    ("bob", "1 zed", "not_host"),
+    ("cat", "1 -", "not_host"),
+    ("ann", "0 -", "not_host"),
+    ("ann", "2 zed", "not_host"),
+    ("ann", "1 ann", "unknown"),
+    ("ann", "1 eve", "unknown"),
+    ("ann", "1 Bob", "unknown"),
+  )
+  expect play.send(sender, "PREFER {words}\n") == "ERR PREFER {reason}\n"
+  expect play.send("ann", "PART 1 1\nx\nRANKS\n") == "SAVED 0\nRANKS cat bob\n"
+}
+
+test "a host can't prefer anyone before it's ready" {
+  var play = running_match()
+  play.hang_up("ann")
+  expect play.send("bob", "PREFER 2 {each("cat", "zed", "-")}\n")
+    .ends_with("ERR PREFER not_ready\n")
+}
+
+test "a preference outlasts its player's connection, but not its seat" {
+  var play = running_match()
+  _ = play.send("ann", "PREFER 1 cat\n")
+  loss = each(Loss.all)
+  play.lose("cat", loss)
+  has_lapsed = each(false, true) and loss is :hang_up | :silence
+  play.room.beat(600, play.now + if has_lapsed { 5m } else { 5m - 1ms })
+
+  has_seat = loss is not :leave and not has_lapsed
+  if has_seat { play.resume("cat", "trains") } else { play.join("cat", "trains") }
+  expect play.send("ann", "RANKS\n").ends_with(if has_seat { " cat bob\n" } else { " bob cat\n" })
+}
+
+test "a preference outlasts other players' seats" {
+  var play = running_match()
+  for name in ["dan", "eve"] { play.join("{name}", "trains") }
+  _ = play.send("ann", "PREFER 1 cat\n")
+  _ = play.send("dan", "LEAVE\n")
+  play.hang_up("eve")
+  play.beat_after(5m)
+  expect play.send("ann", "RANKS\n").ends_with("PLAYER eve gone\nRANKS cat bob\n")
+}
+
+test "a preference for a player who is away ends with its term, even if the same host is chosen" {
+  var play = running_match()
+  play.hang_up("cat")
+  _ = play.send("ann", "PREFER 1 cat\n")
+  _ = play.send("bob", "HAVE\n")
+  if each(false, true) {
+    play.hang_up("ann")
+    expect play.room.status() == :waiting
+  }
+
+  play.resume("ann", "trains")
+  _ = play.send("bob", "HAVE trains\n")
+  play.resume("cat", "trains")
+  expect play.send("ann", "READY 2\nRANKS\n").ends_with("RANKS bob cat\n")
+}
+
+test "a preference ends when the match begins to wait" {
+  var play = running_match()
+  _ = play.send("cat", "HAVE trains\n")
+  _ = play.send("ann", "PREFER 1 cat\nSNAPSHOT 1 0 0 boats\nLEAVE\n")
+  expect play.room.status() == :waiting and play.room.preferred is none
+}
+
+test "a match doesn't go to a preferred player who is dropped in the same beat as the host" {
+  var play = running_match()
+  _ = play.send("ann", "PREFER 1 cat\n")
+  for _ in 0..6 { play.ping([("bob", 10ms)]) }
+  expect play.room.status() == :moving(2, "bob")
+}
+
 // ## A frozen host
 
 // Gives the match a beat after that long, in which nobody counts as silent.
@@ -827,6 +935,7 @@ test "nothing else buys the host time" {
     ("ann", "SNAPSHOT 2 0 0\nPART 0 0\n\n"),
     ("ann", "SEND 1 * 0\n\nUSING 1\nREADY 1\nINPUT 1 0\n\nHAVE trains\nRANKS\nPONG 0\nSTUCK 1\n"),
     ("ann", "HANDOVER 1 cat\n"),
+    ("ann", "PREFER 1 bob\n"),
     ("cat", "SNAPSHOT 1 0 0\nPART 1 0\n\nSTUCK 1\n"),
   )
   _ = play.send(sender, frames)
@@ -888,6 +997,13 @@ test "a match that's over its quota can still be asked to save, and handed over"
   play.room.is_over_quota = true
   expect play.send("ann", "STUCK 1\nHANDOVER 1 cat\n") == "SAVE 1\nHANDING 1 cat\n"
   expect play.send("cat", "TAKE 1\n").ends_with("MOVING 2 cat\nRESTORE 2 0\n")
+}
+
+test "over the quota, a host can still prefer a player" {
+  var play = running_match()
+  play.room.is_over_quota = true
+  expect play.send("ann", "PREFER 1 cat\n") == "SUCCESSOR cat\n"
+  expect play.receive("cat") == "SUCCESSOR cat\nSNAPSHOT 0 0 trains\n"
 }
 
 test "over the quota, a short request can't have much more queued in reply" {

@@ -40,7 +40,11 @@ fn Room.settle(edit self, now: MonotonicTime) {
 
   had_host = @game.host is not none
   @game.choose(@ranked(now))
-  if not had_host { @restore_deadline = deadline_to_restore(@game.journal, now) }
+  if not had_host {
+    @restore_deadline = deadline_to_restore(@game.journal, now)
+    @preferred = none  // It outlasts a lost host just long enough to choose the next.
+  }
+
   @announce()
   @feed()
 }
@@ -67,6 +71,7 @@ fn Room.candidate(self, connection: ConnectionId, peer: Peer, now: MonotonicTime
 
   Candidate {
     connection,
+    is_preferred: @preferred == peer.name,
     missing_add_ons: @game.missing_add_ons(connection),
     delay: peer.link.delay(now),
     connected_for: now - peer.connected_at,
