@@ -515,6 +515,22 @@ test "a host who is slow to save when it's asked keeps the match, and can be ask
   })
 }
 
+test "a PART that's still arriving buys the host no time" {
+  with_server(() => {
+    start_trains_match(["bob trains"])
+    asked_at = checkpoint().at
+    _ = send("ann", "SNAPSHOT 1 0 100 trains\nSTUCK 1\nPART 1 100\n")
+    while checkpoint().at - asked_at < 28_500 {
+      wait(1s)
+      _ = write_bytes("ann", "x", 0s)
+      expect receive("bob") == ""
+    }
+
+    expect listen("bob", 3s) == "PLAYER ann away\nMOVING 2 bob\nSUCCESSOR -\nRESTORE 2 0\n"
+    expect write_bytes("ann", "", 20ms).bytes().ends_with("BYE stalled\n")
+  })
+}
+
 test "a frozen host stays until someone else could take over" {
   with_server(() => {
     start_trains_match(["di"])
@@ -549,6 +565,25 @@ test "if a TAKE races with inputs and a change of heir, one heir gets the match 
 
     (_, since_moving) = (replies[0] + receive("ann")).cut_text("MOVING 2 ")
     expect since_moving?.contains("INPUT") == false
+  })
+}
+
+test "if a PREFER races with a TAKE, the heir gets the match and the preference ends" {
+  with_server(() => {
+    start_trains_match(["bob trains", "cy trains", "di"])
+    _ = send("ann", "HAVE trains boats\n")
+    _ = send("bob", "HAVE trains boats\n")
+    _ = send("ann", "USING 1 boats\nHANDOVER 1 bob\n")
+    replies = simulate(only: [], () => tasks.map(trio, name => match name {
+      "ann" => send_in_race(name, "PREFER 1 di\n")
+      "bob" => send_in_race(name, "TAKE 1\n")
+      else => send_in_race(name, "PREFER 1 di\nPREFER 2 di\n")
+    }))
+
+    expect replies[1].contains("RESTORE 2 0\n") and replies[2].count("ERR PREFER not_host\n") == 2
+
+    // Only Ann has boats too, so nothing but a preference could put Di ahead of her.
+    expect send("di", "HAVE trains\nRANKS\n").contains("RANKS ann ")
   })
 }
 

@@ -876,6 +876,103 @@ test "a match doesn't go to a preferred player who is dropped in the same beat a
   expect play.room.status() == :moving(2, "bob")
 }
 
+// ## Whole preferences
+
+const uneven_links: [(Str, Duration)] = [("ann", 20ms), ("bob", 20ms), ("cy", 400ms)]
+
+// Ann hosts, and Bob is the successor because Cy's link is slow.
+fn uneven_match() -> Play fails Refusal {
+  var play = trains_match()
+  for _ in 0..3 { play.ping(uneven_links) }
+  play
+}
+
+fn Play.expect_all_told(edit self, names: [Str], lines: Str) {
+  for name in names { expect @receive(name) == lines }
+}
+
+test "a preferred player is the successor and is sent the snapshot, until nobody is preferred" {
+  var play = uneven_match()
+  _ = play.send("ann", "SNAPSHOT 1 0 5 trains\nPART 1 5\nworld\n")
+  play.discard_output()
+  expect play.send("ann", "PREFER 1 cy\n") == "SUCCESSOR cy\n"
+  expect play.receive("bob") == "SUCCESSOR cy\n"
+  expect play.receive("cy") == "SUCCESSOR cy\nSNAPSHOT 0 5 trains\nPART 5\nworld\n"
+  expect play.send("ann", "PREFER 1 cy\n") == ""
+  play.expect_all_told(["bob", "cy"], "")
+
+  for _ in 0..10 { play.ping(uneven_links) }
+  expect play.send("ann", "RANKS\n") == "RANKS cy bob\n" and play.room.status() == :hosted(1, "ann")
+  expect play.send("ann", "PREFER 1 -\n") == "SUCCESSOR bob\n"
+  play.expect_all_told(["bob", "cy"], "SUCCESSOR bob\n")
+}
+
+test "a preferred player takes over when the host is lost, and gets the replay" {
+  var play = uneven_match()
+  _ = play.send("ann", "PREFER 1 cy\n")
+  _ = play.send("bob", "INPUT 1 1\na\n")
+  play.discard_output()
+
+  play.hang_up("ann")
+  moved = "PLAYER ann away\nMOVING 2 cy\nSUCCESSOR bob\n"
+  expect play.receive("bob") == moved
+  expect play.receive("cy") == "{moved}RESTORE 2 1\nINPUT 1 bob 1 1\na\n"
+  _ = play.send("cy", "READY 2\n")
+  expect play.receive("bob") == "HOST 2 cy\nREPLAYED 2 1-1 1-1\n"
+}
+
+test "a preference waits for a player who is away, and doesn't pass to a newcomer with its name" {
+  var play = uneven_match()
+  play.hang_up("cy")
+  expect play.send("ann", "PREFER 1 cy\n") == "PLAYER cy away\n"
+  expect play.receive("bob") == "PLAYER cy away\n"
+
+  play.resume("cy", "trains")
+  play.expect_all_told(["ann", "bob"], "PLAYER cy here\nSUCCESSOR cy\n")
+  expect play.send("cy", "LEAVE\n").ends_with("SUCCESSOR cy\nSNAPSHOT 0 0 trains\nBYE left\n")
+  play.expect_all_told(["ann", "bob"], "PLAYER cy gone\nSUCCESSOR bob\n")
+
+  play.join("cy", "trains")
+  play.expect_all_told(["ann", "bob"], "PLAYER cy here\n")
+  for _ in 0..3 { play.ping(uneven_links) }
+  expect play.send("ann", "RANKS\n") == "RANKS bob cy\n"
+}
+
+test "a preference outlasts refusals, and gives way to the host's next one" {
+  var play = uneven_match()
+  _ = play.send("ann", "PREFER 1 cy\n")
+  play.discard_output()
+  expect play.send("bob", "PREFER 1 bob\n") == "ERR PREFER not_host\n"
+  expect play.send("ann", "PREFER 2 bob\nPREFER 1 ann\nPREFER 1 zed\nRANKS\n")
+    == "ERR PREFER not_host\nERR PREFER unknown\nERR PREFER unknown\nRANKS cy bob\n"
+
+  expect play.send("ann", "PREFER 1 bob\n") == "SUCCESSOR bob\n"
+  play.expect_all_told(["bob", "cy"], "SUCCESSOR bob\n")
+}
+
+test "a preference neither names an heir nor stops one, and ends with the handover" {
+  var play = uneven_match()
+  told = "HANDING 1 bob\nSUCCESSOR cy\n"
+  expect play.send("ann", "HANDOVER 1 bob\nPREFER 1 cy\n") == told and play.receive("bob") == told
+  expect play.send("cy", "TAKE 1\n") == "{told}SNAPSHOT 0 0 trains\nERR TAKE unknown\n"
+
+  moved = "MOVING 2 bob\nSUCCESSOR ann\n"
+  expect play.send("bob", "TAKE 1\nPREFER 2 cy\n") == "{moved}RESTORE 2 0\nERR PREFER not_ready\n"
+  play.expect_all_told(["ann", "cy"], moved)
+}
+
+test "a frozen host is replaced by the player whom it preferred" {
+  var play = uneven_match()
+  _ = play.send("ann", "PREFER 1 cy\n")
+  _ = play.send("bob", "STUCK 1\n")
+  for _ in 0..30 { play.ping(uneven_links) }
+  expect play.room.status() == :hosted(1, "ann")
+
+  play.room.beat(5, play.now)
+  expect play.receive("ann").ends_with("BYE stalled\n")
+  for name in ["bob", "cy"] { expect play.receive(name).contains("MOVING 2 cy\n") }
+}
+
 // ## A frozen host
 
 // Gives the match a beat after that long, in which nobody counts as silent.
