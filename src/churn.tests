@@ -25,6 +25,7 @@ data Client {
   snapshot: Text = "",
   snapshot_number: Int = -1,  // how many had been saved when that one began to arrive
   running_term: Int? = none,  // the term of the last HOST, unless that has since ended
+  successor: Text = "-",
   heir: Text = "-",
   is_hosting: Bool = false,
   term: Int = 0,  // the term that it was told to restore
@@ -39,6 +40,7 @@ data Trial {
   players: List<Player> = [Player { name: "a" }, Player { name: "b" }, Player { name: "c" }],
   add_ons: List<Text> = ["trains", "boats"],  // all that there are
   replaces_hosts: Bool = false,               // whether they use HANDOVER, TAKE and STUCK
+  prefers_players: Bool = false,              // whether they use PREFER
 
   // The plain record. An input is written as `name:number`.
   accepted: List<Text> = [],
@@ -57,6 +59,8 @@ data Trial {
   save_by: MonotonicTime? = none,
   handovers: Int = 0,
   frozen_hosts: Int = 0,
+  preferred: Text? = none,
+  preferred_hosts: Int = 0,
 
   // What the record says of this step: whose TAKE counts, and whether a beat found the host late.
   taker: (Text, ConnectionId)? = none,
@@ -111,6 +115,7 @@ fn Trial.act(edit self, edit player: Player) {
     2 => {
       @send(connection, "LEAVE\n")
       player.has_seat = false
+      if @preferred == player.name { @preferred = none }
     }
     3 => {
       player.add_ons = @some_add_ons(copy @add_ons)
@@ -215,6 +220,28 @@ fn Trial.try_to_replace_host(edit self, players: [Player]) {
   }
 }
 
+// The host usually sends this, but anyone may try, with an old term, and for any name or none.
+fn Trial.try_to_prefer(edit self, players: [Player]) {
+  anyone = players[@rng.below(players.size)]
+  sender = if @rng.below(4) == 0 {
+    anyone
+  } else {
+    players.first_where(one => @is_chosen(one)) else anyone
+  }
+
+  client = sender.online else return
+  term = if @rng.below(6) > 0 { @term } else { @term - 1 }
+  named = players.get(@rng.below(players.size + 1))
+  if term == @term == @ready_term and @is_chosen(sender) {
+    match named {
+      none => @preferred = none
+      some(player) => if player.has_seat and player.name != sender.name { @preferred = player.name }
+    }
+  }
+
+  @send(client.connection, "PREFER {term} {named?.name else "-"}\n")
+}
+
 fn Trial.beat(edit self, after: Duration) {
   @now += after
   @room.beat(3, @now)
@@ -296,7 +323,10 @@ fn Trial.hear(edit self, edit player: Player, words: [Str], body: Str) {
       @frozen_hosts += 1
     }
     ["STATE", term, _] => expect number(term) == @term and @chosen?.0 == body
-    ["SUCCESSOR", name] if name == player.name => expect @is_equipped(player.add_ons)
+    ["SUCCESSOR", name] => {
+      if name == player.name { expect @is_equipped(player.add_ons) }
+      client.successor = name
+    }
     else => {}
   }
 }
@@ -339,11 +369,42 @@ fn Trial.check_replacement(
   (@taker, @was_overdue) = (none, false)
 }
 
+fn Trial.count_missing(self, player: Player) -> Int {
+  @in_play.count(add_on => not player.add_ons.has(add_on))
+}
+
+// `term` is as it was when this step began.
+fn Trial.check_preference(edit self, players: [Player], term: Int) {
+  able = players.filter(player => player.online is not none and @is_equipped(player.add_ons))
+  if @term != term and @taker is none and able.any(player => @preferred == player.name) {
+    expect @chosen?.0 == @preferred
+    @preferred_hosts += 1
+  }
+
+  if @term != term or able.is_empty() { @preferred = none }
+
+  // Unless it's preferred, the successor lacks no more of the add-ons in play than its rivals do.
+  rivals = able.filter(player => not @is_chosen(player))
+  for player in players {
+    client = player.online else continue
+    if rivals.any(rival => @preferred == rival.name) {
+      expect client.successor == @preferred
+    } else {
+      expect rivals
+          .first_where(rival => rival.name == client.successor)
+          .map(one => @count_missing(one))
+        == rivals.map(rival => @count_missing(rival)).min()
+    }
+  }
+}
+
 fn Trial.step(edit self) {
   var players = replace(edit @players, [])
-  (former, frozen_hosts) = copy (@chosen, @frozen_hosts)
+  (former, term, frozen_hosts) = copy (@chosen, @term, @frozen_hosts)
   actor = @rng.below(players.size)
-  if @replaces_hosts and @rng.below(4) > 0 {
+  if @prefers_players and @rng.below(4) == 0 {
+    @try_to_prefer(players)
+  } else if @replaces_hosts and @rng.below(4) > 0 {
     @try_to_replace_host(players)
   } else {
     @act(edit players[actor])
@@ -368,6 +429,7 @@ fn Trial.step(edit self) {
     expect host.pings.has("0") or host.world == @accepted
   }
 
+  @check_preference(players, term)
   @check_replacement(players, former, frozen_hosts)
   @players = players
 }
@@ -379,9 +441,10 @@ test "every host ends up with every input, once and in order" {
   expect trial.term >= 5 and trial.replays_checked >= 3 and trial.saved_count > 0
 }
 
-fn play_larger_match(seed: u64, replaces_hosts: Bool = false) {
+fn play_larger_match(seed: u64, replaces_hosts: Bool = false, prefers_players: Bool = false) {
   var trial = Trial {
     replaces_hosts,
+    prefers_players,
     rng: random.new(seed),
     players: ["a", "b", "c", "d", "e"].map(name => Player { name }),
     add_ons: ["trains", "boats", "planes", "cars", "trains@2"],
@@ -408,4 +471,20 @@ test "they hold while hosts hand over and freeze, and each does so only as the r
 
 test "hosts hand over and freeze by the same rules in a larger match" (seed: u64) {
   play_larger_match(seed, replaces_hosts: true)
+}
+
+test "they hold while hosts prefer players, who come next just when the record says" {
+  var trial = Trial {
+    rng: random.new(each(0..10)),
+    replaces_hosts: each(false, true),
+    prefers_players: true,
+  }
+
+  for _ in 0..2000 { trial.step() }
+
+  expect trial.preferred_hosts >= 1
+}
+
+test "hosts prefer players by the same rules in a larger match" (seed: u64, replaces_hosts: Bool) {
+  play_larger_match(seed, replaces_hosts, prefers_players: true)
 }
