@@ -1,6 +1,6 @@
 // Moves the largest match that the limits allow through the built relay: 64 players with 1,024
-// add-ons each, a 64 MiB snapshot, and everyone's whole share of inputs. It moves once by a loss,
-// and once by a handover.
+// add-ons each, a 64 MiB snapshot, and everyone's whole share of inputs. It moves by a loss, by a
+// handover, and then to a preferred player.
 import net
 import ./client { Player, connect, number, with_relay }
 
@@ -56,9 +56,10 @@ fn restore(edit host: Player, world: [u8], term: Int) {
   host.send("READY {term}")
 }
 
-fn check_reports(edit players: List<Player>, term: Int) {
+fn check_reports(edit players: List<Player>, term: Int, gone: [Int]) {
   total = List.filled_by(player_count, at => input_count(at)).sum()
-  for at in 1..player_count {
+  for at in 0..player_count {
+    if gone.has(at) { continue }
     if players[at].read_until("REPLAYED").words.join(" ")
         != "REPLAYED {term} 1-{total} 1-{input_count(at)}" {
       panic("a player was told the wrong replay")
@@ -78,7 +79,7 @@ fn move_largest_match(port: net.Port) {
   players[0].send("LEAVE")
   chosen = number(players[1].read_until("MOVING").words[2].trim_prefix("p"))
   restore(edit players[chosen], world, 2)
-  check_reports(edit players, 2)
+  check_reports(edit players, 2, gone: [0])
 
   heir = if chosen == 63 { 62 } else { 63 }
   players[heir].send("STUCK 2")
@@ -87,7 +88,14 @@ fn move_largest_match(port: net.Port) {
   players[heir].download(world.size)
   players[heir].send("TAKE 2")
   restore(edit players[heir], world, 3)
-  check_reports(edit players, 3)
+  check_reports(edit players, 3, gone: [0])
+
+  preferred = if chosen == 61 { 60 } else { 61 }
+  players[heir].send("PREFER 3 p{preferred}")
+  players[preferred].download(world.size)
+  players[heir].send("LEAVE")
+  restore(edit players[preferred], world, 4)
+  check_reports(edit players, 4, gone: [0, heir])
 }
 
 fn main() { with_relay("2G", port => move_largest_match(port)) }

@@ -53,8 +53,16 @@ fn time_match(port: net.Port, add_on_count: Size, has_inputs: Bool) -> List<(Str
   host.send("USING 1 {add_ons.join(" ")}")
   handover = time_requests(edit host, at => "HANDOVER 1 p{at % 2}")
   host.send("HANDOVER 1 -")
+  prefer = time_requests(edit host, at => "PREFER 1 p{at % 2}")
+  host.send("PREFER 1 -")
   snapshot = time_requests(edit host, at => "SNAPSHOT 1 {at + 1} 0")
-  [("RANKS", ranks), ("USING", using), ("HANDOVER", handover), ("SNAPSHOT", snapshot)]
+  [
+    ("RANKS", ranks),
+    ("USING", using),
+    ("HANDOVER", handover),
+    ("PREFER", prefer),
+    ("SNAPSHOT", snapshot),
+  ]
 }
 
 fn main() {
