@@ -37,7 +37,7 @@ pub fn Room.beat(edit self, max_silent_beats: Int, now: MonotonicTime) {
   // They all go before a host is chosen, so that the match isn't handed to one of them.
   for at, connection in silent {
     invariant @game.term == old @game.term and @game.next_connection == old @game.next_connection
-    invariant @restore_deadline == old @restore_deadline
+    invariant @restore_deadline == old @restore_deadline and @preferred == old @preferred
     invariant every other: ConnectionId {
       @peers.has(other) == ((old @peers).has(other) and not silent[..at].has(other))
     }
@@ -70,6 +70,7 @@ pub fn Room.beat(edit self, max_silent_beats: Int, now: MonotonicTime) {
 
 fn Room.free_lapsed_seats(edit self, now: MonotonicTime) {
   claim identical(self, Room { ..old self, seats: @seats, peers: @peers, preferred: @preferred })
+  claim @preferred == if old @preferred is some(name) and @seats.has(name) { name } else { none }
 
   for name in @seats.filter((_, seat) => seat.has_lapsed(now)).keys() {
     @seats.swap_remove(name)

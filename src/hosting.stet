@@ -116,6 +116,20 @@ fn Room.act_as_host(
       and @has_uploaded(old self, connection, begun, body)
   }
 
+  // Only a `HANDOVER` names an heir, and only a `PREFER` changes the preference.
+  claim if succeeds and old action is :hand_over(name) {
+    @name_of(@game.heir) == name
+  } else {
+    @game.keeps_heir(old @game)
+  }
+
+  claim if old action is :prefer(name) and old @game.is_acting_host(connection, term) {
+    succeeds == old @may_prefer(connection, name)
+      and @has_handled_prefer(old self, connection, name)
+  } else {
+    @preferred == old @preferred
+  }
+
   // A demand to save is met by saving. Short of that, only sending a snapshot buys time.
   claim @game.term == old @game.term and (@game.host is none) == (old @game.host is none)
   claim if @game.journal.revision != old @game.journal.revision or old @save_deadline is none {

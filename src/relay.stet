@@ -58,7 +58,7 @@ pub fn new(quota_bytes: Int) -> Matches { Matches { quota: Quota.new(quota_bytes
 
 // Call this after each change to a match, so that no burst of requests can outrun the quota.
 fn Match.recount(edit self, edit quota: Quota) {
-  @room.is_over_quota = quota.is_exceeded_by(@source)
+  @room.set_over_quota(quota.is_exceeded_by(@source))
   @room.drop_slow_players(Clock.monotonic())
   size = if @room.is_over() { 0 } else { Size(min(@room.size(), Size.max_items())) }
   quota.add(@source, size - @counted)
@@ -140,7 +140,7 @@ pub fn Matches.handle(edit self, session: Session, take request: Request) {
   }
 
   edit found = @by_code.get(session.code) else return
-  found.room.is_over_quota = @quota.is_exceeded_by(found.source)
+  found.room.set_over_quota(@quota.is_exceeded_by(found.source))
   found.room.handle(session.connection, request, Clock.monotonic())
   found.recount(edit @quota)
 }

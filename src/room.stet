@@ -46,7 +46,7 @@ pub type Room {
   restore_deadline: MonotonicTime = MonotonicTime.distant_future(),
   save_deadline: MonotonicTime? = none,  // This is set while a demand to save stands.
   preferred: Name? = none,               // the seat that the host wants to come next
-  pub is_over_quota: Bool = false,       // If so, it takes no more data.
+  is_over_quota: Bool = false,           // If so, it takes no more data.
 
   // The last bytes for each dismissed connection, until its task collects them.
   farewells: Map<ConnectionId, List<u8>> = Map(),
@@ -133,6 +133,23 @@ pub type Room {
     @game.keeps_heir(old @game)
   }
 
+  // **A preference** is a ready host's, for another seat that's held, and only a `PREFER` makes or
+  // replaces one.
+  claim if @preferred is some(name) { @seats.has(name) }
+  claim if @preferred is some(name) and @game.host is some(host) {
+    host.is_ready and @name_of(host.connection) != name
+  }
+  claim every method except [handle, carry_out, act_as_host, prefer] { @keeps_preference(old self) }
+
+  // Whatever happens, the preferred player comes next if it can.
+  claim every method except [remove] {
+    if old @honors_preference() { @honors_preference() }
+  }
+
+  claim every method except [handle, carry_out, take_over] {
+    @gives_new_term_to(old @preferred, old @game.term)
+  }
+
   // **A demand to save** is made of a ready host, and ends with its term. Otherwise only a request
   // changes it.
   claim if @save_deadline is not none { @game.host?.is_ready == true }
@@ -161,7 +178,7 @@ pub data Arrival { name: Name, add_ons: Set<AddOn>, bell: tasks.Notify }
 pub data Output { bytes: List<u8>, is_last: Bool }
 
 pub fn Room.new(code: Str, add_ons: Set<AddOn>) -> Room {
-  claim result.game.is_staffed()
+  claim result.game.is_staffed() and result.preferred is none
 
   Room { code, game: Game.new(add_ons) }
 }
@@ -169,6 +186,8 @@ pub fn Room.new(code: Str, add_ons: Set<AddOn>) -> Room {
 pub fn Room.is_over(self) -> Bool { @seats.is_empty() and @farewells.is_empty() }
 
 pub fn Room.is_connected(self, connection: ConnectionId) -> Bool { @peers.has(connection) }
+
+pub fn Room.set_over_quota(edit self, is_over: Bool) { @is_over_quota = is_over }
 
 // Roughly how many bytes of its players' data it holds.
 pub fn Room.size(self) -> i128 {
@@ -191,6 +210,9 @@ pub fn Room.join(edit self, arrival: Arrival, token: Str, now: MonotonicTime) ->
   } else {
     identical(self, old self)
   }
+
+  // A newcomer isn't preferred, whoever had its name before.
+  claim if succeeds { @preferred != arrival.name }
 
   if @seats.has(arrival.name) { fail Refusal.name_taken }
   if @seats.size >= max_seats { fail Refusal.full }
@@ -234,7 +256,7 @@ fn Room.seat(
 ) -> ConnectionId {
   proved require @seats.get(arrival.name)?.whereabouts is not some(:connected(_))
   claim result == old @game.next_connection and @peers.get(result)?.name == arrival.name
-  claim @game.is_staffed()
+  claim @game.is_staffed() and @honors_preference()
   claim @seats.get(arrival.name)?.token == Token.new(token)
   claim every name: Name {
     name == arrival.name or identical(@seats.get(name), (old @seats).get(name))
@@ -290,6 +312,8 @@ fn Room.remove(edit self, connection: ConnectionId, reason: Dismissal, now: Mono
     @seats.has(name) == not (reason is :left and (old @peers).get(connection)?.name == name)
   }
 
+  claim @preferred == if old @preferred is some(name) and @seats.has(name) { name } else { none }
+
   var peer = @peers.swap_remove(connection) else return
   if @game.is_host(connection) { @save_deadline = none }
   @game.disconnect(connection)
@@ -319,6 +343,7 @@ pub fn Room.handle(edit self, connection: ConnectionId, take request: Request, n
   claim @game.keeps_others(old @game, connection)
   claim @follows_handover_rules(old self, connection, old request)
   claim @follows_demand_rules(old self, connection, old request, now)
+  claim @follows_preference_rules(old self, connection, old request)
 
   @hear(connection)
   command = request.command()
@@ -350,6 +375,7 @@ fn Room.carry_out(edit self, connection: ConnectionId, take request: Request, no
 
   claim @follows_handover_rules(old self, connection, old request)
   claim @follows_demand_rules(old self, connection, old request, now)
+  claim @follows_preference_rules(old self, connection, old request)
 
   edit peer = @peers.get(connection) else return
   match take request {
@@ -430,6 +456,7 @@ pub fn Room.drop_slow_players(edit self, now: MonotonicTime) {
 
   if slow.is_empty() { return }
   for at, connection in slow {
+    invariant @preferred == old @preferred
     invariant if @game.host is some(host) { old @game.is_host(host.connection) }
     invariant if old @game.host is some(host) and @peers.has(host.connection) {
       @game.is_host(host.connection)

@@ -38,6 +38,14 @@ fn Room.settle(edit self, now: MonotonicTime) {
     }
   }
 
+  claim @honors_preference()
+  claim @preferred == if old @game.host is none { none } else { old @preferred }
+
+  prove if @able_connection(@preferred) is some(first) {
+    @peers.has(first)
+      and every rival, _ in @peers { rival == first or @outranks(first, rival, now) }
+  }
+
   had_host = @game.host is not none
   @game.choose(@ranked(now))
   if not had_host {
@@ -65,6 +73,7 @@ fn Room.ranked(self, now: MonotonicTime) -> List<ConnectionId> {
 }
 
 fn Room.candidate(self, connection: ConnectionId, peer: Peer, now: MonotonicTime) -> Candidate {
+  claim result.is_preferred == (@preferred == peer.name)
   claim if @game.add_ons.get(connection) is some(owned) {
     result.missing_add_ons == @game.in_play.keys().count(add_on => not owned.has(add_on))
   }
