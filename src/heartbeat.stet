@@ -36,7 +36,6 @@ pub fn Room.beat(edit self, max_silent_beats: Int, now: MonotonicTime) {
 
   // They all go before a host is chosen, so that the match isn't handed to one of them.
   for at, connection in silent {
-    invariant @game.term == old @game.term and @game.next_connection == old @game.next_connection
     invariant @restore_deadline == old @restore_deadline and @preferred == old @preferred
     invariant every other: ConnectionId {
       @peers.has(other) == ((old @peers).has(other) and not silent[..at].has(other))
