@@ -3,8 +3,8 @@
 A game relay for matches in which one player's computer runs the world. It carries everyone's
 traffic to and from that host, and keeps the host's latest snapshot and the inputs since. It also
 ranks the other players, and sends each snapshot to the best of them. When the host is lost, that
-successor restores the match, and each player is told what was replayed. A host can also hand the
-match to a player of its choice, and players can have a frozen host replaced.
+successor restores the match, and each player is told what was replayed. A host can also pick its
+successor or hand the match to a player of its choice, and players can have a frozen host replaced.
 
     stet build
     tmp/main --listen 127.0.0.1:7777
@@ -77,6 +77,7 @@ newline. A client has to keep reading and answering pings, even while it uploads
 | `SNAPSHOT term position size add-on…` | Begins a snapshot that has the inputs up to `position`, and needs these add-ons |
 | `PART term size` ¶ | The snapshot's next bytes. Once it's whole, it's checked, and the reply is `SAVED position` |
 | `HANDOVER term name` | Names an **heir** in place of any earlier one, or with `-` calls the handover off. It's `unknown` unless that's another connected player, and `add_ons` unless they have all that the snapshot needs and all that's in play |
+| `PREFER term name` | Has that player rank first, in place of any earlier one, or with `-` prefers nobody. There's no reply. It's `unknown` unless that's another seat in the match, whose player may be away |
 
 | The relay sends | |
 |-|-|
@@ -144,13 +145,24 @@ Answer `SAVE` from the game's own loop, and not from the thread that answers pin
 will look healthy.
 
 ## The ranking
-Only players with every add-on that the snapshot needs are considered. Those who lack the fewest of
-the add-ons in play come first. Among them, the lowest total of these wins:
+Only players with every add-on that the snapshot needs are considered. The one whom the host prefers
+comes first, and then those who lack the fewest of the add-ons in play. Among those, the lowest
+total of these wins:
 
 - **Link quality:** the median of the last nine round trips, plus their jitter.
 - **Staying power:** 100 ms for a new connection, falling to nothing over five minutes, and 100 ms
   for each connection that the player has lost in this match.
 - The current successor gets 25 ms off, since it already has the snapshot.
+
+## Picking a successor
+The ranking knows nothing of a player's computer, so a host who knows better can send `PREFER`. That
+player is then the successor, is sent each snapshot, and takes over if the host is lost. Everyone
+learns of it from the usual `SUCCESSOR` line. If none names that player, it's away or it lacks an
+add-on that the snapshot needs, and the preference applies once that changes. It doesn't need the
+other add-ons in play, so the match would lose any of those that it lacks.
+
+The preference ends when that seat is given up or lapses. It also ends with the host's term, so each
+new host has to send its own, after `READY`. It has no effect on a handover.
 
 ## What's proved
 The proofs run from a parsed request to the messages that are put in each player's outbox. They're
@@ -178,13 +190,14 @@ grouped here by the rules in NOTES.md.
    from the ready host of the current term.
 5. **Moving.** After every request, departure and beat, the match has a host and a successor if
    anyone could be one. Except in a handover, nobody who has the snapshot's add-ons ranks above them
-   when they're chosen, by missing add-ons and then by the total above. A host stays until its own
-   connection leaves the match or its heir takes over. A beat drops exactly those whose count of
-   silent beats is too high, a new host who is out of time, and a frozen host as in 10, and hands
-   the match to none of them. A request puts nobody but its sender out of the match, though what it
-   queues may leave another too far behind. Nobody is dropped for that unless its outbox overflowed,
-   or holds more than 1 MiB while the match is over the quota. Keeping those counts and the time to
-   restore, measuring links, adding up the total and following the add-ons in play are only tested.
+   when they're chosen, by the host's preference, missing add-ons and then the total above. A host
+   stays until its own connection leaves the match or its heir takes over. A beat drops exactly
+   those whose count of silent beats is too high, a new host who is out of time, and a frozen host
+   as in 10, and hands the match to none of them. A request puts nobody but its sender out of the
+   match, though what it queues may leave another too far behind. Nobody is dropped for that unless
+   its outbox overflowed, or holds more than 1 MiB while the match is over the quota. Keeping those
+   counts and the time to restore, measuring links, adding up the total and following the add-ons in
+   play are only tested.
 6. **The report.** A `REPLAYED` has the bounds of the current host's replay, and its numbers cover
    one of the player's inputs exactly if that's in the replay. That everyone is sent one is only
    tested.
@@ -210,6 +223,16 @@ grouped here by the rules in NOTES.md.
     or `PART` for its term, accepted or not. It ends exactly when a snapshot is saved or the term
     ends. A beat drops the host for it exactly if the deadline has come and another player who
     outlasts that beat has the snapshot's add-ons. That beats come each second is only tested.
+11. **The preference.** A `PREFER` is accepted exactly if it's from the ready host of the current
+    term and names another seat or nobody. Nothing else makes or replaces a preference, and a
+    refused one changes nothing. It lasts exactly until it's replaced, its seat or its term ends, or
+    the match waits, and someone who joins is never preferred already. While that player is
+    connected and has the snapshot's add-ons, it's the successor, and any new term that no heir
+    takes goes to it. The `RANKS` and `SUCCESSOR` lines, that it's sent the snapshot, and telling
+    `not_host` from `not_ready` are only tested.
+12. **Preferring keeps the host.** After its `PREFER`, accepted or not, the host is still the ready
+    host of the same term, with the same heir and the same deadline to save. As after any request,
+    it can then be dropped for being too far behind, as in 5.
 
 No index or sum in the relay's own code can fail, apart from counters that would have to pass 2^56.
 
@@ -217,14 +240,14 @@ No index or sum in the relay's own code can fail, apart from counters that would
 moving an outbox's bytes to the socket, the other messages, and the other limits. The tests include
 random matches that are compared with a plain record, the whole server on a simulated network with
 players who race, and floods of requests. On the built program, they move the largest allowed match
-by a loss and by a handover, time its short requests and check that saved inputs are freed. No test
-runs the relay short of memory.
+by a loss, by a handover and to a preferred player, time its short requests and check that saved
+inputs are freed. No test runs the relay short of memory.
 
 ## The code
 src/talk.stet reads each connection, with protocol.stet, and passes its requests through relay.stet
 to a match, whose memory quota.stet counts. room.stet is one match's seats and connections, and its
-parts are succession.stet, hosting.stet, handover.stet, watchdog.stet and heartbeat.stet. What they
-send is written by messages.stet, and waits in an outbox. game.stet decides who hosts, journal.stet
-keeps the snapshot and the inputs since, and transfer.stet carries snapshots. Each rule's claims are
-under the types `Room`, `Game`, `Journal` and `Outbox`, or at the top of the function that's
-responsible.
+parts are succession.stet, preference.stet, hosting.stet, handover.stet, watchdog.stet and
+heartbeat.stet. What they send is written by messages.stet, and waits in an outbox. game.stet
+decides who hosts, journal.stet keeps the snapshot and the inputs since, and transfer.stet carries
+snapshots. Each rule's claims are under the types `Room`, `Game`, `Journal` and `Outbox`, or at the
+top of the function that's responsible.
