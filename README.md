@@ -165,83 +165,84 @@ The preference ends when that seat is given up or lapses. It also ends with the 
 new host has to send its own, after `READY`. It has no effect on a handover.
 
 ## What's proved
-The proofs run from a parsed request to the messages that are put in each player's outbox. They're
-grouped here by the rules in NOTES.md.
+The proofs begin once a request has been read, and end when a message is queued for a player. So
+below, "sent" means queued. They take players at their word about their add-ons. The numbers are
+those of the rules in NOTES.md.
 
-1. **Add-ons.** The host and the successor have, by their own account, every add-on that the
-   snapshot needs. When a line is read as a `SNAPSHOT`, `HAVE` or `USING`, no add-on is left out or
-   made up. A saved snapshot has the position, add-ons and bytes that its host gave. One player's
-   coming, going or `HAVE` doesn't change another's add-ons. Reading a first line is only tested.
-2. **The replay.** A new host's outbox is given the saved snapshot whole, and then the inputs that
-   follow it, in their original order, with none skipped or repeated. It can't become ready before
-   it has been given the whole replay. An outbox passes on its bytes in order, and if it overflows
-   they stop there, with no hole. That pacing lets the rest through, and the count in `RESTORE` and
-   the position in each `INPUT`, are only tested.
+1. **Add-ons.** The host and the successor have every add-on that the snapshot needs. A saved
+   snapshot has the position, add-ons and bytes that its host gave. One player's coming, going or
+   `HAVE` doesn't change another's add-ons.
+2. **The replay.** A new host is sent the whole snapshot and then the inputs since, in their
+   original order, with none skipped or repeated. It can't be ready until it has been sent the whole
+   replay. A player who falls too far behind is cut off, with nothing missing before the cut. That
+   a long replay gets to its end is only tested.
 3. **Inputs.** A player's next input is recorded as it was sent, under that player's name, and a
-   repeat isn't. Nothing else changes the order of inputs. An `ACK` is the count of that player's
-   recorded inputs. An input that was recorded is never reported as refused. A next input is only
-   refused if it's over the limits on inputs and names, its address is over the quota, or the relay
-   is short of memory. The quota never stops a snapshot that has every input and leaves the match no
-   larger. Counting what an address holds is only tested.
-4. **Former hosts.** Each connection belongs to one seat, and its requests reach the match as its
-   own. Resuming a seat takes its old connection out of the match for good. A new connection is only
-   the host if it's chosen, which begins a new term in which it isn't yet ready. A request to send
-   state, change the add-ons in play or upload a snapshot is refused, and does nothing, unless it's
-   from the ready host of the current term.
-5. **Moving.** After every request, departure and beat, the match has a host and a successor if
-   anyone could be one. Except in a handover, nobody who has the snapshot's add-ons ranks above them
-   when they're chosen, by the host's preference, missing add-ons and then the total above. A host
-   stays until its own connection leaves the match or its heir takes over. A beat drops exactly
-   those whose count of silent beats is too high, a new host who is out of time, and a frozen host
-   as in 10, and hands the match to none of them. A request puts nobody but its sender out of the
-   match, though what it queues may leave another too far behind. Nobody is dropped for that unless
-   its outbox overflowed, or holds more than 1 MiB while the match is over the quota. Keeping those
-   counts and the time to restore, measuring links, adding up the total and following the add-ons in
-   play are only tested.
-6. **The report.** A `REPLAYED` has the bounds of the current host's replay, and its numbers cover
-   one of the player's inputs exactly if that's in the replay. That everyone is sent one is only
+   repeat isn't. Recorded inputs keep their order, and are never reported as refused. An `ACK` is
+   the count of that player's recorded inputs. A next input is only refused for the limits on inputs
+   and names, the quota, or lack of memory. The quota never stops a snapshot that leaves the match
+   no larger and has every input, including any that were recorded while it was being uploaded.
+4. **Former hosts.** A connection's requests only ever count as its own seat's. Resuming a seat puts
+   its old connection out of the match for good. A new connection only hosts if it's chosen, and
+   then starts a new term in which it isn't yet ready. Only the ready host of the current term can
+   send state, change the add-ons in play or upload a snapshot.
+5. **Moving.** The match has a host and a successor whenever anyone could be one. Each is the best
+   by the ranking when it's chosen, unless it's an heir taking over. A host stays until its own
+   connection is out of the match or its heir takes over. The relay's regular check drops just the
+   silent, a new host who is out of time, and a frozen host as in 10. It gives the match to none of
+   them. A request puts nobody but its sender out of the match, though it may leave another too far
+   behind. That only happens if its queue overflows, or passes 1 MiB while the match is over the
+   quota. Measuring links, adding up the ranking's total and following the add-ons in play are only
    tested.
+6. **The report.** A `REPLAYED` gives exactly the current host's replay, and exactly the player's
+   own part of it. That everyone is sent one is only tested.
 7. **Codes and tokens.** A `JOIN` or `RESUME` only gets into the match whose code it gives. Within
-   the limit on first lines, a seat is resumed exactly if its token is given. It can't be joined
-   while it's held, and its token never changes. A wrong `RESUME` gets the same refusal whichever
-   part was wrong, and the compiler keeps a stored token from being read or printed. A seated
-   player's request changes no other match, though it may use up a quota that they share. That each
-   new match and seat gets a random secret of its own, and how long a seat is held, are only tested.
-   Nothing checks how long a refusal takes.
+   the limit on first lines, a seat is resumed exactly if its token is given. A seat that's held
+   can't be joined, and its token never changes. A wrong `RESUME` gets the same refusal whichever
+   part was wrong, though nothing checks how long that takes. The compiler keeps a stored token from
+   being read or printed. A seated player's request changes no other match, though it may use up a
+   quota that they share. That each match and seat gets a random secret of its own is only tested.
 8. **The heir.** A player only becomes the heir when the ready host names it, and only for that
-   term. The heir always has, by its own account, every add-on that the snapshot needs or that's in
-   play. A `TAKE` is accepted exactly if it's from that term's heir, and its outbox has been given
-   all of the latest snapshot. A refused `HANDOVER` or `TAKE` changes nothing, and naming an heir
-   doesn't change the successor. That a valid `HANDOVER` is accepted and then stands, that the heir
-   is sent the snapshot, the reason for each refusal and the `HANDING` lines are only tested.
-9. **After a handover.** The heir begins a new term, and all of 2, 4 and 6 holds for it as after a
-   loss, even on a connection that has hosted before. The former host keeps its seat and its
-   connection, isn't the host, and is given no more inputs unless it's chosen again. Discarding its
-   unfinished snapshot is only tested.
-10. **A frozen host.** A demand only begins with a `STUCK` for a ready host's term, and that host is
-    then sent `SAVE`. Its deadline is 30 seconds after that, or after the host's latest `SNAPSHOT`
-    or `PART` for its term, accepted or not. It ends exactly when a snapshot is saved or the term
-    ends. A beat drops the host for it exactly if the deadline has come and another player who
-    outlasts that beat has the snapshot's add-ons. That beats come each second is only tested.
+   term. The heir has every add-on that the snapshot needs or that's in play. A `TAKE` is accepted
+   exactly if it's from that term's heir, who has been sent all of the latest snapshot. A refused
+   `HANDOVER` or `TAKE` changes nothing, and naming an heir doesn't change the successor. That a
+   valid `HANDOVER` is accepted and then stands is only tested.
+9. **After a handover.** The heir begins a new term, and 2, 4 and 6 hold as after a loss, even if it
+   has hosted before. The former host keeps its seat and its connection. It isn't the host, and is
+   sent no more inputs, unless it's chosen again. Discarding its unfinished snapshot is only tested.
+10. **A frozen host.** The 30 seconds only start with a `STUCK` for a ready host's term, and that
+    host is then sent `SAVE`. They start again with each `SNAPSHOT` or `PART` that it sends for its
+    term, accepted or not. They're called off exactly when a snapshot is saved or the term ends. The
+    regular check drops the host for this exactly if its time is up and a player who is staying has
+    the snapshot's add-ons.
 11. **The preference.** A `PREFER` is accepted exactly if it's from the ready host of the current
-    term and names another seat or nobody. Nothing else makes or replaces a preference, and a
-    refused one changes nothing. It lasts exactly until it's replaced, its seat or its term ends, or
-    the match waits, and someone who joins is never preferred already. While that player is
-    connected and has the snapshot's add-ons, it's the successor, and any new term that no heir
-    takes goes to it. The `RANKS` and `SUCCESSOR` lines, that it's sent the snapshot, and telling
-    `not_host` from `not_ready` are only tested.
-12. **Preferring keeps the host.** After its `PREFER`, accepted or not, the host is still the ready
-    host of the same term, with the same heir and the same deadline to save. As after any request,
-    it can then be dropped for being too far behind, as in 5.
+    term, and names another seat or nobody. Nothing else makes or replaces a preference, and a
+    refused `PREFER` changes nothing. A preference lasts until it's replaced, its seat or its term
+    ends, or the match waits. It never passes to a newcomer. While the preferred player is connected
+    and has the snapshot's add-ons, it's the successor, and it gets the match if the host is lost.
+12. **Preferring keeps the host.** After a `PREFER` that's accepted or refused, the host is still
+    the ready host of the same term, with the same heir and the same time left to save. It can still
+    be dropped for being too far behind, as in 5. **A name that isn't valid, such as `big-bob`, is
+    not covered:** the host gets `BYE malformed` and loses the match, as it would for a `SEND` or a
+    `HANDOVER`. So check a name that someone has typed before you send it.
 
 No index or sum in the relay's own code can fail, apart from counters that would have to pass 2^56.
 
-**Also only tested:** cutting what arrives into frames and words, writing each message as bytes,
-moving an outbox's bytes to the socket, the other messages, and the other limits. The tests include
-random matches that are compared with a plain record, the whole server on a simulated network with
-players who race, and floods of requests. On the built program, they move the largest allowed match
-by a loss, by a handover and to a preferred player, time its short requests and check that saved
-inputs are freed. No test runs the relay short of memory.
+**Only tested, for all of these rules:**
+- Reading requests. It's only proved that a `SNAPSHOT`, `HAVE` or `USING` line has no add-on left
+  out or made up, and that a `SNAPSHOT`'s numbers are read as given.
+- That closing a connection takes its player out of the match, and that `LEAVE` gives up the seat.
+- Timing: that the regular check comes each second, counting silence, the time to restore, and how
+  long a seat is held.
+- That the successor and the heir are sent each snapshot ahead of need.
+- What players are told, where it isn't given above. That includes the `SUCCESSOR`, `RANKS` and
+  `HANDING` lines, the numbers in `WELCOME`, `RESTORE` and `INPUT`, and most refusals' reasons.
+- Writing messages as bytes and getting them to the player.
+- Counting what an address holds toward its quota, and the other limits.
+
+The tests include random matches that are compared with a plain record, the whole server on a
+simulated network with players who race, and floods of requests. On the built program, they move the
+largest allowed match by a loss, by a handover and to a preferred player, time its short requests
+and check that saved inputs are freed. No test runs the relay short of memory.
 
 ## The code
 src/talk.stet reads each connection, with protocol.stet, and passes its requests through relay.stet
