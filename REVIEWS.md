@@ -47,3 +47,64 @@ These could hurt a player, worst first. README.md or NOTES.md names each, except
 
 Also seen: `CREATE ann HTTP/2` is closed without a `BYE`, though that's a valid add-on. The server
 library takes the line for a web request. It's accepted with a second add-on beside it.
+
+## 2027-01-09, at a8dfe3e, looking where the review above didn't
+**Two bugs found.** Both need an unusual client, and neither loses an acknowledged input.
+
+### Bugs, worst first
+1. **A host who vanishes after a burst of `HAVE`s keeps the match, for a second per ten of them.**
+   - Input: Ann sends `CREATE ann t` and `READY 1`, and Bob joins with `t`. Ann sends 300 `HAVE`s at
+     once, as a client might that reports each add-on as it finds it: `HAVE t`, `HAVE t mod0`,
+     `HAVE t mod0 mod1` and so on. She then sends nothing more, and her connection stays open.
+   - Right answer: Bob gets `MOVING 2 bob` within six seconds. README.md has `--silence` as "how long
+     a player may send nothing", and NOTES.md says that it's "noticed up to a second late". The limit
+     on `HAVE` delays what a player sends, but nothing says that it delays noticing a loss.
+   - What happened: `MOVING` came after 34.8 seconds. It took 5.8 with ten `HAVE`s, 14.8 with 100,
+     and 205 with 2,000 lines of `HAVE t`. When Ann closed her connection after 300, in a match with
+     no other traffic, it took 29 seconds.
+2. **A match that has ended can be joined, and gives out its snapshot.**
+   - Input: Ann hosts, and saves `world`. Bob joins and then stops reading. Ann sends him 48 `SEND`s
+     of 64 KiB, and then `LEAVE`. Bob sends `LEAVE` too, and keeps his connection open. Twenty seconds
+     later, Cy joins with the match's code.
+   - Right answer: `BYE unknown`, which is what Cy gets if Bob was reading. NOTES.md says "A match
+     ends when its last seat is given up or lapses."
+   - What happened: Cy got `WELCOME`, `MOVING 3 cy`, the snapshot `world` and `RESTORE 3 0`.
+
+### What else I tried, all on the built relay
+- Up to 6,400 connections from one address, flooding `RANKS` beside real matches. None of those
+  matches' players was dropped. With 896, state paused for 0.4 seconds at most. With 6,400 it paused
+  for 2.6, a save took up to eight seconds, and a silent host was noticed after ten.
+- Leaks: 60,000 short matches, and one long one with 600 MB of inputs and 1,000 snapshots. Memory
+  stayed under 8 MB.
+- 30,000 connections with odd words, and numbers around 2^56 and 2^64. Nothing panicked.
+- Half-closed connections, saving and quitting at once, IPv6, a second relay on the same port, a
+  restart, `--silence 2` on slow links, the largest quota, and running out of connections.
+- Filling 1 GB with lists of add-ons, which the quota doesn't count. The connections ran out first.
+
+### For the owner to decide
+These are besides the eight above, worst first.
+
+1. **A world that outgrows 64 MiB costs every host its place in turn.** `SNAPSHOT 1 0 67108865 t`
+   gets `BYE malformed`. The next two hosts restored, tried the same save and were dropped too, which
+   left nobody. README.md gives the limit, but not this. Should it be an `ERR`?
+2. **A new host whose game hangs while loading stops the match for minutes.** With a 32 MiB snapshot
+   that Bob already had, Cy waited 286 seconds, and Cy's `STUCK` was refused as `unknown`. Should the
+   extra time only count bytes that have yet to be sent?
+3. **Two players who can't load the world can keep it from one who can.** Bob and Dee have every
+   add-on in play, never send `READY`, and resume when they're dropped. Cy lacks one that the snapshot
+   doesn't need. They took seven terms in the 200 seconds that I waited, and Cy was never tried.
+4. **A successor whose link has gone bad keeps its place while it downloads.** Bob slowed to 20 KB/s,
+   with a 4 MiB snapshot saved every 20 seconds, and still headed `RANKS`. When the host was lost, the
+   match waited 62 seconds for him before it went to Cy, whose link was good all along.
+5. **A large state drops a player who is reading, and the host can't tell how fast to send.** Sent
+   1 MiB at once, a player who reads 125 KB/s got `BYE silent`. Sent 12 MiB, one who reads 2.5 MB/s
+   got `BYE slow`. A game might well send that much to a newcomer.
+6. **A player can be shut out of its own name for five minutes.** If its connection drops before it
+   reads `WELCOME`, it has no token, and each new `JOIN` gets `name_taken`. So does a player whose
+   `LEAVE` is lost because it closed straight after some inputs. That happened in 7 of 60 tries with
+   three small inputs, and in all 60 with five of 4 KB, and the last inputs were lost too. README.md
+   doesn't tell clients to wait for `BYE left`.
+7. **A guest's `STUCK`s can hold off a handover.** Each one has the host save, which starts the heir's
+   download again. With one every five seconds, a ten-second handover hadn't happened after a minute.
+8. **An add-on that a stand-in lacked stays out of play.** Bob took over without `boats`, and was lost
+   before he saved. Ann, who has it, then restored the same snapshot and inputs under `USING t`.
