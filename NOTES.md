@@ -1,10 +1,7 @@
 # Notes
 
 ## Open questions about the spec
-- **Should a preferred player rank first even without an add-on that the snapshot needs?** The
-  ticket says "whatever the ranking would otherwise say", but rule 1 below has to hold. So such a
-  player is passed over and left out of `RANKS`. The `PREFER` isn't refused, and applies whenever
-  the player has those add-ons.
+None.
 
 ## Rules that must always hold
 1. Whoever takes over my match, or is next in line to, has every add-on that its snapshot needs.
@@ -29,6 +26,8 @@
   someone else ranks.
 - As a last resort, or if it's preferred, a player may host without an add-on that's in play, if the
   snapshot doesn't need it. Inputs made with the lost add-on are still replayed.
+- A preferred player who lacks one of the snapshot's add-ons is passed over and left out of `RANKS`.
+  The `PREFER` isn't refused, and applies whenever that player has them.
 - A preferred player ranks first even if it has stopped answering pings, until it's disconnected.
 - The successor's 25 ms go to a preferred successor too, and not to the player whom it displaced. So
   when a preference ends, that player doesn't always get its place back.
