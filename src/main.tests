@@ -615,3 +615,70 @@ test "a shutdown lets a player who is behind read on to its goodbye, but doesn't
     expect since.exit_codes() == [0] and checkpoint().at - since.at < 4000
   })
 }
+
+// ## Keeping and ending a match
+
+// Ann hosts a match with trains, and has saved `world`. Each guest's first line ends with these
+// words. Returns the match's code.
+fn start_saved_match(guests: [Str]) -> Text {
+  code = greet("ann", "CREATE ann trains").code
+  _ = send("ann", "READY 1\nSNAPSHOT 1 0 5 trains\nPART 1 5\nworld\n")
+  for guest in guests { _ = greet(guest.cut(' ').0, "JOIN {code} {guest}") }
+  _ = receive("ann")
+  for guest in guests { _ = receive(guest.cut(' ').0) }
+  code
+}
+
+// Sends a first line and reads 60 KB a second, as far as a `RESTORE` or a `BYE`. Each ping is
+// answered when it's reached, and is left out.
+fn download_slowly(connection: Str, first_line: Str) -> Text {
+  start = checkpoint().at
+  var heard = "", unsent = "{first_line}\n", unread = Deque<Text>(), bytes_read = 0
+  loop {
+    if not unsent.is_empty() or unread.is_empty() {
+      arrived = write_bytes(connection, replace(edit unsent, ""), 20ms).bytes().utf8_lossy()
+      for line in arrived.lines() { unread.push_back(line) }
+    }
+
+    line = unread.pop_front() else continue
+    bytes_read += line.size + 1
+    wait(max(start + bytes_read / 60 - checkpoint().at, 0) * 1ms)
+    if line.strip_prefix("PING ") is some(id) {
+      unsent = "PONG {id}\n"
+    } else {
+      heard.add("{line}\n")
+    }
+
+    if line.starts_with("RESTORE ") or line.starts_with("BYE ") { return heard }
+  }
+}
+
+test "a player on a slow link rescues a match that nobody else could" {
+  with_server(() => {
+    code = start_saved_match([])
+    part = "PART 1 65536\n{"x".repeat(65_536)}\n"
+    expect send("ann", "SNAPSHOT 1 0 {4 << 20} trains\n{part.repeat(64)}") == "SAVED 0\n"
+    close("ann")
+
+    joined_at = checkpoint().at
+    heard = download_slowly("bob", "JOIN {code} bob trains")
+    expect heard.lines().last() == "RESTORE 2 0" and 69_000 < checkpoint().at - joined_at < 72_000
+    expect heard.contains("MOVING 2 bob\n") and heard.count("SNAPSHOT") == 1
+    expect heard.count("x") == 4 << 20
+    expect send("bob", "READY 2\n") == "HOST 2 bob\nREPLAYED 2 - -\n"
+  })
+}
+
+test "a new host who is out of time stays until someone else could take over" {
+  with_server(() => {
+    _ = start_saved_match(["bob trains", "di"])
+    close("ann")
+    moved = "PLAYER ann away\nMOVING 2 bob\nSUCCESSOR -\n"
+    expect listen_together(["bob", "di"], 40s) == ["{moved}RESTORE 2 0\n", moved]
+
+    _ = write_bytes("di", "HAVE trains\n", 0s)
+    wait(1s)
+    expect receive("bob") == "SUCCESSOR di\nBYE stalled\n"
+    expect receive("di").ends_with("PLAYER bob away\nMOVING 3 di\nSUCCESSOR -\nRESTORE 3 0\n")
+  })
+}
