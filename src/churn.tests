@@ -59,6 +59,7 @@ data Trial {
   save_by: MonotonicTime? = none,
   handovers: Int = 0,
   frozen_hosts: Int = 0,
+  stalled_hosts: Int = 0,  // the frozen ones, and those who didn't restore in time
   preferred: Text? = none,
   preferred_hosts: Int = 0,
 
@@ -318,9 +319,12 @@ fn Trial.hear(edit self, edit player: Player, words: [Str], body: Str) {
       expect own == if numbers.last() is some(last) { "{numbers[0]}-{last}" } else { "-" }
       if not numbers.is_empty() { @replays_checked += 1 }
     }
-    ["BYE", "stalled"] if client.is_hosting and client.term == @ready_term => {
-      expect @was_overdue
-      @frozen_hosts += 1
+    ["BYE", "stalled"] => {
+      @stalled_hosts += 1
+      if client.is_hosting and client.term == @ready_term {
+        expect @was_overdue
+        @frozen_hosts += 1
+      }
     }
     ["STATE", term, _] => expect number(term) == @term and @chosen?.0 == body
     ["SUCCESSOR", name] => {
@@ -333,12 +337,12 @@ fn Trial.hear(edit self, edit player: Player, words: [Str], body: Str) {
 
 fn Trial.is_equipped(self, add_ons: [Text]) -> Bool { @needs.all(needed => add_ons.has(needed)) }
 
-// `host` and `frozen_hosts` are as they were when this step began.
+// `host` and `stalled_hosts` are as they were when this step began.
 fn Trial.check_replacement(
   edit self,
   players: [Player],
   host: (Text, ConnectionId)?,
-  frozen_hosts: Int,
+  stalled_hosts: Int,
 ) {
   is_still_here =
     players.any(one => one.online is some(client) and host == (one.name, client.connection))
@@ -351,7 +355,7 @@ fn Trial.check_replacement(
   // A host who is out of time stays exactly if nobody else could take over.
   able = players.count(player => player.online is not none and @is_equipped(player.add_ons))
   if @was_overdue and is_still_here { expect able == 1 }
-  if @frozen_hosts > frozen_hosts { expect able > 0 }
+  if @stalled_hosts > stalled_hosts { expect able > 0 }
 
   if @chosen != host or not is_still_here { (@heir, @save_by) = (none, none) }
   if not players.any(
@@ -400,7 +404,7 @@ fn Trial.check_preference(edit self, players: [Player], term: Int) {
 
 fn Trial.step(edit self) {
   var players = replace(edit @players, [])
-  (former, term, frozen_hosts) = copy (@chosen, @term, @frozen_hosts)
+  (former, term, stalled_hosts) = copy (@chosen, @term, @stalled_hosts)
   actor = @rng.below(players.size)
   if @prefers_players and @rng.below(4) == 0 {
     @try_to_prefer(players)
@@ -430,7 +434,7 @@ fn Trial.step(edit self) {
   }
 
   @check_preference(players, term)
-  @check_replacement(players, former, frozen_hosts)
+  @check_replacement(players, former, stalled_hosts)
   @players = players
 }
 

@@ -18,6 +18,14 @@ pub fn Room.beat(edit self, max_silent_beats: Int, now: MonotonicTime) {
         and not (old @frozen_host(now) == connection and @has_stand_in(connection)))
   }
 
+  // **Never for nothing.** However late a host is, the match isn't left without one while that host
+  // is still being heard.
+  claim if old @game.host is some(host)
+      and (old @peers).get(host.connection) is some(peer)
+      and peer.silent_beats < max_silent_beats {
+    @game.host is not none
+  }
+
   var silent = List<ConnectionId>()
   for connection, edit peer in @peers {
     invariant every other: ConnectionId {
