@@ -20,6 +20,7 @@ None.
 11. Only the ready host of the current term can prefer a player, and its preference never carries
     into a later term or to a newcomer who takes the same name.
 12. Preferring a player never takes the match from its host.
+13. A host never loses its match for being slow to restore it while nobody else could take over.
 
 ## Other rules that a player would notice
 - A host keeps its place until its connection ends or its heir takes over, however much better
@@ -48,7 +49,8 @@ None.
 - A frozen host is replaced if anyone else has the snapshot's add-ons, even as a last resort. While
   nobody has, a late `SNAPSHOT` or `PART` still gives it 30 seconds afresh.
 - A chosen host has 30 seconds to send `READY`, and one more for each 128 KiB of snapshot and
-  inputs. Otherwise it's disconnected, and the next player is tried.
+  inputs. After that it stays, and its `READY` still counts, until another connected player has the
+  snapshot's add-ons. It then gets `BYE stalled`, up to a second late, and the next player is tried.
 - A host whose `HAVE` leaves out an add-on that the snapshot needs is disconnected.
 - A snapshot or a `USING` may only name add-ons that the host has. A snapshot can't be older than
   the saved one, or include inputs that the host wasn't sent.

@@ -99,7 +99,8 @@ newline. A client has to keep reading and answering pings, even while it uploads
 | `BYE reason` | The connection ends. The reason is a refusal, `shutdown`, or a dismissal from src/messages.stet |
 
 A match begins with an empty snapshot, which stands for a new world and needs the creator's
-add-ons. So the first host is sent `RESTORE` like any other.
+add-ons. So the first host is sent `RESTORE` like any other. A new host has 30 seconds to send
+`READY`, and more for a large match, but it stays for as long as nobody else could take over.
 
 **Limits.** A line or a body may have 64 KiB, a snapshot 64 MiB, and a list 1,024 add-ons of up to
 128 bytes. A match has 64 seats. Between snapshots each player may send 1 MiB of inputs, and all of
@@ -188,7 +189,7 @@ those of the rules in NOTES.md.
 5. **Moving.** The match has a host and a successor whenever anyone could be one. Each is the best
    by the ranking when it's chosen, unless it's an heir taking over. A host stays until its own
    connection is out of the match or its heir takes over. The relay's regular check drops just the
-   silent, a new host who is out of time, and a frozen host as in 10. It gives the match to none of
+   silent, and a host who is out of time as in 10 and 13. It gives the match to none of
    them. A request puts nobody but its sender out of the match, though it may leave another too far
    behind. That only happens if its queue overflows, or passes 1 MiB while the match is over the
    quota. Measuring links, adding up the ranking's total and following the add-ons in play are only
@@ -224,6 +225,9 @@ those of the rules in NOTES.md.
     be dropped for being too far behind, as in 5. **A name that isn't valid, such as `big-bob`, is
     not covered:** the host gets `BYE malformed` and loses the match, as it would for a `SEND` or a
     `HANDOVER`. So check a name that someone has typed before you send it.
+13. **A slow host.** The regular check drops a new host for being late exactly if its time is up and
+    a player who is staying has the snapshot's add-ons. It never leaves the match without a host
+    unless that host has gone silent.
 
 No index or sum in the relay's own code can fail, apart from counters that would have to pass 2^56.
 

@@ -7,15 +7,14 @@ const max_ping_id = 1_000_000_000
 // Silence is counted in beats and not by the clock, so that if the relay itself is held up, it
 // doesn't blame the players.
 pub fn Room.beat(edit self, max_silent_beats: Int, now: MonotonicTime) {
-  // **Noticing a loss.** Exactly those who have been silent for too long are dropped, a new host
-  // who is out of time, and a frozen one whom someone else can replace. By Room's claim about
-  // terms, none of them is handed the match on the way.
+  // **Noticing a loss.** Exactly those who have been silent for too long are dropped, and a host
+  // who is out of time and whom someone else can replace. By Room's claim about terms, none of them
+  // is handed the match on the way.
   claim every connection: ConnectionId {
     @peers.has(connection)
       == ((old @peers).get(connection) is some(peer)
         and peer.silent_beats < max_silent_beats
-        and old @stalled_host(now) != connection
-        and not (old @frozen_host(now) == connection and @has_stand_in(connection)))
+        and not (old @overdue_host(now) == connection and @has_stand_in(connection)))
   }
 
   // **Never for nothing.** However late a host is, the match isn't left without one while that host
@@ -26,6 +25,7 @@ pub fn Room.beat(edit self, max_silent_beats: Int, now: MonotonicTime) {
     @game.host is not none
   }
 
+  overdue = @overdue_host(now)
   var silent = List<ConnectionId>()
   for connection, edit peer in @peers {
     invariant every other: ConnectionId {
@@ -44,7 +44,7 @@ pub fn Room.beat(edit self, max_silent_beats: Int, now: MonotonicTime) {
 
   // They all go before a host is chosen, so that the match isn't handed to one of them.
   for at, connection in silent {
-    invariant @restore_deadline == old @restore_deadline and @preferred == old @preferred
+    invariant @preferred == old @preferred
     invariant every other: ConnectionId {
       @peers.has(other) == ((old @peers).has(other) and not silent[..at].has(other))
     }
@@ -58,21 +58,17 @@ pub fn Room.beat(edit self, max_silent_beats: Int, now: MonotonicTime) {
     @remove(connection, :silent, now)
   }
 
-  if @stalled_host(now) is some(host) { @remove(host, :stalled, now) }
-
   @free_lapsed_seats(now)
   @settle(now)
   prove every connection: ConnectionId {
     @peers.has(connection)
-      == ((old @peers).get(connection) is some(peer)
-        and peer.silent_beats < max_silent_beats
-        and old @stalled_host(now) != connection)
+      == ((old @peers).get(connection) is some(peer) and peer.silent_beats < max_silent_beats)
   }
 
-  prove @frozen_host(now)
-    == if old @frozen_host(now) is some(host) and @peers.has(host) { host } else { none }
   prove every name, seat in @seats { (old @seats).get(name)?.token == seat.token }
-  @replace_frozen_host(now)  // This comes last, so that a stand-in has outlasted the beat.
+
+  // This comes last, so that a stand-in has outlasted the beat.
+  if overdue is some(host) { @replace_host(host, now) }
 }
 
 fn Room.free_lapsed_seats(edit self, now: MonotonicTime) {

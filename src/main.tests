@@ -447,10 +447,11 @@ test "a new match can't outrun the quota" {
   })
 }
 
-test "a host who doesn't restore the match in thirty seconds is dropped" {
+test "a host who doesn't restore the match in thirty seconds is replaced" {
   with_server(() => {
-    _ = greet("ann", "CREATE ann")
-    expect listen("ann", 29s) == ""
+    code = greet("ann", "CREATE ann").code
+    _ = greet("bob", "JOIN {code} bob")
+    expect listen_together(["ann", "bob"], 29s) == ["PLAYER bob here\nSUCCESSOR bob\n", ""]
     wait(2s)
     expect receive("ann") == "BYE stalled\n"
   })

@@ -210,6 +210,29 @@ test "comings and goings don't give a new host longer to restore" {
   expect play.room.status() == :moving(3, "cat")
 }
 
+test "a late host stays if the only player who could replace it is dropped in the same beat" {
+  var play = running_match()
+  play.hang_up("ann")
+  play.now += 25s
+  for _ in 0..6 {
+    play.room.hear(play.connections["bob"])
+    play.ping([])
+  }
+
+  expect not play.room.is_connected(play.connections["cat"])
+  expect play.room.status() == :moving(2, "bob")
+}
+
+test "a late READY counts, even once there's a successor, if it comes before the next beat" {
+  var play = running_match()
+  for name in ["cat", "ann"] { play.hang_up(name) }
+  play.beat_after(1m)
+  play.resume("cat", "trains")
+  _ = play.send("bob", "READY 2\n")
+  play.beat_after(1m)
+  expect play.room.status() == :hosted(2, "bob")
+}
+
 test "a player who comes back learns its last input's number, and resending is harmless" {
   var play = running_match()
   _ = play.send("cat", "INPUT 1 1\na\n")

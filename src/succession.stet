@@ -178,14 +178,3 @@ fn Room.announce(edit self) {
     peer.told = Told { status, successor, heir }
   }
 }
-
-// The new host, if it has run out of time to restore the match.
-fn Room.stalled_host(self, now: MonotonicTime) -> ConnectionId? {
-  claim every connection: ConnectionId {
-    (result == connection)
-      == (@game.is_host(connection) and @game.host?.is_ready == false and now >= @restore_deadline)
-  }
-
-  host = try @game.host
-  if not host.is_ready and now >= @restore_deadline { host.connection } else { none }
-}

@@ -1,5 +1,5 @@
 // Finds out whether a host's game has frozen, by asking it to save. Its pings prove nothing, since
-// another thread may be answering them.
+// another thread may be answering them. A host who is too late to save, or to restore, is replaced.
 part of room
 
 const save_time = 30s
@@ -48,36 +48,36 @@ fn Room.demand_save(edit self, term: Int, now: MonotonicTime) fails Refusal {
   @tell(host.connection, :save(term))
 }
 
-fn Room.replace_frozen_host(edit self, now: MonotonicTime) {
+// Drops a host who is out of time, if it's still the host and someone else could take over.
+fn Room.replace_host(edit self, host: ConnectionId, now: MonotonicTime) {
   proved require @game.is_staffed() and if @game.successor is some(next) { not @game.is_host(next) }
   claim every connection: ConnectionId {
     @peers.has(connection)
       == ((old @peers).has(connection)
-        and not (old @frozen_host(now) == connection and @has_stand_in(connection)))
+        and not (connection == host and old @game.is_host(host) and @has_stand_in(host)))
   }
 
-  // **Never for nothing.** The match isn't left without a host, or with a new one while the old one
-  // still has time.
+  // **Never for nothing.** The match isn't left without a host, and no other host is disturbed.
   claim if old @game.host is not none { @game.host is not none }
-  claim if old @frozen_host(now) is none { identical(self, old self) }
+  claim if not old @game.is_host(host) { identical(self, old self) }
 
-  if @frozen_host(now) is some(host) and @game.successor is not none {
-    @dismiss(host, :stalled, now)
-  }
+  if @game.is_host(host) and @game.successor is not none { @dismiss(host, :stalled, now) }
 
-  prove if old @frozen_host(now) is some(host) {
-    @has_stand_in(host) == (old @game.successor is not none)
-  }
+  prove if old @game.is_host(host) { @has_stand_in(host) == (old @game.successor is not none) }
 }
 
-// The host, if it was asked to save and has run out of time.
-fn Room.frozen_host(self, now: MonotonicTime) -> ConnectionId? {
+// The host, if it has run out of time to restore the match, or to save it when asked.
+fn Room.overdue_host(self, now: MonotonicTime) -> ConnectionId? {
   claim every connection: ConnectionId {
     (result == connection)
-      == (@game.is_host(connection) and @save_deadline is some(deadline) and now >= deadline)
+      == (@game.is_host(connection)
+        and ((@game.host?.is_ready == false and now >= @restore_deadline)
+          or (@save_deadline is some(deadline) and now >= deadline)))
   }
 
-  if now >= try @save_deadline { @game.host?.connection } else { none }
+  host = try @game.host
+  deadline = if host.is_ready { try @save_deadline } else { @restore_deadline }
+  if now >= deadline { host.connection } else { none }
 }
 
 // Someone other than this connection could host the match.
