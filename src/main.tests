@@ -683,3 +683,20 @@ test "a new host who is out of time stays until someone else could take over" {
     expect receive("di").ends_with("PLAYER bob away\nMOVING 3 di\nSUCCESSOR -\nRESTORE 3 0\n")
   })
 }
+
+test "a snapshot over 64 MiB is refused, and the host and the saved one stay" {
+  with_server(() => {
+    bob = greet("bob", "JOIN {start_saved_match([])} bob trains")
+    expect bob.rest.ends_with("SUCCESSOR bob\nSNAPSHOT 0 5 trains\nPART 5\nworld\n")
+    _ = receive("ann")
+
+    expect send("ann", "SNAPSHOT 1 0 4 trains\nPART 1 2\nab\nSNAPSHOT 1 0 67108865 trains\n")
+      == "ERR SNAPSHOT too_large\n"
+    expect send("ann", "PART 1 2\ncd\n") == "ERR PART stray\n"
+    expect send("bob", "SNAPSHOT 1 0 67108865 trains\n") == "ERR SNAPSHOT not_host\n"
+    expect send("ann", "SNAPSHOT 1 0 67108864 trains\n") == ""
+
+    close("ann")
+    expect receive("bob") == "PLAYER ann away\nMOVING 2 bob\nSUCCESSOR -\nRESTORE 2 0\n"
+  })
+}
