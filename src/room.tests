@@ -145,6 +145,25 @@ test "a part that doesn't fit ends its snapshot, and so does the start of anothe
     == "SAVED 0\nERR PART stray\n"
 }
 
+type Digit = u8 where it <= 9
+
+// `more` may make it far too long for any integer.
+test "whatever size a snapshot has, the reply is by the limit and the host stays" (
+  size: Size,
+  more: List<Digit>,
+  is_over_quota: Bool,
+) {
+  word = "{size}" + more.map(digit => "{digit}").join("")
+  var play = running_match()
+  play.room.is_over_quota = is_over_quota
+  expect play.send("bob", "SNAPSHOT 1 0 {word}\n") == "ERR SNAPSHOT not_host\n"
+
+  reply = play.send("ann", "SNAPSHOT 1 0 {word}\n")
+  is_within_limit = word.to_int() is some(bytes) and bytes <= 67_108_864
+  expect (reply == "ERR SNAPSHOT too_large\n") == not is_within_limit
+  expect play.room.status() == :hosted(1, "ann")
+}
+
 test "a large snapshot is paced, and its receiver isn't ready until it has all been sent" {
   var play = running_match()
   _ = play.send("ann", "SNAPSHOT 1 0 300000\n" + "PART 1 60000\n{"x".repeat(60_000)}\n".repeat(5))
