@@ -20,7 +20,8 @@ None.
 11. Only the ready host of the current term can prefer a player, and its preference never carries
     into a later term or to a newcomer who takes the same name.
 12. Preferring a player never takes the match from its host.
-13. A host never loses its match for being slow to restore it while nobody else could take over.
+13. A host never loses its match for being slow to restore it while nobody else could take over, nor
+    for an oversized world in a request that can be read.
 
 ## Other rules that a player would notice
 - A host keeps its place until its connection ends or its heir takes over, however much better
@@ -54,6 +55,8 @@ None.
 - A host whose `HAVE` leaves out an add-on that the snapshot needs is disconnected.
 - A snapshot or a `USING` may only name add-ons that the host has. A snapshot can't be older than
   the saved one, or include inputs that the host wasn't sent.
+- A `SNAPSHOT` over 64 MiB is `too_large` however many digits its size has. That reason comes after
+  `not_host` and `not_ready`, and before any other.
 - An unfinished snapshot counts for nothing. A refused part or another `SNAPSHOT` discards it,
   unless that names the wrong term.
 - After a restore, the add-ons in play are the snapshot's, and those that were in play and that the

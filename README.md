@@ -74,7 +74,7 @@ newline. A client has to keep reading and answering pings, even while it uploads
 | `READY term` | It has loaded the snapshot and applied the replay. The rest are refused until then |
 | `SEND term name size` ¶ | Sends state to one player, or with `*` to all the others |
 | `USING term add-on…` | These add-ons are now in play |
-| `SNAPSHOT term position size add-on…` | Begins a snapshot that has the inputs up to `position`, and needs these add-ons |
+| `SNAPSHOT term position size add-on…` | Begins a snapshot that has the inputs up to `position`, and needs these add-ons. Over 64 MiB it's `too_large`, and the saved one stays |
 | `PART term size` ¶ | The snapshot's next bytes. Once it's whole, it's checked, and the reply is `SAVED position` |
 | `HANDOVER term name` | Names an **heir** in place of any earlier one, or with `-` calls the handover off. It's `unknown` unless that's another connected player, and `add_ons` unless they have all that the snapshot needs and all that's in play |
 | `PREFER term name` | Has that player rank first, in place of any earlier one, or with `-` prefers nobody. There's no reply. It's `unknown` unless that's another seat in the match, whose player may be away |

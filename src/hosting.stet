@@ -108,12 +108,21 @@ fn Room.act_as_host(
   // **What's saved** has the position and the add-ons of the host's `SNAPSHOT`, and the bytes of
   // the parts that followed it.
   claim if succeeds and old action is :snapshot(through, size, needs) {
-    @has_uploaded(old self, connection, Upload.new(through, size, needs), [])
+    size <= 64 << 20 and @has_uploaded(old self, connection, Upload.new(through, size, needs), [])
   }
 
   claim if succeeds and old action is :part(body) {
     (old @peers).get(connection)?.upload is some(begun)
       and @has_uploaded(old self, connection, begun, body)
+  }
+
+  // A world that's too large is refused as such, and costs the host only its unfinished snapshot.
+  claim if old action is :snapshot(_, size, _) and old @game.is_acting_host(connection, term) {
+    (fails :too_large) == (size > 64 << 20)
+  }
+
+  claim if fails :too_large {
+    identical(@game, old @game) and @peers.get(connection) is some(peer) and peer.upload is none
   }
 
   // Only a `HANDOVER` names an heir, and only a `PREFER` changes the preference.
@@ -158,7 +167,8 @@ fn Room.act_as_host(
     }
     :snapshot(through, size, needs) => {
       _ = @take_upload(connection)
-      @upload(connection, Upload.new(through, size, needs), [], now)
+      allowed = SnapshotSize.of(size) else fail Refusal.too_large
+      @upload(connection, Upload.new(through, allowed, needs), [], now)
     }
     :part(body) => @upload(connection, @take_upload(connection) else fail Refusal.stray, body, now)
     :hand_over(name) => @name_heir(connection, name)
@@ -192,6 +202,7 @@ fn Room.upload(
   now: MonotonicTime,
 ) fails Refusal {
   claim if succeeds { @has_uploaded(old self, connection, old upload, part) }
+  claim never fails :too_large
 
   // **A way back under the quota.** It never stops a snapshot of all the inputs that would leave
   // the match no larger. Nor does it let through one that makes the match larger.

@@ -1,7 +1,6 @@
 // Reads what players send. A frame is a line of words. If it has a body, the last word is the
 // body's size, and the line is followed by that many bytes and a newline.
 import ./names { AddOn, Name }
-import ./transfer { SnapshotSize }
 
 pub const max_line_size = 64 << 10
 const max_body_size = 64 << 10
@@ -27,7 +26,7 @@ pub type Request =
 pub type HostAction =
   | send(receiver: Name?, body: List<u8>)
   | using(Set<AddOn>)
-  | snapshot(through: Size, size: SnapshotSize, needs: Set<AddOn>)
+  | snapshot(through: Size, size: Size, needs: Set<AddOn>)
   | part(body: List<u8>)
   | hand_over(heir: Name?)
   | prefer(player: Name?)
@@ -93,7 +92,7 @@ fn parse_line(words: [Str]) -> Request? {
     words.size >= 4
       and words[1].parse_digits(10) == term
       and words[2].parse_digits(10) == through
-      and words[3].parse_digits(10) == size
+      and words[3].bytes.parse_size_clamped() == size
       and lists_exactly(words[4..], needs)
   }
 
@@ -113,7 +112,7 @@ fn parse_line(words: [Str]) -> Request? {
     ["USING", term, ..] => :as_host(try parse_number(term), :using(try parse_add_ons(words[2..])))
     ["SNAPSHOT", term, through, size, ..] => {
       needs = try parse_add_ons(words[4..])
-      bytes = try SnapshotSize.of(try parse_number(size))
+      bytes = try size.bytes.parse_size_clamped()  // However large, it's for the match to refuse.
       :as_host(try parse_number(term), :snapshot(try parse_number(through), bytes, needs))
     }
     ["HANDOVER", term, "-"] => :as_host(try parse_number(term), :hand_over(none))

@@ -12,7 +12,8 @@ test "a bad frame is refused" {
     "INPUT 1 1\nab\n",
     "INPUT 99999999999999999999 0\n\n",
     "SEND 1 a*n 0\n\n",
-    "SNAPSHOT 1 0 67108865\n",
+    "SNAPSHOT 1 0 -1\n",
+    "SNAPSHOT 1 0 99999999999999999999x\n",
     "SNAPSHOT 1 0\n",
     "HAVE {"x".repeat(129)}\n",
     "HAVE é\n",
@@ -78,7 +79,7 @@ fn numbered_add_ons(count: Size) -> Set<AddOn> {
 test "each request is read as it was written" (
   term: Size,
   number: Size,
-  size: SnapshotSize,
+  size: Size,
   body: List<u8>,
   add_on_count: u8,
 ) {

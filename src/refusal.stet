@@ -9,5 +9,6 @@ pub type Refusal =
   | gap         // An input's number skips one that the relay doesn't have.
   | backlog     // Too many inputs are waiting for the host's next snapshot.
   | stray       // A part isn't within the size of a snapshot that was begun.
+  | too_large   // A snapshot has more than 64 MiB.
   // A snapshot is older than the saved one, or has inputs that its host wasn't sent.
   | out_of_range

@@ -13,7 +13,7 @@ import ./protocol { HostAction, Request }
 import ./ranking { Candidate }
 import ./refusal { Refusal }
 import ./token { Token }
-import ./transfer { Download, Upload }
+import ./transfer { Download, SnapshotSize, Upload }
 
 const max_seats = 64
 

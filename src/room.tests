@@ -164,6 +164,17 @@ test "whatever size a snapshot has, the reply is by the limit and the host stays
   expect play.room.status() == :hosted(1, "ann")
 }
 
+test "too_large comes after not_host and not_ready, and before any other reason" {
+  var play = running_match()
+  play.hang_up("ann")
+  play.discard_output()
+  play.room.is_over_quota = true
+  rest = "9 {each("67108865", "9".repeat(40))} planes\n"
+  expect play.send("bob", "SNAPSHOT 1 {rest}SNAPSHOT 2 {rest}")
+    == "ERR SNAPSHOT not_host\nERR SNAPSHOT not_ready\n"
+  expect play.send("bob", "READY 2\nSNAPSHOT 2 {rest}").ends_with("ERR SNAPSHOT too_large\n")
+}
+
 test "a large snapshot is paced, and its receiver isn't ready until it has all been sent" {
   var play = running_match()
   _ = play.send("ann", "SNAPSHOT 1 0 300000\n" + "PART 1 60000\n{"x".repeat(60_000)}\n".repeat(5))
@@ -1057,6 +1068,7 @@ test "each SNAPSHOT or PART for its term gives the host 30 seconds afresh, even 
     each(
       "SNAPSHOT 1 0 5\n",
       "SNAPSHOT 1 9 0\n",
+      "SNAPSHOT 1 0 67108865\n",
       "SNAPSHOT 1 0 0 planes\n",
       "PART 1 1\na\n",
       "PART 1 0\n\n",
