@@ -700,3 +700,25 @@ test "a snapshot over 64 MiB is refused, and the host and the saved one stay" {
     expect receive("bob") == "PLAYER ann away\nMOVING 2 bob\nSUCCESSOR -\nRESTORE 2 0\n"
   })
 }
+
+test "a mistyped name is refused, and the preference and the handover stand" {
+  with_server(() => {
+    _ = start_saved_match(["bob trains", "cy trains"])
+    _ = send("ann", "PREFER 1 cy\nHANDOVER 1 bob\n")
+    for name in trio { _ = receive(name) }
+
+    for word in ["big-bob", "zoë", "*"] {
+      expect send("ann", "PREFER 1 {word}\n") == "ERR PREFER unknown\n"
+    }
+
+    expect send("ann", "HANDOVER 1 {"b".repeat(33)}\n") == "ERR HANDOVER unknown\n"
+    for word in ["big-bob", "-"] {
+      expect send("ann", "SEND 1 {word} 2\nhi\n") == "ERR SEND unknown\n"
+    }
+
+    expect send("ann", "PREFER 2 big-bob\n") == "ERR PREFER not_host\n"
+    expect send("bob", "PREFER 1 big-bob\n") == "ERR PREFER not_host\n"
+    expect send("cy", "RANKS\n") == "RANKS cy bob\n"
+    expect send("bob", "TAKE 1\n").starts_with("MOVING 2 bob\n")
+  })
+}
