@@ -524,6 +524,37 @@ test "the host's state goes to one player, or to all the others" {
   expect play.receive("cat") == "STATE 1 1\na\nSTATE 1 1\nb\n"
 }
 
+// The word may be any bytes but spaces, even ones that aren't UTF-8, and up to 60,000 of them.
+test "any word that isn't a seat's name is answered just as a name that nobody has" (
+  bytes: List<u8>,
+  repeats: u16,
+  is_over_quota: Bool,
+) {
+  drawn = bytes.filter(byte => not byte.is_space())
+  word = List.filled(min(repeats, 60_000 / max(drawn.size, 1)), drawn).join([])
+  if word.is_empty() or ["ann", "bob", "cat"].any(name => word == name) { return }
+
+  var play = running_match()
+  _ = play.send("ann", "PREFER 1 cat\nHANDOVER 1 bob\n")
+  play.discard_output()
+  play.room.is_over_quota = is_over_quota
+  for (command, reserved, end) in [
+    ("PREFER", "-", ""),
+    ("HANDOVER", "-", ""),
+    ("SEND", "*", " 0\n"),
+  ] {
+    if word == reserved { continue }
+    for (sender, term) in [("ann", 1), ("ann", 2), ("bob", 1)] {
+      usual = play.send(sender, "{command} {term} zed{end}\n")
+      frame = concat(["{command} {term} ", word, "{end}\n"])
+      play.room.handle_frames(play.connections[sender], frame, play.now)
+      expect play.receive(sender) == usual
+    }
+  }
+
+  expect play.room.status() == :hosted(1, "ann") and play.receive("cat") == ""
+}
+
 // ## Naming an heir
 
 test "everyone is told when the heir changes, and so is a newcomer while there is one" {
