@@ -21,7 +21,7 @@ None.
     into a later term or to a newcomer who takes the same name.
 12. Preferring a player never takes the match from its host.
 13. A host never loses its match for being slow to restore it while nobody else could take over, nor
-    for an oversized world in a request that can be read.
+    for a wrong name or an oversized world in a request that can be read.
 
 ## Other rules that a player would notice
 - A host keeps its place until its connection ends or its heir takes over, however much better
@@ -44,7 +44,8 @@ None.
   names, and nobody can remove it.
 - A player counts as having been sent a snapshot once the relay has queued the last part. A
   connection isn't sent the same snapshot twice, even if it has hosted in between.
-- A `HANDOVER` or `PREFER` whose name couldn't be anyone's is malformed, as such a `SEND` is.
+- In a `SEND`, `HANDOVER` or `PREFER`, any one word that couldn't be a name is answered as a name
+  that nobody has, even if it isn't UTF-8. In a first line it's malformed.
 - A host may send `STUCK` about itself. Any snapshot that's saved meets the demand, even one that
   was begun before it, or that has no new inputs.
 - A frozen host is replaced if anyone else has the snapshot's add-ons, even as a last resort. While

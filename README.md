@@ -222,9 +222,7 @@ those of the rules in NOTES.md.
     and has the snapshot's add-ons, it's the successor, and it gets the match if the host is lost.
 12. **Preferring keeps the host.** After a `PREFER` that's accepted or refused, the host is still
     the ready host of the same term, with the same heir and the same time left to save. It can still
-    be dropped for being too far behind, as in 5. **A name that isn't valid, such as `big-bob`, is
-    not covered:** the host gets `BYE malformed` and loses the match, as it would for a `SEND` or a
-    `HANDOVER`. So check a name that someone has typed before you send it.
+    be dropped for being too far behind, as in 5.
 13. **A slow host.** The regular check drops a new host for being late exactly if its time is up and
     a player who is staying has the snapshot's add-ons. It never leaves the match without a host
     unless that host has gone silent.

@@ -181,7 +181,7 @@ fn Room.take_upload(edit self, connection: ConnectionId) -> Upload? {
   peer.upload.take()
 }
 
-fn Room.send_state(edit self, receiver: Name?, body: [u8]) fails Refusal {
+fn Room.send_state(edit self, receiver: Text?, body: [u8]) fails Refusal {
   @check_growth(body.size * max_seats)
   message = Message.state(@game.term, body)
   if receiver is some(name) { return @tell(@connection_of(name), message) }

@@ -18,13 +18,13 @@ spec fn Room.follows_preference_rules(
 }
 
 // **The host stays,** and so does its heir, whether or not the name was one that it may prefer.
-spec fn Room.has_handled_prefer(self, before: Room, host: ConnectionId, name: Name?) -> Bool {
+spec fn Room.has_handled_prefer(self, before: Room, host: ConnectionId, name: Text?) -> Bool {
   @preferred == (if before.may_prefer(host, name) { name } else { before.preferred })
     and @game.is_acting_host(host, before.game.term)
     and @game.heir == before.game.heir
 }
 
-spec fn Room.may_prefer(self, host: ConnectionId, name: Name?) -> Bool {
+spec fn Room.may_prefer(self, host: ConnectionId, name: Text?) -> Bool {
   if name is some(given) {
     @seats.get(given) is some(seat) and seat.whereabouts != :connected(host)
   }
@@ -63,7 +63,7 @@ spec fn Room.gives_new_term_to(self, name: Name?, earlier_term: Int) -> Bool {
 
 // Prefers a seat in place of any earlier one, even if its player is away, or with none prefers
 // nobody.
-fn Room.prefer(edit self, host: ConnectionId, name: Name?, now: MonotonicTime) fails Refusal {
+fn Room.prefer(edit self, host: ConnectionId, name: Text?, now: MonotonicTime) fails Refusal {
   proved require @game.is_acting_host(host, @game.term)
   claim if old @may_prefer(host, name) {
     succeeds

@@ -22,14 +22,15 @@ pub type Request =
   | as_host(term: Int, action: HostAction)
 
 // What only the host may do. With no receiver, `send` is for all the other players. With no
-// heir, `hand_over` calls the handover off. With no player, `prefer` prefers nobody.
+// heir, `hand_over` calls the handover off. With no player, `prefer` prefers nobody. Each of
+// those may be any word, so that a mistyped name is only one that nobody has.
 pub type HostAction =
-  | send(receiver: Name?, body: List<u8>)
+  | send(receiver: Text?, body: List<u8>)
   | using(Set<AddOn>)
   | snapshot(through: Size, size: Size, needs: Set<AddOn>)
   | part(body: List<u8>)
-  | hand_over(heir: Name?)
-  | prefer(player: Name?)
+  | hand_over(heir: Text?)
+  | prefer(player: Text?)
 
 // The request's first word.
 pub fn Request.command(self) -> Literal {
@@ -73,7 +74,9 @@ pub fn parse_frame(input: [u8]) -> Frame {
     return if input.size > max_line_size { :malformed } else { :partial }
   }
 
-  words = (input[..line_size].utf8() else return :malformed).words().list()
+  // A mistyped name needn't be UTF-8. Every other word has to be ASCII to be read.
+  line = input[..line_size].utf8_lossy()
+  words = line.words().list()
   start = line_size + 1
   if words is not ["INPUT" | "SEND" | "PART", ..] {
     return :whole(parse_line(words) else return :malformed, start)
@@ -116,9 +119,9 @@ fn parse_line(words: [Str]) -> Request? {
       :as_host(try parse_number(term), :snapshot(try parse_number(through), bytes, needs))
     }
     ["HANDOVER", term, "-"] => :as_host(try parse_number(term), :hand_over(none))
-    ["HANDOVER", term, name] => :as_host(try parse_number(term), :hand_over(try Name.of(name)))
+    ["HANDOVER", term, name] => :as_host(try parse_number(term), :hand_over(name))
     ["PREFER", term, "-"] => :as_host(try parse_number(term), :prefer(none))
-    ["PREFER", term, name] => :as_host(try parse_number(term), :prefer(try Name.of(name)))
+    ["PREFER", term, name] => :as_host(try parse_number(term), :prefer(name))
     else => none
   }
 }
@@ -127,7 +130,7 @@ fn parse_with_body(words: [Str], body: [u8]) -> Request? {
   match words {
     ["INPUT", number, _] => :input(try parse_number(number), body)
     ["SEND", term, "*", _] => :as_host(try parse_number(term), :send(none, body))
-    ["SEND", term, name, _] => :as_host(try parse_number(term), :send(try Name.of(name), body))
+    ["SEND", term, name, _] => :as_host(try parse_number(term), :send(name, body))
     ["PART", term, _] => :as_host(try parse_number(term), :part(body))
     else => none
   }

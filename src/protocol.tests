@@ -11,7 +11,9 @@ test "a bad frame is refused" {
     "INPUT 1 65537\n",
     "INPUT 1 1\nab\n",
     "INPUT 99999999999999999999 0\n\n",
-    "SEND 1 a*n 0\n\n",
+    "SEND 1 big bob 0\n\n",
+    "SEND 1 0\n\n",
+    "SEND 1 big-bob 65537\n",
     "SNAPSHOT 1 0 -1\n",
     "SNAPSHOT 1 0 99999999999999999999x\n",
     "SNAPSHOT 1 0\n",
@@ -24,11 +26,9 @@ test "a bad frame is refused" {
     "TAKE\n",
     "STUCK 1 ann\n",
     "HANDOVER 1\n",
-    "HANDOVER 1 a*n\n",
     "HANDOVER 1 bob cat\n",
     "PREFER 1\n",
     "PREFER cat\n",
-    "PREFER 1 a*n\n",
     "PREFER 1 bob cat\n",
     "CREATE ann\n",
   )
@@ -42,8 +42,9 @@ test "a line may be as long as the limit, and end in CR LF" {
   expect parse_frame(" {longest}\n") == :malformed
 }
 
-test "a line that isn't UTF-8 is refused" {
-  expect parse_frame(concat(["HAVE ", [0xff], "\n"])) == :malformed
+test "a word that isn't UTF-8 is refused, except in place of a name" {
+  start = each("HAVE ", "RANKS", "READY 1", "USING 1 ", "SNAPSHOT 1 0 1", "PREFER 1 bob ")
+  expect parse_frame(concat([start, [0xff], "\n"])) == :malformed
 }
 
 // ## What's written is what's read
@@ -140,4 +141,10 @@ test "a name may have 32 bytes, and an add-on 128" {
   (name_size, add_on_size, is_valid) = each((32, 128, true), (33, 128, false), (32, 129, false))
   greeting = parse_greeting("CREATE {"n".repeat(name_size)} {"a".repeat(add_on_size)}")
   expect (greeting is not none) == is_valid
+}
+
+test "a first line is refused for a word that couldn't be a name" {
+  name = each("big-bob", "zoë", "*", "-")
+  expect parse_greeting(each("CREATE {name}", "JOIN code {name}", "RESUME code {name} token"))
+    is none
 }

@@ -130,7 +130,7 @@ fn Room.set_in_play(edit self, take add_ons: Set<AddOn>) {
 
 fn Room.name_of(self, connection: ConnectionId?) -> Name? { @peers.get(try connection)?.name }
 
-fn Room.connection_of(self, name: Name) -> ConnectionId fails Refusal {
+fn Room.connection_of(self, name: Str) -> ConnectionId fails Refusal {
   seat = @seats.get(name) else fail Refusal.unknown
   :connected(connection) = seat.whereabouts else fail Refusal.unknown
   connection
