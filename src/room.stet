@@ -341,6 +341,7 @@ pub fn Room.hear(edit self, connection: ConnectionId) {
 pub fn Room.handle(edit self, connection: ConnectionId, take request: Request, now: MonotonicTime) {
   // No request puts anyone but its sender out of the match, or changes another's add-ons.
   claim @game.keeps_others(old @game, connection)
+  claim @keeps_sender(old self, connection, old request)
   claim @follows_handover_rules(old self, connection, old request)
   claim @follows_demand_rules(old self, connection, old request, now)
   claim @follows_preference_rules(old self, connection, old request)
@@ -373,6 +374,7 @@ fn Room.carry_out(edit self, connection: ConnectionId, take request: Request, no
     @game.add_ons.get(connection) == owned
   }
 
+  claim @keeps_sender(old self, connection, old request)
   claim @follows_handover_rules(old self, connection, old request)
   claim @follows_demand_rules(old self, connection, old request, now)
   claim @follows_preference_rules(old self, connection, old request)
@@ -396,6 +398,19 @@ fn Room.carry_out(edit self, connection: ConnectionId, take request: Request, no
     :stuck(term) => @demand_save(term, now)
     :as_host(term, action) => @act_as_host(connection, term, action, now)
   }
+}
+
+// **No mistake is fatal.** Whatever a request gets wrong, its sender stays in the match, unless it
+// asks to leave or is a host who gives up an add-on that the snapshot needs.
+spec fn Room.keeps_sender(self, before: Room, sender: ConnectionId, request: Request) -> Bool {
+  gives_up = match request {
+    :leave => true
+    :have(owned) =>
+      before.game.is_host(sender) and not owned.has_all(before.game.journal.snapshot.needs)
+    else => false
+  }
+
+  @peers.has(sender) == (before.peers.has(sender) and not gives_up)
 }
 
 // If the input was accepted, it's either a repeat or now the last in the history.

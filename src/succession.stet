@@ -112,6 +112,7 @@ fn Room.set_add_ons(
 ) {
   claim @game.keeps_others(old @game, connection)
   claim if @peers.has(connection) { @game.add_ons.get(connection) == old add_ons }
+  claim @keeps_sender(old self, connection, :have(old add_ons))
 
   if @game.is_host(connection) and not add_ons.has_all(@game.journal.snapshot.needs) {
     @remove(connection, :add_ons, now)
