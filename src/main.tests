@@ -1,6 +1,6 @@
 // These tests run the real main on a simulated network and clock.
 import tasks
-import server/scenarios { checkpoint, close, send_sigterm, wait, write_bytes }
+import server/scenarios { checkpoint, close, send_sigterm, wait, write_bytes, write_bytes_until }
 
 with scenarios
 
@@ -720,5 +720,55 @@ test "a mistyped name is refused, and the preference and the handover stand" {
     expect send("bob", "PREFER 1 big-bob\n") == "ERR PREFER not_host\n"
     expect send("cy", "RANKS\n") == "RANKS cy bob\n"
     expect send("bob", "TAKE 1\n").starts_with("MOVING 2 bob\n")
+  })
+}
+
+// Answers pings until the connection is sent this line, or the scene's clock reaches the deadline.
+fn is_told_by(connection: Str, wanted: Str, deadline: Int) -> Bool {
+  var pongs = ""
+  while checkpoint().at < deadline {
+    left = (deadline - checkpoint().at) * 1ms
+    reply = write_bytes_until(
+      connection,
+      replace(edit pongs, ""),
+      left,
+      so_far => so_far.bytes().ends_with("\n"),
+    )
+    for line in reply.bytes().utf8_lossy().lines() {
+      if line == wanted { return true }
+      if line.strip_prefix("PING ") is some(id) { pongs.add("PONG {id}\n") }
+    }
+  }
+
+  false
+}
+
+// As a client might send them that reports each add-on as it finds it.
+fn growing_haves() -> Text {
+  mods = List.filled_by(299, at => " mod{at}")
+  List.filled_by(300, count => "HAVE trains{mods.first_items(count).join("")}\n").join("")
+}
+
+// Ann sends these and vanishes, and Bob gets the match in time.
+fn vanish_after(frames: Str, closes: Bool) {
+  sent_at = checkpoint().at
+  _ = write_bytes("ann", frames, 0s)
+  if closes { close("ann") }
+  expect is_told_by("bob", "MOVING 2 bob", sent_at + if closes { 1000 } else { 6000 })
+}
+
+test "a host who vanishes after a burst of HAVEs loses the match as soon as any other" {
+  with_server(() => {
+    _ = start_saved_match(["bob trains"])
+    vanish_after(growing_haves(), closes: each(false, true))
+  })
+}
+
+test "a host who stays after a burst of HAVEs keeps the match, and has its last list" {
+  with_server(() => {
+    _ = start_saved_match(["bob trains"])
+    _ = write_bytes("ann", "{growing_haves()}USING 1 trains mod298\n", 0s)
+    expect listen_together(["ann", "bob"], 30s).all(heard => heard == "USING trains mod298\n")
+    expect send("ann", "SEND 1 * 0\n\n") == "" and receive("bob") == "STATE 1 0\n\n"
   })
 }
