@@ -772,3 +772,32 @@ test "a host who stays after a burst of HAVEs keeps the match, and has its last 
     expect send("ann", "SEND 1 * 0\n\n") == "" and receive("bob") == "STATE 1 0\n\n"
   })
 }
+
+// Requests that leave Ann the host.
+table Chatter   | frame: Str {
+  fewer_add_ons | "HAVE trains\n"
+  more_add_ons  | "HAVE trains boats\n"
+  ranks         | "RANKS\n"
+  pong          | "PONG 0\n"
+  input         | "INPUT 1 0\n\n"
+  ready         | "READY 1\n"
+  take_over     | "TAKE 1\n"
+  stuck         | "STUCK 1\n"
+  state         | "SEND 1 * 0\n\n"
+  using         | "USING 1 boats\n"
+  snapshot      | "SNAPSHOT 1 0 0 trains\n"
+  part          | "PART 1 0\n\n"
+  hand_over     | "HANDOVER 1 bob\n"
+  prefer        | "PREFER 1 bob\n"
+}
+
+test "whatever burst a host sent last, its loss is noticed in time" (
+  pattern: [Chatter; 4],
+  repeats: u8,
+  closes: Bool,
+) {
+  with_server(() => {
+    _ = start_saved_match(["bob trains"])
+    vanish_after(pattern.map(request => request.frame).join("").repeat(Int(repeats) + 1), closes)
+  })
+}
