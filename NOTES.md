@@ -22,6 +22,7 @@ None.
 12. Preferring a player never takes the match from its host.
 13. A host never loses its match for being slow to restore it while nobody else could take over, nor
     for a wrong name or an oversized world in a request that can be read.
+14. Requests that are waiting their turn never delay noticing that their sender has gone.
 
 ## Other rules that a player would notice
 - A host keeps its place until its connection ends or its heir takes over, however much better
@@ -74,6 +75,8 @@ None.
 - Silence is noticed up to a second late. Any bytes break it, but a frame has to arrive within a
   minute. A player who only answers pings may count as silent if it's far behind in reading them, so
   a host should send a large state gradually.
+- No request is held back, but a connection's end is only seen after the bytes that came before it.
+  In a full match, reading those takes about a second for each 200,000 requests.
 - A player who reads nothing for a minute, while there's something to read, is disconnected.
 - A match ends when its last seat is given up or lapses.
 - While an address is over its quota, or the relay is short of memory, new inputs, state, `USING`

@@ -106,8 +106,9 @@ add-ons. So the first host is sent `RESTORE` like any other. A new host has 30 s
 128 bytes. A match has 64 seats. Between snapshots each player may send 1 MiB of inputs, and all of
 them 64 MiB, counting 128 bytes extra for each input. A player who falls 4 MiB behind is dropped.
 There can be 10,000 matches, and 100 from one address. An address may send 1,000 first lines at once
-and then 100 a second, and more get `BYE full`. A player may send ten `HAVE`s at once and then ten a
-second, and more wait their turn, along with all that it sends after them.
+and then 100 a second, and more get `BYE full`. Every `HAVE` counts at once, and no burst of them is
+refused. But once a player has sent more than ten at once or ten a second, the `SUCCESSOR` line that
+one would bring may wait up to a second, and then only names the latest successor.
 
 A list has to fit in its line, so leave room for the longest one that will carry it, `RESUME`. The
 relay's own lines may be a few bytes over 64 KiB, since it passes lists on after other words.

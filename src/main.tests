@@ -401,11 +401,11 @@ test "whatever a guest repeats, the host is sent little enough for a slow link" 
   })
 }
 
-test "a burst of HAVEs is only delayed, and ten aren't even that" {
+test "a burst of HAVEs doesn't delay the requests that follow it" {
   with_server(() => {
     _ = greet("ann", "CREATE ann")
     expect send("ann", "{"HAVE\n".repeat(10)}RANKS\n") == "RANKS\n"
-    expect send("ann", "{"HAVE\n".repeat(80)}RANKS\n") == "" and listen("ann", 8s) == "RANKS\n"
+    expect send("ann", "{"HAVE\n".repeat(80)}RANKS\n") == "RANKS\n"
   })
 }
 

@@ -1,6 +1,7 @@
 // One match as its players see it: their seats, their connections, and what each is told.
 part handover, heartbeat, hosting, preference, succession, watchdog
 
+import rate_limit { Bucket, BucketLimit }
 import tasks
 import server/config
 import ./game { ConnectionId, Game, Host }
@@ -30,6 +31,7 @@ data Peer {
   connected_at: MonotonicTime,
   drops: Size,
   outbox: Outbox,
+  haves: Bucket,
   link: Link = Link.new(),
   silent_beats: Size = 0,
   told: Told = Told {},
@@ -267,7 +269,8 @@ fn Room.seat(
   connection = @game.connect(add_ons)
   @seats[name] = Seat { token: Token.new(token), whereabouts: :connected(connection), drops }
 
-  var peer = Peer { name, connected_at: now, drops, outbox: Outbox.new(bell) }
+  haves = Bucket.full(have_limit, now)
+  var peer = Peer { name, connected_at: now, drops, outbox: Outbox.new(bell), haves }
   peer.tell(:welcome(@code, token, @game.journal.last_number(name)))
   peer.tell(:using(@game.in_play))
   for other, seat in @seats {
@@ -281,7 +284,7 @@ fn Room.seat(
 
 // Takes a connection out of the match at once, and has its task close it.
 pub fn Room.dismiss(edit self, connection: ConnectionId, reason: Dismissal, now: MonotonicTime) {
-  claim @game.keeps_others(old @game, connection)
+  claim @game.keeps_others(old @game, connection) and not @peers.has(connection)
 
   @remove(connection, reason, now)
   @settle(now)

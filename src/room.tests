@@ -480,6 +480,37 @@ test "a match that nobody can host waits, with its inputs, for someone to instal
     == "MOVING 2 bob\nSNAPSHOT 0 0 boats\nRESTORE 2 1\nINPUT 1 bob 1 1\na\n"
 }
 
+// ## Bursts of HAVEs
+
+test "each HAVE counts at once, but after ten a change of successor is only told at the next beat" {
+  var play = running_match()
+  _ = play.send("cat", "HAVE\n")
+  expect play.send("bob", "HAVE\nRANKS\nHAVE trains\nRANKS\n".repeat(50) + "HAVE\n")
+    == "SUCCESSOR -\nRANKS\nSUCCESSOR bob\nRANKS bob\n".repeat(5) + "RANKS\nRANKS bob\n".repeat(45)
+  expect play.receive("ann") == "SUCCESSOR -\nSUCCESSOR bob\n".repeat(5)
+
+  play.beat_after(100ms)
+  expect play.receive("ann").ends_with("SUCCESSOR -\n")
+  _ = play.send("bob", "HAVE trains\nHAVE\n")
+  expect play.receive("ann") == "SUCCESSOR bob\n"
+}
+
+test "one player's burst doesn't hold back the news of another's HAVE" {
+  var play = running_match()
+  _ = play.send("cat", "HAVE trains\n".repeat(20))
+  expect play.send("bob", "HAVE\n") == "SUCCESSOR cat\n"
+}
+
+test "a burst doesn't hold back the news that the match has moved or a handover is off" {
+  var play = running_match()
+  _ = play.send("ann", "HANDOVER 1 cat\n")
+  play.discard_output()
+  burst = "HAVE trains\n".repeat(20) + "HAVE\n"
+  expect play.send("cat", burst) == "HANDING 1 -\n"
+  expect play.send("ann", burst) == "HANDING 1 -\nBYE add_ons\n"
+  expect play.receive("cat") == "PLAYER ann away\nMOVING 2 bob\nSUCCESSOR -\n"
+}
+
 // ## The right to host
 
 test "nobody but the host of the current term can act as host" {

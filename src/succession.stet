@@ -5,13 +5,18 @@ part of room
 const restore_time = 30s
 const restore_bytes_per_second = 128 << 10
 
+// Each `HAVE` may change the successor, so a player with a fast link could flood the others with
+// the news. Beyond this limit a connection's `HAVE`s still count, but that news waits for the next
+// beat.
+const have_limit = BucketLimit { n: 10, per: 1s, burst: 10 }
+
 type Status = waiting | moving(term: Int, host: Name) | hosted(term: Int, host: Name)
 
 // What a connection has been told about the match. It's sent whatever differs from the truth.
 data Told { status: Status? = none, successor: Name? = none, heir: Name? = none }
 
 // Call this after anything that could change who should host or come next.
-fn Room.settle(edit self, now: MonotonicTime) {
+fn Room.settle(edit self, now: MonotonicTime, tells_successor: Bool = true) {
   claim identical(@seats, old @seats) and identical(@game.add_ons, old @game.add_ons)
   claim @game.next_connection == old @game.next_connection
   claim identical(@game.journal, old @game.journal)
@@ -53,7 +58,7 @@ fn Room.settle(edit self, now: MonotonicTime) {
     @preferred = none  // It outlasts a lost host just long enough to choose the next.
   }
 
-  @announce()
+  @announce(tells_successor or not had_host)
   @feed()
 }
 
@@ -114,13 +119,15 @@ fn Room.set_add_ons(
   claim if @peers.has(connection) { @game.add_ons.get(connection) == old add_ons }
   claim @keeps_sender(old self, connection, :have(old add_ons))
 
+  is_within_limit =
+    edit @peers.get(connection) is some(peer) and peer.haves.try_take(have_limit, now) is :allowed
   if @game.is_host(connection) and not add_ons.has_all(@game.journal.snapshot.needs) {
     @remove(connection, :add_ons, now)
   } else {
     @game.set_add_ons(connection, add_ons)
   }
 
-  @settle(now)
+  @settle(now, tells_successor: is_within_limit)
 }
 
 fn Room.set_in_play(edit self, take add_ons: Set<AddOn>) {
@@ -142,7 +149,7 @@ fn Room.status(self) -> Status {
   if @game.host?.is_ready == true { :hosted(@game.term, name) } else { :moving(@game.term, name) }
 }
 
-fn Room.announce(edit self) {
+fn Room.announce(edit self, tells_successor: Bool = true) {
   claim identical(self, Room { ..old self, peers: @peers })
 
   // **The report.** A player is told the bounds of the host's replay, and its own part of it.
@@ -174,8 +181,12 @@ fn Room.announce(edit self) {
       peer.told.heir = none  // It goes without saying that a handover ends with its term.
     }
 
-    if peer.told.successor != successor { peer.tell(:successor(successor)) }
+    if tells_successor and peer.told.successor != successor {
+      peer.tell(:successor(successor))
+      peer.told.successor = successor
+    }
+
     if peer.told.heir != heir { peer.tell(:handing(@game.term, heir)) }
-    peer.told = Told { status, successor, heir }
+    peer.told = Told { ..peer.told, status, heir }
   }
 }

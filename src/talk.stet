@@ -1,6 +1,5 @@
 // Handles one player's connection.
 import net
-import rate_limit { Bucket, BucketLimit }
 import tasks
 import server/listener
 import server/rate
@@ -16,10 +15,9 @@ pub const options: listener.Options = listener.Options {
   memory_per_connection: 256 << 10,
 }
 
-// Everyone in a match hears of an arrival, and may hear of a `HAVE`. Without these limits, a player
-// with a fast link could flood the others out of it.
+// Everyone in a match hears of an arrival. Without this limit, a player with a fast link could
+// flood the others out of it.
 const arrivals = rate.Rate { name: "arrivals", n: 100, burst: 1000 }  // for each address
-const have_limit = BucketLimit { n: 10, per: 1s, burst: 10 }          // for each connection
 
 pub fn handle_connection(edit connection: listener.Connection) {
   connection.mark_idle()
@@ -45,14 +43,13 @@ pub fn handle_connection(edit connection: listener.Connection) {
 
 // Returns once the connection has been dismissed.
 fn read_input(edit connection: listener.Connection, session: Session, bell: tasks.Notify) {
-  var haves = Bucket.full(have_limit, Clock.monotonic())
   while not Relay.is_dismissed(session) {
     if listener.is_draining() { fail listener.EndReason.draining }
     connection.mark_idle()
     event = connection.wait_for_more_input_or(bell, forever, () => Relay.is_dismissed(session))
     if event is :input {
       Relay.hear(session)
-      handle_frames(edit connection, session, edit haves)
+      handle_frames(edit connection, session)
 
       // The replies go first, since the next read may find that the player has closed its side.
       _ = tasks.sleep(0s)
@@ -81,17 +78,13 @@ fn write_whole(socket: net.ConnId, bytes: [u8]) -> Bool {
 }
 
 // Handles each whole frame that has arrived, and leaves the rest buffered. Others get their
-// turns in between, since a few bytes can ask for a whole match to be ranked again.
-fn handle_frames(edit connection: listener.Connection, session: Session, edit haves: Bucket) {
+// turns in between, since a few bytes can ask for a whole match to be ranked again. Never make a
+// request wait here, since that would also put off noticing that its sender has gone.
+fn handle_frames(edit connection: listener.Connection, session: Session) {
   while tasks.yield_now() and not Relay.is_dismissed(session) {
     match take protocol.parse_frame(connection.buffered()) {
       :whole(request, size) => {
         connection.skip(size)
-        while request is :have(_)
-            and haves.try_take(have_limit, Clock.monotonic()) is :wait(delay) {
-          if tasks.sleep(delay) is not :woke { return }
-        }
-
         Relay.handle(session, request)
       }
       :partial => return

@@ -34,6 +34,7 @@ spec fn Room.follows_demand_rules(
 fn Room.demand_save(edit self, term: Int, now: MonotonicTime) fails Refusal {
   claim if old @game.has_ready_host(term) { succeeds } else { fails :unknown }
   claim if fails or old @save_deadline is not none { identical(self, old self) }
+  claim if succeeds and old @save_deadline is none { @save_deadline == now + 30s }
 
   // The clock never starts without the host being asked.
   claim if @save_deadline != old @save_deadline { Room.tell called }

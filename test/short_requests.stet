@@ -41,8 +41,7 @@ fn time_requests(edit host: Player, request: fn(Int) -> Text) -> Duration {
   fastest
 }
 
-// These are the requests that rank the players again or check an heir, apart from those whose pace
-// is limited.
+// These are the requests that rank the players again or check an heir.
 fn time_match(port: net.Port, add_on_count: Size, has_inputs: Bool) -> List<(Str, Duration)> {
   add_ons = List.filled_by(add_on_count, at => "add-on-{at}@".pad_end(60, '1'))
   var host = start_match(port, add_ons.join(" "), has_inputs)
@@ -56,7 +55,9 @@ fn time_match(port: net.Port, add_on_count: Size, has_inputs: Bool) -> List<(Str
   prefer = time_requests(edit host, at => "PREFER 1 p{at % 2}")
   host.send("PREFER 1 -")
   snapshot = time_requests(edit host, at => "SNAPSHOT 1 {at + 1} 0")
+  have = time_requests(edit host, at => if at % 2 == 0 { "HAVE" } else { "HAVE {add_ons[0]}" })
   [
+    ("HAVE", have),
     ("RANKS", ranks),
     ("USING", using),
     ("HANDOVER", handover),
