@@ -801,3 +801,17 @@ test "whatever burst a host sent last, its loss is noticed in time" (
     vanish_after(pattern.map(request => request.frame).join("").repeat(Int(repeats) + 1), closes)
   })
 }
+
+test "a match can't be joined once its last player has left, however far behind that player is" {
+  with_server(() => {
+    code = start_saved_match(["bob trains"])
+    burst = "SEND 1 bob 65536\n{"x".repeat(65_536)}\n".repeat(48)
+    expect send("ann", "{burst}LEAVE\n") == "BYE left\n"
+    _ = write_bytes_until("bob", "LEAVE\n", 0s, _ => true)
+
+    for pause in [1s, 19s] {
+      wait(pause)
+      expect send("cy-{pause}", "JOIN {code} cy trains\n") == "BYE unknown\n"
+    }
+  })
+}
