@@ -81,6 +81,12 @@ pub type Room {
     @game.next_connection == old @game.next_connection
   }
 
+  // **The end.** Once the last seat is given up or lapses, there's never another.
+  claim @seats.is_empty() or @game.next_connection > 0
+  claim every method except [seat] {
+    if old @has_ended() { @has_ended() }
+  }
+
   // **The snapshot first.** A host isn't given an input, and can't be ready, until it has been told
   // to restore. It's only told that once it has been given the saved snapshot whole.
   claim every _, peer in @peers {
@@ -184,6 +190,9 @@ pub fn Room.new(code: Str, add_ons: Set<AddOn>) -> Room {
 
   Room { code, game: Game.new(add_ons) }
 }
+
+// It has had a player, and has no seat left.
+fn Room.has_ended(self) -> Bool { @seats.is_empty() and @game.next_connection > 0 }
 
 pub fn Room.is_over(self) -> Bool { @seats.is_empty() and @farewells.is_empty() }
 
