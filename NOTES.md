@@ -23,6 +23,7 @@ None.
 13. A host never loses its match for being slow to restore it while nobody else could take over, nor
     for a wrong name or an oversized world in a request that can be read.
 14. Requests that are waiting their turn never delay noticing that their sender has gone.
+15. Once a match's last seat is given up or lapses, nobody gets into it again.
 
 ## Other rules that a player would notice
 - A host keeps its place until its connection ends or its heir takes over, however much better
@@ -78,7 +79,8 @@ None.
 - No request is held back, but a connection's end is only seen after the bytes that came before it.
   In a full match, reading those takes about a second for each 200,000 requests.
 - A player who reads nothing for a minute, while there's something to read, is disconnected.
-- A match ends when its last seat is given up or lapses.
+- A match ends when its last seat is given up or lapses, and its code is then `unknown`. It counts
+  toward the quota and the limits on matches for as long as a goodbye is still queued.
 - While an address is over its quota, or the relay is short of memory, new inputs, state, `USING`
   and snapshots are refused as `full`. The quota still lets a snapshot through if it's no larger
   than the saved one, or if it has every input and is no larger than all that it replaces. So

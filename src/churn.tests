@@ -436,6 +436,25 @@ fn Trial.step(edit self) {
   @check_preference(players, term)
   @check_replacement(players, former, stalled_hosts)
   @players = players
+  if @term > 0 and not @players.any(player => player.has_seat) { @start_another_match() }
+}
+
+// Everyone has left, so nobody gets in again. The players go on in a new match.
+fn Trial.start_another_match(edit self) {
+  arrival = Arrival { name: "a", add_ons: Set(), bell: tasks.Notify.new() }
+  expect @room.join(arrival, "secret-a", @now) fails :unknown
+
+  self = Trial {
+    rng: @rng,
+    players: @players,
+    add_ons: @add_ons,
+    replaces_hosts: @replaces_hosts,
+    prefers_players: @prefers_players,
+    replays_checked: @replays_checked,
+    handovers: @handovers,
+    frozen_hosts: @frozen_hosts,
+    preferred_hosts: @preferred_hosts,
+  }
 }
 
 test "every host ends up with every input, once and in order" {

@@ -83,7 +83,7 @@ pub type Room {
 
   // **The end.** Once the last seat is given up or lapses, there's never another.
   claim @seats.is_empty() or @game.next_connection > 0
-  claim every method except [seat] {
+  claim every method {
     if old @has_ended() { @has_ended() }
   }
 
@@ -194,6 +194,7 @@ pub fn Room.new(code: Str, add_ons: Set<AddOn>) -> Room {
 // It has had a player, and has no seat left.
 fn Room.has_ended(self) -> Bool { @seats.is_empty() and @game.next_connection > 0 }
 
+// Whether it can be forgotten. One that has ended is kept until its last goodbye is collected.
 pub fn Room.is_over(self) -> Bool { @seats.is_empty() and @farewells.is_empty() }
 
 pub fn Room.is_connected(self, connection: ConnectionId) -> Bool { @peers.has(connection) }
@@ -215,7 +216,9 @@ pub fn Room.size(self) -> i128 {
 pub fn Room.join(edit self, arrival: Arrival, token: Str, now: MonotonicTime) -> ConnectionId
     fails Refusal {
   // A seat that someone holds is never given away, even while they're not connected.
-  claim succeeds == (not (old @seats).has(arrival.name) and (old @seats).size < 64)
+  claim succeeds
+    == (not old @has_ended() and not (old @seats).has(arrival.name) and (old @seats).size < 64)
+  claim if old @has_ended() { fails :unknown }
   claim if succeeds {
     @seats.get(arrival.name)?.token == Token.new(token) and @peers.get(result)?.name == arrival.name
   } else {
@@ -225,6 +228,7 @@ pub fn Room.join(edit self, arrival: Arrival, token: Str, now: MonotonicTime) ->
   // A newcomer isn't preferred, whoever had its name before.
   claim if succeeds { @preferred != arrival.name }
 
+  if @has_ended() { fail Refusal.unknown }
   if @seats.has(arrival.name) { fail Refusal.name_taken }
   if @seats.size >= max_seats { fail Refusal.full }
   @seat(arrival, token, drops: 0, now: now)
@@ -266,6 +270,7 @@ fn Room.seat(
   now: MonotonicTime,
 ) -> ConnectionId {
   proved require @seats.get(arrival.name)?.whereabouts is not some(:connected(_))
+  proved require not @has_ended()
   claim result == old @game.next_connection and @peers.get(result)?.name == arrival.name
   claim @game.is_staffed() and @honors_preference()
   claim @seats.get(arrival.name)?.token == Token.new(token)

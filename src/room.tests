@@ -74,6 +74,17 @@ test "a match has 64 seats, and one whose player is away is held for five minute
   play.join("dan", "")
 }
 
+test "nobody gets in once the last seat is given up or lapses, though a goodbye is still unread" {
+  var play = running_match()
+  for name in ["ann", "bob"] { _ = play.send(name, "LEAVE\n") }
+  play.room.dismiss(play.connections["cat"], each(:left, :slow), play.now)
+  play.beat_after(5m)
+  expect not play.room.is_over()
+  expect play.join("dan", "trains") fails :unknown
+  expect play.resume("cat", "trains") fails :unknown
+  expect play.receive("cat").contains("BYE") and play.room.is_over()
+}
+
 test "a newcomer is told the add-ons now in play, and who is away" {
   var play = running_match()
   _ = play.send("ann", "USING 1 trains boats\n")
