@@ -190,11 +190,10 @@ those of the rules in NOTES.md.
 5. **Moving.** The match has a host and a successor whenever anyone could be one. Each is the best
    by the ranking when it's chosen, unless it's an heir taking over. A host stays until its own
    connection is out of the match or its heir takes over. The relay's regular check drops just the
-   silent, and a host who is out of time as in 10 and 13. It gives the match to none of
-   them. A request puts nobody but its sender out of the match, though it may leave another too far
-   behind. That only happens if its queue overflows, or passes 1 MiB while the match is over the
-   quota. Measuring links, adding up the ranking's total and following the add-ons in play are only
-   tested.
+   silent, and a host who is out of time as in 10 and 13. It gives the match to none of them. A
+   request puts nobody but its sender out of the match, though it may leave another too far behind.
+   That only happens if its queue overflows, or passes 1 MiB while the match is over the quota.
+   Measuring links, adding up the ranking's total and following the add-ons in play are only tested.
 6. **The report.** A `REPLAYED` gives exactly the current host's replay, and exactly the player's
    own part of it. That everyone is sent one is only tested.
 7. **Codes and tokens.** A `JOIN` or `RESUME` only gets into the match whose code it gives. Within
@@ -224,9 +223,17 @@ those of the rules in NOTES.md.
 12. **Preferring keeps the host.** After a `PREFER` that's accepted or refused, the host is still
     the ready host of the same term, with the same heir and the same time left to save. It can still
     be dropped for being too far behind, as in 5.
-13. **A slow host.** The regular check drops a new host for being late exactly if its time is up and
-    a player who is staying has the snapshot's add-ons. It never leaves the match without a host
-    unless that host has gone silent.
+13. **A slow or mistaken host.** The regular check drops a new host for being late exactly if its
+    time is up and a player who is staying has the snapshot's add-ons. It never leaves the match
+    without a host unless that host has gone silent. No request puts its sender out of the match,
+    except a `LEAVE`, or a host's `HAVE` without an add-on that the snapshot needs. The sender can
+    still be too far behind, as in 5. The ready host's `SNAPSHOT` is `too_large` exactly if it's over
+    64 MiB, and that discards the unfinished one and keeps the saved one. That a mistyped name or a
+    huge size can be read at all is only tested.
+14. **Bursts.** That a burst doesn't delay noticing a loss is only tested, and so is the limit on
+    `SUCCESSOR` lines.
+15. **The end.** Once a match has no seat left, it never has another, so no `JOIN` or `RESUME` gets
+    in.
 
 No index or sum in the relay's own code can fail, apart from counters that would have to pass 2^56.
 
@@ -243,9 +250,9 @@ No index or sum in the relay's own code can fail, apart from counters that would
 - Counting what an address holds toward its quota, and the other limits.
 
 The tests include random matches that are compared with a plain record, the whole server on a
-simulated network with players who race, and floods of requests. On the built program, they move the
-largest allowed match by a loss, by a handover and to a preferred player, time its short requests
-and check that saved inputs are freed. No test runs the relay short of memory.
+simulated network with players who race or vanish, and floods of requests. On the built program,
+they move the largest allowed match by a loss, by a handover and to a preferred player, time its
+short requests and check that saved inputs are freed. No test runs the relay short of memory.
 
 ## The code
 src/talk.stet reads each connection, with protocol.stet, and passes its requests through relay.stet
