@@ -31,7 +31,7 @@ spec fn Room.may_take_over(self, connection: ConnectionId, term: Int) -> Bool {
 // This doesn't settle the match, since that would rank the players and might change the successor.
 fn Room.name_heir(edit self, connection: ConnectionId, name: Text?) fails Refusal {
   claim if succeeds { @name_of(@game.heir) == name } else { identical(self, old self) }
-  claim @game.successor == old @game.successor and not fails :full
+  claim @game.successor == old @game.successor and not fails :full and not fails :too_large
 
   heir = if name is some(given) { @connection_of(given) } else { none }
   @game.name_heir(connection, @game.term, heir)

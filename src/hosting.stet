@@ -167,6 +167,7 @@ fn Room.act_as_host(
     }
     :snapshot(through, size, needs) => {
       _ = @take_upload(connection)
+      prove @peers.get(connection) is some(peer) and peer.upload is none
       allowed = SnapshotSize.of(size) else fail Refusal.too_large
       @upload(connection, Upload.new(through, allowed, needs), [], now)
     }
@@ -182,6 +183,8 @@ fn Room.take_upload(edit self, connection: ConnectionId) -> Upload? {
 }
 
 fn Room.send_state(edit self, receiver: Text?, body: [u8]) fails Refusal {
+  claim never fails :too_large
+
   @check_growth(body.size * max_seats)
   message = Message.state(@game.term, body)
   if receiver is some(name) { return @tell(@connection_of(name), message) }

@@ -84,7 +84,7 @@ pub type Room {
   // **The end.** Once the last seat is given up or lapses, there's never another.
   claim @seats.is_empty() or @game.next_connection > 0
   claim every method {
-    if old @has_ended() { @has_ended() }
+    if (old @seats).is_empty() and old @game.next_connection > 0 { @seats.is_empty() }
   }
 
   // **The snapshot first.** A host isn't given an input, and can't be ready, until it has been told
@@ -186,7 +186,7 @@ pub data Arrival { name: Name, add_ons: Set<AddOn>, bell: tasks.Notify }
 pub data Output { bytes: List<u8>, is_last: Bool }
 
 pub fn Room.new(code: Str, add_ons: Set<AddOn>) -> Room {
-  claim result.game.is_staffed() and result.preferred is none
+  claim result.game.is_staffed() and result.preferred is none and not result.has_ended()
 
   Room { code, game: Game.new(add_ons) }
 }
