@@ -1,7 +1,10 @@
 # Notes
 
 ## Open questions about the spec
-None.
+- **Does rule 14 cover requests that the relay has yet to read?** No request is held back, but a
+  connection's end is only seen after the bytes that came before it. In the largest match, reading
+  them takes about a second for each 100,000 `HAVE`s that are still in the network's buffers. Such
+  a burst is served, and not refused.
 
 ## Rules that must always hold
 1. Whoever takes over my match, or is next in line to, has every add-on that its snapshot needs.
@@ -76,8 +79,6 @@ None.
 - Silence is noticed up to a second late. Any bytes break it, but a frame has to arrive within a
   minute. A player who only answers pings may count as silent if it's far behind in reading them, so
   a host should send a large state gradually.
-- No request is held back, but a connection's end is only seen after the bytes that came before it.
-  In a full match, reading those takes about a second for each 200,000 requests.
 - A player who reads nothing for a minute, while there's something to read, is disconnected.
 - A match ends when its last seat is given up or lapses, and its code is then `unknown`. It counts
   toward the quota and the limits on matches for as long as a goodbye is still queued.

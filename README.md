@@ -227,9 +227,9 @@ those of the rules in NOTES.md.
     time is up and a player who is staying has the snapshot's add-ons. It never leaves the match
     without a host unless that host has gone silent. No request puts its sender out of the match,
     except a `LEAVE`, or a host's `HAVE` without an add-on that the snapshot needs. The sender can
-    still be too far behind, as in 5. The ready host's `SNAPSHOT` is `too_large` exactly if it's over
-    64 MiB, and that discards the unfinished one and keeps the saved one. That a mistyped name or a
-    huge size can be read at all is only tested.
+    still be too far behind, as in 5. The ready host's `SNAPSHOT` is `too_large` exactly if it's
+    over 64 MiB, and that discards the unfinished one and keeps the saved one. That a mistyped name
+    or a huge size can be read at all is only tested.
 14. **Bursts.** That a burst doesn't delay noticing a loss is only tested, and so is the limit on
     `SUCCESSOR` lines.
 15. **The end.** Once a match has no seat left, it never has another, so no `JOIN` or `RESUME` gets
