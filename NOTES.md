@@ -1,32 +1,28 @@
 # Notes
 
-## Open questions about the spec
-- **Does rule 14 cover requests that the relay has yet to read?** No request is held back, but a
-  connection's end is only seen after the bytes that came before it. In the largest match, reading
-  them takes about a second for each 100,000 `HAVE`s that are still in the network's buffers. Such
-  a burst is served, and not refused.
-
 ## Rules that must always hold
 1. Whoever takes over my match, or is next in line to, has every add-on that its snapshot needs.
-2. Every input since the snapshot reaches the new host exactly once, in its original order.
-3. An input that I send again, because I wasn't sure that it arrived, doesn't count twice.
-4. A former host who comes back can't act as host unless the relay chooses them again.
+2. After a loss or a handover, every input since the snapshot reaches the new host exactly once, in
+   its original order.
+3. From the moment that a host is lost or hands over, it can't act as host unless it's chosen again,
+   even if it comes back.
+4. An input that I send again, because I wasn't sure that it arrived, doesn't count twice.
 5. When the host is lost, the match moves to the best-ranked player who can run it, if there is one.
 6. What I'm told was replayed is what was replayed.
-7. Nobody gets into my match without its code, or into my seat without my token.
+7. Nobody gets into my match without its code, or into my seat without my token. Once a match's last
+   seat is given up or lapses, nobody gets into it at all.
 8. A handover only gives my match to the player whom its host named, once that player has agreed,
    has been sent the whole snapshot, and has every add-on that it needs or that's in play.
-9. From the moment of a handover, the former host can't act as host unless it's chosen again, and
-   every input since the snapshot reaches the new host exactly once, in order.
-10. A host who keeps sending a snapshot, or has saved one since it was asked, never loses the match
-    to `STUCK`. It keeps sending if a whole `SNAPSHOT` or `PART` arrives at least every 30 seconds.
-11. Only the ready host of the current term can prefer a player, and its preference never carries
-    into a later term or to a newcomer who takes the same name.
-12. Preferring a player never takes the match from its host.
-13. A host never loses its match for being slow to restore it while nobody else could take over, nor
-    for a wrong name or an oversized world in a request that can be read.
-14. Requests that are waiting their turn never delay noticing that their sender has gone.
-15. Once a match's last seat is given up or lapses, nobody gets into it again.
+9. Only the ready host of the current term can prefer a player, and its preference never carries
+   into a later term or to a newcomer who takes the same name.
+10. A host never loses its match:
+    - to `STUCK`, if it has saved a snapshot since it was asked, or keeps sending one. It keeps
+      sending if a whole `SNAPSHOT` or `PART` arrives at least every 30 seconds.
+    - for being slow to restore it while nobody else could take over.
+    - for preferring a player.
+    - for a wrong name or an oversized world in a request that can be read.
+11. No request is held back or refused for coming in a burst, and a connection's end is seen once
+    the bytes before it have been read.
 
 ## Other rules that a player would notice
 - A host keeps its place until its connection ends or its heir takes over, however much better

@@ -166,88 +166,74 @@ other add-ons in play, so the match would lose any of those that it lacks.
 The preference ends when that seat is given up or lapses. It also ends with the host's term, so each
 new host has to send its own, after `READY`. It has no effect on a handover.
 
-## What's proved
-The proofs begin once a request has been read, and end when a message is queued for a player. So
-below, "sent" means queued. They take players at their word about their add-ons. The numbers are
-those of the rules in NOTES.md.
+## What's proved, and what's only tested
+What's *proved* has been shown by Stet's prover to hold for every input. What's *only tested* has
+held in the cases that the tests try. The proofs begin once a request has been read, and end when a
+message is queued for a player, so "sent" means queued here. They take players at their word about
+their add-ons. NOTES.md gives the rules the same numbers.
 
-1. **Add-ons.** The host and the successor have every add-on that the snapshot needs. A saved
-   snapshot has the position, add-ons and bytes that its host gave. One player's coming, going or
-   `HAVE` doesn't change another's add-ons.
-2. **The replay.** A new host is sent the whole snapshot and then the inputs since, in their
-   original order, with none skipped or repeated. It can't be ready until it has been sent the whole
-   replay. A player who falls too far behind is cut off, with nothing missing before the cut. That
-   a long replay gets to its end is only tested.
-3. **Inputs.** A player's next input is recorded as it was sent, under that player's name, and a
-   repeat isn't. Recorded inputs keep their order, and are never reported as refused. An `ACK` is
-   the count of that player's recorded inputs. A next input is only refused for the limits on inputs
-   and names, the quota, or lack of memory. The quota never stops a snapshot that leaves the match
-   no larger and has every input, including any that were recorded while it was being uploaded.
-4. **Former hosts.** A connection's requests only ever count as its own seat's. Resuming a seat puts
-   its old connection out of the match for good. A new connection only hosts if it's chosen, and
-   then starts a new term in which it isn't yet ready. Only the ready host of the current term can
-   send state, change the add-ons in play or upload a snapshot.
-5. **Moving.** The match has a host and a successor whenever anyone could be one. Each is the best
-   by the ranking when it's chosen, unless it's an heir taking over. A host stays until its own
-   connection is out of the match or its heir takes over. The relay's regular check drops just the
-   silent, and a host who is out of time as in 10 and 13. It gives the match to none of them. A
-   request puts nobody but its sender out of the match, though it may leave another too far behind.
-   That only happens if its queue overflows, or passes 1 MiB while the match is over the quota.
-   Measuring links, adding up the ranking's total and following the add-ons in play are only tested.
-6. **The report.** A `REPLAYED` gives exactly the current host's replay, and exactly the player's
-   own part of it. That everyone is sent one is only tested.
-7. **Codes and tokens.** A `JOIN` or `RESUME` only gets into the match whose code it gives. Within
-   the limit on first lines, a seat is resumed exactly if its token is given. A seat that's held
-   can't be joined, and its token never changes. A wrong `RESUME` gets the same refusal whichever
-   part was wrong, though nothing checks how long that takes. The compiler keeps a stored token from
-   being read or printed. A seated player's request changes no other match, though it may use up a
-   quota that they share. That each match and seat gets a random secret of its own is only tested.
-8. **The heir.** A player only becomes the heir when the ready host names it, and only for that
-   term. The heir has every add-on that the snapshot needs or that's in play. A `TAKE` is accepted
-   exactly if it's from that term's heir, who has been sent all of the latest snapshot. A refused
-   `HANDOVER` or `TAKE` changes nothing, and naming an heir doesn't change the successor. That a
-   valid `HANDOVER` is accepted and then stands is only tested.
-9. **After a handover.** The heir begins a new term, and 2, 4 and 6 hold as after a loss, even if it
-   has hosted before. The former host keeps its seat and its connection. It isn't the host, and is
-   sent no more inputs, unless it's chosen again. Discarding its unfinished snapshot is only tested.
-10. **A frozen host.** The 30 seconds only start with a `STUCK` for a ready host's term, and that
-    host is then sent `SAVE`. They start again with each `SNAPSHOT` or `PART` that it sends for its
-    term, accepted or not. They're called off exactly when a snapshot is saved or the term ends. The
-    regular check drops the host for this exactly if its time is up and a player who is staying has
-    the snapshot's add-ons.
-11. **The preference.** A `PREFER` is accepted exactly if it's from the ready host of the current
-    term, and names another seat or nobody. Nothing else makes or replaces a preference, and a
-    refused `PREFER` changes nothing. A preference lasts until it's replaced, its seat or its term
-    ends, or the match waits. It never passes to a newcomer. While the preferred player is connected
-    and has the snapshot's add-ons, it's the successor, and it gets the match if the host is lost.
-12. **Preferring keeps the host.** After a `PREFER` that's accepted or refused, the host is still
-    the ready host of the same term, with the same heir and the same time left to save. It can still
-    be dropped for being too far behind, as in 5.
-13. **A slow or mistaken host.** The regular check drops a new host for being late exactly if its
-    time is up and a player who is staying has the snapshot's add-ons. It never leaves the match
-    without a host unless that host has gone silent. No request puts its sender out of the match,
-    except a `LEAVE`, or a host's `HAVE` without an add-on that the snapshot needs. The sender can
-    still be too far behind, as in 5. The ready host's `SNAPSHOT` is `too_large` exactly if it's
-    over 64 MiB, and that discards the unfinished one and keeps the saved one. That a mistyped name
-    or a huge size can be read at all is only tested.
-14. **Bursts.** That a burst doesn't delay noticing a loss is only tested, and so is the limit on
-    `SUCCESSOR` lines.
-15. **The end.** Once a match has no seat left, it never has another, so no `JOIN` or `RESUME` gets
-    in.
+### The three promises
+1. **A successor always has every add-on that the snapshot needs.** This is proved of the successor
+   and of the host. It's also proved that a saved snapshot has the position, the add-ons and the
+   bytes that its host gave.
+2. **Each input after that snapshot is replayed exactly once, in its original order.** This is
+   proved after a loss and after a handover. A new host is sent the whole snapshot first, and can't
+   be ready until it has been sent the whole replay. It's only tested that a long replay gets to its
+   end.
+3. **A former host who reconnects can never act as host without being chosen again.** This is
+   proved, and so is the same of a host who hands over and stays connected. Only the ready host of
+   the current term can send state, change the add-ons in play or upload a snapshot. It's only
+   tested that a former host's unfinished snapshot is discarded.
 
-No index or sum in the relay's own code can fail, apart from counters that would have to pass 2^56.
+### The other rules
+4. **An input that's sent twice counts once.** It's proved that a player's next input is recorded as
+   it was sent, that a repeat isn't, and that an `ACK` gives the count of that player's recorded
+   inputs. A next input is only refused for the limits, the quota or lack of memory.
+5. **A lost host's match goes to the best player who can run it.** It's proved that there's a host
+   and a successor whenever anyone could be one, and that each ranks best when it's chosen, unless
+   it's an heir taking over. Measuring links, adding up the ranking's total and following the
+   add-ons in play are only tested.
+6. **Players are told the truth about the replay.** It's proved that a `REPLAYED` gives exactly the
+   host's replay, and the player's own part of it. It's only tested that everyone is sent one.
+7. **A match needs its code, and a seat needs its token.** This is proved, and so is that nobody
+   gets in once the last seat has gone. A wrong `RESUME` gets the same refusal whichever part was
+   wrong, though nothing checks how long that takes. It's only tested that each match and seat gets
+   a random secret of its own.
+8. **A handover only goes to the heir whom the host named.** It's proved that the heir has every
+   add-on that the snapshot needs or that's in play, and that its `TAKE` is accepted exactly when it
+   has been sent all of the latest snapshot. It's only tested that a valid `HANDOVER` is accepted
+   and then stands.
+9. **A preference is the host's own, and ends with its term.** It's proved that only the ready
+   host's `PREFER` makes one, and that it never passes to a later term or to a newcomer. While the
+   preferred player is connected and has the snapshot's add-ons, it's the successor, and it gets the
+   match if the host is lost.
+10. **A host isn't dropped for a mistake, or for being late when nobody could replace it.** It's
+    proved that a late host is dropped exactly when its time is up and a player who is staying could
+    take over, and that the 30 seconds to save start, restart and end as "A frozen host" says. No
+    request that can be read puts its sender out, except a `LEAVE` or a host's `HAVE` without an
+    add-on that the snapshot needs. Any player can still be dropped for silence or for falling too
+    far behind. It's only tested that a mistyped name or a huge size can be read.
+11. **A burst of requests is served without being held back.** This is only tested, and so is the
+    limit on `SUCCESSOR` lines.
 
-**Only tested, for all of these rules:**
-- Reading requests. It's only proved that a `SNAPSHOT`, `HAVE` or `USING` line has no add-on left
-  out or made up, and that a `SNAPSHOT`'s numbers are read as given.
-- That closing a connection takes its player out of the match, and that `LEAVE` gives up the seat.
-- Timing: that the regular check comes each second, counting silence, the time to restore, and how
-  long a seat is held.
-- That the successor and the heir are sent each snapshot ahead of need.
-- What players are told, where it isn't given above. That includes the `SUCCESSOR`, `RANKS` and
-  `HANDING` lines, the numbers in `WELCOME`, `RESTORE` and `INPUT`, and most refusals' reasons.
-- Writing messages as bytes and getting them to the player.
-- Counting what an address holds toward its quota, and the other limits.
+### Also proved
+- No index or sum in the relay's own code can fail, apart from counters that would pass 2^56.
+- A player who falls too far behind is cut off with nothing missing before the cut.
+- A player's request changes no other match, though it may use up a quota that they share. It puts
+  no other player out, though it may leave one too far behind.
+- A snapshot is refused as `too_large` exactly if it's over 64 MiB, and the saved one then stays.
+- The quota never stops a snapshot that has every input and leaves the match no larger.
+
+### Only tested, for every rule
+- Reading requests is only tested, apart from the add-ons in a `SNAPSHOT`, `HAVE` or `USING` line
+  and the numbers in a `SNAPSHOT`. So is writing messages and getting them to the player.
+- It's only tested that closing a connection takes its player out of the match, that `LEAVE` gives
+  up the seat, and that the successor and the heir are sent each snapshot ahead of need.
+- Timing is only tested. That covers the relay's check of each match once a second, counting
+  silence, the length of the time to restore, and how long a seat is held.
+- What players are told is only tested, where it isn't given above. That includes the `SUCCESSOR`,
+  `RANKS` and `HANDING` lines, the numbers in `WELCOME`, `RESTORE` and `INPUT`, and most reasons.
+- Counting what an address holds toward its quota is only tested, and so are most other limits.
 
 The tests include random matches that are compared with a plain record, the whole server on a
 simulated network with players who race or vanish, and floods of requests. On the built program,
