@@ -815,3 +815,90 @@ test "a match can't be joined once its last player has left, however far behind 
     }
   })
 }
+
+test "a name's input numbers carry on when it leaves and joins again, but its token doesn't" {
+  with_server(() => {
+    code = start_saved_match([])
+    first = greet("bob", "JOIN {code} bob trains")
+    expect send("bob", "INPUT 1 1\na\nINPUT 2 1\nb\nLEAVE\n") == "ACK 1\nACK 2\nBYE left\n"
+
+    second = greet("bob-2", "JOIN {code} bob trains")
+    expect second.token != first.token and second.rest.starts_with("2\n")
+    expect send("bob-2", "INPUT 1 1\nz\nINPUT 3 1\nc\n") == "ACK 2\nACK 3\n"
+
+    arrived = "PLAYER bob here\nSUCCESSOR bob\n"
+    expect receive("ann")
+      == "{arrived}INPUT 1 bob 1 1\na\nINPUT 2 bob 2 1\nb\nPLAYER bob gone\nSUCCESSOR -\n"
+        + "{arrived}INPUT 3 bob 3 1\nc\n"
+    expect send("bob-3", "RESUME {code} bob {first.token} trains\n") == "BYE unknown\n"
+  })
+}
+
+test "a SNAPSHOT or a PART for the wrong term leaves the unfinished snapshot as it was" {
+  with_server(() => {
+    code = start_saved_match([])
+    expect send("ann", "SNAPSHOT 1 0 4 trains\nPART 1 2\nab\n") == ""
+    expect send("ann", "SNAPSHOT 2 0 4 trains\n") == "ERR SNAPSHOT not_host\n"
+    expect send("ann", "PART 2 2\nxx\n") == "ERR PART not_host\n"
+    expect send("ann", "PART 1 2\ncd\n") == "SAVED 0\n"
+    expect greet("bob", "JOIN {code} bob trains").rest
+      .ends_with("SNAPSHOT 0 4 trains\nPART 4\nabcd\n")
+  })
+}
+
+test "a player who was away for two moves is only told about the current host's replay" {
+  with_server(() => {
+    code = start_saved_match(["bob trains"])
+    token = greet("cy", "JOIN {code} cy").token
+    expect send("cy", "INPUT 1 1\na\n") == "ACK 1\n"
+    close("cy")
+
+    close("ann")
+    expect receive("bob").ends_with("RESTORE 2 1\nINPUT 1 cy 1 1\na\n")
+    expect send("bob", "READY 2\nSNAPSHOT 2 1 0 trains\n").ends_with("SAVED 1\n")
+    _ = greet("di", "JOIN {code} di trains")
+    expect send("di", "INPUT 1 1\nb\n") == "ACK 1\n"
+
+    close("bob")
+    expect receive("di").ends_with("RESTORE 3 1\nINPUT 2 di 1 1\nb\n")
+    _ = send("di", "READY 3\n")
+    expect greet("cy-2", "RESUME {code} cy {token}").rest
+      == "1\nUSING trains\nPLAYER ann away\nPLAYER bob away\nPLAYER cy here\nPLAYER di here\n"
+        + "HOST 3 di\nREPLAYED 3 2-2 -\n"
+  })
+}
+
+test "a new host who gives up the snapshot's add-on while restoring is dropped, and the match waits" {
+  with_server(() => {
+    _ = start_saved_match(["bob trains", "di"])
+    _ = send("ann", "LEAVE\n")
+    expect receive("bob").ends_with("RESTORE 2 0\n")
+    _ = receive("di")
+
+    expect send("bob", "HAVE\n") == "BYE add_ons\n"
+    expect receive("di") == "PLAYER bob away\nWAITING trains\n"
+  })
+}
+
+test "a bad line costs a player its connection, but not its seat or the input before it" {
+  with_server(() => {
+    code = start_saved_match([])
+    token = greet("bob", "JOIN {code} bob trains").token
+    _ = receive("ann")
+
+    expect send("bob", "INPUT 1 1\na\nREADY 1 now\n") == "ACK 1\nBYE malformed\n"
+    expect receive("ann") == "INPUT 1 bob 1 1\na\nPLAYER bob away\nSUCCESSOR -\n"
+    expect greet("bob-2", "RESUME {code} bob {token} trains").rest.starts_with("1\n")
+  })
+}
+
+test "a HAVE whose news was held back still decides who gets the match, and that's told at once" {
+  with_server(() => {
+    _ = start_saved_match(["bob trains", "cy trains"])
+    _ = send("ann", "PREFER 1 bob\n")
+    expect send("bob", "{"HAVE trains\n".repeat(300)}HAVE\nRANKS\n") == "RANKS cy\n"
+
+    close("ann")
+    expect receive("bob") == "PLAYER ann away\nMOVING 2 cy\nSUCCESSOR -\n"
+  })
+}
