@@ -75,11 +75,7 @@ fn Room.free_lapsed_seats(edit self, now: MonotonicTime) {
   claim identical(self, Room { ..old self, seats: @seats, peers: @peers, preferred: @preferred })
   claim @preferred == if old @preferred is some(name) and @seats.has(name) { name } else { none }
 
-  for name in @seats.filter((_, seat) => seat.has_lapsed(now)).keys() {
-    @seats.swap_remove(name)
-    if @preferred == name { @preferred = none }
-    @tell_everyone(:player(name, :gone))
-  }
+  for name in @seats.filter((_, seat) => seat.has_lapsed(now)).keys() { @free_seat(name) }
 }
 
 fn Seat.has_lapsed(self, now: MonotonicTime) -> Bool {

@@ -337,15 +337,21 @@ fn Room.remove(edit self, connection: ConnectionId, reason: Dismissal, now: Mono
   @farewells[connection] = peer.outbox.take_bytes() + Message.dismissed(reason).encode()
   peer.outbox.wake()
 
-  if reason is :left {
-    @seats.swap_remove(peer.name)
-    if @preferred == peer.name { @preferred = none }
-    @tell_everyone(:player(peer.name, :gone))
-  } else if edit @seats.get(peer.name) is some(seat) {
+  if edit @seats.get(peer.name) is some(seat) {
     seat.whereabouts = :away(now)
     seat.drops += 1
-    @tell_everyone(:player(peer.name, :away))
   }
+
+  if reason is :left { @free_seat(peer.name) } else { @tell_everyone(:player(peer.name, :away)) }
+}
+
+// Ends a seat that was given up or has lapsed, so that a newcomer may take its name.
+fn Room.free_seat(edit self, name: Name) {
+  proved require @seats.get(name)?.whereabouts is not some(:connected(_))
+
+  @seats.swap_remove(name)
+  if @preferred == name { @preferred = none }
+  @tell_everyone(:player(name, :gone))
 }
 
 // ## Requests
