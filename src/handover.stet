@@ -65,13 +65,10 @@ fn Room.take_over(edit self, connection: ConnectionId, term: Int, now: Monotonic
   }
 
   if @game.host is some(host) and edit @peers.get(host.connection) is some(former) {
-    former.upload = none
-    former.outbox.forget_inputs()
+    former.step_down()
   }
 
   @game.take_over(connection)
-  @save_deadline = none
-  @preferred = none
-  @restore_deadline = deadline_to_restore(@game.journal, now)
+  @this_term = Term.new(@game, now)
   @settle(now)
 }

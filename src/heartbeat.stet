@@ -44,7 +44,7 @@ pub fn Room.beat(edit self, max_silent_beats: Int, now: MonotonicTime) {
 
   // They all go before a host is chosen, so that the match isn't handed to one of them.
   for at, connection in silent {
-    invariant @preferred == old @preferred
+    invariant @this_term.preferred == old @this_term.preferred
     invariant every other: ConnectionId {
       @peers.has(other) == ((old @peers).has(other) and not silent[..at].has(other))
     }
@@ -72,8 +72,10 @@ pub fn Room.beat(edit self, max_silent_beats: Int, now: MonotonicTime) {
 }
 
 fn Room.free_lapsed_seats(edit self, now: MonotonicTime) {
-  claim identical(self, Room { ..old self, seats: @seats, peers: @peers, preferred: @preferred })
-  claim @preferred == if old @preferred is some(name) and @seats.has(name) { name } else { none }
+  claim identical(self, Room { ..old self, seats: @seats, peers: @peers, this_term: @this_term })
+  claim @this_term.deadline == old @this_term.deadline
+  claim @this_term.preferred
+    == if old @this_term.preferred is some(name) and @seats.has(name) { name } else { none }
 
   for name in @seats.filter((_, seat) => seat.has_lapsed(now)).keys() { @free_seat(name) }
 }

@@ -88,6 +88,7 @@ fn Room.mark_ready(edit self, connection: ConnectionId, term: Int, now: Monotoni
   was_ready = @game.host?.is_ready == true
   @game.mark_ready(connection, term)
   if was_ready { return }
+  @this_term.meet_deadline()
 
   // The world is now the snapshot's, with those of the newer add-ons that this host has.
   kept = @game.in_play.filter(add_on => @game.has(connection, add_on))
@@ -136,25 +137,25 @@ fn Room.act_as_host(
     succeeds == old @may_prefer(connection, name)
       and @has_handled_prefer(old self, connection, name)
   } else {
-    @preferred == old @preferred
+    @this_term.preferred == old @this_term.preferred
   }
 
   // A demand to save is met by saving. Short of that, only sending a snapshot buys time.
   claim @game.term == old @game.term and (@game.host is none) == (old @game.host is none)
-  claim if @game.journal.revision != old @game.journal.revision or old @save_deadline is none {
-    @save_deadline is none
+  claim if @game.journal.revision != old @game.journal.revision or old @save_deadline() is none {
+    @save_deadline() is none
   } else if old action is :snapshot(_, _, _) | :part(_)
       and old @game.is_acting_host(connection, term) {
-    @save_deadline == now + 30s
+    @save_deadline() == now + 30s
   } else {
-    @save_deadline == old @save_deadline
+    @save_deadline() == old @save_deadline()
   }
 
   @game.check_host(connection, term)
 
   // This comes before any refusal, since even a refused one shows that the host's game is running.
-  if action is :snapshot(_, _, _) | :part(_) and @save_deadline is not none {
-    @save_deadline = now + save_time
+  if action is :snapshot(_, _, _) | :part(_) and @this_term.deadline is not none {
+    @this_term.start_time_to_save(now)
   }
 
   match take action {
@@ -215,8 +216,13 @@ fn Room.upload(
     config.has_memory_for_growth returned false
   }
 
-  claim @save_deadline
-    == if @game.journal.revision == old @game.journal.revision { old @save_deadline } else { none }
+  claim @save_deadline()
+    == if @game.journal.revision == old @game.journal.revision {
+      old @save_deadline()
+    } else {
+      none
+    }
+
   claim if old @is_over_quota { @game.journal.size() <= old @game.journal.size() }
 
   if upload.size > @game.journal.size_replaced_by(upload.snapshot) { @check_quota() }
@@ -226,7 +232,7 @@ fn Room.upload(
     :unfinished(rest) => if edit @peers.get(connection) is some(peer) { peer.upload = rest }
     :whole(snapshot) => {
       @game.save(connection, @game.term, snapshot)
-      @save_deadline = none
+      @this_term.meet_deadline()
       @tell(connection, :saved(@game.journal.snapshot.through))
       @settle(now)
     }

@@ -13,13 +13,15 @@ spec fn Room.follows_preference_rules(
     @has_handled_prefer(before, sender, name)
   } else {
     @keeps_preference(before)
-      and (request is :take_over(_) or @gives_new_term_to(before.preferred, before.game.term))
+      and (request is :take_over(_)
+        or @gives_new_term_to(before.this_term.preferred, before.game.term))
   }
 }
 
 // **The host stays,** and so does its heir, whether or not the name was one that it may prefer.
 spec fn Room.has_handled_prefer(self, before: Room, host: ConnectionId, name: Text?) -> Bool {
-  @preferred == (if before.may_prefer(host, name) { name } else { before.preferred })
+  @this_term.preferred
+      == (if before.may_prefer(host, name) { name } else { before.this_term.preferred })
     and @game.is_acting_host(host, before.game.term)
     and @game.heir == before.game.heir
 }
@@ -33,10 +35,10 @@ spec fn Room.may_prefer(self, host: ConnectionId, name: Text?) -> Bool {
 // The preference is the one that there was, in the same term. It has only ended if its seat or its
 // host's term has.
 spec fn Room.keeps_preference(self, before: Room) -> Bool {
-  if @preferred is not none {
-    @preferred == before.preferred and @game.term == before.game.term
+  if @this_term.preferred is not none {
+    @this_term.preferred == before.this_term.preferred and @game.term == before.game.term
   } else {
-    before.preferred is not some(name)
+    before.this_term.preferred is not some(name)
       or not @seats.has(name)
       or not @game.is_in_term(before.game.term)
   }
@@ -50,8 +52,10 @@ spec fn Room.able_connection(self, name: Name?) -> ConnectionId? {
 
 // The preferred player is the successor if it could be, and a match that waits has no preference.
 spec fn Room.honors_preference(self) -> Bool {
-  (@preferred is none or @game.host is not none)
-    and if @able_connection(@preferred) is some(connection) { @game.successor == connection }
+  (@this_term.preferred is none or @game.host is not none)
+    and if @able_connection(@this_term.preferred) is some(connection) {
+      @game.successor == connection
+    }
 }
 
 // If a term has begun since that one, this player is its host if it could be.
@@ -77,6 +81,6 @@ fn Room.prefer(edit self, host: ConnectionId, name: Text?, now: MonotonicTime) f
     fail Refusal.unknown
   }
 
-  @preferred = name
+  @this_term.preferred = name
   @settle(now)
 }

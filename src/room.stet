@@ -1,5 +1,5 @@
 // One match as its players see it: their seats, their connections, and what each is told.
-part handover, heartbeat, hosting, preference, succession, watchdog
+part handover, heartbeat, hosting, preference, succession, term, watchdog
 
 import rate_limit { Bucket, BucketLimit }
 import tasks
@@ -45,10 +45,8 @@ pub type Room {
   game: Game,
   seats: Map<Name, Seat> = Map(),
   peers: Map<ConnectionId, Peer> = Map(),
-  restore_deadline: MonotonicTime = MonotonicTime.distant_future(),
-  save_deadline: MonotonicTime? = none,  // This is set while a demand to save stands.
-  preferred: Name? = none,               // the seat that the host wants to come next
-  is_over_quota: Bool = false,           // If so, it takes no more data.
+  this_term: Term = Term {},
+  is_over_quota: Bool = false,  // If so, it takes no more data.
 
   // The last bytes for each dismissed connection, until its task collects them.
   farewells: Map<ConnectionId, List<u8>> = Map(),
@@ -143,8 +141,8 @@ pub type Room {
 
   // **A preference** is a ready host's, for another seat that's held, and only a `PREFER` makes or
   // replaces one.
-  claim if @preferred is some(name) { @seats.has(name) }
-  claim if @preferred is some(name) and @game.host is some(host) {
+  claim if @this_term.preferred is some(name) { @seats.has(name) }
+  claim if @this_term.preferred is some(name) and @game.host is some(host) {
     host.is_ready and @name_of(host.connection) != name
   }
   claim every method except [handle, carry_out, act_as_host, prefer] { @keeps_preference(old self) }
@@ -155,14 +153,20 @@ pub type Room {
   }
 
   claim every method except [handle, carry_out, take_over] {
-    @gives_new_term_to(old @preferred, old @game.term)
+    @gives_new_term_to(old @this_term.preferred, old @game.term)
   }
 
-  // **A demand to save** is made of a ready host, and ends with its term. Otherwise only a request
-  // changes it.
-  claim if @save_deadline is not none { @game.host?.is_ready == true }
+  // **The time to restore.** A host who isn't ready has a deadline, and nothing moves it.
+  claim if @game.host?.is_ready == false { @this_term.deadline is not none }
+  claim every method {
+    if @game.term == old @game.term and @game.host?.is_ready == false {
+      @restore_deadline() == old @restore_deadline()
+    }
+  }
+
+  // **A demand to save** ends with its term. Otherwise only a request changes it.
   claim every method except [handle, carry_out, demand_save, act_as_host, upload] {
-    @save_deadline == if @game.is_in_term(old @game.term) { old @save_deadline } else { none }
+    @save_deadline() == if @game.is_in_term(old @game.term) { old @save_deadline() } else { none }
   }
 
   // **One history.** Nothing but a player's request adds an input or replaces the snapshot.
@@ -186,7 +190,7 @@ pub data Arrival { name: Name, add_ons: Set<AddOn>, bell: tasks.Notify }
 pub data Output { bytes: List<u8>, is_last: Bool }
 
 pub fn Room.new(code: Str, add_ons: Set<AddOn>) -> Room {
-  claim result.game.is_staffed() and result.preferred is none and not result.has_ended()
+  claim result.game.is_staffed() and result.this_term.preferred is none and not result.has_ended()
 
   Room { code, game: Game.new(add_ons) }
 }
@@ -226,7 +230,7 @@ pub fn Room.join(edit self, arrival: Arrival, token: Str, now: MonotonicTime) ->
   }
 
   // A newcomer isn't preferred, whoever had its name before.
-  claim if succeeds { @preferred != arrival.name }
+  claim if succeeds { @this_term.preferred != arrival.name }
 
   if @has_ended() { fail Refusal.unknown }
   if @seats.has(arrival.name) { fail Refusal.name_taken }
@@ -329,10 +333,10 @@ fn Room.remove(edit self, connection: ConnectionId, reason: Dismissal, now: Mono
     @seats.has(name) == not (reason is :left and (old @peers).get(connection)?.name == name)
   }
 
-  claim @preferred == if old @preferred is some(name) and @seats.has(name) { name } else { none }
+  claim @this_term.preferred
+    == if old @this_term.preferred is some(name) and @seats.has(name) { name } else { none }
 
   var peer = @peers.swap_remove(connection) else return
-  if @game.is_host(connection) { @save_deadline = none }
   @game.disconnect(connection)
   @farewells[connection] = peer.outbox.take_bytes() + Message.dismissed(reason).encode()
   peer.outbox.wake()
@@ -350,7 +354,7 @@ fn Room.free_seat(edit self, name: Name) {
   proved require @seats.get(name)?.whereabouts is not some(:connected(_))
 
   @seats.swap_remove(name)
-  if @preferred == name { @preferred = none }
+  if @this_term.preferred == name { @this_term.preferred = none }
   @tell_everyone(:player(name, :gone))
 }
 
@@ -494,7 +498,7 @@ pub fn Room.drop_slow_players(edit self, now: MonotonicTime) {
 
   if slow.is_empty() { return }
   for at, connection in slow {
-    invariant @preferred == old @preferred
+    invariant @this_term.preferred == old @this_term.preferred
     invariant if @game.host is some(host) { old @game.is_host(host.connection) }
     invariant if old @game.host is some(host) and @peers.has(host.connection) {
       @game.is_host(host.connection)

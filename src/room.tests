@@ -904,7 +904,7 @@ test "a preferred player ranks first even without an add-on that's in play, and 
     == "RANKS cat bob dan\nSUCCESSOR dan\nRANKS dan cat bob\n"
 
   play.lose("ann", each(Loss.all))
-  expect play.room.status() == :moving(2, "dan") and play.room.preferred is none
+  expect play.room.status() == :moving(2, "dan") and play.room.this_term.preferred is none
 }
 
 test "a preferred player is passed over for as long as it lacks an add-on that the snapshot needs" {
@@ -992,7 +992,7 @@ test "a preference ends when the match begins to wait" {
   var play = running_match()
   _ = play.send("cat", "HAVE trains\n")
   _ = play.send("ann", "PREFER 1 cat\nSNAPSHOT 1 0 0 boats\nLEAVE\n")
-  expect play.room.status() == :waiting and play.room.preferred is none
+  expect play.room.status() == :waiting and play.room.this_term.preferred is none
 }
 
 test "a match doesn't go to a preferred player who is dropped in the same beat as the host" {

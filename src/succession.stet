@@ -1,10 +1,6 @@
 // Keeps a host and a successor in place, and tells the players who they are.
 part of room
 
-// A new host gets this long to restore the match, and more for a large one.
-const restore_time = 30s
-const restore_bytes_per_second = 128 << 10
-
 // Each `HAVE` may change the successor, so a player with a fast link could flood the others with
 // the news. Beyond this limit a connection's `HAVE`s still count, but that news waits for the next
 // beat.
@@ -25,7 +21,7 @@ fn Room.settle(edit self, now: MonotonicTime, tells_successor: Bool = true) {
   }
 
   // A new host's time to restore isn't extended by what happens meanwhile.
-  claim if old @game.host is not none { @restore_deadline == old @restore_deadline }
+  claim if old @game.host is not none { @this_term.deadline == old @this_term.deadline }
 
   // **The best.** Nobody who could have taken the place ranks above the one who gets it.
   claim @game.is_staffed()
@@ -44,26 +40,18 @@ fn Room.settle(edit self, now: MonotonicTime, tells_successor: Bool = true) {
   }
 
   claim @honors_preference()
-  claim @preferred == if old @game.host is none { none } else { old @preferred }
+  claim @this_term.preferred == if old @game.host is none { none } else { old @this_term.preferred }
 
-  prove if @able_connection(@preferred) is some(first) {
+  prove if @able_connection(@this_term.preferred) is some(first) {
     @peers.has(first)
       and every rival, _ in @peers { rival == first or @outranks(first, rival, now) }
   }
 
   had_host = @game.host is not none
   @game.choose(@ranked(now))
-  if not had_host {
-    @restore_deadline = deadline_to_restore(@game.journal, now)
-    @preferred = none  // It outlasts a lost host just long enough to choose the next.
-  }
-
+  if not had_host { @this_term = Term.new(@game, now) }
   @announce(tells_successor or not had_host)
   @feed()
-}
-
-fn deadline_to_restore(journal: Journal, now: MonotonicTime) -> MonotonicTime {
-  now + restore_time + Duration.from_seconds(journal.size() / restore_bytes_per_second)
 }
 
 // All the connections, with the best host first.
@@ -78,14 +66,14 @@ fn Room.ranked(self, now: MonotonicTime) -> List<ConnectionId> {
 }
 
 fn Room.candidate(self, connection: ConnectionId, peer: Peer, now: MonotonicTime) -> Candidate {
-  claim result.is_preferred == (@preferred == peer.name)
+  claim result.is_preferred == (@this_term.preferred == peer.name)
   claim if @game.add_ons.get(connection) is some(owned) {
     result.missing_add_ons == @game.in_play.keys().count(add_on => not owned.has(add_on))
   }
 
   Candidate {
     connection,
-    is_preferred: @preferred == peer.name,
+    is_preferred: @this_term.preferred == peer.name,
     missing_add_ons: @game.missing_add_ons(connection),
     delay: peer.link.delay(now),
     connected_for: now - peer.connected_at,

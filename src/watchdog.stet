@@ -2,10 +2,8 @@
 // another thread may be answering them. A host who is too late to save, or to restore, is replaced.
 part of room
 
-const save_time = 30s
-
 // What a request does to the demand to save. The time is written out as README.md gives it, so that
-// a slip in the constant above doesn't change this too.
+// a slip in `save_time` doesn't change this too.
 spec fn Room.follows_demand_rules(
   self,
   before: Room,
@@ -14,38 +12,39 @@ spec fn Room.follows_demand_rules(
   now: MonotonicTime,
 ) -> Bool {
   restarts_clock = match request {
-    :stuck(term) =>
-      before.save_deadline is none and before.peers.has(sender) and before.game.has_ready_host(term)
+    :stuck(term) => before.save_deadline() is none
+      and before.peers.has(sender)
+      and before.game.has_ready_host(term)
     :as_host(term, :snapshot(_, _, _) | :part(_)) =>
-      before.save_deadline is not none and before.game.is_acting_host(sender, term)
+      before.save_deadline() is not none and before.game.is_acting_host(sender, term)
     else => false
   }
 
   has_saved = @game.journal.revision != before.game.journal.revision
   if has_saved or not @game.is_in_term(before.game.term) {
-    @save_deadline is none
+    @save_deadline() is none
   } else if restarts_clock {
-    @save_deadline == now + 30s
+    @save_deadline() == now + 30s
   } else {
-    @save_deadline == before.save_deadline
+    @save_deadline() == before.save_deadline()
   }
 }
 
 fn Room.demand_save(edit self, term: Int, now: MonotonicTime) fails Refusal {
   claim if old @game.has_ready_host(term) { succeeds } else { fails :unknown }
-  claim if fails or old @save_deadline is not none { identical(self, old self) }
-  claim if succeeds and old @save_deadline is none { @save_deadline == now + 30s }
+  claim if fails or old @save_deadline() is not none { identical(self, old self) }
+  claim if succeeds and old @save_deadline() is none { @save_deadline() == now + 30s }
 
   // The clock never starts without the host being asked.
-  claim if @save_deadline != old @save_deadline { Room.tell called }
+  claim if @save_deadline() != old @save_deadline() { Room.tell called }
   claim before Room.tell(_, receiver, message) {
     old @game.is_host(receiver) and message is :save(asked) and asked == term
   }
 
   host = @game.host else fail Refusal.unknown
   if term != @game.term or not host.is_ready { fail Refusal.unknown }
-  if @save_deadline is not none { return }
-  @save_deadline = now + save_time
+  if @this_term.deadline is not none { return }
+  @this_term.start_time_to_save(now)
   @tell(host.connection, :save(term))
 }
 
@@ -71,14 +70,10 @@ fn Room.replace_host(edit self, host: ConnectionId, now: MonotonicTime) {
 fn Room.overdue_host(self, now: MonotonicTime) -> ConnectionId? {
   claim every connection: ConnectionId {
     (result == connection)
-      == (@game.is_host(connection)
-        and ((@game.host?.is_ready == false and now >= @restore_deadline)
-          or (@save_deadline is some(deadline) and now >= deadline)))
+      == (@game.is_host(connection) and @this_term.deadline is some(deadline) and now >= deadline)
   }
 
-  host = try @game.host
-  deadline = if host.is_ready { try @save_deadline } else { @restore_deadline }
-  if now >= deadline { host.connection } else { none }
+  if now >= try @this_term.deadline { @game.host?.connection } else { none }
 }
 
 // Someone other than this connection could host the match.
