@@ -14,9 +14,9 @@ import ./relay { Relay }
 import ./room
 import ./talk
 
-// Every host and successor is chosen by `settle`, whose claims say that it takes the best, or else
-// is an heir who got past the checks in `take_over`.
-claim never uses game.Game.choose except [room.Room.settle]
+// Every host and successor is chosen by `fill_places`, whose claims say that it takes the best, or
+// else is an heir who got past the checks in `take_over`.
+claim never uses game.Game.choose except [room.Room.fill_places]
 claim never uses game.Game.take_over except [room.Room.take_over]
 
 // Only a handover wipes the record of the inputs that a connection was sent.

@@ -1,5 +1,5 @@
 // One match as its players see it: their seats, their connections, and what each is told.
-part handover, heartbeat, hosting, preference, succession, term, watchdog
+part announcing, handover, heartbeat, hosting, preference, succession, term, watchdog
 
 import rate_limit { Bucket, BucketLimit }
 import tasks
@@ -31,7 +31,7 @@ data Peer {
   connected_at: MonotonicTime,
   drops: Size,
   outbox: Outbox,
-  haves: Bucket,
+  successor_news: Bucket,  // how many more `SUCCESSOR` lines its `HAVE`s may bring at once
   link: Link = Link.new(),
   silent_beats: Size = 0,
   told: Told = Told {},
@@ -287,8 +287,8 @@ fn Room.seat(
   connection = @game.connect(add_ons)
   @seats[name] = Seat { token: Token.new(token), whereabouts: :connected(connection), drops }
 
-  haves = Bucket.full(have_limit, now)
-  var peer = Peer { name, connected_at: now, drops, outbox: Outbox.new(bell), haves }
+  successor_news = Bucket.full(successor_news_limit, now)
+  var peer = Peer { name, connected_at: now, drops, outbox: Outbox.new(bell), successor_news }
   peer.tell(:welcome(@code, token, @game.journal.last_number(name)))
   peer.tell(:using(@game.in_play))
   for other, seat in @seats {

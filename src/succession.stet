@@ -1,18 +1,32 @@
-// Keeps a host and a successor in place, and tells the players who they are.
+// Keeps a host and a successor in place.
 part of room
 
 // Each `HAVE` may change the successor, so a player with a fast link could flood the others with
-// the news. Beyond this limit a connection's `HAVE`s still count, but that news waits for the next
-// beat.
-const have_limit = BucketLimit { n: 10, per: 1s, burst: 10 }
-
-type Status = waiting | moving(term: Int, host: Name) | hosted(term: Int, host: Name)
-
-// What a connection has been told about the match. It's sent whatever differs from the truth.
-data Told { status: Status? = none, successor: Name? = none, heir: Name? = none }
+// `SUCCESSOR` lines. This limits how many of a connection's `HAVE`s may bring one at once.
+const successor_news_limit = BucketLimit { n: 10, per: 1s, burst: 10 }
 
 // Call this after anything that could change who should host or come next.
-fn Room.settle(edit self, now: MonotonicTime, tells_successor: Bool = true) {
+fn Room.settle(edit self, now: MonotonicTime) {
+  claim @game.is_staffed() and @honors_preference()
+
+  @fill_places(now)
+  @announce()
+  @feed()
+}
+
+// Settles a match whose host stays, but leaves the `SUCCESSOR` line for the next `announce`. That
+// comes with the next beat at the latest.
+fn Room.settle_quietly(edit self, now: MonotonicTime) {
+  proved require @game.host is not none
+  claim @game.is_staffed() and @honors_preference()
+
+  @fill_places(now)
+  @announce_heir()
+  @feed()
+}
+
+// Chooses a host if there's none, and a successor. It tells nobody.
+fn Room.fill_places(edit self, now: MonotonicTime) {
   claim identical(@seats, old @seats) and identical(@game.add_ons, old @game.add_ons)
   claim @game.next_connection == old @game.next_connection
   claim identical(@game.journal, old @game.journal)
@@ -50,8 +64,6 @@ fn Room.settle(edit self, now: MonotonicTime, tells_successor: Bool = true) {
   had_host = @game.host is not none
   @game.choose(@ranked(now))
   if not had_host { @this_term = Term.new(@game, now) }
-  @announce(tells_successor or not had_host)
-  @feed()
 }
 
 // All the connections, with the best host first.
@@ -107,15 +119,17 @@ fn Room.set_add_ons(
   claim if @peers.has(connection) { @game.add_ons.get(connection) == old add_ons }
   claim @keeps_sender(old self, connection, :have(old add_ons))
 
-  is_within_limit =
-    edit @peers.get(connection) is some(peer) and peer.haves.try_take(have_limit, now) is :allowed
+  has_allowance = edit @peers.get(connection) is some(peer)
+    and peer.successor_news.try_take(successor_news_limit, now) is :allowed
   if @game.is_host(connection) and not add_ons.has_all(@game.journal.snapshot.needs) {
     @remove(connection, :add_ons, now)
   } else {
     @game.set_add_ons(connection, add_ons)
   }
 
-  @settle(now, tells_successor: is_within_limit)
+  // If the match has no host, it may now move or begin to wait. That news is never held back, and
+  // the new successor is part of it, or the last one named could be the player who now hosts.
+  if has_allowance or @game.host is none { @settle(now) } else { @settle_quietly(now) }
 }
 
 fn Room.set_in_play(edit self, take add_ons: Set<AddOn>) {
@@ -130,51 +144,4 @@ fn Room.connection_of(self, name: Str) -> ConnectionId fails Refusal {
   seat = @seats.get(name) else fail Refusal.unknown
   :connected(connection) = seat.whereabouts else fail Refusal.unknown
   connection
-}
-
-fn Room.status(self) -> Status {
-  name = @name_of(@game.host?.connection) else return :waiting
-  if @game.host?.is_ready == true { :hosted(@game.term, name) } else { :moving(@game.term, name) }
-}
-
-fn Room.announce(edit self, tells_successor: Bool = true) {
-  claim identical(self, Room { ..old self, peers: @peers })
-
-  // **The report.** A player is told the bounds of the host's replay, and its own part of it.
-  claim before Peer.tell(peer, message) {
-    if message is :replayed(term, positions, own) {
-      old @game.host is some(host)
-        and term == old @game.term
-        and positions == Span { after: host.restored_from, through: host.replay_end }
-        and own == host.replayed.get(peer.name)
-    }
-  }
-
-  status = @status()
-  successor = @name_of(@game.successor)
-  heir = @name_of(@game.heir)
-  for _, edit peer in @peers {
-    if peer.told.status != status {
-      peer.tell(match status {
-        :waiting => :waiting(@game.journal.snapshot.needs)
-        :moving(term, host) => :moving(term, host)
-        :hosted(term, host) => :hosted(term, host)
-      })
-
-      if @game.host is some(host) and host.is_ready {
-        positions = Span { after: host.restored_from, through: host.replay_end }
-        peer.tell(:replayed(@game.term, positions, host.replayed.get(peer.name)))
-      }
-
-      peer.told.heir = none  // It goes without saying that a handover ends with its term.
-    }
-
-    if tells_successor and peer.told.successor != successor {
-      peer.tell(:successor(successor))
-      peer.told.successor = successor
-    }
-
-    if peer.told.heir != heir { peer.tell(:handing(@game.term, heir)) }
-    peer.told = Told { ..peer.told, status, heir }
-  }
 }
