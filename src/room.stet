@@ -1,5 +1,6 @@
 // One match as its players see it: their seats, their connections, and what each is told.
-part announcing, handover, heartbeat, hosting, preference, succession, term, watchdog
+part announcing, capacity, feeding, handover, heartbeat, hosting, inputs, preference, succession
+part term, uploads, watchdog
 
 import rate_limit { Bucket, BucketLimit }
 import tasks
@@ -17,9 +18,6 @@ import ./token { Token }
 import ./transfer { Download, SnapshotSize, Upload }
 
 const max_seats = 64
-
-// Over the quota, a player may only be this far behind. It's more than pacing ever queues.
-const max_lag_over_quota = 1 << 20
 
 // A player's place in the match, which outlasts their connection.
 data Seat { token: Token, whereabouts: Whereabouts, drops: Size }
@@ -202,18 +200,6 @@ fn Room.has_ended(self) -> Bool { @seats.is_empty() and @game.next_connection > 
 pub fn Room.is_over(self) -> Bool { @seats.is_empty() and @farewells.is_empty() }
 
 pub fn Room.is_connected(self, connection: ConnectionId) -> Bool { @peers.has(connection) }
-
-pub fn Room.set_over_quota(edit self, is_over: Bool) { @is_over_quota = is_over }
-
-// Roughly how many bytes of its players' data it holds.
-pub fn Room.size(self) -> i128 {
-  claim result >= 0
-
-  in_transit =
-    @peers.map((_, peer) => i128(peer.outbox.size()) + (peer.upload?.received_size() else 0))
-  uncollected = @farewells.map((_, bytes) => i128(bytes.size))
-  in_transit.sum() + uncollected.sum() + @game.journal.size()
-}
 
 // ## Coming and going
 
@@ -440,15 +426,6 @@ spec fn Room.keeps_sender(self, before: Room, sender: ConnectionId, request: Req
   @peers.has(sender) == (before.peers.has(sender) and not gives_up)
 }
 
-// If the input was accepted, it's either a repeat or now the last in the history.
-spec fn Room.has_handled_input(self, before: Room, input: Input, is_accepted: Bool) -> Bool {
-  if is_accepted and not before.game.journal.is_repeat(input) {
-    @game.journal.history == before.game.journal.history + [input]
-  } else {
-    @game.journal.history == before.game.journal.history
-  }
-}
-
 // ## Output
 
 fn Peer.tell(edit self, message: Message) {
@@ -473,49 +450,6 @@ fn Room.tell_everyone(edit self, message: Message) {
 pub fn Room.has_output(self, connection: ConnectionId) -> Bool {
   peer = @peers.get(connection) else return true
   not peer.outbox.is_empty()
-}
-
-// Some messages can't be refused, so this is what keeps those within the quota.
-pub fn Room.drop_slow_players(edit self, now: MonotonicTime) {
-  // A player who has missed nothing and is within a mebibyte stays, whatever the others have done.
-  claim every connection, peer in old @peers {
-    if peer.outbox.has_overflowed {
-      not @peers.has(connection)
-    } else if not old @is_over_quota or peer.outbox.size() <= 1 << 20 {
-      @peers.has(connection)
-    }
-  }
-
-  var slow = List<ConnectionId>()
-  for connection, peer in @peers {
-    invariant every other: ConnectionId {
-      slow.has(other)
-        == (not _rest.has(other) and @peers.get(other) is some(each) and @is_too_slow(each))
-    }
-
-    if @is_too_slow(peer) { slow.push(connection) }
-  }
-
-  if slow.is_empty() { return }
-  for at, connection in slow {
-    invariant @this_term.preferred == old @this_term.preferred
-    invariant if @game.host is some(host) { old @game.is_host(host.connection) }
-    invariant if old @game.host is some(host) and @peers.has(host.connection) {
-      @game.is_host(host.connection)
-    }
-
-    invariant every other: ConnectionId {
-      @peers.has(other) == ((old @peers).has(other) and not slow[..at].has(other))
-    }
-
-    @remove(connection, :slow, now)
-  }
-
-  @settle(now)
-}
-
-fn Room.is_too_slow(self, peer: Peer) -> Bool {
-  peer.outbox.has_overflowed or (@is_over_quota and peer.outbox.size() > max_lag_over_quota)
 }
 
 pub fn Room.take_output(edit self, connection: ConnectionId) -> Output {

@@ -132,12 +132,6 @@ fn Room.set_add_ons(
   if has_allowance or @game.host is none { @settle(now) } else { @settle_quietly(now) }
 }
 
-fn Room.set_in_play(edit self, take add_ons: Set<AddOn>) {
-  if add_ons == @game.in_play { return }
-  @tell_everyone(:using(add_ons))
-  @game.set_in_play(add_ons)
-}
-
 fn Room.name_of(self, connection: ConnectionId?) -> Name? { @peers.get(try connection)?.name }
 
 fn Room.connection_of(self, name: Str) -> ConnectionId fails Refusal {
