@@ -457,7 +457,7 @@ pub fn Game.save(edit self, connection: ConnectionId, term: Int, take snapshot: 
   }
 
   claim succeeds == (@journal.revision != old @journal.revision)
-  claim never fails :too_large
+  claim never fails :too_large  // `Room.follows_size_limit` relies on this.
   claim identical(@host, old @host)
   claim if old @successor is some(successor) and @can_host(successor) { @successor == successor }
   claim if old @heir is some(heir) and @can_host(heir) { @heir == heir }

@@ -21,6 +21,20 @@ spec fn Room.follows_handover_rules(
   }
 }
 
+// Of the host's actions, only an accepted `HANDOVER` names an heir.
+spec fn Room.has_applied_to_heir(
+  self,
+  before: Room,
+  action: HostAction,
+  is_accepted: Bool,
+) -> Bool {
+  if is_accepted and action is :hand_over(name) {
+    @name_of(@game.heir) == name
+  } else {
+    @game.keeps_heir(before.game)
+  }
+}
+
 spec fn Room.may_take_over(self, connection: ConnectionId, term: Int) -> Bool {
   @game.heir == connection
     and term == @game.term
@@ -31,7 +45,8 @@ spec fn Room.may_take_over(self, connection: ConnectionId, term: Int) -> Bool {
 // This doesn't settle the match, since that would rank the players and might change the successor.
 fn Room.name_heir(edit self, connection: ConnectionId, name: Text?) fails Refusal {
   claim if succeeds { @name_of(@game.heir) == name } else { identical(self, old self) }
-  claim @game.successor == old @game.successor and not fails :full and not fails :too_large
+  claim @game.successor == old @game.successor and not fails :full
+  claim never fails :too_large  // `Room.follows_size_limit` relies on this.
 
   heir = if name is some(given) { @connection_of(given) } else { none }
   @game.name_heir(connection, @game.term, heir)

@@ -26,50 +26,13 @@ fn Room.act_as_host(
   // **Only the host.** Nobody else reaches the players or the snapshot, or changes anything.
   claim if not old @game.is_acting_host(connection, term) { fails and identical(self, old self) }
 
-  // **What's saved** has the position and the add-ons of the host's `SNAPSHOT`, and the bytes of
-  // the parts that followed it.
-  claim if succeeds and old action is :snapshot(through, size, needs) {
-    size <= 64 << 20 and @has_uploaded(old self, connection, Upload.new(through, size, needs), [])
-  }
-
-  claim if succeeds and old action is :part(body) {
-    (old @peers).get(connection)?.upload is some(begun)
-      and @has_uploaded(old self, connection, begun, body)
-  }
-
-  // A world that's too large is refused as such, and costs the host only its unfinished snapshot.
-  claim if old action is :snapshot(_, size, _) and old @game.is_acting_host(connection, term) {
-    (fails :too_large) == (size > 64 << 20)
-  }
-
-  claim if fails :too_large {
-    identical(@game, old @game) and @peers.get(connection) is some(peer) and peer.upload is none
-  }
-
-  // Only a `HANDOVER` names an heir, and only a `PREFER` changes the preference.
-  claim if succeeds and old action is :hand_over(name) {
-    @name_of(@game.heir) == name
-  } else {
-    @game.keeps_heir(old @game)
-  }
-
-  claim if old action is :prefer(name) and old @game.is_acting_host(connection, term) {
-    succeeds == old @may_prefer(connection, name)
-      and @has_handled_prefer(old self, connection, name)
-  } else {
-    @this_term.preferred == old @this_term.preferred
-  }
-
-  // A demand to save is met by saving. Short of that, only sending a snapshot buys time.
+  // The term goes on. Each spec function is in the file of the feature that it's about.
   claim @game.term == old @game.term and (@game.host is none) == (old @game.host is none)
-  claim if @game.journal.revision != old @game.journal.revision or old @save_deadline() is none {
-    @save_deadline() is none
-  } else if old action is :snapshot(_, _, _) | :part(_)
-      and old @game.is_acting_host(connection, term) {
-    @save_deadline() == now + 30s
-  } else {
-    @save_deadline() == old @save_deadline()
-  }
+  claim if succeeds { @has_applied_to_upload(old self, connection, old action) }
+  claim @follows_size_limit(old self, connection, term, old action, fails :too_large)
+  claim @has_applied_to_heir(old self, old action, succeeds)
+  claim @has_applied_to_preference(old self, connection, term, old action, succeeds)
+  claim @follows_demand_rules(old self, connection, :as_host(term, old action), now)
 
   @game.check_host(connection, term)
 
@@ -80,18 +43,9 @@ fn Room.act_as_host(
 
   match take action {
     :send(receiver, body) => @send_state(receiver, body)
-    :using(add_ons) => {
-      if not @game.has_all(connection, add_ons) { fail Refusal.add_ons }
-      @check_growth(protocol.max_line_size * max_seats)
-      @set_in_play(add_ons)
-      @settle(now)
-    }
-    :snapshot(through, size, needs) => {
-      _ = @take_upload(connection)
-      prove @peers.get(connection) is some(peer) and peer.upload is none
-      allowed = SnapshotSize.of(size) else fail Refusal.too_large
-      @upload(connection, Upload.new(through, allowed, needs), [], now)
-    }
+    :using(add_ons) => @use_add_ons(connection, add_ons, now)
+    :snapshot(through, size, needs) =>
+      @upload(connection, @begin_upload(connection, through, size, needs), [], now)
     :part(body) => @upload(connection, @take_upload(connection) else fail Refusal.stray, body, now)
     :hand_over(name) => @name_heir(connection, name)
     :prefer(name) => @prefer(connection, name, now)
@@ -99,7 +53,7 @@ fn Room.act_as_host(
 }
 
 fn Room.send_state(edit self, receiver: Text?, body: [u8]) fails Refusal {
-  claim never fails :too_large
+  claim never fails :too_large  // `Room.follows_size_limit` relies on this.
 
   @check_growth(body.size * max_seats)
   message = Message.state(@game.term, body)
@@ -109,6 +63,18 @@ fn Room.send_state(edit self, receiver: Text?, body: [u8]) fails Refusal {
   for connection, edit peer in @peers {
     if not @game.is_host(connection) { peer.outbox.add(frame) }
   }
+}
+
+fn Room.use_add_ons(edit self, host: ConnectionId, take add_ons: Set<AddOn>, now: MonotonicTime)
+    fails Refusal {
+  proved require @game.is_acting_host(host, @game.term)
+  claim @game.is_acting_host(host, old @game.term) and @this_term == old @this_term
+  claim never fails :too_large  // `Room.follows_size_limit` relies on this.
+
+  if not @game.has_all(host, add_ons) { fail Refusal.add_ons }
+  @check_growth(protocol.max_line_size * max_seats)
+  @set_in_play(add_ons)
+  @settle(now)
 }
 
 fn Room.set_in_play(edit self, take add_ons: Set<AddOn>) {

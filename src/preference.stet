@@ -18,6 +18,22 @@ spec fn Room.follows_preference_rules(
   }
 }
 
+// Of the host's actions, only a `PREFER` changes the preference, and a valid one is accepted.
+spec fn Room.has_applied_to_preference(
+  self,
+  before: Room,
+  sender: ConnectionId,
+  term: Int,
+  action: HostAction,
+  is_accepted: Bool,
+) -> Bool {
+  if action is :prefer(name) and before.game.is_acting_host(sender, term) {
+    is_accepted == before.may_prefer(sender, name) and @has_handled_prefer(before, sender, name)
+  } else {
+    @this_term.preferred == before.this_term.preferred
+  }
+}
+
 // **The host stays,** and so does its heir, whether or not the name was one that it may prefer.
 spec fn Room.has_handled_prefer(self, before: Room, host: ConnectionId, name: Text?) -> Bool {
   @this_term.preferred

@@ -1,6 +1,62 @@
 // Takes a snapshot from the host, a part at a time, and saves it once it's whole.
 part of room
 
+// **What's saved** has the position and the add-ons of the host's `SNAPSHOT`, and the bytes of the
+// parts that followed it.
+spec fn Room.has_applied_to_upload(
+  self,
+  before: Room,
+  host: ConnectionId,
+  action: HostAction,
+) -> Bool {
+  match action {
+    :snapshot(through, size, needs) =>
+      size <= 64 << 20 and @has_uploaded(before, host, Upload.new(through, size, needs), [])
+    :part(body) =>
+      before.peers.get(host)?.upload is some(begun) and @has_uploaded(before, host, begun, body)
+    else => true
+  }
+}
+
+// A world that's too large is refused as such, and costs the host only its unfinished snapshot.
+//
+// This is claimed of every `too_large` that a host's action ends in, so the proof has to know that
+// only `begin_upload` gives one. That's why the other actions' functions, and `Game.save`, each
+// claim that they don't. If it has to find that out from their code, the proof takes over a minute.
+spec fn Room.follows_size_limit(
+  self,
+  before: Room,
+  sender: ConnectionId,
+  term: Int,
+  action: HostAction,
+  is_refused_as_too_large: Bool,
+) -> Bool {
+  if action is :snapshot(_, size, _)
+      and before.game.is_acting_host(sender, term)
+      and is_refused_as_too_large != (size > 64 << 20) {
+    return false
+  }
+
+  if is_refused_as_too_large {
+    identical(@game, before.game) and @peers.get(sender) is some(peer) and peer.upload is none
+  }
+}
+
+// Any unfinished snapshot is discarded, even if this one is refused.
+fn Room.begin_upload(
+  edit self,
+  host: ConnectionId,
+  through: Size,
+  size: Size,
+  take needs: Set<AddOn>,
+) -> Upload fails Refusal {
+  claim identical(self, Room { ..old self, peers: @peers })
+  claim if (old @peers).has(host) { @peers.get(host) is some(peer) and peer.upload is none }
+
+  _ = @take_upload(host)
+  Upload.new(through, SnapshotSize.of(size) else fail Refusal.too_large, needs)
+}
+
 fn Room.take_upload(edit self, connection: ConnectionId) -> Upload? {
   edit peer = @peers.get(connection) else return none
   peer.upload.take()
@@ -16,7 +72,7 @@ fn Room.upload(
   now: MonotonicTime,
 ) fails Refusal {
   claim if succeeds { @has_uploaded(old self, connection, old upload, part) }
-  claim never fails :too_large
+  claim never fails :too_large  // `Room.follows_size_limit` relies on this.
 
   // **A way back under the quota.** It never stops a snapshot of all the inputs that would leave
   // the match no larger. Nor does it let through one that makes the match larger.

@@ -2,8 +2,8 @@
 // another thread may be answering them. A host who is too late to save, or to restore, is replaced.
 part of room
 
-// What a request does to the demand to save. The time is written out as README.md gives it, so that
-// a slip in `save_time` doesn't change this too.
+// A demand to save is met by saving, and short of that, only sending a snapshot buys time. The time
+// is written out as README.md gives it, so that a slip in `save_time` doesn't change this too.
 spec fn Room.follows_demand_rules(
   self,
   before: Room,
