@@ -188,7 +188,7 @@ test "too_large comes after not_host and not_ready, and before any other reason"
 
 test "a large snapshot is paced, and its receiver isn't ready until it has all been sent" {
   var play = running_match()
-  _ = play.send("ann", "SNAPSHOT 1 0 300000\n" + "PART 1 60000\n{"x".repeat(60_000)}\n".repeat(5))
+  play.save_snapshot(size: 300_000)
   first = play.receive("bob")
   expect first.count("x") == 8 * 32_768 and first.count("PING 0\n") == 8
 
@@ -229,10 +229,10 @@ test "if the successor is lost as well, the next one gets the whole replay" {
 }
 
 test "a successor that never finishes restoring is passed over, later if the snapshot is large" {
-  (parts, allowed) = each((0, 30s), (4, 32s))
+  (size, allowed) = each((0, 30s), (256 << 10, 32s))
   var play = running_match()
-  part = "PART 1 65536\n{"x".repeat(65_536)}\n"
-  _ = play.send("ann", "SNAPSHOT 1 0 {parts * 65_536}\n{part.repeat(parts)}LEAVE\n")
+  play.save_snapshot(size)
+  _ = play.send("ann", "LEAVE\n")
 
   play.room.beat(5, play.now + allowed - 1ms)
   expect play.room.status() == :moving(2, "bob")
@@ -317,10 +317,17 @@ fn Play.ping(edit self, round_trips: [(Str, Duration)]) {
   @now = start + 1s
 }
 
-// Ann saves a snapshot of that many times 64 KiB.
-fn Play.save_snapshot(edit self, parts: Int) {
-  part = "PART 1 65536\n{"x".repeat(65_536)}\n"
-  expect @send("ann", "SNAPSHOT 1 0 {parts * 65_536}\n{part.repeat(parts)}").ends_with("SAVED 0\n")
+// Ann saves a snapshot of that many bytes, which needs no add-ons.
+fn Play.save_snapshot(edit self, size: Size) {
+  world = "x".repeat(size)
+  parts = world.bytes.chunks(64 << 10).map(part => "PART 1 {part.size}\n{part.utf8_lossy()}\n")
+  expect @send("ann", "SNAPSHOT 1 0 {size}\n{parts.join("")}").ends_with("SAVED 0\n")
+}
+
+// Ann saves the five bytes `world`, which need trains and have the inputs up to that position.
+fn Play.save_world(edit self, position: Int) {
+  expect @send("ann", "SNAPSHOT 1 {position} 5 trains\nPART 1 5\nworld\n")
+    .ends_with("SAVED {position}\n")
 }
 
 test "the successor's place goes to a link that's clearly better" {
@@ -335,7 +342,7 @@ test "the successor's place goes to a link that's clearly better" {
 test "a successor doesn't lose its place because its pings wait behind the snapshot" {
   var play = running_match()
   for _ in 0..9 { play.ping([("ann", 1ms), ("bob", 40ms), ("cat", 40ms)]) }
-  play.save_snapshot(parts: 32)
+  play.save_snapshot(size: 2 << 20)
   for _ in 0..5 {
     play.room.beat(9, play.now)
     for name in ["cat", "bob"] {
@@ -381,7 +388,9 @@ test "of two players with equal links of any speed, one stays next and gets each
   bob = play.connections["bob"]
   for second in 0..30 {
     // Each takes about ten seconds to send.
-    if second is 5 | 17 { play.save_snapshot(parts: speed.bytes_per_ms * 10 / 66) }
+    if second is 5 | 17 {
+      play.save_snapshot(size: (speed.bytes_per_ms * 10 / 66) << 16)
+    }
 
     play.room.beat(600, play.now)
     _ = play.receive("ann")
@@ -534,7 +543,7 @@ test "nobody but the host of the current term can act as host" {
   frames = "READY {term}\nSEND {term} * 0\n\nSNAPSHOT {term} 0 0\nPART {term} 0\n\nUSING {term}\n"
   expect play.send(name, frames)
     == ["READY", "SEND", "SNAPSHOT", "PART", "USING"].map(word => "ERR {word} not_host\n").join("")
-  for other in ["ann", "bob", "cat"] { expect play.receive(other) == "" }
+  play.expect_all_told(["ann", "bob", "cat"], "")
 }
 
 test "a host that was given up for silent can't act when its old connection wakes up" {
@@ -727,7 +736,7 @@ test "if the host is lost first, the ranking decides, and the handover ends with
 test "an heir can't take over until it has been sent all of the latest snapshot" {
   var play = running_match()
   _ = play.send("ann", "HANDOVER 1 cat\n")
-  play.save_snapshot(parts: 8)
+  play.save_snapshot(size: 512 << 10)
   expect play.send("cat", "{"PONG 0\n".repeat(7)}TAKE 1\n").ends_with("ERR TAKE not_ready\n")
 
   // The last part uses up the pacing, so it's only RESTORE that has to wait for an answer.
@@ -738,7 +747,7 @@ test "an heir can't take over until it has been sent all of the latest snapshot"
 test "having been sent an earlier snapshot isn't enough, even if it's the same size" {
   var play = running_match()
   _ = play.send("ann", "HANDOVER 1 cat\n")
-  for _ in 0..2 { play.save_snapshot(parts: 4) }
+  for _ in 0..2 { play.save_snapshot(size: 256 << 10) }
   expect play.send("cat", "TAKE 1\n").ends_with("ERR TAKE not_ready\n")
 }
 
@@ -752,9 +761,9 @@ test "only the latest heir can take over, and only once" {
 }
 
 test "an heir has as long to restore as any new host, counted from its TAKE" {
-  (parts, allowed) = each((0, 30s), (2, 31s))
+  (size, allowed) = each((0, 30s), (128 << 10, 31s))
   var play = running_match()
-  play.save_snapshot(parts)
+  play.save_snapshot(size)
   _ = play.send("ann", "HANDOVER 1 cat\n")
   play.now += 10m
   play.room.beat(5, play.now)
@@ -800,49 +809,39 @@ test "handing over costs a host none of its staying power" {
 
 // ## Whole handovers
 
-// Ann hosts, and Bob is the successor. All three have just trains.
-fn trains_match() -> Play fails Refusal {
-  var play = Play { room: Room.new("code", arrival("ann", "trains").add_ons) }
-  play.join("ann", "trains")
-  _ = play.send("ann", "READY 1\n")
-  play.join("bob", "trains")
-  play.join("cy", "trains")
-  play.discard_output()
-  play
-}
-
-fn match_handed_to_cy() -> Play fails Refusal {
-  var play = trains_match()
+// Ann has handed over to Cat, who is ready. Each step on the way is checked.
+fn match_handed_to_cat() -> Play fails Refusal {
+  var play = running_match()
   _ = play.send("bob", "INPUT 1 1\na\nINPUT 2 1\nb\n")
-  _ = play.send("ann", "SNAPSHOT 1 1 5 trains\nPART 1 5\nworld\n")
+  play.save_world(position: 1)
   play.discard_output()
 
-  expect play.send("ann", "HANDOVER 1 cy\n") == "HANDING 1 cy\n"
-  expect play.receive("bob") == "HANDING 1 cy\n"
-  expect play.receive("cy") == "HANDING 1 cy\nSNAPSHOT 1 5 trains\nPART 5\nworld\n"
+  expect play.send("ann", "HANDOVER 1 cat\n") == "HANDING 1 cat\n"
+  expect play.receive("bob") == "HANDING 1 cat\n"
+  expect play.receive("cat") == "HANDING 1 cat\nSNAPSHOT 1 5 trains\nPART 5\nworld\n"
   expect play.send("ann", "SEND 1 * 1\ns\nINPUT 1 1\nc\n") == "ACK 1\nINPUT 3 ann 1 1\nc\n"
-  for name in ["bob", "cy"] { expect play.receive(name) == "STATE 1 1\ns\n" }
+  play.expect_all_told(["bob", "cat"], "STATE 1 1\ns\n")
 
-  expect play.send("cy", "TAKE 1\n")
-    == "MOVING 2 cy\nRESTORE 2 2\nINPUT 2 bob 2 1\nb\nINPUT 3 ann 1 1\nc\n"
-  expect play.send("cy", "READY 2\n") == "HOST 2 cy\nREPLAYED 2 2-3 -\n"
-  expect play.receive("ann") == "MOVING 2 cy\nHOST 2 cy\nREPLAYED 2 2-3 1-1\n"
-  expect play.receive("bob") == "MOVING 2 cy\nHOST 2 cy\nREPLAYED 2 2-3 2-2\n"
+  expect play.send("cat", "TAKE 1\n")
+    == "MOVING 2 cat\nRESTORE 2 2\nINPUT 2 bob 2 1\nb\nINPUT 3 ann 1 1\nc\n"
+  expect play.send("cat", "READY 2\n") == "HOST 2 cat\nREPLAYED 2 2-3 -\n"
+  expect play.receive("ann") == "MOVING 2 cat\nHOST 2 cat\nREPLAYED 2 2-3 1-1\n"
+  expect play.receive("bob") == "MOVING 2 cat\nHOST 2 cat\nREPLAYED 2 2-3 2-2\n"
   play
 }
 
 test "a host runs the match until its heir takes over, and everyone is told what was replayed" {
-  _ = match_handed_to_cy()
+  _ = match_handed_to_cat()
 }
 
 test "a former host is an ordinary player, and restores like one if the match is handed back" {
-  var play = match_handed_to_cy()
+  var play = match_handed_to_cat()
   expect play.send("ann", "SEND 1 * 0\n\nSEND 2 * 0\n\nREADY 2\nHANDOVER 2 bob\n")
     == "ERR SEND not_host\nERR SEND not_host\nERR READY not_host\nERR HANDOVER not_host\n"
   expect play.send("ann", "INPUT 2 1\nd\n") == "ACK 2\n"
-  expect play.receive("cy") == "INPUT 4 ann 2 1\nd\n" and play.receive("bob") == ""
+  expect play.receive("cat") == "INPUT 4 ann 2 1\nd\n" and play.receive("bob") == ""
 
-  _ = play.send("cy", "HANDOVER 2 ann\n")
+  _ = play.send("cat", "HANDOVER 2 ann\n")
   expect play.receive("ann") == "HANDING 2 ann\nSNAPSHOT 1 5 trains\nPART 5\nworld\n"
   expect play.send("ann", "TAKE 2\n")
     == "MOVING 3 ann\nRESTORE 3 3\nINPUT 2 bob 2 1\nb\nINPUT 3 ann 1 1\nc\nINPUT 4 ann 2 1\nd\n"
@@ -850,48 +849,49 @@ test "a former host is an ordinary player, and restores like one if the match is
 }
 
 test "a handover outlasts repeats, arrivals and refusals" {
-  var play = trains_match()
-  expect play.send("ann", "HANDOVER 1 cy\nHANDOVER 1 cy\n") == "HANDING 1 cy\n"
-  for name in ["bob", "cy"] { expect play.receive(name).count("HANDING 1 cy\n") == 1 }
-  play.join("di", "")
-  expect play.receive("di").ends_with("HANDING 1 cy\n")
+  var play = running_match()
+  expect play.send("ann", "HANDOVER 1 cat\nHANDOVER 1 cat\n") == "HANDING 1 cat\n"
+  for name in ["bob", "cat"] { expect play.receive(name).count("HANDING 1 cat\n") == 1 }
+  play.join("dan", "")
+  expect play.receive("dan").ends_with("HANDING 1 cat\n")
   play.discard_output()
 
-  expect play.send("ann", "HANDOVER 1 di\nHANDOVER 1 ann\nHANDOVER 1 zed\n")
+  expect play.send("ann", "HANDOVER 1 dan\nHANDOVER 1 ann\nHANDOVER 1 zed\n")
     == "ERR HANDOVER add_ons\nERR HANDOVER unknown\nERR HANDOVER unknown\n"
   expect play.send("bob", "TAKE 1\n") == "ERR TAKE unknown\n"
-  expect play.send("cy", "TAKE 2\nTAKE 1\n") == "ERR TAKE unknown\nMOVING 2 cy\nRESTORE 2 0\n"
+  expect play.send("cat", "TAKE 2\nTAKE 1\n") == "ERR TAKE unknown\nMOVING 2 cat\nRESTORE 2 0\n"
 }
 
 test "a handover that was called off stays off when the heir gets the add-on or comes back" {
-  var play = trains_match()
-  told = "HANDING 1 cy\nUSING trains boats\nHANDING 1 -\n"
-  expect play.send("ann", "HAVE trains boats\nHANDOVER 1 cy\nUSING 1 trains boats\n") == told
+  var play = running_match()
+  _ = play.send("cat", "HAVE trains\n")
+  told = "HANDING 1 cat\nUSING trains boats\nHANDING 1 -\n"
+  expect play.send("ann", "HANDOVER 1 cat\nUSING 1 trains boats\n") == told
   expect play.receive("bob") == told
-  expect play.receive("cy").replace("SNAPSHOT 0 0 trains\n", "") == told
-  expect play.send("cy", "HAVE trains boats\nTAKE 1\n") == "SUCCESSOR cy\nERR TAKE unknown\n"
+  expect play.receive("cat").replace("SNAPSHOT 0 0 trains\n", "") == told
+  expect play.send("cat", "HAVE trains boats\nTAKE 1\n") == "SUCCESSOR cat\nERR TAKE unknown\n"
 
   _ = play.receive("bob")
-  expect play.send("ann", "HANDOVER 1 cy\n") == "SUCCESSOR cy\nHANDING 1 cy\n"
-  play.resume("cy", "trains boats")
-  told_again = "PLAYER cy away\nPLAYER cy here\nHANDING 1 -\n"
-  expect play.receive("ann") == told_again and play.receive("bob") == "HANDING 1 cy\n{told_again}"
-  expect play.send("cy", "TAKE 1\n").ends_with("ERR TAKE unknown\n")
+  expect play.send("ann", "HANDOVER 1 cat\n") == "SUCCESSOR cat\nHANDING 1 cat\n"
+  play.resume("cat", "trains boats")
+  told_again = "PLAYER cat away\nPLAYER cat here\nHANDING 1 -\n"
+  expect play.receive("ann") == told_again and play.receive("bob") == "HANDING 1 cat\n{told_again}"
+  expect play.send("cat", "TAKE 1\n").ends_with("ERR TAKE unknown\n")
   expect play.room.status() == :hosted(1, "ann")
 }
 
 test "an heir who is still downloading when the host is lost has no claim to the match" {
-  var play = trains_match()
-  play.save_snapshot(parts: 64)
+  var play = running_match()
+  play.save_snapshot(size: 4 << 20)
   while play.send("bob", "PONG 0\n") != "" {}
-  _ = play.send("ann", "HANDOVER 1 cy\n")
-  expect play.send("cy", "TAKE 1\n").ends_with("ERR TAKE not_ready\n")
+  _ = play.send("ann", "HANDOVER 1 cat\n")
+  expect play.send("cat", "TAKE 1\n").ends_with("ERR TAKE not_ready\n")
   play.discard_output()
 
   play.hang_up("ann")
-  expect play.receive("bob") == "PLAYER ann away\nMOVING 2 bob\nSUCCESSOR cy\nRESTORE 2 0\n"
-  expect play.send("cy", "TAKE 1\n")
-    == "PLAYER ann away\nMOVING 2 bob\nSUCCESSOR cy\nERR TAKE unknown\n"
+  expect play.receive("bob") == "PLAYER ann away\nMOVING 2 bob\nSUCCESSOR cat\nRESTORE 2 0\n"
+  expect play.send("cat", "TAKE 1\n")
+    == "PLAYER ann away\nMOVING 2 bob\nSUCCESSOR cat\nERR TAKE unknown\n"
 }
 
 // ## Preferring a player
@@ -955,7 +955,7 @@ test "a preference outlasts its player's connection, but not its seat" {
   loss = each(Loss.all)
   play.lose("cat", loss)
   has_lapsed = each(false, true) and loss is :hang_up | :silence
-  play.room.beat(600, play.now + if has_lapsed { 5m } else { 5m - 1ms })
+  play.beat_after(if has_lapsed { 5m } else { 5m - 1ms })
 
   has_seat = loss is not :leave and not has_lapsed
   if has_seat { play.resume("cat", "trains") } else { play.join("cat", "trains") }
@@ -1004,11 +1004,11 @@ test "a match doesn't go to a preferred player who is dropped in the same beat a
 
 // ## Whole preferences
 
-const uneven_links: [(Str, Duration)] = [("ann", 20ms), ("bob", 20ms), ("cy", 400ms)]
+const uneven_links: [(Str, Duration)] = [("ann", 20ms), ("bob", 20ms), ("cat", 400ms)]
 
-// Ann hosts, and Bob is the successor because Cy's link is slow.
+// Ann hosts, and Bob is the successor because Cat's link is slow.
 fn uneven_match() -> Play fails Refusal {
-  var play = trains_match()
+  var play = running_match()
   for _ in 0..3 { play.ping(uneven_links) }
   play
 }
@@ -1019,84 +1019,85 @@ fn Play.expect_all_told(edit self, names: [Str], lines: Str) {
 
 test "a preferred player is the successor and is sent the snapshot, until nobody is preferred" {
   var play = uneven_match()
-  _ = play.send("ann", "SNAPSHOT 1 0 5 trains\nPART 1 5\nworld\n")
+  play.save_world(position: 0)
   play.discard_output()
-  expect play.send("ann", "PREFER 1 cy\n") == "SUCCESSOR cy\n"
-  expect play.receive("bob") == "SUCCESSOR cy\n"
-  expect play.receive("cy") == "SUCCESSOR cy\nSNAPSHOT 0 5 trains\nPART 5\nworld\n"
-  expect play.send("ann", "PREFER 1 cy\n") == ""
-  play.expect_all_told(["bob", "cy"], "")
+  expect play.send("ann", "PREFER 1 cat\n") == "SUCCESSOR cat\n"
+  expect play.receive("bob") == "SUCCESSOR cat\n"
+  expect play.receive("cat") == "SUCCESSOR cat\nSNAPSHOT 0 5 trains\nPART 5\nworld\n"
+  expect play.send("ann", "PREFER 1 cat\n") == ""
+  play.expect_all_told(["bob", "cat"], "")
 
   for _ in 0..10 { play.ping(uneven_links) }
-  expect play.send("ann", "RANKS\n") == "RANKS cy bob\n" and play.room.status() == :hosted(1, "ann")
+  expect play.send("ann", "RANKS\n") == "RANKS cat bob\n"
+    and play.room.status() == :hosted(1, "ann")
   expect play.send("ann", "PREFER 1 -\n") == "SUCCESSOR bob\n"
-  play.expect_all_told(["bob", "cy"], "SUCCESSOR bob\n")
+  play.expect_all_told(["bob", "cat"], "SUCCESSOR bob\n")
 }
 
 test "a preferred player takes over when the host is lost, and gets the replay" {
   var play = uneven_match()
-  _ = play.send("ann", "PREFER 1 cy\n")
+  _ = play.send("ann", "PREFER 1 cat\n")
   _ = play.send("bob", "INPUT 1 1\na\n")
   play.discard_output()
 
   play.hang_up("ann")
-  moved = "PLAYER ann away\nMOVING 2 cy\nSUCCESSOR bob\n"
+  moved = "PLAYER ann away\nMOVING 2 cat\nSUCCESSOR bob\n"
   expect play.receive("bob") == moved
-  expect play.receive("cy") == "{moved}RESTORE 2 1\nINPUT 1 bob 1 1\na\n"
-  _ = play.send("cy", "READY 2\n")
-  expect play.receive("bob") == "HOST 2 cy\nREPLAYED 2 1-1 1-1\n"
+  expect play.receive("cat") == "{moved}RESTORE 2 1\nINPUT 1 bob 1 1\na\n"
+  _ = play.send("cat", "READY 2\n")
+  expect play.receive("bob") == "HOST 2 cat\nREPLAYED 2 1-1 1-1\n"
 }
 
 test "a preference waits for a player who is away, and doesn't pass to a newcomer with its name" {
   var play = uneven_match()
-  play.hang_up("cy")
-  expect play.send("ann", "PREFER 1 cy\n") == "PLAYER cy away\n"
-  expect play.receive("bob") == "PLAYER cy away\n"
+  play.hang_up("cat")
+  expect play.send("ann", "PREFER 1 cat\n") == "PLAYER cat away\n"
+  expect play.receive("bob") == "PLAYER cat away\n"
 
-  play.resume("cy", "trains")
-  play.expect_all_told(["ann", "bob"], "PLAYER cy here\nSUCCESSOR cy\n")
-  expect play.send("cy", "LEAVE\n").ends_with("SUCCESSOR cy\nSNAPSHOT 0 0 trains\nBYE left\n")
-  play.expect_all_told(["ann", "bob"], "PLAYER cy gone\nSUCCESSOR bob\n")
+  play.resume("cat", "trains")
+  play.expect_all_told(["ann", "bob"], "PLAYER cat here\nSUCCESSOR cat\n")
+  expect play.send("cat", "LEAVE\n").ends_with("SUCCESSOR cat\nSNAPSHOT 0 0 trains\nBYE left\n")
+  play.expect_all_told(["ann", "bob"], "PLAYER cat gone\nSUCCESSOR bob\n")
 
-  play.join("cy", "trains")
-  play.expect_all_told(["ann", "bob"], "PLAYER cy here\n")
+  play.join("cat", "trains")
+  play.expect_all_told(["ann", "bob"], "PLAYER cat here\n")
   for _ in 0..3 { play.ping(uneven_links) }
-  expect play.send("ann", "RANKS\n") == "RANKS bob cy\n"
+  expect play.send("ann", "RANKS\n") == "RANKS bob cat\n"
 }
 
 test "a preference outlasts refusals, and gives way to the host's next one" {
   var play = uneven_match()
-  _ = play.send("ann", "PREFER 1 cy\n")
+  _ = play.send("ann", "PREFER 1 cat\n")
   play.discard_output()
   expect play.send("bob", "PREFER 1 bob\n") == "ERR PREFER not_host\n"
   expect play.send("ann", "PREFER 2 bob\nPREFER 1 ann\nPREFER 1 zed\nRANKS\n")
-    == "ERR PREFER not_host\nERR PREFER unknown\nERR PREFER unknown\nRANKS cy bob\n"
+    == "ERR PREFER not_host\nERR PREFER unknown\nERR PREFER unknown\nRANKS cat bob\n"
 
   expect play.send("ann", "PREFER 1 bob\n") == "SUCCESSOR bob\n"
-  play.expect_all_told(["bob", "cy"], "SUCCESSOR bob\n")
+  play.expect_all_told(["bob", "cat"], "SUCCESSOR bob\n")
 }
 
 test "a preference neither names an heir nor stops one, and ends with the handover" {
   var play = uneven_match()
-  told = "HANDING 1 bob\nSUCCESSOR cy\n"
-  expect play.send("ann", "HANDOVER 1 bob\nPREFER 1 cy\n") == told and play.receive("bob") == told
-  expect play.send("cy", "TAKE 1\n") == "{told}SNAPSHOT 0 0 trains\nERR TAKE unknown\n"
+  told = "HANDING 1 bob\nSUCCESSOR cat\n"
+  expect play.send("ann", "HANDOVER 1 bob\nPREFER 1 cat\n") == told and play.receive("bob") == told
+  expect play.send("cat", "TAKE 1\n") == "{told}SNAPSHOT 0 0 trains\nERR TAKE unknown\n"
 
   moved = "MOVING 2 bob\nSUCCESSOR ann\n"
-  expect play.send("bob", "TAKE 1\nPREFER 2 cy\n") == "{moved}RESTORE 2 0\nERR PREFER not_ready\n"
-  play.expect_all_told(["ann", "cy"], moved)
+  expect play.send("bob", "TAKE 1\nPREFER 2 cat\n") == "{moved}RESTORE 2 0\nERR PREFER not_ready\n"
+  play.expect_all_told(["ann", "cat"], moved)
 }
 
 test "a frozen host is replaced by the player whom it preferred" {
   var play = uneven_match()
-  _ = play.send("ann", "PREFER 1 cy\n")
+  _ = play.send("ann", "PREFER 1 cat\n")
   _ = play.send("bob", "STUCK 1\n")
   for _ in 0..30 { play.ping(uneven_links) }
   expect play.room.status() == :hosted(1, "ann")
 
   play.room.beat(5, play.now)
   expect play.receive("ann").ends_with("BYE stalled\n")
-  for name in ["bob", "cy"] { expect play.receive(name).contains("MOVING 2 cy\n") }
+  for name in ["bob", "cat"] { expect play.receive(name).contains("MOVING 2 cat\n") }
 }
 
 // ## A frozen host
