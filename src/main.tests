@@ -8,21 +8,26 @@ fn with_server(scenario: fn()) {
   scenarios.run(main, settings: ["--listen", "127.0.0.1:8090"], scenario)
 }
 
-// Sends text on the named connection, which stays open, and returns what arrives soon after. Pings
-// are answered and left out.
-fn send(connection: Str, text: Str, patience: Duration = 20ms) -> Text {
-  var heard = "", unsent: Text = text
-  loop {
-    reply = write_bytes(connection, replace(edit unsent, ""), patience)
-    for line in reply.bytes().utf8_lossy().lines() {
-      if line.strip_prefix("PING ") is some(id) {
-        unsent.add("PONG {id}\n")
-      } else {
-        heard.add("{line}\n")
-      }
-    }
+// One side of a conversation, which answers each ping that it reads, and keeps the other lines.
+data Client { unsent: Text = "", heard: Text = "" }
 
-    if unsent.is_empty() or reply.is_closed() { return heard }
+fn Client.read(edit self, line: Str) {
+  if line.strip_prefix("PING ") is some(id) {
+    @unsent.add("PONG {id}\n")
+  } else {
+    @heard.add("{line}\n")
+  }
+}
+
+fn Client.take_unsent(edit self) -> Text { replace(edit @unsent, "") }
+
+// Sends text on the named connection, which stays open, and returns what arrives soon after.
+fn send(connection: Str, text: Str, patience: Duration = 20ms) -> Text {
+  var client = Client { unsent: text }
+  loop {
+    reply = write_bytes(connection, client.take_unsent(), patience)
+    for line in reply.bytes().utf8_lossy().lines() { client.read(line) }
+    if client.unsent.is_empty() or reply.is_closed() { return client.heard }
   }
 }
 
@@ -270,18 +275,18 @@ test "the match moves to a player with its add-ons when the host's connection cl
     expect ann.rest.ends_with("MOVING 1 ann\nSNAPSHOT 0 0 trains\nRESTORE 1 0\n")
     expect send("ann", "READY 1\n") == "HOST 1 ann\nREPLAYED 1 - -\n"
     _ = greet("bob", "JOIN {ann.code} bob boats")
-    cat = greet("cat", "JOIN {ann.code} cat trains")
-    expect cat.rest.ends_with("HOST 1 ann\nREPLAYED 1 - -\nSUCCESSOR cat\nSNAPSHOT 0 0 trains\n")
+    cy = greet("cy", "JOIN {ann.code} cy trains")
+    expect cy.rest.ends_with("HOST 1 ann\nREPLAYED 1 - -\nSUCCESSOR cy\nSNAPSHOT 0 0 trains\n")
 
     _ = receive("bob")
     close("ann")
-    expect receive("cat") == "PLAYER ann away\nMOVING 2 cat\nSUCCESSOR -\nRESTORE 2 0\n"
-    expect send("cat", "READY 2\n") == "HOST 2 cat\nREPLAYED 2 - -\n"
+    expect receive("cy") == "PLAYER ann away\nMOVING 2 cy\nSUCCESSOR -\nRESTORE 2 0\n"
+    expect send("cy", "READY 2\n") == "HOST 2 cy\nREPLAYED 2 - -\n"
     expect receive("bob")
-      == "PLAYER ann away\nMOVING 2 cat\nSUCCESSOR -\nHOST 2 cat\nREPLAYED 2 - -\n"
+      == "PLAYER ann away\nMOVING 2 cy\nSUCCESSOR -\nHOST 2 cy\nREPLAYED 2 - -\n"
 
-    close("cat")
-    expect receive("bob") == "PLAYER cat away\nWAITING trains\n"
+    close("cy")
+    expect receive("bob") == "PLAYER cy away\nWAITING trains\n"
   })
 }
 
@@ -314,14 +319,14 @@ test "inputs that race with the host's own return all reach the next host once, 
     ann = greet("ann", "CREATE ann trains")
     _ = send("ann", "READY 1\n")
     _ = greet("bob", "JOIN {ann.code} bob trains")
-    _ = greet("cat", "JOIN {ann.code} cat")
-    for name in ["ann", "bob", "cat"] { _ = receive(name) }
+    _ = greet("cy", "JOIN {ann.code} cy")
+    for name in ["ann", "bob", "cy"] { _ = receive(name) }
 
     replies = simulate(only: [], () => tasks.map_index(3, i => match i {
       0 => send_in_race("ann-2", "RESUME {ann.code} ann {ann.token} trains\nSEND 1 * 1\nx\n")
       1 => send_in_race("ann", "INPUT 1 1\na\n")
       else =>
-        send_in_race("cat", "INPUT 1 1\nb\n") + send_in_race("cat", "INPUT 1 1\nb\nINPUT 2 1\nc\n")
+        send_in_race("cy", "INPUT 1 1\nb\n") + send_in_race("cy", "INPUT 1 1\nb\nINPUT 2 1\nc\n")
     }))
 
     expect (replies[0] + receive("ann-2")).contains("ERR SEND not_host\n")
@@ -330,7 +335,7 @@ test "inputs that race with the host's own return all reach the next host once, 
       heard.lines().filter(line => line.starts_with("INPUT ")).map(line => line.words().list())
     expect heard.count("RESTORE 2 ") == 1 and not heard.contains("STATE")
     expect inputs.map(words => words[1]) == ["1", "2", "3"].first_items(inputs.size)
-    expect inputs.filter(words => words[2] == "cat").map(words => words[3]) == ["1", "2"]
+    expect inputs.filter(words => words[2] == "cy").map(words => words[3]) == ["1", "2"]
 
     // The old connection's input counts if it came first, and Ann's new one is told whether it did.
     from_ann = inputs.count(words => words[2] == "ann")
@@ -457,13 +462,16 @@ test "a host who doesn't restore the match in thirty seconds is replaced" {
   })
 }
 
-// Ann hosts a match with trains. Each guest's first line ends with these words.
-fn start_trains_match(guests: [Str]) {
+// Ann hosts a match with trains, and may have saved `world`. Each guest's first line ends with
+// these words. Returns the match's code.
+fn start_match(guests: [Str], has_saved: Bool = false) -> Text {
   code = greet("ann", "CREATE ann trains").code
-  _ = send("ann", "READY 1\n")
+  snapshot = if has_saved { "SNAPSHOT 1 0 5 trains\nPART 1 5\nworld\n" } else { "" }
+  _ = send("ann", "READY 1\n{snapshot}")
   for guest in guests { _ = greet(guest.cut(' ').0, "JOIN {code} {guest}") }
   _ = receive("ann")
   for guest in guests { _ = receive(guest.cut(' ').0) }
+  code
 }
 
 // These players all answer pings alike for about that long. Returns what each was sent.
@@ -475,7 +483,7 @@ const trio: [Str] = ["ann", "bob", "cy"]
 
 test "a host who sends state but no snapshot loses the match 30 seconds after it's asked" {
   with_server(() => {
-    start_trains_match(["bob trains", "cy trains"])
+    _ = start_match(["bob trains", "cy trains"])
     asked_at = checkpoint().at
     expect send("bob", "STUCK 1\n") == "" and receive("ann") == "SAVE 1\n"
 
@@ -505,7 +513,7 @@ test "a host who sends state but no snapshot loses the match 30 seconds after it
 
 test "a host who is slow to save when it's asked keeps the match, and can be asked again" {
   with_server(() => {
-    start_trains_match(["bob trains", "cy trains"])
+    _ = start_match(["bob trains", "cy trains"])
     _ = send("bob", "STUCK 1\n")
     expect listen_together(trio, 25s) == ["SAVE 1\n", "", ""]
     expect send("ann", "SNAPSHOT 1 0 5 trains\n") == ""
@@ -518,7 +526,7 @@ test "a host who is slow to save when it's asked keeps the match, and can be ask
 
 test "a PART that's still arriving buys the host no time" {
   with_server(() => {
-    start_trains_match(["bob trains"])
+    _ = start_match(["bob trains"])
     asked_at = checkpoint().at
     _ = send("ann", "SNAPSHOT 1 0 100 trains\nSTUCK 1\nPART 1 100\n")
     while checkpoint().at - asked_at < 28_500 {
@@ -534,7 +542,7 @@ test "a PART that's still arriving buys the host no time" {
 
 test "a frozen host stays until someone else could take over" {
   with_server(() => {
-    start_trains_match(["di"])
+    _ = start_match(["di"])
     _ = send("di", "STUCK 1\n")
     expect listen_together(["ann", "di"], 40s) == ["SAVE 1\n", ""]
 
@@ -547,7 +555,7 @@ test "a frozen host stays until someone else could take over" {
 
 test "if a TAKE races with inputs and a change of heir, one heir gets the match and every input" {
   with_server(() => {
-    start_trains_match(["bob trains", "cy trains", "di"])
+    _ = start_match(["bob trains", "cy trains", "di"])
     _ = send("ann", "HANDOVER 1 cy\n")
     replies = simulate(only: [], () => tasks.map(["ann", "cy", "di"], name => match name {
       "ann" => send_in_race(name, "HANDOVER 1 bob\nSEND 1 * 0\n\n")
@@ -571,7 +579,7 @@ test "if a TAKE races with inputs and a change of heir, one heir gets the match 
 
 test "if a PREFER races with a TAKE, the heir gets the match and the preference ends" {
   with_server(() => {
-    start_trains_match(["bob trains", "cy trains", "di"])
+    _ = start_match(["bob trains", "cy trains", "di"])
     _ = send("ann", "HAVE trains boats\n")
     _ = send("bob", "HAVE trains boats\n")
     _ = send("ann", "USING 1 boats\nHANDOVER 1 bob\n")
@@ -602,7 +610,7 @@ test "a shutdown lets a player who is behind read on to its goodbye, but doesn't
   with_server(() => {
     code = greet("ann", "CREATE ann").code
     _ = send("ann", "READY 1\n")
-    for name in ["bob", "cat"] { _ = greet(name, "JOIN {code} {name}") }
+    for name in ["bob", "cy"] { _ = greet(name, "JOIN {code} {name}") }
     _ = send("ann", "SEND 1 * 60000\n{"x".repeat(60_000)}\n".repeat(5))
     since = checkpoint()
     _ = tasks.all(
@@ -619,44 +627,28 @@ test "a shutdown lets a player who is behind read on to its goodbye, but doesn't
 
 // ## Keeping and ending a match
 
-// Ann hosts a match with trains, and has saved `world`. Each guest's first line ends with these
-// words. Returns the match's code.
-fn start_saved_match(guests: [Str]) -> Text {
-  code = greet("ann", "CREATE ann trains").code
-  _ = send("ann", "READY 1\nSNAPSHOT 1 0 5 trains\nPART 1 5\nworld\n")
-  for guest in guests { _ = greet(guest.cut(' ').0, "JOIN {code} {guest}") }
-  _ = receive("ann")
-  for guest in guests { _ = receive(guest.cut(' ').0) }
-  code
-}
-
-// Sends a first line and reads 60 KB a second, as far as a `RESTORE` or a `BYE`. Each ping is
-// answered when it's reached, and is left out.
+// Sends a first line and reads 60 KB a second, as far as a `RESTORE` or a `BYE`. A ping is only
+// answered when it's reached.
 fn download_slowly(connection: Str, first_line: Str) -> Text {
   start = checkpoint().at
-  var heard = "", unsent = "{first_line}\n", unread = Deque<Text>(), bytes_read = 0
+  var client = Client { unsent: "{first_line}\n" }, unread = Deque<Text>(), bytes_read = 0
   loop {
-    if not unsent.is_empty() or unread.is_empty() {
-      arrived = write_bytes(connection, replace(edit unsent, ""), 20ms).bytes().utf8_lossy()
+    if not client.unsent.is_empty() or unread.is_empty() {
+      arrived = write_bytes(connection, client.take_unsent(), 20ms).bytes().utf8_lossy()
       for line in arrived.lines() { unread.push_back(line) }
     }
 
     line = unread.pop_front() else continue
     bytes_read += line.size + 1
     wait(max(start + bytes_read / 60 - checkpoint().at, 0) * 1ms)
-    if line.strip_prefix("PING ") is some(id) {
-      unsent = "PONG {id}\n"
-    } else {
-      heard.add("{line}\n")
-    }
-
-    if line.starts_with("RESTORE ") or line.starts_with("BYE ") { return heard }
+    client.read(line)
+    if line.starts_with("RESTORE ") or line.starts_with("BYE ") { return client.heard }
   }
 }
 
 test "a player on a slow link rescues a match that nobody else could" {
   with_server(() => {
-    code = start_saved_match([])
+    code = start_match([], has_saved: true)
     part = "PART 1 65536\n{"x".repeat(65_536)}\n"
     expect send("ann", "SNAPSHOT 1 0 {4 << 20} trains\n{part.repeat(64)}") == "SAVED 0\n"
     close("ann")
@@ -672,7 +664,7 @@ test "a player on a slow link rescues a match that nobody else could" {
 
 test "a new host who is out of time stays until someone else could take over" {
   with_server(() => {
-    _ = start_saved_match(["bob trains", "di"])
+    _ = start_match(["bob trains", "di"], has_saved: true)
     close("ann")
     moved = "PLAYER ann away\nMOVING 2 bob\nSUCCESSOR -\n"
     expect listen_together(["bob", "di"], 40s) == ["{moved}RESTORE 2 0\n", moved]
@@ -686,7 +678,7 @@ test "a new host who is out of time stays until someone else could take over" {
 
 test "a snapshot over 64 MiB is refused, and the host and the saved one stay" {
   with_server(() => {
-    bob = greet("bob", "JOIN {start_saved_match([])} bob trains")
+    bob = greet("bob", "JOIN {start_match([], has_saved: true)} bob trains")
     expect bob.rest.ends_with("SUCCESSOR bob\nSNAPSHOT 0 5 trains\nPART 5\nworld\n")
     _ = receive("ann")
 
@@ -703,7 +695,7 @@ test "a snapshot over 64 MiB is refused, and the host and the saved one stay" {
 
 test "a mistyped name is refused, and the preference and the handover stand" {
   with_server(() => {
-    _ = start_saved_match(["bob trains", "cy trains"])
+    _ = start_match(["bob trains", "cy trains"], has_saved: true)
     _ = send("ann", "PREFER 1 cy\nHANDOVER 1 bob\n")
     for name in trio { _ = receive(name) }
 
@@ -725,18 +717,18 @@ test "a mistyped name is refused, and the preference and the handover stand" {
 
 // Answers pings until the connection is sent this line, or the scene's clock reaches the deadline.
 fn is_told_by(connection: Str, wanted: Str, deadline: Int) -> Bool {
-  var pongs = ""
+  var client = Client {}
   while checkpoint().at < deadline {
     left = (deadline - checkpoint().at) * 1ms
     reply = write_bytes_until(
       connection,
-      replace(edit pongs, ""),
+      client.take_unsent(),
       left,
       so_far => so_far.bytes().ends_with("\n"),
     )
     for line in reply.bytes().utf8_lossy().lines() {
       if line == wanted { return true }
-      if line.strip_prefix("PING ") is some(id) { pongs.add("PONG {id}\n") }
+      client.read(line)
     }
   }
 
@@ -759,14 +751,14 @@ fn vanish_after(frames: Str, closes: Bool) {
 
 test "a host who vanishes after a burst of HAVEs loses the match as soon as any other" {
   with_server(() => {
-    _ = start_saved_match(["bob trains"])
+    _ = start_match(["bob trains"], has_saved: true)
     vanish_after(growing_haves(), closes: each(false, true))
   })
 }
 
 test "a host who stays after a burst of HAVEs keeps the match, and has its last list" {
   with_server(() => {
-    _ = start_saved_match(["bob trains"])
+    _ = start_match(["bob trains"], has_saved: true)
     _ = write_bytes("ann", "{growing_haves()}USING 1 trains mod298\n", 0s)
     expect listen_together(["ann", "bob"], 30s).all(heard => heard == "USING trains mod298\n")
     expect send("ann", "SEND 1 * 0\n\n") == "" and receive("bob") == "STATE 1 0\n\n"
@@ -797,14 +789,14 @@ test "whatever burst a host sent last, its loss is noticed in time" (
   closes: Bool,
 ) {
   with_server(() => {
-    _ = start_saved_match(["bob trains"])
+    _ = start_match(["bob trains"], has_saved: true)
     vanish_after(pattern.map(request => request.frame).join("").repeat(Int(repeats) + 1), closes)
   })
 }
 
 test "a match can't be joined once its last player has left, however far behind that player is" {
   with_server(() => {
-    code = start_saved_match(["bob trains"])
+    code = start_match(["bob trains"], has_saved: true)
     burst = "SEND 1 bob 65536\n{"x".repeat(65_536)}\n".repeat(48)
     expect send("ann", "{burst}LEAVE\n") == "BYE left\n"
     _ = write_bytes_until("bob", "LEAVE\n", 0s, _ => true)
@@ -818,7 +810,7 @@ test "a match can't be joined once its last player has left, however far behind 
 
 test "a name's input numbers carry on when it leaves and joins again, but its token doesn't" {
   with_server(() => {
-    code = start_saved_match([])
+    code = start_match([], has_saved: true)
     first = greet("bob", "JOIN {code} bob trains")
     expect send("bob", "INPUT 1 1\na\nINPUT 2 1\nb\nLEAVE\n") == "ACK 1\nACK 2\nBYE left\n"
 
@@ -836,7 +828,7 @@ test "a name's input numbers carry on when it leaves and joins again, but its to
 
 test "a SNAPSHOT or a PART for the wrong term leaves the unfinished snapshot as it was" {
   with_server(() => {
-    code = start_saved_match([])
+    code = start_match([], has_saved: true)
     expect send("ann", "SNAPSHOT 1 0 4 trains\nPART 1 2\nab\n") == ""
     expect send("ann", "SNAPSHOT 2 0 4 trains\n") == "ERR SNAPSHOT not_host\n"
     expect send("ann", "PART 2 2\nxx\n") == "ERR PART not_host\n"
@@ -848,7 +840,7 @@ test "a SNAPSHOT or a PART for the wrong term leaves the unfinished snapshot as 
 
 test "a player who was away for two moves is only told about the current host's replay" {
   with_server(() => {
-    code = start_saved_match(["bob trains"])
+    code = start_match(["bob trains"], has_saved: true)
     token = greet("cy", "JOIN {code} cy").token
     expect send("cy", "INPUT 1 1\na\n") == "ACK 1\n"
     close("cy")
@@ -870,7 +862,7 @@ test "a player who was away for two moves is only told about the current host's 
 
 test "a new host who gives up the snapshot's add-on while restoring is dropped, and the match waits" {
   with_server(() => {
-    _ = start_saved_match(["bob trains", "di"])
+    _ = start_match(["bob trains", "di"], has_saved: true)
     _ = send("ann", "LEAVE\n")
     expect receive("bob").ends_with("RESTORE 2 0\n")
     _ = receive("di")
@@ -882,7 +874,7 @@ test "a new host who gives up the snapshot's add-on while restoring is dropped, 
 
 test "a bad line costs a player its connection, but not its seat or the input before it" {
   with_server(() => {
-    code = start_saved_match([])
+    code = start_match([], has_saved: true)
     token = greet("bob", "JOIN {code} bob trains").token
     _ = receive("ann")
 
@@ -894,7 +886,7 @@ test "a bad line costs a player its connection, but not its seat or the input be
 
 test "a HAVE whose news was held back still decides who gets the match, and that's told at once" {
   with_server(() => {
-    _ = start_saved_match(["bob trains", "cy trains"])
+    _ = start_match(["bob trains", "cy trains"], has_saved: true)
     _ = send("ann", "PREFER 1 bob\n")
     expect send("bob", "{"HAVE trains\n".repeat(300)}HAVE\nRANKS\n") == "RANKS cy\n"
 
