@@ -8,6 +8,8 @@ fn with_server(scenario: fn()) {
   scenarios.run(main, settings: ["--listen", "127.0.0.1:8090"], scenario)
 }
 
+// ## Helpers for sending and reading
+
 // One side of a conversation, which answers each ping that it reads, and keeps the other lines.
 data Client { unsent: Text = "", heard: Text = "" }
 
@@ -48,6 +50,52 @@ fn listen(connection: Str, time: Duration) -> Text {
   heard
 }
 
+// These players all answer pings alike for about that long. Returns what each was sent.
+fn listen_together(connections: [Str], time: Duration) -> List<Text> {
+  tasks.map(connections, connection => listen(connection, time))
+}
+
+// Answers pings until the connection is sent this line, or the scene's clock reaches the deadline.
+fn is_told_by(connection: Str, wanted: Str, deadline: Int) -> Bool {
+  var client = Client {}
+  while checkpoint().at < deadline {
+    left = (deadline - checkpoint().at) * 1ms
+    reply = write_bytes_until(
+      connection,
+      client.take_unsent(),
+      left,
+      so_far => so_far.bytes().ends_with("\n"),
+    )
+    for line in reply.bytes().utf8_lossy().lines() {
+      if line == wanted { return true }
+      client.read(line)
+    }
+  }
+
+  false
+}
+
+// Sends a first line and reads 60 KB a second, as far as a `RESTORE` or a `BYE`. A ping is only
+// answered when it's reached.
+fn download_slowly(connection: Str, first_line: Str) -> Text {
+  start = checkpoint().at
+  var client = Client { unsent: "{first_line}\n" }, unread = Deque<Text>(), bytes_read = 0
+  loop {
+    if not client.unsent.is_empty() or unread.is_empty() {
+      arrived = write_bytes(connection, client.take_unsent(), 20ms).bytes().utf8_lossy()
+      for line in arrived.lines() { unread.push_back(line) }
+    }
+
+    line = unread.pop_front() else continue
+    bytes_read += line.size + 1
+    wait(max(start + bytes_read / 60 - checkpoint().at, 0) * 1ms)
+    client.read(line)
+    if line.starts_with("RESTORE ") or line.starts_with("BYE ") { return client.heard }
+  }
+}
+
+// ## Helpers for starting a match
+
 data Welcome { code: Text, token: Text, rest: Text }
 
 // Sends a first line. `rest` is all that follows the token.
@@ -57,32 +105,28 @@ fn greet(connection: Str, line: Str) -> Welcome {
   Welcome { code, token, rest: reply.trim_prefix("WELCOME {code} {token} ") }
 }
 
+// Ann hosts a match with trains, and may have saved `world`. Each guest's first line ends with
+// these words. Returns the match's code.
+fn start_match(guests: [Str], has_saved: Bool = false) -> Text {
+  code = greet("ann", "CREATE ann trains").code
+  snapshot = if has_saved { "SNAPSHOT 1 0 5 trains\nPART 1 5\nworld\n" } else { "" }
+  _ = send("ann", "READY 1\n{snapshot}")
+  for guest in guests { _ = greet(guest.cut(' ').0, "JOIN {code} {guest}") }
+  _ = receive("ann")
+  for guest in guests { _ = receive(guest.cut(' ').0) }
+  code
+}
+
+const trio: [Str] = ["ann", "bob", "cy"]
+
+// ## Codes, tokens and seats
+
 test "each match has its own code, and each seat its own token" {
   with_server(() => {
     first = greet("a", "CREATE ann")
     second = greet("b", "CREATE ann")
     expect Set.of([first.code, first.token, second.code, second.token]).size == 4
     expect first.code.size == 32 and first.token.size == 32
-  })
-}
-
-test "a bad line closes the connection" {
-  with_server(() => {
-    bad = each("HELLO\n", "CREATE\n", "CREATE a*n\n", "\n", "x".repeat(70_000))
-    _ = greet("member", "CREATE ann")
-    reply = write_bytes(each("stranger", "member"), bad, 1s)
-    expect reply.bytes() == "BYE malformed\n" and reply.is_closed()
-  })
-}
-
-test "one address can't take all the matches, and a match ends when everyone has left" {
-  with_server(() => {
-    codes = tasks.map_index(100, i => greet("host-{i}", "CREATE ann").code)
-    expect send("late", "CREATE ann\n") == "BYE full\n"
-
-    expect send("host-0", "LEAVE\n") == "BYE left\n"
-    expect send("guest", "JOIN {codes[0]} bob\n") == "BYE unknown\n"
-    _ = greet("later", "CREATE ann")
   })
 }
 
@@ -153,49 +197,72 @@ test "matches with the same names in them hear nothing of each other" {
   })
 }
 
-test "a silent player is dropped after five seconds, and one who answers pings stays" {
+test "of players who ask for one name at once, only one gets it" {
   with_server(() => {
     code = greet("ann", "CREATE ann").code
-    _ = greet("bob", "JOIN {code} bob")
-    expect not listen("ann", 4.5s).contains("away")
-    expect listen("ann", 2s).starts_with("PLAYER bob away\n")
-    expect receive("bob") == "BYE silent\n"
+    replies =
+      simulate(only: [], () => tasks.map_index(3, i => send_in_race("b{i}", "JOIN {code} bob\n")))
+    expect replies.count(reply => reply == "BYE name_taken\n") == 2
   })
 }
 
-test "--silence sets how soon a silent host loses the match" {
-  seconds = each(2, 9)
-  scenarios.run(main, settings: ["--listen", "127.0.0.1:8090", "--silence", "{seconds}"], () => {
-    code = greet("ann", "CREATE ann").code
-    _ = greet("bob", "JOIN {code} bob")
-    expect listen("bob", seconds * 1s - 500ms) == ""
-    expect listen("bob", 2s) == "PLAYER ann away\nMOVING 2 bob\nSUCCESSOR -\nRESTORE 2 0\n"
+test "a name's input numbers carry on when it leaves and joins again, but its token doesn't" {
+  with_server(() => {
+    code = start_match([], has_saved: true)
+    first = greet("bob", "JOIN {code} bob trains")
+    expect send("bob", "INPUT 1 1\na\nINPUT 2 1\nb\nLEAVE\n") == "ACK 1\nACK 2\nBYE left\n"
+
+    second = greet("bob-2", "JOIN {code} bob trains")
+    expect second.token != first.token and second.rest.starts_with("2\n")
+    expect send("bob-2", "INPUT 1 1\nz\nINPUT 3 1\nc\n") == "ACK 2\nACK 3\n"
+
+    arrived = "PLAYER bob here\nSUCCESSOR bob\n"
+    expect receive("ann")
+      == "{arrived}INPUT 1 bob 1 1\na\nINPUT 2 bob 2 1\nb\nPLAYER bob gone\nSUCCESSOR -\n"
+        + "{arrived}INPUT 3 bob 3 1\nc\n"
+    expect send("bob-3", "RESUME {code} bob {first.token} trains\n") == "BYE unknown\n"
   })
 }
 
-test "a host isn't silent while it's sending one large frame over a slow link" {
+// ## The end of a match
+
+test "a match that everyone has dropped out of is kept for five minutes" {
   with_server(() => {
-    _ = greet("ann", "CREATE ann")
-    _ = send("ann", "READY 1\nSNAPSHOT 1 0 64000\nPART 1 64000\n")
-    for _ in 0..8 {
-      wait(1s)
-      expect not write_bytes("ann", "x".repeat(8000), 20ms).is_closed()
+    ann = greet("ann", "CREATE ann")
+    close("ann")
+    wait(295s)
+    _ = greet("back", "RESUME {ann.code} ann {ann.token}")
+    close("back")
+    wait(305s)
+    expect send("late", "JOIN {ann.code} bob\n") == "BYE unknown\n"
+  })
+}
+
+test "a match can't be joined once its last player has left, however far behind that player is" {
+  with_server(() => {
+    code = start_match(["bob trains"], has_saved: true)
+    burst = "SEND 1 bob 65536\n{"x".repeat(65_536)}\n".repeat(48)
+    expect send("ann", "{burst}LEAVE\n") == "BYE left\n"
+    _ = write_bytes_until("bob", "LEAVE\n", 0s, _ => true)
+
+    for pause in [1s, 19s] {
+      wait(pause)
+      expect send("cy-{pause}", "JOIN {code} cy trains\n") == "BYE unknown\n"
     }
-
-    expect send("ann", "\n") == "SAVED 0\n"
   })
 }
 
-test "a player who is behind in reading isn't silent, and its inputs reach the host" {
+// ## Frames and mistakes
+
+test "a frame may arrive in pieces, and the host's traffic goes on meanwhile" {
   with_server(() => {
     code = greet("ann", "CREATE ann").code
     _ = send("ann", "READY 1\n")
     _ = greet("bob", "JOIN {code} bob")
-    _ = send("ann", "SEND 1 bob 60000\n{"x".repeat(60_000)}\n".repeat(40))
-    for number in 1..=8 {
-      _ = write_bytes("bob", "INPUT {number} 0\n\n", 0s)
-      expect listen("ann", 1s) == "INPUT {number} bob {number} 0\n\n"
-    }
+    expect send("bob", "INPUT 1 4\nju") == ""
+    _ = send("ann", "SEND 1 * 2\nhi\n")
+    expect send("bob", "mp\n") == "STATE 1 2\nhi\nACK 1\n"
+    expect receive("ann") == "INPUT 1 bob 1 4\njump\n"
   })
 }
 
@@ -218,56 +285,79 @@ test "each frame has a minute to arrive, even in a stream that's always partway 
   })
 }
 
-// A pause that's shorter than five seconds, and then a few more bytes.
-type Trickle { pause_ms: Int, size: Int } where 0 <= pause_ms <= 4000 and 1 <= size <= 40
-
-test "only sending nothing is silence, however a player's bytes are cut and whatever it has to read" (
-  trickles: [Trickle; 6],
-  is_behind: Bool,
-) {
+test "a bad line closes the connection" {
   with_server(() => {
-    code = greet("ann", "CREATE ann").code
-    _ = send("ann", "READY 1\n")
-    _ = greet("bob", "JOIN {code} bob")
-    if is_behind {
-      _ = send("ann", "SEND 1 bob 60000\n{"x".repeat(60_000)}\n".repeat(20))
-    }
-
-    stream = List.filled_by(4, at => "INPUT {at + 1} 60\n{"x".repeat(60)}\n").join("")
-    var sent = 0, heard = ""
-    for Trickle { pause_ms, size } in trickles {
-      heard.add(listen("ann", pause_ms * 1ms))
-      _ = write_bytes("bob", stream.bytes[sent..sent + size], 0s)
-      sent += size
-    }
-
-    heard.add(listen("ann", 4s))
-    expect not heard.contains("away")
-      and heard.count("INPUT") == stream.bytes[..sent].count(byte => byte == '\n') / 2
-    expect listen("ann", 2.5s).starts_with("PLAYER bob away\n")
+    bad = each("HELLO\n", "CREATE\n", "CREATE a*n\n", "\n", "x".repeat(70_000))
+    _ = greet("member", "CREATE ann")
+    reply = write_bytes(each("stranger", "member"), bad, 1s)
+    expect reply.bytes() == "BYE malformed\n" and reply.is_closed()
   })
 }
 
-test "a match that everyone has dropped out of is kept for five minutes" {
+test "a bad line costs a player its connection, but not its seat or the input before it" {
   with_server(() => {
-    ann = greet("ann", "CREATE ann")
+    code = start_match([], has_saved: true)
+    token = greet("bob", "JOIN {code} bob trains").token
+    _ = receive("ann")
+
+    expect send("bob", "INPUT 1 1\na\nREADY 1 now\n") == "ACK 1\nBYE malformed\n"
+    expect receive("ann") == "INPUT 1 bob 1 1\na\nPLAYER bob away\nSUCCESSOR -\n"
+    expect greet("bob-2", "RESUME {code} bob {token} trains").rest.starts_with("1\n")
+  })
+}
+
+test "a mistyped name is refused, and the preference and the handover stand" {
+  with_server(() => {
+    _ = start_match(["bob trains", "cy trains"], has_saved: true)
+    _ = send("ann", "PREFER 1 cy\nHANDOVER 1 bob\n")
+    for name in trio { _ = receive(name) }
+
+    for word in ["big-bob", "zoë", "*"] {
+      expect send("ann", "PREFER 1 {word}\n") == "ERR PREFER unknown\n"
+    }
+
+    expect send("ann", "HANDOVER 1 {"b".repeat(33)}\n") == "ERR HANDOVER unknown\n"
+    for word in ["big-bob", "-"] {
+      expect send("ann", "SEND 1 {word} 2\nhi\n") == "ERR SEND unknown\n"
+    }
+
+    expect send("ann", "PREFER 2 big-bob\n") == "ERR PREFER not_host\n"
+    expect send("bob", "PREFER 1 big-bob\n") == "ERR PREFER not_host\n"
+    expect send("cy", "RANKS\n") == "RANKS cy bob\n"
+    expect send("bob", "TAKE 1\n").starts_with("MOVING 2 bob\n")
+  })
+}
+
+test "a snapshot over 64 MiB is refused, and the host and the saved one stay" {
+  with_server(() => {
+    bob = greet("bob", "JOIN {start_match([], has_saved: true)} bob trains")
+    expect bob.rest.ends_with("SUCCESSOR bob\nSNAPSHOT 0 5 trains\nPART 5\nworld\n")
+    _ = receive("ann")
+
+    expect send("ann", "SNAPSHOT 1 0 4 trains\nPART 1 2\nab\nSNAPSHOT 1 0 67108865 trains\n")
+      == "ERR SNAPSHOT too_large\n"
+    expect send("ann", "PART 1 2\ncd\n") == "ERR PART stray\n"
+    expect send("bob", "SNAPSHOT 1 0 67108865 trains\n") == "ERR SNAPSHOT not_host\n"
+    expect send("ann", "SNAPSHOT 1 0 67108864 trains\n") == ""
+
     close("ann")
-    wait(295s)
-    _ = greet("back", "RESUME {ann.code} ann {ann.token}")
-    close("back")
-    wait(305s)
-    expect send("late", "JOIN {ann.code} bob\n") == "BYE unknown\n"
+    expect receive("bob") == "PLAYER ann away\nMOVING 2 bob\nSUCCESSOR -\nRESTORE 2 0\n"
   })
 }
 
-test "of players who ask for one name at once, only one gets it" {
+test "a SNAPSHOT or a PART for the wrong term leaves the unfinished snapshot as it was" {
   with_server(() => {
-    code = greet("ann", "CREATE ann").code
-    replies =
-      simulate(only: [], () => tasks.map_index(3, i => send_in_race("b{i}", "JOIN {code} bob\n")))
-    expect replies.count(reply => reply == "BYE name_taken\n") == 2
+    code = start_match([], has_saved: true)
+    expect send("ann", "SNAPSHOT 1 0 4 trains\nPART 1 2\nab\n") == ""
+    expect send("ann", "SNAPSHOT 2 0 4 trains\n") == "ERR SNAPSHOT not_host\n"
+    expect send("ann", "PART 2 2\nxx\n") == "ERR PART not_host\n"
+    expect send("ann", "PART 1 2\ncd\n") == "SAVED 0\n"
+    expect greet("bob", "JOIN {code} bob trains").rest
+      .ends_with("SNAPSHOT 0 4 trains\nPART 4\nabcd\n")
   })
 }
+
+// ## Moving the match
 
 test "the match moves to a player with its add-ons when the host's connection closes" {
   with_server(() => {
@@ -289,6 +379,42 @@ test "the match moves to a player with its add-ons when the host's connection cl
     expect receive("bob") == "PLAYER cy away\nWAITING trains\n"
   })
 }
+
+test "a new host who gives up the snapshot's add-on while restoring is dropped, and the match waits" {
+  with_server(() => {
+    _ = start_match(["bob trains", "di"], has_saved: true)
+    _ = send("ann", "LEAVE\n")
+    expect receive("bob").ends_with("RESTORE 2 0\n")
+    _ = receive("di")
+
+    expect send("bob", "HAVE\n") == "BYE add_ons\n"
+    expect receive("di") == "PLAYER bob away\nWAITING trains\n"
+  })
+}
+
+test "a player who was away for two moves is only told about the current host's replay" {
+  with_server(() => {
+    code = start_match(["bob trains"], has_saved: true)
+    token = greet("cy", "JOIN {code} cy").token
+    expect send("cy", "INPUT 1 1\na\n") == "ACK 1\n"
+    close("cy")
+
+    close("ann")
+    expect receive("bob").ends_with("RESTORE 2 1\nINPUT 1 cy 1 1\na\n")
+    expect send("bob", "READY 2\nSNAPSHOT 2 1 0 trains\n").ends_with("SAVED 1\n")
+    _ = greet("di", "JOIN {code} di trains")
+    expect send("di", "INPUT 1 1\nb\n") == "ACK 1\n"
+
+    close("bob")
+    expect receive("di").ends_with("RESTORE 3 1\nINPUT 2 di 1 1\nb\n")
+    _ = send("di", "READY 3\n")
+    expect greet("cy-2", "RESUME {code} cy {token}").rest
+      == "1\nUSING trains\nPLAYER ann away\nPLAYER bob away\nPLAYER cy here\nPLAYER di here\n"
+        + "HOST 3 di\nREPLAYED 3 2-2 -\n"
+  })
+}
+
+// ## Races
 
 test "inputs from players who send at once all reach the host, each player's in order" {
   with_server(() => {
@@ -343,15 +469,124 @@ test "inputs that race with the host's own return all reach the next host once, 
   })
 }
 
-test "a frame may arrive in pieces, and the host's traffic goes on meanwhile" {
+test "if a TAKE races with inputs and a change of heir, one heir gets the match and every input" {
+  with_server(() => {
+    _ = start_match(["bob trains", "cy trains", "di"])
+    _ = send("ann", "HANDOVER 1 cy\n")
+    replies = simulate(only: [], () => tasks.map(["ann", "cy", "di"], name => match name {
+      "ann" => send_in_race(name, "HANDOVER 1 bob\nSEND 1 * 0\n\n")
+      "cy" => send_in_race(name, "TAKE 1\n")
+      else => send_in_race(name, "INPUT 1 1\na\n") + send_in_race(name, "INPUT 2 1\nb\n")
+    }))
+
+    bob = send("bob", "TAKE 1\n")
+    cy = replies[1] + receive("cy")
+    was_cy_first = replies[0].contains("ERR HANDOVER not_host\n")
+    (winner, loser) = if was_cy_first { (cy, bob) } else { (bob, cy) }
+    expect loser.contains("ERR TAKE unknown\n") and not loser.contains("INPUT")
+    expect winner.count("RESTORE 2 ") == 1 and winner.count("INPUT") == 2
+    expect winner.ends_with("INPUT 1 di 1 1\na\nINPUT 2 di 2 1\nb\n")
+    expect winner.contains("STATE") == not was_cy_first
+
+    (_, since_moving) = (replies[0] + receive("ann")).cut_text("MOVING 2 ")
+    expect since_moving?.contains("INPUT") == false
+  })
+}
+
+test "if a PREFER races with a TAKE, the heir gets the match and the preference ends" {
+  with_server(() => {
+    _ = start_match(["bob trains", "cy trains", "di"])
+    _ = send("ann", "HAVE trains boats\n")
+    _ = send("bob", "HAVE trains boats\n")
+    _ = send("ann", "USING 1 boats\nHANDOVER 1 bob\n")
+    replies = simulate(only: [], () => tasks.map(trio, name => match name {
+      "ann" => send_in_race(name, "PREFER 1 di\n")
+      "bob" => send_in_race(name, "TAKE 1\n")
+      else => send_in_race(name, "PREFER 1 di\nPREFER 2 di\n")
+    }))
+
+    expect replies[1].contains("RESTORE 2 0\n") and replies[2].count("ERR PREFER not_host\n") == 2
+
+    // Only Ann has boats too, so nothing but a preference could put Di ahead of her.
+    expect send("di", "HAVE trains\nRANKS\n").contains("RANKS ann ")
+  })
+}
+
+// ## Silence and slow readers
+
+test "a silent player is dropped after five seconds, and one who answers pings stays" {
+  with_server(() => {
+    code = greet("ann", "CREATE ann").code
+    _ = greet("bob", "JOIN {code} bob")
+    expect not listen("ann", 4.5s).contains("away")
+    expect listen("ann", 2s).starts_with("PLAYER bob away\n")
+    expect receive("bob") == "BYE silent\n"
+  })
+}
+
+test "--silence sets how soon a silent host loses the match" {
+  seconds = each(2, 9)
+  scenarios.run(main, settings: ["--listen", "127.0.0.1:8090", "--silence", "{seconds}"], () => {
+    code = greet("ann", "CREATE ann").code
+    _ = greet("bob", "JOIN {code} bob")
+    expect listen("bob", seconds * 1s - 500ms) == ""
+    expect listen("bob", 2s) == "PLAYER ann away\nMOVING 2 bob\nSUCCESSOR -\nRESTORE 2 0\n"
+  })
+}
+
+test "a host isn't silent while it's sending one large frame over a slow link" {
+  with_server(() => {
+    _ = greet("ann", "CREATE ann")
+    _ = send("ann", "READY 1\nSNAPSHOT 1 0 64000\nPART 1 64000\n")
+    for _ in 0..8 {
+      wait(1s)
+      expect not write_bytes("ann", "x".repeat(8000), 20ms).is_closed()
+    }
+
+    expect send("ann", "\n") == "SAVED 0\n"
+  })
+}
+
+test "a player who is behind in reading isn't silent, and its inputs reach the host" {
   with_server(() => {
     code = greet("ann", "CREATE ann").code
     _ = send("ann", "READY 1\n")
     _ = greet("bob", "JOIN {code} bob")
-    expect send("bob", "INPUT 1 4\nju") == ""
-    _ = send("ann", "SEND 1 * 2\nhi\n")
-    expect send("bob", "mp\n") == "STATE 1 2\nhi\nACK 1\n"
-    expect receive("ann") == "INPUT 1 bob 1 4\njump\n"
+    _ = send("ann", "SEND 1 bob 60000\n{"x".repeat(60_000)}\n".repeat(40))
+    for number in 1..=8 {
+      _ = write_bytes("bob", "INPUT {number} 0\n\n", 0s)
+      expect listen("ann", 1s) == "INPUT {number} bob {number} 0\n\n"
+    }
+  })
+}
+
+// A pause that's shorter than five seconds, and then a few more bytes.
+type Trickle { pause_ms: Int, size: Int } where 0 <= pause_ms <= 4000 and 1 <= size <= 40
+
+test "only sending nothing is silence, however a player's bytes are cut and whatever it has to read" (
+  trickles: [Trickle; 6],
+  is_behind: Bool,
+) {
+  with_server(() => {
+    code = greet("ann", "CREATE ann").code
+    _ = send("ann", "READY 1\n")
+    _ = greet("bob", "JOIN {code} bob")
+    if is_behind {
+      _ = send("ann", "SEND 1 bob 60000\n{"x".repeat(60_000)}\n".repeat(20))
+    }
+
+    stream = List.filled_by(4, at => "INPUT {at + 1} 60\n{"x".repeat(60)}\n").join("")
+    var sent = 0, heard = ""
+    for Trickle { pause_ms, size } in trickles {
+      heard.add(listen("ann", pause_ms * 1ms))
+      _ = write_bytes("bob", stream.bytes[sent..sent + size], 0s)
+      sent += size
+    }
+
+    heard.add(listen("ann", 4s))
+    expect not heard.contains("away")
+      and heard.count("INPUT") == stream.bytes[..sent].count(byte => byte == '\n') / 2
+    expect listen("ann", 2.5s).starts_with("PLAYER bob away\n")
   })
 }
 
@@ -368,89 +603,7 @@ test "a player who stops reading is dropped, and holds up nobody" {
   })
 }
 
-test "a guest can't flood the host with changes of successor" {
-  with_server(() => {
-    code = greet("ann", "CREATE ann trains").code
-    _ = send("ann", "READY 1\n")
-    _ = greet("bob", "JOIN {code} {"b".repeat(32)} trains")
-    _ = receive("ann")
-    _ = write_bytes("bob", "HAVE\nHAVE trains\n".repeat(1000), 0s)
-    expect write_bytes("ann", "", 1s).bytes().size < 1000
-  })
-}
-
-type Pestering = have | input | resume | join_and_leave
-
-fn pester(frames: Str) { _ = write_bytes("bob", frames, 1s) }
-
-fn pester_anew(frames: Str) {
-  _ = tasks.map_index(4000, max_tasks: 500, at => write_bytes("bob-{at}", frames, 0s))
-}
-
-test "whatever a guest repeats, the host is sent little enough for a slow link" {
-  with_server(() => {
-    name = "b".repeat(32)
-    code = greet("ann", "CREATE ann trains").code
-    _ = send("ann", "READY 1\n")
-    token = greet("bob", "JOIN {code} {name} trains").token
-    _ = receive("ann")
-
-    match each(Pestering.all) {
-      :have => pester("HAVE\nHAVE trains\n".repeat(7000))
-      :input => pester(List.filled_by(4000, at => "INPUT {at + 1} 99\n{"x".repeat(99)}\n").join(""))
-      :resume => pester_anew("RESUME {code} {name} {token} trains\n")
-      :join_and_leave => pester_anew("JOIN {code} {"c".repeat(32)}\nLEAVE\n")
-    }
-
-    expect write_bytes("ann", "", 1s).bytes().size < 300_000
-  })
-}
-
-test "a burst of HAVEs doesn't delay the requests that follow it" {
-  with_server(() => {
-    _ = greet("ann", "CREATE ann")
-    expect send("ann", "{"HAVE\n".repeat(10)}RANKS\n") == "RANKS\n"
-    expect send("ann", "{"HAVE\n".repeat(80)}RANKS\n") == "RANKS\n"
-  })
-}
-
-test "a thousand players behind one address can arrive at once" {
-  with_server(() => {
-    codes = tasks.map_index(20, at => greet("host-{at}", "CREATE ann").code)
-    replies = tasks.map_index(980, max_tasks: 980, at => {
-      write_bytes("guest-{at}", "JOIN {codes[at % 20]} p{at}\n", 1s)
-    })
-
-    expect replies.all(reply => reply.bytes().starts_with("WELCOME "))
-  })
-}
-
-test "an address's matches share a quota, and go on once they're back under it" {
-  scenarios.run(main, settings: ["--listen", "127.0.0.1:8090", "--quota", "1"], () => {
-    // Bob's last part is the one that crosses it.
-    for (host, parts) in [("ann", 10), ("bob", 8)] {
-      _ = greet(host, "CREATE {host}")
-      part = "PART 1 60000\n{"x".repeat(60_000)}\n"
-      expect send(host, "READY 1\nSNAPSHOT 1 0 {parts * 60_000}\n{part.repeat(parts)}")
-        .ends_with("SAVED 0\n")
-    }
-
-    expect send("ann", "INPUT 1 0\n\nSEND 1 * 0\n\nSNAPSHOT 1 0 600001\n")
-      == "ERR INPUT full\nERR SEND full\nERR SNAPSHOT full\n"
-
-    _ = send("bob", "LEAVE\n")
-    expect send("ann", "INPUT 1 0\n\n").starts_with("ACK 1\n")
-  })
-}
-
-test "a new match can't outrun the quota" {
-  scenarios.run(main, settings: ["--listen", "127.0.0.1:8090", "--quota", "1"], () => {
-    _ = greet("ann", "CREATE ann")
-    part = "PART 1 60000\n{"x".repeat(60_000)}\n"
-    expect send("ann", "READY 1\nSNAPSHOT 1 0 1140000\n{part.repeat(19)}")
-      .ends_with("ERR PART full\n")
-  })
-}
+// ## A host who is late to restore
 
 test "a host who doesn't restore the match in thirty seconds is replaced" {
   with_server(() => {
@@ -462,24 +615,37 @@ test "a host who doesn't restore the match in thirty seconds is replaced" {
   })
 }
 
-// Ann hosts a match with trains, and may have saved `world`. Each guest's first line ends with
-// these words. Returns the match's code.
-fn start_match(guests: [Str], has_saved: Bool = false) -> Text {
-  code = greet("ann", "CREATE ann trains").code
-  snapshot = if has_saved { "SNAPSHOT 1 0 5 trains\nPART 1 5\nworld\n" } else { "" }
-  _ = send("ann", "READY 1\n{snapshot}")
-  for guest in guests { _ = greet(guest.cut(' ').0, "JOIN {code} {guest}") }
-  _ = receive("ann")
-  for guest in guests { _ = receive(guest.cut(' ').0) }
-  code
+test "a new host who is out of time stays until someone else could take over" {
+  with_server(() => {
+    _ = start_match(["bob trains", "di"], has_saved: true)
+    close("ann")
+    moved = "PLAYER ann away\nMOVING 2 bob\nSUCCESSOR -\n"
+    expect listen_together(["bob", "di"], 40s) == ["{moved}RESTORE 2 0\n", moved]
+
+    _ = write_bytes("di", "HAVE trains\n", 0s)
+    wait(1s)
+    expect receive("bob") == "SUCCESSOR di\nBYE stalled\n"
+    expect receive("di").ends_with("PLAYER bob away\nMOVING 3 di\nSUCCESSOR -\nRESTORE 3 0\n")
+  })
 }
 
-// These players all answer pings alike for about that long. Returns what each was sent.
-fn listen_together(connections: [Str], time: Duration) -> List<Text> {
-  tasks.map(connections, connection => listen(connection, time))
+test "a player on a slow link rescues a match that nobody else could" {
+  with_server(() => {
+    code = start_match([], has_saved: true)
+    part = "PART 1 65536\n{"x".repeat(65_536)}\n"
+    expect send("ann", "SNAPSHOT 1 0 {4 << 20} trains\n{part.repeat(64)}") == "SAVED 0\n"
+    close("ann")
+
+    joined_at = checkpoint().at
+    heard = download_slowly("bob", "JOIN {code} bob trains")
+    expect heard.lines().last() == "RESTORE 2 0" and 69_000 < checkpoint().at - joined_at < 72_000
+    expect heard.contains("MOVING 2 bob\n") and heard.count("SNAPSHOT") == 1
+    expect heard.count("x") == 4 << 20
+    expect send("bob", "READY 2\n") == "HOST 2 bob\nREPLAYED 2 - -\n"
+  })
 }
 
-const trio: [Str] = ["ann", "bob", "cy"]
+// ## A host who is asked to save
 
 test "a host who sends state but no snapshot loses the match 30 seconds after it's asked" {
   with_server(() => {
@@ -553,186 +719,14 @@ test "a frozen host stays until someone else could take over" {
   })
 }
 
-test "if a TAKE races with inputs and a change of heir, one heir gets the match and every input" {
-  with_server(() => {
-    _ = start_match(["bob trains", "cy trains", "di"])
-    _ = send("ann", "HANDOVER 1 cy\n")
-    replies = simulate(only: [], () => tasks.map(["ann", "cy", "di"], name => match name {
-      "ann" => send_in_race(name, "HANDOVER 1 bob\nSEND 1 * 0\n\n")
-      "cy" => send_in_race(name, "TAKE 1\n")
-      else => send_in_race(name, "INPUT 1 1\na\n") + send_in_race(name, "INPUT 2 1\nb\n")
-    }))
+// ## Bursts and floods
 
-    bob = send("bob", "TAKE 1\n")
-    cy = replies[1] + receive("cy")
-    was_cy_first = replies[0].contains("ERR HANDOVER not_host\n")
-    (winner, loser) = if was_cy_first { (cy, bob) } else { (bob, cy) }
-    expect loser.contains("ERR TAKE unknown\n") and not loser.contains("INPUT")
-    expect winner.count("RESTORE 2 ") == 1 and winner.count("INPUT") == 2
-    expect winner.ends_with("INPUT 1 di 1 1\na\nINPUT 2 di 2 1\nb\n")
-    expect winner.contains("STATE") == not was_cy_first
-
-    (_, since_moving) = (replies[0] + receive("ann")).cut_text("MOVING 2 ")
-    expect since_moving?.contains("INPUT") == false
-  })
-}
-
-test "if a PREFER races with a TAKE, the heir gets the match and the preference ends" {
-  with_server(() => {
-    _ = start_match(["bob trains", "cy trains", "di"])
-    _ = send("ann", "HAVE trains boats\n")
-    _ = send("bob", "HAVE trains boats\n")
-    _ = send("ann", "USING 1 boats\nHANDOVER 1 bob\n")
-    replies = simulate(only: [], () => tasks.map(trio, name => match name {
-      "ann" => send_in_race(name, "PREFER 1 di\n")
-      "bob" => send_in_race(name, "TAKE 1\n")
-      else => send_in_race(name, "PREFER 1 di\nPREFER 2 di\n")
-    }))
-
-    expect replies[1].contains("RESTORE 2 0\n") and replies[2].count("ERR PREFER not_host\n") == 2
-
-    // Only Ann has boats too, so nothing but a preference could put Di ahead of her.
-    expect send("di", "HAVE trains\nRANKS\n").contains("RANKS ann ")
-  })
-}
-
-test "a shutdown says goodbye, and doesn't wait for the players" {
+test "a burst of HAVEs doesn't delay the requests that follow it" {
   with_server(() => {
     _ = greet("ann", "CREATE ann")
-    since = checkpoint()
-    send_sigterm()
-    expect since.exit_codes() == [0] and checkpoint().at - since.at < 1000
-    expect receive("ann") == "BYE shutdown\n"
+    expect send("ann", "{"HAVE\n".repeat(10)}RANKS\n") == "RANKS\n"
+    expect send("ann", "{"HAVE\n".repeat(80)}RANKS\n") == "RANKS\n"
   })
-}
-
-test "a shutdown lets a player who is behind read on to its goodbye, but doesn't wait for long" {
-  with_server(() => {
-    code = greet("ann", "CREATE ann").code
-    _ = send("ann", "READY 1\n")
-    for name in ["bob", "cy"] { _ = greet(name, "JOIN {code} {name}") }
-    _ = send("ann", "SEND 1 * 60000\n{"x".repeat(60_000)}\n".repeat(5))
-    since = checkpoint()
-    _ = tasks.all(
-      () => send_sigterm(),
-      () => {
-        wait(500ms)
-        expect receive("bob").ends_with("x\nBYE shutdown\n")
-      },
-    )
-
-    expect since.exit_codes() == [0] and checkpoint().at - since.at < 4000
-  })
-}
-
-// ## Keeping and ending a match
-
-// Sends a first line and reads 60 KB a second, as far as a `RESTORE` or a `BYE`. A ping is only
-// answered when it's reached.
-fn download_slowly(connection: Str, first_line: Str) -> Text {
-  start = checkpoint().at
-  var client = Client { unsent: "{first_line}\n" }, unread = Deque<Text>(), bytes_read = 0
-  loop {
-    if not client.unsent.is_empty() or unread.is_empty() {
-      arrived = write_bytes(connection, client.take_unsent(), 20ms).bytes().utf8_lossy()
-      for line in arrived.lines() { unread.push_back(line) }
-    }
-
-    line = unread.pop_front() else continue
-    bytes_read += line.size + 1
-    wait(max(start + bytes_read / 60 - checkpoint().at, 0) * 1ms)
-    client.read(line)
-    if line.starts_with("RESTORE ") or line.starts_with("BYE ") { return client.heard }
-  }
-}
-
-test "a player on a slow link rescues a match that nobody else could" {
-  with_server(() => {
-    code = start_match([], has_saved: true)
-    part = "PART 1 65536\n{"x".repeat(65_536)}\n"
-    expect send("ann", "SNAPSHOT 1 0 {4 << 20} trains\n{part.repeat(64)}") == "SAVED 0\n"
-    close("ann")
-
-    joined_at = checkpoint().at
-    heard = download_slowly("bob", "JOIN {code} bob trains")
-    expect heard.lines().last() == "RESTORE 2 0" and 69_000 < checkpoint().at - joined_at < 72_000
-    expect heard.contains("MOVING 2 bob\n") and heard.count("SNAPSHOT") == 1
-    expect heard.count("x") == 4 << 20
-    expect send("bob", "READY 2\n") == "HOST 2 bob\nREPLAYED 2 - -\n"
-  })
-}
-
-test "a new host who is out of time stays until someone else could take over" {
-  with_server(() => {
-    _ = start_match(["bob trains", "di"], has_saved: true)
-    close("ann")
-    moved = "PLAYER ann away\nMOVING 2 bob\nSUCCESSOR -\n"
-    expect listen_together(["bob", "di"], 40s) == ["{moved}RESTORE 2 0\n", moved]
-
-    _ = write_bytes("di", "HAVE trains\n", 0s)
-    wait(1s)
-    expect receive("bob") == "SUCCESSOR di\nBYE stalled\n"
-    expect receive("di").ends_with("PLAYER bob away\nMOVING 3 di\nSUCCESSOR -\nRESTORE 3 0\n")
-  })
-}
-
-test "a snapshot over 64 MiB is refused, and the host and the saved one stay" {
-  with_server(() => {
-    bob = greet("bob", "JOIN {start_match([], has_saved: true)} bob trains")
-    expect bob.rest.ends_with("SUCCESSOR bob\nSNAPSHOT 0 5 trains\nPART 5\nworld\n")
-    _ = receive("ann")
-
-    expect send("ann", "SNAPSHOT 1 0 4 trains\nPART 1 2\nab\nSNAPSHOT 1 0 67108865 trains\n")
-      == "ERR SNAPSHOT too_large\n"
-    expect send("ann", "PART 1 2\ncd\n") == "ERR PART stray\n"
-    expect send("bob", "SNAPSHOT 1 0 67108865 trains\n") == "ERR SNAPSHOT not_host\n"
-    expect send("ann", "SNAPSHOT 1 0 67108864 trains\n") == ""
-
-    close("ann")
-    expect receive("bob") == "PLAYER ann away\nMOVING 2 bob\nSUCCESSOR -\nRESTORE 2 0\n"
-  })
-}
-
-test "a mistyped name is refused, and the preference and the handover stand" {
-  with_server(() => {
-    _ = start_match(["bob trains", "cy trains"], has_saved: true)
-    _ = send("ann", "PREFER 1 cy\nHANDOVER 1 bob\n")
-    for name in trio { _ = receive(name) }
-
-    for word in ["big-bob", "zoë", "*"] {
-      expect send("ann", "PREFER 1 {word}\n") == "ERR PREFER unknown\n"
-    }
-
-    expect send("ann", "HANDOVER 1 {"b".repeat(33)}\n") == "ERR HANDOVER unknown\n"
-    for word in ["big-bob", "-"] {
-      expect send("ann", "SEND 1 {word} 2\nhi\n") == "ERR SEND unknown\n"
-    }
-
-    expect send("ann", "PREFER 2 big-bob\n") == "ERR PREFER not_host\n"
-    expect send("bob", "PREFER 1 big-bob\n") == "ERR PREFER not_host\n"
-    expect send("cy", "RANKS\n") == "RANKS cy bob\n"
-    expect send("bob", "TAKE 1\n").starts_with("MOVING 2 bob\n")
-  })
-}
-
-// Answers pings until the connection is sent this line, or the scene's clock reaches the deadline.
-fn is_told_by(connection: Str, wanted: Str, deadline: Int) -> Bool {
-  var client = Client {}
-  while checkpoint().at < deadline {
-    left = (deadline - checkpoint().at) * 1ms
-    reply = write_bytes_until(
-      connection,
-      client.take_unsent(),
-      left,
-      so_far => so_far.bytes().ends_with("\n"),
-    )
-    for line in reply.bytes().utf8_lossy().lines() {
-      if line == wanted { return true }
-      client.read(line)
-    }
-  }
-
-  false
 }
 
 // As a client might send them that reports each add-on as it finds it.
@@ -794,93 +788,14 @@ test "whatever burst a host sent last, its loss is noticed in time" (
   })
 }
 
-test "a match can't be joined once its last player has left, however far behind that player is" {
+test "a guest can't flood the host with changes of successor" {
   with_server(() => {
-    code = start_match(["bob trains"], has_saved: true)
-    burst = "SEND 1 bob 65536\n{"x".repeat(65_536)}\n".repeat(48)
-    expect send("ann", "{burst}LEAVE\n") == "BYE left\n"
-    _ = write_bytes_until("bob", "LEAVE\n", 0s, _ => true)
-
-    for pause in [1s, 19s] {
-      wait(pause)
-      expect send("cy-{pause}", "JOIN {code} cy trains\n") == "BYE unknown\n"
-    }
-  })
-}
-
-test "a name's input numbers carry on when it leaves and joins again, but its token doesn't" {
-  with_server(() => {
-    code = start_match([], has_saved: true)
-    first = greet("bob", "JOIN {code} bob trains")
-    expect send("bob", "INPUT 1 1\na\nINPUT 2 1\nb\nLEAVE\n") == "ACK 1\nACK 2\nBYE left\n"
-
-    second = greet("bob-2", "JOIN {code} bob trains")
-    expect second.token != first.token and second.rest.starts_with("2\n")
-    expect send("bob-2", "INPUT 1 1\nz\nINPUT 3 1\nc\n") == "ACK 2\nACK 3\n"
-
-    arrived = "PLAYER bob here\nSUCCESSOR bob\n"
-    expect receive("ann")
-      == "{arrived}INPUT 1 bob 1 1\na\nINPUT 2 bob 2 1\nb\nPLAYER bob gone\nSUCCESSOR -\n"
-        + "{arrived}INPUT 3 bob 3 1\nc\n"
-    expect send("bob-3", "RESUME {code} bob {first.token} trains\n") == "BYE unknown\n"
-  })
-}
-
-test "a SNAPSHOT or a PART for the wrong term leaves the unfinished snapshot as it was" {
-  with_server(() => {
-    code = start_match([], has_saved: true)
-    expect send("ann", "SNAPSHOT 1 0 4 trains\nPART 1 2\nab\n") == ""
-    expect send("ann", "SNAPSHOT 2 0 4 trains\n") == "ERR SNAPSHOT not_host\n"
-    expect send("ann", "PART 2 2\nxx\n") == "ERR PART not_host\n"
-    expect send("ann", "PART 1 2\ncd\n") == "SAVED 0\n"
-    expect greet("bob", "JOIN {code} bob trains").rest
-      .ends_with("SNAPSHOT 0 4 trains\nPART 4\nabcd\n")
-  })
-}
-
-test "a player who was away for two moves is only told about the current host's replay" {
-  with_server(() => {
-    code = start_match(["bob trains"], has_saved: true)
-    token = greet("cy", "JOIN {code} cy").token
-    expect send("cy", "INPUT 1 1\na\n") == "ACK 1\n"
-    close("cy")
-
-    close("ann")
-    expect receive("bob").ends_with("RESTORE 2 1\nINPUT 1 cy 1 1\na\n")
-    expect send("bob", "READY 2\nSNAPSHOT 2 1 0 trains\n").ends_with("SAVED 1\n")
-    _ = greet("di", "JOIN {code} di trains")
-    expect send("di", "INPUT 1 1\nb\n") == "ACK 1\n"
-
-    close("bob")
-    expect receive("di").ends_with("RESTORE 3 1\nINPUT 2 di 1 1\nb\n")
-    _ = send("di", "READY 3\n")
-    expect greet("cy-2", "RESUME {code} cy {token}").rest
-      == "1\nUSING trains\nPLAYER ann away\nPLAYER bob away\nPLAYER cy here\nPLAYER di here\n"
-        + "HOST 3 di\nREPLAYED 3 2-2 -\n"
-  })
-}
-
-test "a new host who gives up the snapshot's add-on while restoring is dropped, and the match waits" {
-  with_server(() => {
-    _ = start_match(["bob trains", "di"], has_saved: true)
-    _ = send("ann", "LEAVE\n")
-    expect receive("bob").ends_with("RESTORE 2 0\n")
-    _ = receive("di")
-
-    expect send("bob", "HAVE\n") == "BYE add_ons\n"
-    expect receive("di") == "PLAYER bob away\nWAITING trains\n"
-  })
-}
-
-test "a bad line costs a player its connection, but not its seat or the input before it" {
-  with_server(() => {
-    code = start_match([], has_saved: true)
-    token = greet("bob", "JOIN {code} bob trains").token
+    code = greet("ann", "CREATE ann trains").code
+    _ = send("ann", "READY 1\n")
+    _ = greet("bob", "JOIN {code} {"b".repeat(32)} trains")
     _ = receive("ann")
-
-    expect send("bob", "INPUT 1 1\na\nREADY 1 now\n") == "ACK 1\nBYE malformed\n"
-    expect receive("ann") == "INPUT 1 bob 1 1\na\nPLAYER bob away\nSUCCESSOR -\n"
-    expect greet("bob-2", "RESUME {code} bob {token} trains").rest.starts_with("1\n")
+    _ = write_bytes("bob", "HAVE\nHAVE trains\n".repeat(1000), 0s)
+    expect write_bytes("ann", "", 1s).bytes().size < 1000
   })
 }
 
@@ -892,5 +807,114 @@ test "a HAVE whose news was held back still decides who gets the match, and that
 
     close("ann")
     expect receive("bob") == "PLAYER ann away\nMOVING 2 cy\nSUCCESSOR -\n"
+  })
+}
+
+type Pestering = have | input | resume | join_and_leave
+
+fn pester(frames: Str) { _ = write_bytes("bob", frames, 1s) }
+
+fn pester_anew(frames: Str) {
+  _ = tasks.map_index(4000, max_tasks: 500, at => write_bytes("bob-{at}", frames, 0s))
+}
+
+test "whatever a guest repeats, the host is sent little enough for a slow link" {
+  with_server(() => {
+    name = "b".repeat(32)
+    code = greet("ann", "CREATE ann trains").code
+    _ = send("ann", "READY 1\n")
+    token = greet("bob", "JOIN {code} {name} trains").token
+    _ = receive("ann")
+
+    match each(Pestering.all) {
+      :have => pester("HAVE\nHAVE trains\n".repeat(7000))
+      :input => pester(List.filled_by(4000, at => "INPUT {at + 1} 99\n{"x".repeat(99)}\n").join(""))
+      :resume => pester_anew("RESUME {code} {name} {token} trains\n")
+      :join_and_leave => pester_anew("JOIN {code} {"c".repeat(32)}\nLEAVE\n")
+    }
+
+    expect write_bytes("ann", "", 1s).bytes().size < 300_000
+  })
+}
+
+// ## What one address may have
+
+test "one address can't take all the matches, and a match ends when everyone has left" {
+  with_server(() => {
+    codes = tasks.map_index(100, i => greet("host-{i}", "CREATE ann").code)
+    expect send("late", "CREATE ann\n") == "BYE full\n"
+
+    expect send("host-0", "LEAVE\n") == "BYE left\n"
+    expect send("guest", "JOIN {codes[0]} bob\n") == "BYE unknown\n"
+    _ = greet("later", "CREATE ann")
+  })
+}
+
+test "a thousand players behind one address can arrive at once" {
+  with_server(() => {
+    codes = tasks.map_index(20, at => greet("host-{at}", "CREATE ann").code)
+    replies = tasks.map_index(980, max_tasks: 980, at => {
+      write_bytes("guest-{at}", "JOIN {codes[at % 20]} p{at}\n", 1s)
+    })
+
+    expect replies.all(reply => reply.bytes().starts_with("WELCOME "))
+  })
+}
+
+test "an address's matches share a quota, and go on once they're back under it" {
+  scenarios.run(main, settings: ["--listen", "127.0.0.1:8090", "--quota", "1"], () => {
+    // Bob's last part is the one that crosses it.
+    for (host, parts) in [("ann", 10), ("bob", 8)] {
+      _ = greet(host, "CREATE {host}")
+      part = "PART 1 60000\n{"x".repeat(60_000)}\n"
+      expect send(host, "READY 1\nSNAPSHOT 1 0 {parts * 60_000}\n{part.repeat(parts)}")
+        .ends_with("SAVED 0\n")
+    }
+
+    expect send("ann", "INPUT 1 0\n\nSEND 1 * 0\n\nSNAPSHOT 1 0 600001\n")
+      == "ERR INPUT full\nERR SEND full\nERR SNAPSHOT full\n"
+
+    _ = send("bob", "LEAVE\n")
+    expect send("ann", "INPUT 1 0\n\n").starts_with("ACK 1\n")
+  })
+}
+
+test "a new match can't outrun the quota" {
+  scenarios.run(main, settings: ["--listen", "127.0.0.1:8090", "--quota", "1"], () => {
+    _ = greet("ann", "CREATE ann")
+    part = "PART 1 60000\n{"x".repeat(60_000)}\n"
+    expect send("ann", "READY 1\nSNAPSHOT 1 0 1140000\n{part.repeat(19)}")
+      .ends_with("ERR PART full\n")
+  })
+}
+
+// ## Shutting down
+
+test "a shutdown says goodbye, and doesn't wait for the players" {
+  with_server(() => {
+    _ = greet("ann", "CREATE ann")
+    since = checkpoint()
+    send_sigterm()
+    expect since.exit_codes() == [0] and checkpoint().at - since.at < 1000
+    expect receive("ann") == "BYE shutdown\n"
+  })
+}
+
+test "a shutdown lets a player who is behind read on to its goodbye, but doesn't wait for long" {
+  with_server(() => {
+    code = greet("ann", "CREATE ann").code
+    _ = send("ann", "READY 1\n")
+    for name in ["bob", "cy"] { _ = greet(name, "JOIN {code} {name}") }
+    _ = send("ann", "SEND 1 * 60000\n{"x".repeat(60_000)}\n".repeat(5))
+    since = checkpoint()
+    _ = tasks.all(
+      () => send_sigterm(),
+      () => {
+        wait(500ms)
+        expect receive("bob").ends_with("x\nBYE shutdown\n")
+      },
+    )
+
+    expect since.exit_codes() == [0] and checkpoint().at - since.at < 4000
   })
 }
