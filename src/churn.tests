@@ -33,39 +33,78 @@ data Client {
   world: List<Text> = [],
 }
 
-data Trial {
-  rng: random.Rng,
-  room: Room = Room.new("code", Set()),
-  now: MonotonicTime = MonotonicTime.distant_past(),
-  players: List<Player> = [Player { name: "a" }, Player { name: "b" }, Player { name: "c" }],
-  add_ons: List<Text> = ["trains", "boats"],  // all that there are
-  replaces_hosts: Bool = false,               // whether they use HANDOVER, TAKE and STUCK
-  prefers_players: Bool = false,              // whether they use PREFER
-
-  // The plain record. An input is written as `name:number`.
+// The plain record of one match. An input is written as `name:number`.
+data Record {
   accepted: List<Text> = [],
+  in_play: List<Text> = [],
+
+  // The latest snapshot, how many inputs it has, and what it needs.
   saved: Text = "",
   saved_count: Int = 0,
   needs: List<Text> = [],
+  saves: Int = 0,
+
+  // The latest term.
   term: Int = 0,
+  ready_term: Int = 0,  // the latest in which a host was ready
   chosen: (Text, ConnectionId)? = none,
   replay_from: Int = 0,
   replay_to: Int = 0,
-  replays_checked: Int = 0,
-  saves: Int = 0,
-  in_play: List<Text> = [],
-  ready_term: Int = 0,  // the latest in which a host was ready
   heir: (Text, ConnectionId)? = none,
   save_by: MonotonicTime? = none,
+  preferred: Text? = none,
+}
+
+fn Record.is_chosen(self, player: Player) -> Bool {
+  player.online is some(client) and @chosen == (player.name, client.connection)
+}
+
+fn Record.has_restored(self, player: Player, client: Client) -> Bool {
+  @is_chosen(player) and client.term == @term and client.replay_left == 0
+}
+
+fn Record.is_equipped(self, add_ons: [Text]) -> Bool { @needs.all(needed => add_ons.has(needed)) }
+
+fn Record.count_missing(self, player: Player) -> Int {
+  @in_play.count(add_on => not player.add_ons.has(add_on))
+}
+
+fn Record.can_inherit(self, player: Player) -> Bool {
+  @is_equipped(player.add_ons) and @count_missing(player) == 0
+}
+
+// What has happened in one step.
+data Step {
+  taker: (Text, ConnectionId)? = none,  // whose TAKE counts, by the record
+  was_overdue: Bool = false,            // whether a beat found the host late to save, by the record
+  has_stalled_host: Bool = false,       // whether anyone was sent BYE stalled
+}
+
+// What's fixed for a whole run.
+data Setup {
+  add_ons: List<Text> = ["trains", "boats"],  // all that there are
+  replaces_hosts: Bool = false,               // whether players use HANDOVER, TAKE and STUCK
+  prefers_players: Bool = false,              // whether they use PREFER
+}
+
+// How often a run has reached the rarer cases, so that a test can tell that it tried them.
+data Counts {
+  replays_checked: Int = 0,
   handovers: Int = 0,
   frozen_hosts: Int = 0,
-  stalled_hosts: Int = 0,  // the frozen ones, and those who didn't restore in time
-  preferred: Text? = none,
   preferred_hosts: Int = 0,
+}
 
-  // What the record says of this step: whose TAKE counts, and whether a beat found the host late.
-  taker: (Text, ConnectionId)? = none,
-  was_overdue: Bool = false,
+// A run, in which the same players play one match after another.
+data Trial {
+  rng: random.Rng,
+  setup: Setup = Setup {},
+  players: List<Player> = [Player { name: "a" }, Player { name: "b" }, Player { name: "c" }],
+  counts: Counts = Counts {},
+  now: MonotonicTime = MonotonicTime.distant_past(),
+  room: Room = Room.new("code", Set()),
+  record: Record = Record {},
+  this_step: Step = Step {},
 }
 
 fn Trial.some_add_ons(edit self, from: [Text]) -> List<Text> { from.filter(_ => @rng.below(3) > 0) }
@@ -80,18 +119,10 @@ fn Trial.send(edit self, connection: ConnectionId, frame: Str) {
   @room.handle(connection, request, @now)
 }
 
-fn Trial.is_chosen(self, player: Player) -> Bool {
-  player.online is some(client) and @chosen == (player.name, client.connection)
-}
-
-fn Trial.has_restored(self, player: Player, client: Client) -> Bool {
-  @is_chosen(player) and client.term == @term and client.replay_left == 0
-}
-
 // ## What the players do
 
 fn Trial.connect(edit self, edit player: Player) {
-  player.add_ons = @some_add_ons(copy @add_ons)
+  player.add_ons = @some_add_ons(copy @setup.add_ons)
   owned = Set.of(player.add_ons.filter_map(word => names.AddOn.of(word)))
   arrival = Arrival { name: player.name, add_ons: owned, bell: tasks.Notify.new() }
   connection = if player.has_seat {
@@ -116,10 +147,10 @@ fn Trial.act(edit self, edit player: Player) {
     2 => {
       @send(connection, "LEAVE\n")
       player.has_seat = false
-      if @preferred == player.name { @preferred = none }
+      if @record.preferred == player.name { @record.preferred = none }
     }
     3 => {
-      player.add_ons = @some_add_ons(copy @add_ons)
+      player.add_ons = @some_add_ons(copy @setup.add_ons)
       @send(connection, "HAVE {player.add_ons.join(" ")}\n")
     }
     4 => @beat(1s)
@@ -128,9 +159,9 @@ fn Trial.act(edit self, edit player: Player) {
       player.online = Client { ..client, pings: [] }
     }
     8..=11 => if client.replay_left == 0 { @send(connection, "READY {client.term}\n") }
-    12 => @send(connection, "SEND {@term - @rng.below(2)} * 1\n{player.name}\n")
+    12 => @send(connection, "SEND {@record.term - @rng.below(2)} * 1\n{player.name}\n")
     13..=14 => {
-      if @has_restored(player, client) { @send(connection, "READY {@term}\n") }
+      if @record.has_restored(player, client) { @send(connection, "READY {@record.term}\n") }
       player.is_about_to_save = true
     }
     else => @play(player.name, connection)
@@ -140,9 +171,9 @@ fn Trial.act(edit self, edit player: Player) {
 // Sends the next input, or one in four times the last one again.
 fn Trial.play(edit self, name: Str, connection: ConnectionId) {
   is_new = @rng.below(4) > 0
-  number = @accepted.count(input => input.starts_with(name)) + if is_new { 1 } else { 0 }
+  number = @record.accepted.count(input => input.starts_with(name)) + if is_new { 1 } else { 0 }
   body = "{name}:{number}{@padding(40_000)}"
-  if is_new { @accepted.push("{name}:{number}") }
+  if is_new { @record.accepted.push("{name}:{number}") }
   @send(connection, "INPUT {number} {body.size}\n{body}\n")
 }
 
@@ -150,46 +181,55 @@ fn Trial.play(edit self, name: Str, connection: ConnectionId) {
 fn Trial.save(edit self, player: Player, client: Client) {
   needs = @some_add_ons(player.add_ons)
   world = client.world.join(" ") + @padding(300_000)
-  if @has_restored(player, client) {
-    @saved = world
-    @saved_count = client.world.size
-    @needs = needs
-    @saves += 1
-    @save_by = none
+  if @record.has_restored(player, client) {
+    @record.saved = world
+    @record.saved_count = client.world.size
+    @record.needs = needs
+    @record.saves += 1
+    @record.save_by = none
   }
 
-  @send(client.connection, "SNAPSHOT {@term} {client.world.size} {world.size} {needs.join(" ")}\n")
+  @send(
+    client.connection,
+    "SNAPSHOT {@record.term} {client.world.size} {world.size} {needs.join(" ")}\n",
+  )
   for part in world.bytes.chunks(50_000) {
-    @send(client.connection, "PART {@term} {part.size}\n{part.utf8_lossy()}\n")
+    @send(client.connection, "PART {@record.term} {part.size}\n{part.utf8_lossy()}\n")
   }
-}
-
-fn Trial.can_inherit(self, player: Player) -> Bool {
-  @is_equipped(player.add_ons) and @in_play.all(add_on => player.add_ons.has(add_on))
 }
 
 // Whoever may make one of these requests usually does, but anyone may try, and with an old term.
 fn Trial.try_to_replace_host(edit self, players: [Player]) {
   kind = @rng.below(9)
   anyone = players[@rng.below(players.size)]
-  entitled = copy if @rng.below(4) == 0 { none } else if kind <= 1 { @heir?.0 } else { @chosen?.0 }
+  entitled = copy if @rng.below(4) == 0 {
+    none
+  } else if kind <= 1 {
+    @record.heir?.0
+  } else {
+    @record.chosen?.0
+  }
+
   player = players.first_where(one => one.name == entitled) else anyone
   client = player.online else return
-  term = if @rng.below(6) > 0 { @term } else { @term - 1 }
-  is_current = term == @term == @ready_term and players.any(one => @is_chosen(one))
-  is_host = is_current and @is_chosen(player)
+  term = if @rng.below(6) > 0 { @record.term } else { @record.term - 1 }
+  is_current =
+    term == @record.term == @record.ready_term and players.any(one => @record.is_chosen(one))
+  is_host = is_current and @record.is_chosen(player)
 
   // Otherwise most of these would find a host who isn't ready.
-  if @has_restored(player, client) and @ready_term != @term and @rng.below(2) == 0 {
-    return @send(client.connection, "READY {@term}\n")
+  if @record.has_restored(player, client)
+      and @record.ready_term != @record.term
+      and @rng.below(2) == 0 {
+    return @send(client.connection, "READY {@record.term}\n")
   }
 
   match kind {
     0..=1 => {
-      has_snapshot = client.snapshot_number == @saves and client.snapshot == @saved
-      if is_current and @heir == (player.name, client.connection) and has_snapshot {
-        @taker = @heir
-        @handovers += 1
+      has_snapshot = client.snapshot_number == @record.saves and client.snapshot == @record.saved
+      if is_current and @record.heir == (player.name, client.connection) and has_snapshot {
+        @this_step.taker = @record.heir
+        @counts.handovers += 1
       }
 
       @send(client.connection, "TAKE {term}\n")
@@ -197,24 +237,24 @@ fn Trial.try_to_replace_host(edit self, players: [Player]) {
     2..=3 => {
       if is_host
           and anyone.name != player.name
-          and @can_inherit(anyone)
+          and @record.can_inherit(anyone)
           and anyone.online is some(heir) {
-        @heir = (anyone.name, heir.connection)
+        @record.heir = (anyone.name, heir.connection)
       }
 
       @send(client.connection, "HANDOVER {term} {anyone.name}\n")
     }
     4 => {
-      if is_host { @heir = none }
+      if is_host { @record.heir = none }
       @send(client.connection, "HANDOVER {term} -\n")
     }
     5 => @send(client.connection, "USING {term} {@some_add_ons(player.add_ons).join(" ")}\n")
     6 => {
-      if is_current and @save_by is none { @save_by = @now + 30s }
+      if is_current and @record.save_by is none { @record.save_by = @now + 30s }
       @send((anyone.online else client).connection, "STUCK {term}\n")
     }
     7 => {
-      if is_host and @save_by is not none { @save_by = @now + 30s }
+      if is_host and @record.save_by is not none { @record.save_by = @now + 30s }
       @send(client.connection, "PART {term} 0\n\n")
     }
     else => @beat(15s)
@@ -227,16 +267,18 @@ fn Trial.try_to_prefer(edit self, players: [Player]) {
   sender = if @rng.below(4) == 0 {
     anyone
   } else {
-    players.first_where(one => @is_chosen(one)) else anyone
+    players.first_where(one => @record.is_chosen(one)) else anyone
   }
 
   client = sender.online else return
-  term = if @rng.below(6) > 0 { @term } else { @term - 1 }
+  term = if @rng.below(6) > 0 { @record.term } else { @record.term - 1 }
   named = players.get(@rng.below(players.size + 1))
-  if term == @term == @ready_term and @is_chosen(sender) {
+  if term == @record.term == @record.ready_term and @record.is_chosen(sender) {
     match named {
-      none => @preferred = none
-      some(player) => if player.has_seat and player.name != sender.name { @preferred = player.name }
+      none => @record.preferred = none
+      some(player) => if player.has_seat and player.name != sender.name {
+        @record.preferred = player.name
+      }
     }
   }
 
@@ -246,7 +288,7 @@ fn Trial.try_to_prefer(edit self, players: [Player]) {
 fn Trial.beat(edit self, after: Duration) {
   @now += after
   @room.beat(3, @now)
-  @was_overdue = @save_by is some(deadline) and @now >= deadline
+  @this_step.was_overdue = @record.save_by is some(deadline) and @now >= deadline
 }
 
 // ## What they're told
@@ -277,29 +319,30 @@ fn Trial.hear(edit self, edit player: Player, words: [Str], body: Str) {
   match words {
     ["PING", id] => client.pings.push(id)
     ["WELCOME", _, _, last] | ["ACK", last] =>
-      expect number(last) == @accepted.count(input => input.starts_with(player.name))
-    ["WAITING", ..] => expect words[1..].join(" ") == @needs.join(" ")
-    ["USING", ..] => @in_play = words[1..].map(word => "{word}")
-    ["HOST", term, _] => (@ready_term, client.running_term) = (number(term), number(term))
+      expect number(last) == @record.accepted.count(input => input.starts_with(player.name))
+    ["WAITING", ..] => expect words[1..].join(" ") == @record.needs.join(" ")
+    ["USING", ..] => @record.in_play = words[1..].map(word => "{word}")
+    ["HOST", term, _] => (@record.ready_term, client.running_term) = (number(term), number(term))
     ["HANDING", term, name] => {
       expect number(term) == client.running_term and name != client.heir
       client.heir = name
     }
     ["SNAPSHOT", through, size, ..] => {
-      expect number(through) == @saved_count and number(size) == @saved.size
-      expect words[3..].join(" ") == @needs.join(" ") and @is_equipped(player.add_ons)
-      (client.snapshot, client.snapshot_number) = ("", @saves)
+      expect number(through) == @record.saved_count and number(size) == @record.saved.size
+      expect words[3..].join(" ") == @record.needs.join(" ") and @record.is_equipped(player.add_ons)
+      (client.snapshot, client.snapshot_number) = ("", @record.saves)
     }
     ["PART", _] => client.snapshot.add(body)
     ["MOVING", term, name] if name == player.name => {
-      expect number(term) == @term + 1
-      @term += 1
-      @chosen = (player.name, client.connection)
-      @replay_from = @saved_count
-      @replay_to = @accepted.size
+      expect number(term) == @record.term + 1
+      @record.term += 1
+      @record.chosen = (player.name, client.connection)
+      @record.replay_from = @record.saved_count
+      @record.replay_to = @record.accepted.size
     }
     ["RESTORE", term, count] => {
-      expect client.snapshot == @saved and number(count) == @replay_to - @replay_from
+      expect client.snapshot == @record.saved
+        and number(count) == @record.replay_to - @record.replay_from
       client.term = number(term)
       client.is_hosting = true
       client.replay_left = number(count)
@@ -309,106 +352,97 @@ fn Trial.hear(edit self, edit player: Player, words: [Str], body: Str) {
       expect client.is_hosting
       client.world.push(body.trim())
       if client.replay_left > 0 { client.replay_left -= 1 }
-      expect client.world == @accepted.first_items(number(position))
+      expect client.world == @record.accepted.first_items(number(position))
       expect body.trim() == "{name}:{own_number}"
     }
     ["REPLAYED", _, positions, own] => {
-      replay = @accepted[@replay_from..@replay_to]
+      replay = @record.accepted[@record.replay_from..@record.replay_to]
       numbers = replay.filter_map(input => input.strip_prefix("{player.name}:"))
-      expect positions == if replay.is_empty() { "-" } else { "{@replay_from + 1}-{@replay_to}" }
+      expect positions
+        == if replay.is_empty() { "-" } else { "{@record.replay_from + 1}-{@record.replay_to}" }
       expect own == if numbers.last() is some(last) { "{numbers[0]}-{last}" } else { "-" }
-      if not numbers.is_empty() { @replays_checked += 1 }
+      if not numbers.is_empty() { @counts.replays_checked += 1 }
     }
     ["BYE", "stalled"] => {
-      @stalled_hosts += 1
-      if client.is_hosting and client.term == @ready_term {
-        expect @was_overdue
-        @frozen_hosts += 1
+      @this_step.has_stalled_host = true
+      if client.is_hosting and client.term == @record.ready_term {
+        expect @this_step.was_overdue
+        @counts.frozen_hosts += 1
       }
     }
-    ["STATE", term, _] => expect number(term) == @term and @chosen?.0 == body
+    ["STATE", term, _] => expect number(term) == @record.term and @record.chosen?.0 == body
     ["SUCCESSOR", name] => {
-      if name == player.name { expect @is_equipped(player.add_ons) }
+      if name == player.name { expect @record.is_equipped(player.add_ons) }
       client.successor = name
     }
     else => {}
   }
 }
 
-fn Trial.is_equipped(self, add_ons: [Text]) -> Bool { @needs.all(needed => add_ons.has(needed)) }
-
-// `host` and `stalled_hosts` are as they were when this step began.
-fn Trial.check_replacement(
-  edit self,
-  players: [Player],
-  host: (Text, ConnectionId)?,
-  stalled_hosts: Int,
-) {
+// `host` is as it was when this step began.
+fn Trial.check_replacement(edit self, players: [Player], host: (Text, ConnectionId)?) {
   is_still_here =
     players.any(one => one.online is some(client) and host == (one.name, client.connection))
-  if @taker is not none {
-    expect @chosen == @taker and is_still_here
+  if @this_step.taker is not none {
+    expect @record.chosen == @this_step.taker and is_still_here
   } else if is_still_here {
-    expect @chosen == host
+    expect @record.chosen == host
   }
 
   // A host who is out of time stays exactly if nobody else could take over.
-  able = players.count(player => player.online is not none and @is_equipped(player.add_ons))
-  if @was_overdue and is_still_here { expect able == 1 }
-  if @stalled_hosts > stalled_hosts { expect able > 0 }
+  able = players.count(player => player.online is not none and @record.is_equipped(player.add_ons))
+  if @this_step.was_overdue and is_still_here { expect able == 1 }
+  if @this_step.has_stalled_host { expect able > 0 }
 
-  if @chosen != host or not is_still_here { (@heir, @save_by) = (none, none) }
+  if @record.chosen != host or not is_still_here { (@record.heir, @record.save_by) = (none, none) }
   if not players.any(
     one => one.online is some(client)
-      and @heir == (one.name, client.connection)
-      and @can_inherit(one)
+      and @record.heir == (one.name, client.connection)
+      and @record.can_inherit(one)
   ) {
-    @heir = none
+    @record.heir = none
   }
 
   for player in players {
-    if player.online is some(client) { expect client.heir == (@heir?.0 else "-") }
+    if player.online is some(client) { expect client.heir == (@record.heir?.0 else "-") }
   }
-
-  (@taker, @was_overdue) = (none, false)
-}
-
-fn Trial.count_missing(self, player: Player) -> Int {
-  @in_play.count(add_on => not player.add_ons.has(add_on))
 }
 
 // `term` is as it was when this step began.
 fn Trial.check_preference(edit self, players: [Player], term: Int) {
-  able = players.filter(player => player.online is not none and @is_equipped(player.add_ons))
-  if @term != term and @taker is none and able.any(player => @preferred == player.name) {
-    expect @chosen?.0 == @preferred
-    @preferred_hosts += 1
+  able = players.filter(player => player.online is not none and @record.is_equipped(player.add_ons))
+  if @record.term != term
+      and @this_step.taker is none
+      and able.any(player => @record.preferred == player.name) {
+    expect @record.chosen?.0 == @record.preferred
+    @counts.preferred_hosts += 1
   }
 
-  if @term != term or able.is_empty() { @preferred = none }
+  if @record.term != term or able.is_empty() { @record.preferred = none }
 
   // Unless it's preferred, the successor lacks no more of the add-ons in play than its rivals do.
-  rivals = able.filter(player => not @is_chosen(player))
+  rivals = able.filter(player => not @record.is_chosen(player))
   for player in players {
     client = player.online else continue
-    if rivals.any(rival => @preferred == rival.name) {
-      expect client.successor == @preferred
+    if rivals.any(rival => @record.preferred == rival.name) {
+      expect client.successor == @record.preferred
     } else {
       expect rivals
           .first_where(rival => rival.name == client.successor)
-          .map(one => @count_missing(one))
-        == rivals.map(rival => @count_missing(rival)).min()
+          .map(one => @record.count_missing(one))
+        == rivals.map(rival => @record.count_missing(rival)).min()
     }
   }
 }
 
 fn Trial.step(edit self) {
   var players = replace(edit @players, [])
-  (former, term, stalled_hosts) = copy (@chosen, @term, @stalled_hosts)
+  (former, term) = copy (@record.chosen, @record.term)
+  @this_step = Step {}
   actor = @rng.below(players.size)
-  if @prefers_players and @rng.below(4) == 0 {
+  if @setup.prefers_players and @rng.below(4) == 0 {
     @try_to_prefer(players)
-  } else if @replaces_hosts and @rng.below(4) > 0 {
+  } else if @setup.replaces_hosts and @rng.below(4) > 0 {
     @try_to_replace_host(players)
   } else {
     @act(edit players[actor])
@@ -424,19 +458,19 @@ fn Trial.step(edit self) {
   }
 
   // There's a host whenever someone could be one, and it has the snapshot's add-ons.
-  able = players.filter(player => player.online is not none and @is_equipped(player.add_ons))
-  expect players.count(player => @is_chosen(player)) == min(able.size, 1)
-  expect able.is_empty() or able.any(player => @is_chosen(player))
+  able = players.filter(player => player.online is not none and @record.is_equipped(player.add_ons))
+  expect players.count(player => @record.is_chosen(player)) == min(able.size, 1)
+  expect able.is_empty() or able.any(player => @record.is_chosen(player))
 
   // Unless pacing is holding some back, the host has applied every input.
-  if players.first_where(player => @is_chosen(player))?.online is some(host) {
-    expect host.pings.has("0") or host.world == @accepted
+  if players.first_where(player => @record.is_chosen(player))?.online is some(host) {
+    expect host.pings.has("0") or host.world == @record.accepted
   }
 
   @check_preference(players, term)
-  @check_replacement(players, former, stalled_hosts)
+  @check_replacement(players, former)
   @players = players
-  if @term > 0 and not @players.any(player => player.has_seat) { @start_another_match() }
+  if @record.term > 0 and not @players.any(player => player.has_seat) { @start_another_match() }
 }
 
 // Everyone has left, so nobody gets in again. The players go on in a new match.
@@ -444,33 +478,25 @@ fn Trial.start_another_match(edit self) {
   arrival = Arrival { name: "a", add_ons: Set(), bell: tasks.Notify.new() }
   expect @room.join(arrival, "secret-a", @now) fails :unknown
 
-  self = Trial {
-    rng: @rng,
-    players: @players,
-    add_ons: @add_ons,
-    replaces_hosts: @replaces_hosts,
-    prefers_players: @prefers_players,
-    replays_checked: @replays_checked,
-    handovers: @handovers,
-    frozen_hosts: @frozen_hosts,
-    preferred_hosts: @preferred_hosts,
-  }
+  @room = Room.new("code", Set())
+  @record = Record {}
 }
 
 test "every host ends up with every input, once and in order" {
   var trial = Trial { rng: random.new(each(0..40)) }
   for _ in 0..600 { trial.step() }
 
-  expect trial.term >= 5 and trial.replays_checked >= 3 and trial.saved_count > 0
+  expect trial.record.term >= 5
+    and trial.counts.replays_checked >= 3
+    and trial.record.saved_count > 0
 }
 
 fn play_larger_match(seed: u64, replaces_hosts: Bool = false, prefers_players: Bool = false) {
+  add_ons: List<Text> = ["trains", "boats", "planes", "cars", "trains@2"]
   var trial = Trial {
-    replaces_hosts,
-    prefers_players,
     rng: random.new(seed),
+    setup: Setup { add_ons, replaces_hosts, prefers_players },
     players: ["a", "b", "c", "d", "e"].map(name => Player { name }),
-    add_ons: ["trains", "boats", "planes", "cars", "trains@2"],
   }
 
   for _ in 0..300 { trial.step() }
@@ -486,10 +512,10 @@ test "they hold when a READY changes the successor just before a snapshot" {
 }
 
 test "they hold while hosts hand over and freeze, and each does so only as the record says" {
-  var trial = Trial { rng: random.new(each(0..20)), replaces_hosts: true }
+  var trial = Trial { rng: random.new(each(0..20)), setup: Setup { replaces_hosts: true } }
   for _ in 0..2000 { trial.step() }
 
-  expect trial.handovers >= 3 and trial.frozen_hosts >= 1
+  expect trial.counts.handovers >= 3 and trial.counts.frozen_hosts >= 1
 }
 
 test "hosts hand over and freeze by the same rules in a larger match" (seed: u64) {
@@ -499,13 +525,12 @@ test "hosts hand over and freeze by the same rules in a larger match" (seed: u64
 test "they hold while hosts prefer players, who come next just when the record says" {
   var trial = Trial {
     rng: random.new(each(0..10)),
-    replaces_hosts: each(false, true),
-    prefers_players: true,
+    setup: Setup { replaces_hosts: each(false, true), prefers_players: true },
   }
 
   for _ in 0..2000 { trial.step() }
 
-  expect trial.preferred_hosts >= 1
+  expect trial.counts.preferred_hosts >= 1
 }
 
 test "hosts prefer players by the same rules in a larger match" (seed: u64, replaces_hosts: Bool) {
