@@ -83,7 +83,7 @@ data Step {
 // What's fixed for a whole run.
 data Setup {
   add_ons: List<Text> = ["trains", "boats"],  // all that there are
-  replaces_hosts: Bool = false,               // whether players use HANDOVER, TAKE and STUCK
+  replaces_hosts: Bool = false,               // whether players make hosting moves
   prefers_players: Bool = false,              // whether they use PREFER
 }
 
@@ -108,6 +108,11 @@ data Trial {
 }
 
 fn Trial.some_add_ons(edit self, from: [Text]) -> List<Text> { from.filter(_ => @rng.below(3) > 0) }
+
+// Usually the current term, and otherwise the one before.
+fn Trial.some_term(edit self) -> Int {
+  if @rng.below(6) > 0 { @record.term } else { @record.term - 1 }
+}
 
 // Now and then a body is large enough to be paced.
 fn Trial.padding(edit self, size: Size) -> Text {
@@ -135,36 +140,67 @@ fn Trial.connect(edit self, edit player: Player) {
   player.online = Client { connection }
 }
 
-fn Trial.act(edit self, edit player: Player) {
+// What players do in every run. A move is drawn in proportion to its weight. Changing either table
+// changes the match that each seed plays, including the seeds that were kept for finding a bug.
+table Move       | weight: Size {
+  reconnect      | 1
+  hang_up        | 1
+  leave          | 1
+  change_add_ons | 1
+  wait_a_second  | 1
+  answer_pings   | 3
+  get_ready      | 4
+  send_state     | 1
+  save           | 2
+  play           | 9
+}
+
+// What leads to a handover or a frozen host, or gets in the way of one.
+table HostingMove | weight: Size {
+  take_over       | 2
+  name_heir       | 2
+  call_off        | 1
+  change_in_play  | 1
+  report_stuck    | 1
+  buy_time        | 1
+  wait_long       | 1
+}
+
+const moves: List<Move> = Move.all.flat_map(move => List.filled(move.weight, move))
+
+const hosting_moves: List<HostingMove> =
+  HostingMove.all.flat_map(move => List.filled(move.weight, move))
+
+fn Trial.make_move(edit self, edit player: Player) {
   client = copy player.online else return @connect(edit player)
   connection = client.connection
-  match @rng.below(24) {
-    0 => @connect(edit player)
-    1 => {
+  match moves[@rng.below(moves.size)] {
+    :reconnect => @connect(edit player)
+    :hang_up => {
       @room.hang_up(connection, @now)
       player.online = none
     }
-    2 => {
+    :leave => {
       @send(connection, "LEAVE\n")
       player.has_seat = false
       if @record.preferred == player.name { @record.preferred = none }
     }
-    3 => {
+    :change_add_ons => {
       player.add_ons = @some_add_ons(copy @setup.add_ons)
       @send(connection, "HAVE {player.add_ons.join(" ")}\n")
     }
-    4 => @beat(1s)
-    5..=7 => {
+    :wait_a_second => @beat(1s)
+    :answer_pings => {
       for id in client.pings { @send(connection, "PONG {id}\n") }
       player.online = Client { ..client, pings: [] }
     }
-    8..=11 => if client.replay_left == 0 { @send(connection, "READY {client.term}\n") }
-    12 => @send(connection, "SEND {@record.term - @rng.below(2)} * 1\n{player.name}\n")
-    13..=14 => {
+    :get_ready => if client.replay_left == 0 { @send(connection, "READY {client.term}\n") }
+    :send_state => @send(connection, "SEND {@record.term - @rng.below(2)} * 1\n{player.name}\n")
+    :save => {
       if @record.has_restored(player, client) { @send(connection, "READY {@record.term}\n") }
       player.is_about_to_save = true
     }
-    else => @play(player.name, connection)
+    :play => @play(player.name, connection)
   }
 }
 
@@ -198,21 +234,19 @@ fn Trial.save(edit self, player: Player, client: Client) {
   }
 }
 
-// Whoever may make one of these requests usually does, but anyone may try, and with an old term.
-fn Trial.try_to_replace_host(edit self, players: [Player]) {
-  kind = @rng.below(9)
+// Whoever may make the move usually does, but anyone may try, and with an old term.
+fn Trial.make_hosting_move(edit self, players: [Player]) {
+  move = hosting_moves[@rng.below(hosting_moves.size)]
   anyone = players[@rng.below(players.size)]
-  entitled = copy if @rng.below(4) == 0 {
-    none
-  } else if kind <= 1 {
-    @record.heir?.0
+  entitled = copy if move is :take_over { @record.heir?.0 } else { @record.chosen?.0 }
+  player = if @rng.below(4) == 0 {
+    anyone
   } else {
-    @record.chosen?.0
+    players.first_where(one => one.name == entitled) else anyone
   }
 
-  player = players.first_where(one => one.name == entitled) else anyone
   client = player.online else return
-  term = if @rng.below(6) > 0 { @record.term } else { @record.term - 1 }
+  term = @some_term()
   is_current =
     term == @record.term == @record.ready_term and players.any(one => @record.is_chosen(one))
   is_host = is_current and @record.is_chosen(player)
@@ -224,8 +258,8 @@ fn Trial.try_to_replace_host(edit self, players: [Player]) {
     return @send(client.connection, "READY {@record.term}\n")
   }
 
-  match kind {
-    0..=1 => {
+  match move {
+    :take_over => {
       has_snapshot = client.snapshot_number == @record.saves and client.snapshot == @record.saved
       if is_current and @record.heir == (player.name, client.connection) and has_snapshot {
         @this_step.taker = @record.heir
@@ -234,7 +268,7 @@ fn Trial.try_to_replace_host(edit self, players: [Player]) {
 
       @send(client.connection, "TAKE {term}\n")
     }
-    2..=3 => {
+    :name_heir => {
       if is_host
           and anyone.name != player.name
           and @record.can_inherit(anyone)
@@ -244,20 +278,21 @@ fn Trial.try_to_replace_host(edit self, players: [Player]) {
 
       @send(client.connection, "HANDOVER {term} {anyone.name}\n")
     }
-    4 => {
+    :call_off => {
       if is_host { @record.heir = none }
       @send(client.connection, "HANDOVER {term} -\n")
     }
-    5 => @send(client.connection, "USING {term} {@some_add_ons(player.add_ons).join(" ")}\n")
-    6 => {
+    :change_in_play =>
+      @send(client.connection, "USING {term} {@some_add_ons(player.add_ons).join(" ")}\n")
+    :report_stuck => {
       if is_current and @record.save_by is none { @record.save_by = @now + 30s }
       @send((anyone.online else client).connection, "STUCK {term}\n")
     }
-    7 => {
+    :buy_time => {
       if is_host and @record.save_by is not none { @record.save_by = @now + 30s }
       @send(client.connection, "PART {term} 0\n\n")
     }
-    else => @beat(15s)
+    :wait_long => @beat(15s)
   }
 }
 
@@ -271,7 +306,7 @@ fn Trial.try_to_prefer(edit self, players: [Player]) {
   }
 
   client = sender.online else return
-  term = if @rng.below(6) > 0 { @record.term } else { @record.term - 1 }
+  term = @some_term()
   named = players.get(@rng.below(players.size + 1))
   if term == @record.term == @record.ready_term and @record.is_chosen(sender) {
     match named {
@@ -443,9 +478,9 @@ fn Trial.step(edit self) {
   if @setup.prefers_players and @rng.below(4) == 0 {
     @try_to_prefer(players)
   } else if @setup.replaces_hosts and @rng.below(4) > 0 {
-    @try_to_replace_host(players)
+    @make_hosting_move(players)
   } else {
-    @act(edit players[actor])
+    @make_move(edit players[actor])
   }
 
   for edit player in players { @read(edit player) }
@@ -503,26 +538,26 @@ fn play_larger_match(seed: u64, replaces_hosts: Bool = false, prefers_players: B
 }
 
 // Its seed is generated, so `stet test --for` plays new matches.
-test "the same rules hold with more players and more add-ons" (seed: u64) {
+test "every host gets every input in order, with more players and more add-ons" (seed: u64) {
   play_larger_match(seed)
 }
 
-test "they hold when a READY changes the successor just before a snapshot" {
+test "a match agrees with the record when a READY changes the successor just before a snapshot" {
   play_larger_match(each(15, 16152433555416597620))
 }
 
-test "they hold while hosts hand over and freeze, and each does so only as the record says" {
+test "hosts hand over and freeze only as the record says, and every host gets every input" {
   var trial = Trial { rng: random.new(each(0..20)), setup: Setup { replaces_hosts: true } }
   for _ in 0..2000 { trial.step() }
 
   expect trial.counts.handovers >= 3 and trial.counts.frozen_hosts >= 1
 }
 
-test "hosts hand over and freeze by the same rules in a larger match" (seed: u64) {
+test "in a larger match, hosts hand over and freeze only as the record says" (seed: u64) {
   play_larger_match(seed, replaces_hosts: true)
 }
 
-test "they hold while hosts prefer players, who come next just when the record says" {
+test "a preferred player comes next just when the record says, and every host gets every input" {
   var trial = Trial {
     rng: random.new(each(0..10)),
     setup: Setup { replaces_hosts: each(false, true), prefers_players: true },
@@ -533,6 +568,9 @@ test "they hold while hosts prefer players, who come next just when the record s
   expect trial.counts.preferred_hosts >= 1
 }
 
-test "hosts prefer players by the same rules in a larger match" (seed: u64, replaces_hosts: Bool) {
+test "in a larger match, a preferred player comes next just when the record says" (
+  seed: u64,
+  replaces_hosts: Bool,
+) {
   play_larger_match(seed, replaces_hosts, prefers_players: true)
 }
