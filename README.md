@@ -1,25 +1,36 @@
 # When the Host Leaves
 
-A game relay for matches in which one player's computer runs the world. It carries everyone's
-traffic to and from that host, and keeps the host's latest snapshot and the inputs since. It also
-ranks the other players, and sends each snapshot to the best of them. When the host is lost, that
-successor restores the match, and each player is told what was replayed. A host can also pick its
-successor or hand the match to a player of its choice, and players can have a frozen host replaced.
+This is a relay server for games in which one player's computer, the *host*, runs the world. Without
+it, such a match dies when that player quits. With it, the match moves to another player.
+
+Every player connects to the relay, which carries their inputs to the host and the host's state back
+to them. The relay keeps the host's latest *snapshot* of the world and the inputs since. It also
+ranks the other players, and sends each snapshot to the best of them, the *successor*. When the host
+is lost, the successor restores the match, and each player is told which inputs were replayed. A
+host can also pick its successor or hand the match over, and players can have a frozen host
+replaced.
+
+## Running it
+You need the Stet toolchain. In this folder, build the relay and start it:
 
     stet build
     tmp/main --listen 127.0.0.1:7777
 
-| Option | Default | |
+| Option | Default | Meaning |
 |-|-|-|
-| `--listen HOST:PORT` | | Where players connect, over TCP |
-| `--silence SECONDS` | 5 | How long a player may send nothing before it counts as lost |
-| `--quota MIB` | 1024 | How much the matches that one address created may hold. Keep it well under the relay's memory |
+| `--listen HOST:PORT` | | Players connect here, over TCP |
+| `--silence SECONDS` | 5 | A player who sends nothing for this long counts as lost |
+| `--quota MIB` | 1024 | The matches that one address created may hold this much |
 
-Matches are kept in memory. Traffic isn't encrypted, and players are believed about their add-ons.
+Keep the quota well under the relay's memory. Otherwise one address can run the relay short, and
+every match is then refused inputs and snapshots, even those that would free some.
 
-## Try it
-With the relay running, paste this into bash. Ann hosts, saves a world that has Bob's first input,
-and disappears after his second.
+Matches are kept in memory, so a restart ends them all. Traffic isn't encrypted, and the relay
+believes what players say about their add-ons.
+
+### An example
+Leave the relay running, and paste this into bash in another terminal. It plays two players. Ann
+hosts, saves a world that has Bob's first input, and disappears after his second.
 
 ```bash
 exec 3<>/dev/tcp/127.0.0.1/7777 4<>/dev/tcp/127.0.0.1/7777
@@ -30,7 +41,8 @@ exec 3>&-; sleep 0.2
 printf 'READY 2\nLEAVE\n' >&4; grep -v ^PING <&4 | tail -n 13; exec 4>&-
 ```
 
-This is the end of what Bob is sent:
+It prints the end of what Bob is sent. He gets the snapshot and then the match, and his second input
+is replayed:
 
     ACK 2
     SNAPSHOT 1 5 trains@2
@@ -95,23 +107,70 @@ newline. A client has to keep reading and answering pings, even while it uploads
 | `RESTORE term count` | You're the host. Load the last snapshot, apply the next `count` inputs, and send `READY` |
 | `INPUT position name number size` ¶ | To the host |
 | `SAVE term` | To the host, after a `STUCK`. Save a snapshot, or lose the match |
-| `ERR COMMAND reason` | The request was refused. src/refusal.stet explains each reason |
-| `BYE reason` | The connection ends. The reason is a refusal, `shutdown`, or a dismissal from src/messages.stet |
+| `ERR COMMAND reason` | The request was refused for a reason below, and the connection stays open |
+| `BYE reason` | The connection ends for a reason below |
 
 A match begins with an empty snapshot, which stands for a new world and needs the creator's
 add-ons. So the first host is sent `RESTORE` like any other. A new host has 30 seconds to send
 `READY`, and more for a large match, but it stays for as long as nobody else could take over.
 
-**Limits.** A line or a body may have 64 KiB, a snapshot 64 MiB, and a list 1,024 add-ons of up to
-128 bytes. A match has 64 seats. Between snapshots each player may send 1 MiB of inputs, and all of
-them 64 MiB, counting 128 bytes extra for each input. A player who falls 4 MiB behind is dropped.
-There can be 10,000 matches, and 100 from one address. An address may send 1,000 first lines at once
-and then 100 a second, and more get `BYE full`. Every `HAVE` counts at once, and no burst of them is
-refused. But once a player has sent more than ten at once or ten a second, the `SUCCESSOR` line that
-one would bring may wait up to a second, and then only names the latest successor.
+### Why a request is refused
+| `ERR` reason | Meaning |
+|-|-|
+| `not_host` | The sender isn't the host of the term that it named |
+| `not_ready` | The host has yet to send `READY`, or sent it before it had been sent the whole replay. For `TAKE`, the heir has yet to be sent all of the latest snapshot |
+| `unknown` | The name or the term isn't one that this request may give, or a `TAKE` isn't from the heir |
+| `add_ons` | A snapshot or a `USING` names an add-on that the host lacks, or the heir lacks one that the snapshot needs or that's in play |
+| `gap` | The input's number skips one, so send the missing inputs first |
+| `backlog` | Too many inputs are waiting for the host's next snapshot, so send this one again later |
+| `full` | The match's address is over its quota, or the relay is short of memory. A name's first input also gets this once the match has had inputs from 10,000 names |
+| `too_large` | The snapshot has more than 64 MiB |
+| `stray` | No snapshot is being uploaded, or the part goes past the size that was given |
+| `out_of_range` | The snapshot is older than the saved one, or has inputs that the host wasn't sent |
+
+### Why a connection ends
+The first three answer a first line. After any of the others but `left` and `shutdown`, a player who
+had a seat can `RESUME` it.
+
+| `BYE` reason | Meaning |
+|-|-|
+| `unknown` | No match has that code, or the match has ended. For `RESUME`, the name or the token may be wrong instead |
+| `name_taken` | Another seat has that name, even if its player is away |
+| `full` | The match has no free seat, the relay has no room, or the address is at one of its limits |
+| `left` | The player sent `LEAVE`, and has given up its seat |
+| `replaced` | The seat was resumed on another connection. If this one was the host's, that counts as a loss |
+| `silent` | The player sent nothing for longer than `--silence` |
+| `slow` | The player fell too far behind in reading |
+| `stalled` | The host didn't restore the match in time, or didn't save it when it was asked |
+| `add_ons` | The host's `HAVE` left out an add-on that the snapshot needs |
+| `malformed` | The player sent something that can't be read as a request, or a line, a body or a list that's over its limit |
+| `shutdown` | The relay is stopping |
+
+### Limits
+A line or a body may have 64 KiB, a snapshot 64 MiB, and a list 1,024 add-ons of up to 128 bytes. A
+match has 64 seats. Between snapshots each player may send 1 MiB of inputs, and all of them 64 MiB,
+counting 128 bytes extra for each input. A player who falls 4 MiB behind is dropped. There can be
+10,000 matches, and 100 from one address. An address may send 1,000 first lines at once and then 100
+a second, and more get `BYE full`.
+
+Every `HAVE` counts at once, and no burst of them is refused. But once a player has sent more than
+ten at once or ten a second, the `SUCCESSOR` line that one would bring may wait up to a second, and
+then only names the latest successor.
 
 A list has to fit in its line, so leave room for the longest one that will carry it, `RESUME`. The
 relay's own lines may be a few bytes over 64 KiB, since it passes lists on after other words.
+
+## Advice for a game's author
+- **Wait for `BYE left` before you close the connection.** Otherwise the `LEAVE` and the last inputs
+  may be lost, and the seat then keeps its name for five minutes.
+- **Send a large state gradually.** If it's sent all at once, even a player who is reading may be
+  dropped, as `slow` because it's too far behind, or as `silent` because its pings wait behind the
+  state.
+- **Expect the successor to lag after a snapshot.** The download shares a connection with the game,
+  so on a slow link it can delay that player's state by seconds.
+- **Send something each second while you download a snapshot.** Pings wait behind the download, so
+  answering them isn't always enough. A player who reads 5 KB/s and only answers pings is dropped as
+  `silent`, and stays if it also sends `RANKS`.
 
 ## Handing over
 The host runs the match while its heir downloads, for as long as that takes. Play only pauses from
@@ -130,7 +189,8 @@ the `TAKE` to the `READY`. To keep that short:
    finished is discarded. If you mean to leave, wait for `HOST`, in case the match needs you back.
 
 The handover is called off if the heir's connection ends, or it comes to lack an add-on that the
-snapshot needs or that's in play. If the host is lost first, the ranking decides as usual.
+snapshot needs or that's in play. If the host is lost first, the ranking decides as usual, since
+naming an heir doesn't change the successor.
 
 ## A frozen host
 Send `STUCK` when the host is still `here` but its game seems to have stopped, such as when no state
@@ -164,7 +224,8 @@ add-on that the snapshot needs, and the preference applies once that changes. It
 other add-ons in play, so the match would lose any of those that it lacks.
 
 The preference ends when that seat is given up or lapses. It also ends with the host's term, so each
-new host has to send its own, after `READY`. It has no effect on a handover.
+new host has to send its own, after `READY`. It has no effect on a handover, or on the host's time to
+save.
 
 ## What's proved, and what's only tested
 What's *proved* has been shown by Stet's prover to hold for every input. What's *only tested* has
@@ -221,7 +282,11 @@ their add-ons. NOTES.md gives the rules the same numbers.
 - A player who falls too far behind is cut off with nothing missing before the cut.
 - A player's request changes no other match, though it may use up a quota that they share. It puts
   no other player out, though it may leave one too far behind.
-- A snapshot is refused as `too_large` exactly if it's over 64 MiB, and the saved one then stays.
+- A seat that's held can't be joined, and its token never changes.
+- A refused `HANDOVER`, `TAKE` or `PREFER` leaves the heir and the preference as they were.
+- A host who hands over keeps its seat and its connection, and is sent no more inputs unless it's
+  chosen again.
+- The host's snapshot is refused as `too_large` exactly if it's over 64 MiB, and the saved one stays.
 - The quota never stops a snapshot that has every input and leaves the match no larger.
 
 ### Only tested, for every rule
@@ -241,10 +306,39 @@ they move the largest allowed match by a loss, by a handover and to a preferred 
 short requests and check that saved inputs are freed. No test runs the relay short of memory.
 
 ## The code
-src/talk.stet reads each connection, with protocol.stet, and passes its requests through relay.stet
-to a match, whose memory quota.stet counts. room.stet is one match's seats and connections, and its
-parts are succession.stet, preference.stet, hosting.stet, handover.stet, watchdog.stet and
-heartbeat.stet. What they send is written by messages.stet, and waits in an outbox. game.stet
-decides who hosts, journal.stet keeps the snapshot and the inputs since, and transfer.stet carries
-snapshots. Each rule's claims are under the types `Room`, `Game`, `Journal` and `Outbox`, or at the
-top of the function that's responsible.
+A request passes down this table, and the files are all in src/.
+
+| File | What it does |
+|-|-|
+| main.stet | Reads the options and starts the server |
+| talk.stet, protocol.stet | Handle one connection, and read its frames |
+| relay.stet, quota.stet | Hold all the matches, and count each address's memory |
+| room.stet | Holds one match's seats and connections, and passes each request to one of its parts |
+| game.stet | Records who hosts, who is next, and what the host has been sent |
+| journal.stet, transfer.stet | Keep the snapshot and the inputs since, and carry a snapshot in parts |
+| ranking.stet, link.stet | Put the players in order, and measure their links |
+| messages.stet, outbox.stet | Write what the relay sends, and queue it for one connection |
+| names.stet, token.stet, refusal.stet | Define names and add-ons, tokens, and the reasons for a refusal |
+
+These are the parts of room.stet:
+
+| Part | What it does |
+|-|-|
+| succession.stet | Keeps a host and a successor in place |
+| term.stet | Holds what lasts for one term, which is the host's deadline and its preference |
+| announcing.stet | Tells players who the host, the successor and the heir are |
+| inputs.stet | Records the players' inputs |
+| feeding.stet | Sends out the snapshot and the inputs, at the pace of their reader |
+| hosting.stet | Checks that a request is from the host, and handles `READY`, `SEND` and `USING` |
+| uploads.stet | Handles `SNAPSHOT` and `PART` |
+| handover.stet | Handles `HANDOVER` and `TAKE` |
+| preference.stet | Handles `PREFER` |
+| watchdog.stet | Handles `STUCK`, and replaces a host who is out of time |
+| heartbeat.stet | Pings, notices silence and frees lapsed seats, once a second |
+| capacity.stet | Applies the quota, and drops a player who is too far behind |
+
+Each rule's claims are under the types `Room`, `Game`, `Journal` and `Outbox`, or at the top of the
+function that's responsible. A file's tests are in the .tests file of the same name, and room.tests
+has the helpers for all of its parts. main.tests runs the whole server on a simulated network,
+churn.tests plays random matches, and the scripts in test/ run the built program. To check
+everything, run `stet prove --thorough` and then `stet test --thorough --scripts`.
