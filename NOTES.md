@@ -25,68 +25,58 @@
     the bytes before it have been read.
 
 ## Other rules that a player would notice
+### Who hosts
 - A host keeps its place until its connection ends or its heir takes over, however much better
   someone else ranks.
-- As a last resort, or if it's preferred, a player may host without an add-on that's in play, if the
-  snapshot doesn't need it. Inputs made with the lost add-on are still replayed.
-- A preferred player who lacks one of the snapshot's add-ons is passed over and left out of `RANKS`.
-  The `PREFER` isn't refused, and applies whenever that player has them.
-- A preferred player ranks first even if it has stopped answering pings, until it's disconnected.
-- The successor's 25 ms go to a preferred successor too, and not to the player whom it displaced. So
-  when a preference ends, that player doesn't always get its place back.
-- The `SUCCESSOR` line that follows a `PREFER` counts toward how far behind a player is, like any
-  other line. A host who doesn't read is still dropped for that.
-- If nobody has the snapshot's add-ons, the match waits. It never falls back to an older snapshot.
-- "Exactly once" means once for each restore. If a new host is lost or hands over before it saves a
-  snapshot, the next one gets the same inputs.
-- A player who was away for two moves is only told about the current host's replay.
-- A restart of the relay ends every match.
-- Everyone who has a match's code is trusted. A guest can hold all 64 seats or use up the match's
-  names, and nobody can remove it.
-- A player counts as having been sent a snapshot once the relay has queued the last part. A
-  connection isn't sent the same snapshot twice, even if it has hosted in between.
-- In a `SEND`, `HANDOVER` or `PREFER`, any one word that couldn't be a name is answered as a name
-  that nobody has, even if it isn't UTF-8. In a first line it's malformed.
-- A host may send `STUCK` about itself. Any snapshot that's saved meets the demand, even one that
-  was begun before it, or that has no new inputs.
-- A frozen host is replaced if anyone else has the snapshot's add-ons, even as a last resort. While
-  nobody has, a late `SNAPSHOT` or `PART` still gives it 30 seconds afresh.
-- A chosen host has 30 seconds to send `READY`, and one more for each 128 KiB of snapshot and
-  inputs. After that it stays, and its `READY` still counts, until another connected player has the
-  snapshot's add-ons. It then gets `BYE stalled`, up to a second late, and the next player is tried.
-- A host whose `HAVE` leaves out an add-on that the snapshot needs is disconnected.
-- A snapshot or a `USING` may only name add-ons that the host has. A snapshot can't be older than
-  the saved one, or include inputs that the host wasn't sent.
-- A `SNAPSHOT` over 64 MiB is `too_large` however many digits its size has. That reason comes after
-  `not_host` and `not_ready`, and before any other.
-- An unfinished snapshot counts for nothing. A refused part or another `SNAPSHOT` discards it,
-  unless that names the wrong term.
+- A match that waits for add-ons never falls back to an older snapshot.
 - After a restore, the add-ons in play are the snapshot's, and those that were in play and that the
-  new host has.
-- `RESUME` closes the seat's old connection. If that was the host's, it counts as a loss.
-- State from the host isn't kept for a player who's away, and `SEND` to one is refused.
-- Comings and goings aren't inputs, so they aren't replayed. A game should spawn by an input.
-- A name's input numbers carry on if it leaves and joins again. A match takes inputs from up to
-  10,000 names.
+  new host has. Inputs made with a lost add-on are still replayed.
 - A link counts as 500 ms until it's first measured. Once a ping is two seconds late, the link
   counts as at least that slow. A tie in the ranking goes to the older connection.
 - A ping that waits behind a snapshot isn't measured, and is only late if the snapshot stops getting
   through. So a player who is always downloading keeps the figures that it had before.
+
+### A late host
+- A chosen host's 30 seconds to send `READY` grow by one for each 128 KiB of snapshot and inputs.
+- A host who is late to restore or to save is dropped within a second of another connected player
+  having the snapshot's add-ons, even if that player lacks some that are in play. Until then its
+  `READY` still counts, and a `SNAPSHOT` or `PART` still gives it 30 seconds afresh to save.
+- A host may send `STUCK` about itself. Any snapshot that's saved meets the demand, even one that
+  was begun before it, or that has no new inputs.
+
+### Snapshots, inputs and state
+- An unfinished snapshot counts for nothing. A refused part or another `SNAPSHOT` discards it,
+  unless that names the wrong term.
+- A `SNAPSHOT` over 64 MiB is `too_large` however many digits its size has. That reason comes after
+  `not_host` and `not_ready`, and before any other.
+- A player counts as having been sent a snapshot once the relay has queued the last part. A
+  connection isn't sent the same snapshot twice, even if it has hosted in between.
+- "Exactly once" means once for each restore. If a new host is lost or hands over before it saves a
+  snapshot, the next one gets the same inputs.
+- A player who was away for two moves is only told about the current host's replay.
+- Comings and goings aren't inputs, so they aren't replayed. A game should spawn by an input.
+- A name's input numbers carry on if it leaves and joins again.
+- State from the host isn't kept for a player who's away, and `SEND` to one is refused.
+
+### Seats and connections
+- Everyone who has a match's code is trusted. A guest can hold all 64 seats or use up the match's
+  names, and nobody can remove it.
+- In a `SEND`, `HANDOVER` or `PREFER`, any one word that couldn't be a name is answered as a name
+  that nobody has, even if it isn't UTF-8. In a first line it's malformed.
+- A first line that looks like a web request, such as `CREATE ann HTTP/2`, is closed with no `BYE`.
 - Silence is noticed up to a second late. Any bytes break it, but a frame has to arrive within a
-  minute. A player who only answers pings may count as silent if it's far behind in reading them, so
-  a host should send a large state gradually.
+  minute.
 - A player who reads nothing for a minute, while there's something to read, is disconnected.
-- A match ends when its last seat is given up or lapses, and its code is then `unknown`. It counts
-  toward the quota and the limits on matches for as long as a goodbye is still queued.
+
+### The quota
 - While an address is over its quota, or the relay is short of memory, new inputs, state, `USING`
   and snapshots are refused as `full`. The quota still lets a snapshot through if it's no larger
   than the saved one, or if it has every input and is no larger than all that it replaces. So
   while those arrive, an address may hold up to twice its quota.
 - Over the quota, `RANKS` is refused too, and a player who falls 1 MiB behind is dropped.
   `HANDOVER`, `TAKE`, `STUCK` and `PREFER` are never refused as `full`.
-- The quota doesn't follow the relay's memory. On a small machine one address can run the relay
-  short, and every match is then refused inputs and snapshots, even those that would free some.
 - The quota counts snapshots, even unfinished ones, the inputs since, and all that's waiting to be
-  sent or being sent, even to a connection that has been dismissed.
-- It doesn't count players' lists of add-ons or a match's names, which take up to about 130 KB a
-  player and 4 MB a match.
+  sent or being sent, even to a connection that has been dismissed. It doesn't count players' lists
+  of add-ons or a match's names, which take up to about 130 KB a player and 4 MB a match.
+- A match that has ended counts toward the quota and the limits on matches for as long as a goodbye
+  is still queued.

@@ -137,8 +137,8 @@ pub spec fn covers(spans: Map<Name, Span>, input: Input) -> Bool {
   spans.get(input.player) is some(span) and span.after < input.number <= span.through
 }
 
-// The input is its player's next, and is within the limits. Those are written out as README.md and
-// NOTES.md give them, so that a slip in a constant above doesn't change this too.
+// The input is its player's next, and is within the limits. Those are written out as README.md
+// gives them, so that a slip in a constant above doesn't change this too.
 pub spec fn Journal.is_due(self, input: Input) -> Bool {
   input.number == @last_number(input.player) + 1
     and (@senders.has(input.player) or @senders.size < 10_000)
