@@ -224,8 +224,8 @@ add-on that the snapshot needs, and the preference applies once that changes. It
 other add-ons in play, so the match would lose any of those that it lacks.
 
 The preference ends when that seat is given up or lapses. It also ends with the host's term, so each
-new host has to send its own, after `READY`. It has no effect on a handover, or on the host's time to
-save.
+new host has to send its own, after `READY`. It has no effect on a handover, or on the host's time
+to save.
 
 ## What's proved, and what's only tested
 What's *proved* has been shown by Stet's prover to hold for every input. What's *only tested* has
@@ -286,7 +286,8 @@ their add-ons. NOTES.md gives the rules the same numbers.
 - A refused `HANDOVER`, `TAKE` or `PREFER` leaves the heir and the preference as they were.
 - A host who hands over keeps its seat and its connection, and is sent no more inputs unless it's
   chosen again.
-- The host's snapshot is refused as `too_large` exactly if it's over 64 MiB, and the saved one stays.
+- The host's snapshot is refused as `too_large` exactly if it's over 64 MiB, and the saved one then
+  stays.
 - The quota never stops a snapshot that has every input and leaves the match no larger.
 
 ### Only tested, for every rule
