@@ -77,7 +77,12 @@ fn Room.free_lapsed_seats(edit self, now: MonotonicTime) {
   claim @this_term.preferred
     == if old @this_term.preferred is some(name) and @seats.has(name) { name } else { none }
 
-  for name in @seats.filter((_, seat) => seat.has_lapsed(now)).keys() { @free_seat(name) }
+  for name in @seats.filter((_, seat) => seat.has_lapsed(now)).keys() {
+    invariant @this_term.preferred
+      == if old @this_term.preferred is some(held) and @seats.has(held) { held } else { none }
+
+    @free_seat(name)
+  }
 }
 
 fn Seat.has_lapsed(self, now: MonotonicTime) -> Bool {

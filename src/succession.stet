@@ -7,7 +7,7 @@ const successor_news_limit = BucketLimit { n: 10, per: 1s, burst: 10 }
 
 // Call this after anything that could change who should host or come next.
 fn Room.settle(edit self, now: MonotonicTime) {
-  claim @game.is_staffed() and @honors_preference()
+  claim @has_only_filled_places(old self) and @has_chosen_best(old self, now)
 
   @fill_places(now)
   @announce()
@@ -18,7 +18,7 @@ fn Room.settle(edit self, now: MonotonicTime) {
 // comes with the next beat at the latest.
 fn Room.settle_quietly(edit self, now: MonotonicTime) {
   proved require @game.host is not none
-  claim @game.is_staffed() and @honors_preference()
+  claim @has_only_filled_places(old self) and @has_chosen_best(old self, now)
 
   @fill_places(now)
   @announce_heir()
@@ -27,34 +27,7 @@ fn Room.settle_quietly(edit self, now: MonotonicTime) {
 
 // Chooses a host if there's none, and a successor. It tells nobody.
 fn Room.fill_places(edit self, now: MonotonicTime) {
-  claim identical(@seats, old @seats) and identical(@game.add_ons, old @game.add_ons)
-  claim @game.next_connection == old @game.next_connection
-  claim identical(@game.journal, old @game.journal)
-  claim every connection: ConnectionId {
-    @peers.get(connection)?.name == (old @peers).get(connection)?.name
-  }
-
-  // A new host's time to restore isn't extended by what happens meanwhile.
-  claim if old @game.host is not none { @this_term.deadline == old @this_term.deadline }
-
-  // **The best.** Nobody who could have taken the place ranks above the one who gets it.
-  claim @game.is_staffed()
-  claim if old @game.host is none and @game.host is some(host) {
-    every rival, _ in @peers {
-      if @game.can_host(rival) { not (old self).outranks(rival, host.connection, now) }
-    }
-  }
-
-  claim if @game.successor is some(successor) {
-    not @game.is_host(successor) and every rival, _ in @peers {
-      if @game.can_host(rival) and not @game.is_host(rival) {
-        not (old self).outranks(rival, successor, now)
-      }
-    }
-  }
-
-  claim @honors_preference()
-  claim @this_term.preferred == if old @game.host is none { none } else { old @this_term.preferred }
+  claim @has_only_filled_places(old self) and @has_chosen_best(old self, now)
 
   prove if @able_connection(@this_term.preferred) is some(first) {
     @peers.has(first)
@@ -64,6 +37,42 @@ fn Room.fill_places(edit self, now: MonotonicTime) {
   had_host = @game.host is not none
   @game.choose(@ranked(now))
   if not had_host { @this_term = Term.new(@game, now) }
+}
+
+// The players and the journal are as they were. A host who stays keeps its deadline and its
+// preference, and a lost host's preference ends.
+spec fn Room.has_only_filled_places(self, before: Room) -> Bool {
+  identical(@seats, before.seats)
+    and identical(@game.add_ons, before.game.add_ons)
+    and @game.next_connection == before.game.next_connection
+    and identical(@game.journal, before.game.journal)
+    and every connection: ConnectionId {
+      @peers.get(connection)?.name == before.peers.get(connection)?.name
+    }
+    and if before.game.host is none {
+      @this_term.preferred is none
+    } else {
+      @this_term == before.this_term
+    }
+}
+
+// **The best.** Nobody who could have taken a place ranks above the one who gets it.
+spec fn Room.has_chosen_best(self, before: Room, now: MonotonicTime) -> Bool {
+  has_best_host = if before.game.host is none and @game.host is some(host) {
+    every rival, _ in @peers {
+      if @game.can_host(rival) { not before.outranks(rival, host.connection, now) }
+    }
+  }
+
+  has_best_successor = if @game.successor is some(successor) {
+    not @game.is_host(successor) and every rival, _ in @peers {
+      if @game.can_host(rival) and not @game.is_host(rival) {
+        not before.outranks(rival, successor, now)
+      }
+    }
+  }
+
+  @game.is_staffed() and @honors_preference() and has_best_host and has_best_successor
 }
 
 // All the connections, with the best host first.
