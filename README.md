@@ -268,10 +268,10 @@ their add-ons. NOTES.md gives the rules the same numbers.
    host's `PREFER` makes one, and that it never passes to a later term or to a newcomer. While the
    preferred player is connected and has the snapshot's add-ons, it's the successor, and it gets the
    match if the host is lost.
-10. **A host isn't dropped for a mistake, or for being late when nobody could replace it.** It's
-    proved that a late host is dropped exactly when its time is up and a player who is staying could
-    take over, and that the 30 seconds to save start, restart and end as "A frozen host" says. No
-    request that can be read puts its sender out, except a `LEAVE` or a host's `HAVE` without an
+10. **A host isn't dropped for a refused request, or for being late when nobody could replace it.**
+    It's proved that a late host is dropped exactly when its time is up and a player who is staying
+    could take over, and that the 30 seconds to save start, restart and end as "A frozen host" says.
+    No request that can be read puts its sender out, except a `LEAVE` or a host's `HAVE` without an
     add-on that the snapshot needs. Any player can still be dropped for silence or for falling too
     far behind. It's only tested that a mistyped name or a huge size can be read.
 11. **A burst of requests is served without being held back.** This is only tested, and so is the
@@ -280,8 +280,8 @@ their add-ons. NOTES.md gives the rules the same numbers.
 ### Also proved
 - No index or sum in the relay's own code can fail, apart from counters that would pass 2^56.
 - A player who falls too far behind is cut off with nothing missing before the cut.
-- A player's request changes no other match, though it may use up a quota that they share. It puts
-  no other player out, though it may leave one too far behind.
+- A seated player's request changes no other match, though it may use up a quota that they share. It
+  puts no other player out, though it may leave one too far behind.
 - A seat that's held can't be joined, and its token never changes.
 - A refused `HANDOVER`, `TAKE` or `PREFER` leaves the heir and the preference as they were.
 - A host who hands over keeps its seat and its connection, and is sent no more inputs unless it's
